@@ -1,0 +1,112 @@
+// Splits a passage into words, figures, references and symbols, for the readers to work on.
+import unicode
+import ./figures { is_grouped }
+
+// A part of a passage, in bytes.
+pub data Span { start: Size, end: Size }
+
+pub fn Span.of(self, text: Str) -> Str { text[@start..@end] }
+
+pub type TokenKind = word | figure | reference | symbol
+
+// `text` has plain spaces and apostrophes, and composed letters, however they were typed.
+pub data Token {
+  kind: TokenKind,
+  span: Span,
+  text: Text,
+  lower: Text,
+  // Whether it runs on from the token before, as the "th" of "8th" does.
+  is_attached: Bool,
+}
+
+// What a reader made of the first `size` of its tokens.
+pub data Found<T> { value: T, size: Size }
+
+pub fn tokenize(text: Str) -> List<Token> {
+  var tokens = List<Token>(), at = 0
+  while text[at..].chars.next() is some(first) {
+    if first.is_space() {
+      at += first.utf8_size()
+      continue
+    }
+
+    is_attached = tokens.last() is some(last) and last.span.end == at and last.text != "("
+    is_mid_word = is_attached and tokens.last()?.kind is some(:word | :figure)
+    (kind, size) = token_at(text[at..], first, is_mid_word)
+    span = Span { start: at, end: at + size }
+    plain = plainly(span.of(text), kind)
+    tokens.push(Token { kind, span, lower: unicode.lower(plain), text: plain, is_attached })
+    at += size
+  }
+
+  tokens
+}
+
+// An "@" in the middle of a word belongs to an email address.
+fn token_at(text: Str, first: Char, is_mid_word: Bool) -> (TokenKind, Size) {
+  if first.is_digit() { return (:figure, figure_size(text)) }
+  if is_letter(first) { return (:word, run_size(text, is_letter)) }
+  if first == '@' and not is_mid_word {
+    size = run_size(text[1..], is_label_char)
+    if size > 0 { return (:reference, size + 1) }
+  }
+
+  (:symbol, first.utf8_size())
+}
+
+fn run_size(text: Str, belongs: fn(Char) -> Bool) -> Size {
+  unicode.split_prefix_where(text, belongs).0.size
+}
+
+// Raised digits count, for "m²", and so do accents that were typed apart from their letters.
+fn is_letter(char: Char) -> Bool {
+  unicode.is_letter(char) or char is '¹' | '²' | '³' | '⁰'..='⁹' | '\u{300}'..='\u{36f}'
+}
+
+pub fn is_label_char(char: Char) -> Bool { is_letter(char) or char.is_digit() or char == '_' }
+
+fn is_narrow_gap(char: Char) -> Bool {
+  char is ' ' | '\u{a0}' | '\u{2007}' | '\u{2009}' | '\u{202f}'
+}
+
+// A figure runs on over a mark that has a digit after it, but over a space only between thousands.
+fn figure_size(text: Str) -> Size {
+  var size = run_size(text, char => char.is_digit())
+  while text[size..].chars.next() is some(mark) {
+    digits = run_size(text[size + mark.utf8_size()..], char => char.is_digit())
+    goes_on = if is_narrow_gap(mark) {
+      digits == 3 and is_grouped(plainly(text[..size], :figure), ' ')
+    } else {
+      digits > 0 and mark is '.' | ',' | ':' | '/' | '\'' | '’'
+    }
+
+    if not goes_on { break }
+    size += mark.utf8_size() + digits
+  }
+
+  size
+}
+
+fn plainly(typed: Str, kind: TokenKind) -> Text {
+  if typed.bytes.all(byte => byte < 128) { return typed }
+  if kind != :figure { return unicode.nfc(typed) }
+  var plain = ""
+  for char in typed.chars {
+    plain.push_char(if is_narrow_gap(char) { ' ' } else if char == '’' { '\'' } else { char })
+  }
+
+  plain
+}
+
+// The token at a position in lower case, or "" past the end, which keeps looking ahead simple.
+pub fn word_at(tokens: [Token], at: Size) -> Str {
+  if at < tokens.size { tokens[at].lower } else { "" }
+}
+
+pub fn is_figure_at(tokens: [Token], at: Size) -> Bool {
+  at < tokens.size and tokens[at].kind == :figure
+}
+
+pub fn is_attached_at(tokens: [Token], at: Size) -> Bool {
+  at < tokens.size and tokens[at].is_attached
+}
