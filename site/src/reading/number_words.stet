@@ -1,0 +1,140 @@
+// Reads a number that's spelled out, such as "kakssada viiskümmend" or "two hundred and fifty".
+import ../deed/language { Language }
+import ./amount { Amount, digits_in }
+import ./estonian { case_endings }
+import ./tokens { Found, Token, word_at }
+
+const english_small: List<Text> = [
+  "zero", "one", "two", "three", "four", "five", "six", "seven", "eight", "nine", "ten", "eleven",
+  "twelve", "thirteen", "fourteen", "fifteen", "sixteen", "seventeen", "eighteen", "nineteen",
+]
+
+const english_tens: List<Text> = [
+  "twenty", "thirty", "forty", "fifty", "sixty", "seventy", "eighty", "ninety",
+]
+
+table english_large(word: Str) -> Int? {
+  "hundred"  => 100
+  "thousand" => 1000
+  "million"  => 1_000_000
+  "billion"  => 1_000_000_000
+  else       => none
+}
+
+fn english_value(word: Str) -> Int? {
+  if english_small.find(word) is some(value) { return value }
+  if english_tens.find(word) is some(at) { return 20 + 10 * at }
+  english_large(word)
+}
+
+type Stem = value(Int) | teen | ten
+
+// Estonian joins these into one word, in the nominative or the genitive. Where one spelling begins
+// another, the longer comes first.
+const estonian_stems: List<(Text, Stem)> = [
+  ("nulli null", :value(0)),
+  ("üheksa", :value(9)),
+  ("kaheksa", :value(8)),
+  ("üks ühe", :value(1)),
+  ("kaks kahe", :value(2)),
+  ("kolme kolm", :value(3)),
+  ("nelja neli", :value(4)),
+  ("viis viie", :value(5)),
+  ("kuus kuue", :value(6)),
+  ("seitse seitsme", :value(7)),
+  ("teistkümmend teistkümne teist", :teen),
+  ("kümmend kümme kümne", :ten),
+  ("sada saja", :value(100)),
+  ("tuhat tuhande", :value(1000)),
+  ("miljonit miljoni miljon", :value(1_000_000)),
+  ("miljardit miljardi miljard", :value(1_000_000_000)),
+]
+
+fn first_stem(word: Str) -> (Stem, Str)? {
+  for (spellings, stem) in estonian_stems {
+    for spelling in spellings.words() {
+      if word.strip_prefix(spelling) is some(rest) { return (stem, rest) }
+    }
+  }
+
+  none
+}
+
+// "kakssada" is [2, 100], and "viieteistkümne" is [15].
+fn estonian_values(word: Str) -> List<Int>? {
+  var values = List<Int>(), rest = word
+  while first_stem(rest) is some((stem, after)) {
+    value = match stem {
+      :value(value) => value
+      :teen => 10 + (try values.pop())
+      :ten => 10 * (values.pop() else 1)
+    }
+
+    if stem is not :value(_) and value > 90 { return none }
+    values.push(value)
+    rest = after
+  }
+
+  if not values.is_empty() and (rest.is_empty() or case_endings.has(rest)) { values } else { none }
+}
+
+pub fn word_values(word: Str, language: Language) -> List<Int>? {
+  match language {
+    :estonian => estonian_values(word)
+    :english => [try english_value(word)]
+  }
+}
+
+// Adds up [2, 100, 50, 1000] to 250 000. It's none for values in an order that nobody would say.
+fn combine(values: [Int]) -> Int? {
+  var total = 0, group = 0, last_scale = Int.max_value()
+  for value in values {
+    if value >= 1000 {
+      if value >= last_scale { return none }
+      total += max(group, 1) * value
+      (group, last_scale) = (0, value)
+    } else if value == 100 {
+      if group >= 100 { return none }
+      group = max(group, 1) * 100
+    } else {
+      has_room = group % 100 == 0 or (value < 10 and group % 10 == 0 and group % 100 >= 20)
+      if not has_room or (value == 0 and values.size > 1) { return none }
+      group += value
+    }
+  }
+
+  total + group
+}
+
+// The longest whole number that the tokens begin with.
+fn read_whole(tokens: [Token], language: Language) -> Found<Int>? {
+  var values = List<Int>(), found: Found<Int>? = none, at = 0
+  while word_values(word_at(tokens, at), language) is some(more) {
+    values.extend(more)
+    value = combine(values) else break
+    at += 1
+    found = Found { value, size: at }
+    joiner = word_at(tokens, at)
+    if language == :english and (joiner == "-" or (joiner is "and" | "," and value % 100 == 0)) {
+      at += 1
+    }
+  }
+
+  found
+}
+
+// The number that the tokens begin with, which may have decimals, as "null koma viis" does.
+pub fn read_words(tokens: [Token], language: Language) -> Found<Amount>? {
+  whole = try read_whole(tokens, language)
+  var decimals = "", size = whole.size
+  if word_at(tokens, size) is "koma" | "point" {
+    var at = size + 1
+    while read_whole(tokens[at..], language) is some(more) {
+      decimals.add("{more.value}")
+      at += more.size
+      size = at
+    }
+  }
+
+  Found { value: Amount(digits_in("{whole.value}"), digits_in(decimals)), size }
+}
