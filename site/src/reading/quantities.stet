@@ -1,0 +1,166 @@
+// Reads an amount with all that belongs to it, as in "EUR 1,500 (one thousand five hundred euros)".
+import ../deed/language { Language }
+import ./amount { Amount }
+import ./figures { read_figure }
+import ./meaning { Flaw, Quantity, Reading }
+import ./number_words { read_words, word_values }
+import ./tokens { Found, Token, is_attached_at, is_figure_at, word_at }
+import ./units { Unit, read_sign, read_unit }
+
+// One statement of a quantity. A deed often makes two, in figures and then in words.
+type Stated { quantity: Quantity, size: Size, is_spelled: Bool }
+
+pub fn read_quantity(tokens: [Token], language: Language) -> Reading? {
+  first = try read_stated(tokens, language)
+  rest = tokens[first.size..]
+  if read_bracketed(rest, language) is some(second) and second.is_spelled != first.is_spelled {
+    return both_statements(first, second, read_unit_after(rest[second.size..], language))
+  }
+
+  // Alone, a number word is too often something else, as in "no one" or "üks pooltest".
+  if first.is_spelled and first.quantity.unit is none { return none }
+  var reading = Reading { meaning: :quantity(first.quantity), size: first.size }
+  if misspelled_size(rest, language) is some(size) {
+    unit = read_unit_after(rest[size..], language)
+    reading = both_statements(first, Stated { ..first, size }, unit)
+    reading.flaw = :unreadable_words
+  }
+
+  reading
+}
+
+// The figures are what's compared with the translation, and the words have to agree with them.
+fn both_statements(first: Stated, second: Stated, unit_after: Found<Unit>?) -> Reading {
+  (figures, words) = if first.is_spelled {
+    (second.quantity, first.quantity)
+  } else {
+    (first.quantity, second.quantity)
+  }
+
+  quantity = Quantity { ..figures, unit: figures.unit else unit_after?.value else words.unit }
+  said = Quantity {
+    ..quantity,
+    amount: words.amount,
+    unit: words.unit else unit_after?.value else quantity.unit,
+  }
+
+  Reading {
+    meaning: :quantity(quantity),
+    size: first.size + second.size + (unit_after?.size else 0),
+    flaw: if said == quantity { none } else { Flaw.words_differ(said) },
+  }
+}
+
+fn read_bracketed(tokens: [Token], language: Language) -> Stated? {
+  if word_at(tokens, 0) != "(" { return none }
+  inside = try read_stated(tokens[1..], language)
+  if word_at(tokens, inside.size + 1) != ")" { return none }
+  Stated { ..inside, size: inside.size + 2 }
+}
+
+// The size of a bracket that's plainly meant to spell a number out, but doesn't.
+fn misspelled_size(tokens: [Token], language: Language) -> Size? {
+  if word_at(tokens, 0) != "(" or read_bracketed(tokens, language) is not none { return none }
+  close = try tokens.find_where(token => token.text == ")")
+  words = tokens[..close].filter(
+    token => token.kind != :symbol
+      and token.lower is not "and" | "ja"
+      and read_unit([token], language) is none
+  )
+  numbers = words.count(word => word_values(word.lower, language) is not none)
+  is_meant = numbers >= 2 and numbers >= words.size - 1 and words.all(word => word.kind == :word)
+  if is_meant { close + 1 } else { none }
+}
+
+fn read_stated(tokens: [Token], language: Language) -> Stated? {
+  var at = minus_size(tokens), unit: Unit? = none
+  var is_negative = at > 0
+  if read_currency_before(tokens[at..]) is some(currency) {
+    unit = currency.value
+    at += currency.size
+    if not is_figure_at(tokens, at) { (is_negative, at) = (true, at + 1) }
+  }
+
+  is_spelled = not is_figure_at(tokens, at)
+  number = try read_number(tokens[at..], language)
+  at += number.size
+  if unit is none and read_unit_after(tokens[at..], language) is some(after) {
+    unit = after.value
+    at += after.size
+  }
+
+  stated = Stated {
+    quantity: Quantity { amount: number.value, unit, is_negative },
+    size: at,
+    is_spelled,
+  }
+
+  with_cents(stated, tokens[at..], language) else stated
+}
+
+// A dash is a minus only if it touches the number and nothing before it, unlike the one in "10-12".
+fn minus_size(tokens: [Token]) -> Size {
+  is_minus = word_at(tokens, 0) is "-" | "−" | "–"
+    and not is_attached_at(tokens, 0)
+    and is_attached_at(tokens, 1)
+  if is_minus { 1 } else { 0 }
+}
+
+fn read_currency_before(tokens: [Token]) -> Found<Unit>? {
+  if not is_figure_at(tokens, 1) and not is_figure_at(tokens, 2) { return none }
+  sign = try read_sign(tokens)
+  has_figure = is_figure_at(tokens, sign.size + minus_size(tokens[sign.size..]))
+  if sign.value.is_currency() and has_figure { sign } else { none }
+}
+
+fn read_number(tokens: [Token], language: Language) -> Found<Amount>? {
+  if not is_figure_at(tokens, 0) { return read_words(tokens, language) }
+  value = try read_figure(tokens[0].text, language)
+  places = zeros_of(word_at(tokens, 1)) else return Found { value, size: 1 }
+  Found { value: value.shifted(places), size: 2 }
+}
+
+table zeros_of(word: Str) -> u8? {
+  "tuhat" or "tuhande" or "thousand" => 3
+  "miljon" or "miljoni" or "miljonit" or "mln" or "million" => 6
+  "miljard" or "miljardi" or "miljardit" or "billion" => 9
+  else                               => none
+}
+
+pub fn read_unit_after(tokens: [Token], language: Language) -> Found<Unit>? {
+  // In "flat 5 EUR 900" the currency belongs to the next figure, but in "900 € 5 päeva" it doesn't.
+  if read_currency_before(tokens) is some(currency)
+      and (language == :english or is_attached_at(tokens, currency.size)) {
+    return none
+  }
+
+  // These are the marks in "a 10-day term" and "500.- eurot".
+  marks = match (word_at(tokens, 0), word_at(tokens, 1)) {
+    ("-", _) if is_attached_at(tokens, 0) => 1
+    ("." | ",", "-" | "–") if is_attached_at(tokens, 1) => 2
+    else => 0
+  }
+
+  unit = try read_unit(tokens[marks..], language)
+  Found { value: unit.value, size: marks + unit.size }
+}
+
+// Adds the end of "five euros and fifty cents".
+fn with_cents(stated: Stated, rest: [Token], language: Language) -> Stated? {
+  sum = stated.quantity.amount
+  if sum.fraction.size > 0 or not (try stated.quantity.unit).is_currency() { return none }
+  start = if word_at(rest, 0) is "and" | "ja" { 1 } else { 0 }
+  cents = try read_number(rest[start..], language)
+  unit = try read_unit(rest[start + cents.size..], language)
+  if unit.value != :cent or cents.value.whole.size > 2 or cents.value.fraction.size > 0 {
+    return none
+  }
+
+  var fraction = cents.value.whole
+  if fraction.size == 1 { fraction.insert(0, 0) }
+  Stated {
+    ..stated,
+    quantity: Quantity { ..stated.quantity, amount: Amount(sum.whole, fraction) },
+    size: stated.size + start + cents.size + unit.size,
+  }
+}

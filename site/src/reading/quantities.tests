@@ -1,0 +1,57 @@
+import ./tokens { tokenize }
+
+// The quantity, then any flaw, then whatever was left unread.
+fn reads(text: Str, language: Language) -> Text {
+  words = tokenize(text)
+  reading = read_quantity(words, language) else return "unread"
+  :quantity(quantity) = reading.meaning else return "no quantity"
+  flaw = match reading.flaw {
+    some(:words_differ(said)) => " but {said.text()}"
+    some(_) => " misspelled"
+    none => ""
+  }
+
+  "{quantity.text()}{flaw}|{text[words[reading.size - 1].span.end..]}".trim_suffix("|")
+}
+
+test "a sum is the same wherever its currency stands" {
+  expect reads(
+    each("1 500,5 eurot", "1500,50€", "EUR 1.500,50", "1500,5 euroni", "1500 eurot ja 50 senti"),
+    :estonian,
+  ) == "1 500.50 EUR"
+  expect reads(each("€1,500.50", "EUR1500.5", "1,500.50 euros", "1.5005 thousand euros"), :english)
+    == "1 500.50 EUR"
+  expect reads("1,2 miljonit USA dollarit", :estonian) == reads("US$1,200,000", :english)
+  expect reads("500.- eurot", :estonian) == "500 EUR"
+}
+
+test "working days aren't days" {
+  expect reads("kümne tööpäeva jooksul", :estonian) == "10 working days| jooksul"
+  expect reads("ten (10) calendar days", :english) == "10 days"
+  expect reads("1-month notice", :english) == "1 month| notice"
+  expect reads("64,5 m2", :estonian) == reads("64.5 square metres", :english)
+}
+
+test "words beside a figure have to say the same" {
+  expect reads("2500 (kaks tuhat viissada) eurot", :estonian) == "2 500 EUR"
+  expect reads("EUR 2.05 (two euros and five cents)", :english) == "2.05 EUR"
+  expect reads("2500 (kaks tuhat viiskümmend) eurot", :estonian) == "2 500 EUR but 2 050 EUR"
+  expect reads("EUR 100 (one hundred dollars)", :english) == "100 EUR but 100 USD"
+  expect reads("thirty (13) days", :english) == "13 days but 30 days"
+  expect reads("180 (one hundred and eigthy) euros", :english) == "180 EUR misspelled"
+}
+
+test "any other bracket is left to be read by itself" {
+  expect reads("10% (EUR 500)", :english) == "10 %| (EUR 500)"
+  expect reads("2 (one indoor, one outdoor)", :english) == "2| (one indoor, one outdoor)"
+}
+
+test "a currency between two figures goes with the one that the language puts it by" {
+  expect reads("5 EUR 900", :english) == "5| EUR 900"
+  expect reads("900 € 5 päeva jooksul", :estonian) == "900 EUR| 5 päeva jooksul"
+}
+
+test "a minus counts, and a number word alone doesn't" {
+  expect reads(each("-€5", "EUR -5", "−5 euros"), :english) == "−5 EUR"
+  expect reads("one of them", :english) == "unread"
+}
