@@ -5,12 +5,16 @@ import ./units { Unit }
 
 pub data Quantity { amount: Amount, unit: Unit? = none, is_negative: Bool = false }
 
-pub type Meaning = quantity(Quantity)
+// A date as it's typed, which may leave out its day or its year, or not be in the calendar at all.
+pub data TypedDate { year: Int? = none, month: Int = 0, day: Int? = none }
+
+pub type Meaning = quantity(Quantity) | date(TypedDate) | time(hour: Int, minute: Int)
 
 // Something that's wrong in one passage, whatever its translation says.
 pub type Flaw =
   | words_differ(Quantity)  // This is what the words say.
   | unreadable_words
+  | impossible_date
 
 // What a reader made of the first `size` of its tokens.
 pub data Reading { meaning: Meaning, size: Size, flaw: Flaw? = none }

@@ -1,0 +1,157 @@
+// Reads dates, and times of day.
+import time
+import ../deed/language { Language }
+import ./estonian { is_case_of }
+import ./figures { is_digits }
+import ./meaning { Flaw, Reading, TypedDate }
+import ./quantities { read_unit_after }
+import ./tokens { Found, Token, word_at }
+
+// `others` has the Estonian nominative and any short form.
+table Month | english: Str | genitive: Str | others: Str {
+  january   | "January"    | "jaanuari"    | "jaanuar jaanuarit jaan"
+  february  | "February"   | "veebruari"   | "veebruar veebruarit veebr"
+  march     | "March"      | "märtsi"      | "märts"
+  april     | "April"      | "aprilli"     | "aprill apr"
+  may       | "May"        | "mai"         | "maid"
+  june      | "June"       | "juuni"       | "juunit"
+  july      | "July"       | "juuli"       | "juulit"
+  august    | "August"     | "augusti"     | "august augustit aug"
+  september | "September"  | "septembri"   | "september septembrit sept"
+  october   | "October"    | "oktoobri"    | "oktoober oktoobrit okt"
+  november  | "November"   | "novembri"    | "november novembrit nov"
+  december  | "December"   | "detsembri"   | "detsember detsembrit dets"
+}
+
+// D, M and Y are the day, the month's name and the year, and N is the month's number. "|" offers a
+// choice, and "?" marks what may be left out. The first pattern that fits is used.
+const estonian_patterns: List<Text> = [
+  "Y - N - D",
+  "Y .? aasta|a .? D .? M",
+  "D .? M .? Y",
+  "Y .? aasta|a .? M",
+  "M Y",
+  "D .? M",
+]
+
+const english_patterns: List<Text> = [
+  "Y - N - D",
+  "D st|nd|rd|th? day? of? M .? ,? Y",
+  "M .? D st|nd|rd|th? ,? Y",
+  "M of? Y",
+  "D st|nd|rd|th? day? of? M",
+  "M D st|nd|rd|th?",
+]
+
+pub fn read_date(tokens: [Token], language: Language) -> Reading? {
+  found = try (read_in_figures(word_at(tokens, 0)) else read_by_patterns(tokens, language))
+
+  // 2000 was a leap year, so 29 February is allowed when no year is given.
+  real = time.Date.of(found.value.year else 2000, found.value.month, found.value.day else 1)
+  Reading {
+    meaning: :date(found.value),
+    size: found.size,
+    flaw: if real is none { Flaw.impossible_date } else { none },
+  }
+}
+
+// The day comes first in both languages, as it does in British English.
+fn read_in_figures(figure: Str) -> Found<TypedDate>? {
+  [day, month, year] = figure.split(if figure.has('/') { '/' } else { '.' }).list() else return none
+  if day.size > 2 or month.size > 2 or year.size != 4 { return none }
+  date = TypedDate { year: try year.to_int(), month: try month.to_int(), day: try day.to_int() }
+  Found { value: date, size: 1 }
+}
+
+fn read_by_patterns(tokens: [Token], language: Language) -> Found<TypedDate>? {
+  first = try tokens.first()
+  if first.kind != :figure and month_named(first, language) is none { return none }
+  patterns = if language == :estonian { estonian_patterns } else { english_patterns }
+  for pattern in patterns {
+    if read_pattern(tokens, pattern, language) is some(found) { return found }
+  }
+
+  none
+}
+
+fn read_pattern(tokens: [Token], pattern: Str, language: Language) -> Found<TypedDate>? {
+  var date = TypedDate {}, at = 0
+  for part in pattern.words() {
+    word = word_at(tokens, at)
+    match part {
+      "D" => date.day = try number_within(word, 0, 39)
+      "N" => date.month = try number_within(word, 0, 39)
+      "Y" => date.year = try number_within(word, 1800, 2999)
+      "M" => date.month = Int(try month_named(try tokens.get(at), language)) + 1
+      else => if not part.trim_suffix("?").split('|').any(choice => choice == word) {
+        if part.ends_with("?") { continue }
+        return none
+      }
+    }
+
+    at += 1
+  }
+
+  // The last figure of "1. märtsiks 2000 eurot" isn't a year.
+  is_counted = read_unit_after(tokens[at..], language) is some(unit) and unit.value != :year
+  if is_counted and pattern.contains("M") { return none }
+  Found { value: date, size: at }
+}
+
+fn number_within(word: Str, least: Int, most: Int) -> Int? {
+  number = try word.to_int()
+  if least <= number <= most { number } else { none }
+}
+
+// An English month needs its capital, or every "may" would be one.
+fn month_named(token: Token, language: Language) -> Month? {
+  word = token.lower
+  match language {
+    :estonian => Month.all.first_where(
+      month => is_case_of(word, month.genitive) or month.others.words().any(other => other == word)
+    )
+    :english if token.text == word => none
+    :english => Month.all.first_where(month => {
+      name = month.english.lower_ascii()
+      name == word or ((word.size == 3 or word == "sept") and name.starts_with(word))
+    })
+  }
+}
+
+// Reads "14:30" and "2.30 p.m.", and after "kell" also "14.30" and "14".
+pub fn read_time(tokens: [Token], word_before: Str) -> Reading? {
+  figure = word_at(tokens, 0)
+  (hours, minutes) = figure.cut(if figure.has(':') { ':' } else { '.' })
+  if minutes is some(digits) and not (digits.size == 2 and is_digits(digits)) { return none }
+  hour = try number_within(hours, 0, 24)
+  minute = try number_within(minutes else "0", 0, 59)
+  if half_of_day(tokens[1..]) is some(half) and hour <= 12 {
+    return Reading { meaning: :time(hour % 12 + half.value, minute), size: half.size + 1 }
+  }
+
+  is_time = figure.has(':') or word_before is "kell" | "kella"
+  if is_time { Reading { meaning: :time(hour, minute), size: 1 } } else { none }
+}
+
+// The hours that "a.m." or "p.m." adds.
+fn half_of_day(tokens: [Token]) -> Found<Int>? {
+  match (word_at(tokens, 0), word_at(tokens, 1), word_at(tokens, 2)) {
+    ("am", _, _) => Found { value: 0, size: 1 }
+    ("pm", _, _) => Found { value: 12, size: 1 }
+    ("a", ".", "m") => Found { value: 0, size: 3 }
+    ("p", ".", "m") => Found { value: 12, size: 3 }
+    else => none
+  }
+}
+
+pub fn describe_date(date: TypedDate) -> Text {
+  month = if Month.all.get(date.month - 1) is some(known) {
+    "{known.english}"
+  } else {
+    "of month {date.month},"
+  }
+
+  day = date.day.map(number => "{number} ") else ""
+  year = date.year.map(number => " {number}") else ""
+  "{day}{month}{year}"
+}
