@@ -1,5 +1,5 @@
 // Short ways for tests to build deeds.
-import ./deed { Deed, Kind }
+import ./deed { Deed, Kind, Term, Wording }
 import ./language { Pair }
 
 pub fn deed_of(clauses: [(Kind, Str, Str)]) -> Deed {
@@ -9,4 +9,14 @@ pub fn deed_of(clauses: [(Kind, Str, Str)]) -> Deed {
   }
 
   built
+}
+
+// Each side is a name and then its forms, as in "Ostja, Ostjale".
+pub fn term_of(estonian: Str, english: Str) -> Term {
+  Pair { estonian: wording_of(estonian), english: wording_of(english) }
+}
+
+fn wording_of(list: Str) -> Wording {
+  words = list.split_text(", ").map(word => "{word}")
+  Wording { name: words[0], forms: words[1..] }
 }

@@ -8,7 +8,13 @@ pub data Quantity { amount: Amount, unit: Unit? = none, is_negative: Bool = fals
 // A date as it's typed, which may leave out its day or its year, or not be in the calendar at all.
 pub data TypedDate { year: Int? = none, month: Int = 0, day: Int? = none }
 
-pub type Meaning = quantity(Quantity) | date(TypedDate) | time(hour: Int, minute: Int)
+pub type Meaning =
+  | quantity(Quantity)
+  | date(TypedDate)
+  | time(hour: Int, minute: Int)
+  | code(Text)  // A number that names something, such as an account, and has no value.
+  | term(Size)  // This is a position in the deed's terms.
+  | reference(label: Text)
 
 // Something that's wrong in one passage, whatever its translation says.
 pub type Flaw =

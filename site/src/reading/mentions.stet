@@ -1,0 +1,56 @@
+// Finds all that a passage mentions which its translation has to mention too.
+import ../deed/language { Language }
+import ./codes { is_citation, read_account, read_lettered }
+import ./dates { read_date, read_time }
+import ./glossary { Glossary }
+import ./meaning { Flaw, Meaning, Reading }
+import ./quantities { read_quantity }
+import ./tokens { Span, Token, tokenize }
+
+pub data Mention { span: Span, meaning: Meaning, flaw: Flaw? }
+
+pub fn find_mentions(text: Str, language: Language, glossary: Glossary) -> List<Mention> {
+  tokens = tokenize(text)
+  var mentions = List<Mention>(), at = 0
+  while at < tokens.size {
+    if read_at(tokens, at, language, glossary) is some(reading) {
+      span = Span { start: tokens[at].span.start, end: tokens[at + reading.size - 1].span.end }
+      mentions.push(Mention { span, meaning: reading.meaning, flaw: reading.flaw })
+      at += reading.size
+    } else {
+      at += 1
+    }
+  }
+
+  mentions
+}
+
+fn read_at(tokens: [Token], at: Size, language: Language, glossary: Glossary) -> Reading? {
+  (first, rest) = (tokens[at], tokens[at..])
+  if first.kind == :reference {
+    return Reading { meaning: :reference(first.lower[1..]), size: 1 }
+  }
+
+  if first.kind != :figure {
+    return read_date(rest, language)
+      else read_account(rest)
+      else read_number(rest, language)
+      else glossary.read_term(rest)
+  }
+
+  // No figure goes unchecked. One that can't be read any other way is compared as it's spelled.
+  as_spelled = Reading { meaning: :code(first.text), size: 1 }
+  if is_citation(tokens, at) { return as_spelled }
+  word_before = if at > 0 { tokens[at - 1].lower } else { "" }
+  read_date(rest, language)
+    else read_time(rest, word_before)
+    else read_number(rest, language)
+    else as_spelled
+}
+
+// "EUR500" is a sum, but "12a" is more than the 12 that it begins with.
+fn read_number(tokens: [Token], language: Language) -> Reading? {
+  quantity = read_quantity(tokens, language)
+  if read_lettered(tokens) is some(code) and code.size > (quantity?.size else 0) { return code }
+  quantity
+}

@@ -1,0 +1,57 @@
+import ../deed/drafts { term_of }
+
+fn mentions_in(text: Str, language: Language) -> List<Mention> {
+  terms = [
+    term_of("Ostja, Ostjale", "Buyer"),
+    term_of("Ost", "Purchase"),
+    term_of("Ostuhind, Ostuhinna", "Purchase Price"),
+  ]
+  find_mentions(text, language, Glossary(terms, language))
+}
+
+fn found(text: Str, language: Language) -> Text {
+  mentions_in(text, language).map(mention => mention.span.of(text)).join("|")
+}
+
+fn agree(estonian: Str, english: Str) -> Bool {
+  mentions_in(estonian, :estonian).map(mention => mention.meaning)
+    == mentions_in(english, :english).map(mention => mention.meaning)
+}
+
+test "a sentence's mentions are found in order" {
+  expect found(
+    "The Buyer's Purchase Price of EUR 5 (five euros) is due on 1 May 2027, under @price.",
+    :english,
+  ) == "Buyer|Purchase Price|EUR 5 (five euros)|1 May 2027|@price"
+}
+
+test "a term is found only in its declared forms, and with its capital" {
+  expect found("Ostjale, OSTJA, ostja, Ostjaga, Ostuhinna", :estonian) == "Ostjale|OSTJA|Ostuhinna"
+  expect agree("Ostuhinna", "Purchase Price") and not agree("Ostuhinna", "Purchase")
+}
+
+test "numbers that name things are compared by their spelling" {
+  expect agree("punktides 3.1 ja 3.10", "clauses 3.1 and 3.10")
+  expect not agree("punktides 2.2 ja 3.1", "clauses 2.2 and 3.10")
+  expect not agree("78401:101:0420", "78401:101:0402")
+  expect agree("Pikk 12a-5", "Pikk 12A-5") and not agree("Pikk 12a", "Pikk 12b")
+  expect agree("EE38 2200 2210 2014 5685 500 eurot", "EE382200221020145685 EUR500")
+}
+
+test "an ordinal is the same number in both languages" {
+  expect agree("iga kuu 10. kuupäevaks kell 14", "by the 10th day of each month at 2 p.m.")
+}
+
+const scraps: List<Text> = [
+  "1", "500", "2027", " ", " ", ".", ",", "-", "(", ")", "€", "EUR", "May", "mai", "üks", "one",
+  "sada", "senti", "and", "@", "EE", ":", "kell", "punkt", "Buyer",
+]
+
+test "every digit that's typed is in exactly one mention" (picks: List<u8>, language: Language) {
+  text = picks.map(pick => scraps[pick % scraps.size]).join("")
+  mentions = mentions_in(text, language)
+  for at, byte in text.bytes {
+    covering = mentions.count(mention => mention.span.start <= at < mention.span.end)
+    expect covering == 1 or (covering == 0 and not byte.is_digit())
+  }
+}
