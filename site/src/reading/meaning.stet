@@ -31,3 +31,24 @@ pub fn Quantity.text(self) -> Text {
   number = @amount.text(least_decimals: if unit.is_currency() { 2 } else { 0 })
   "{sign}{number} {if number == "1" { unit.label.trim_suffix("s") } else { unit.label }}"
 }
+
+// A translation may put "it" for a term or a reference, but has to repeat each figure as often.
+pub table Topic | noun: Str      | is_counted: Bool {
+  amount        | "amount"       | true
+  date          | "date"         | true
+  time          | "time"         | true
+  code          | "number"       | true
+  term          | "defined term" | false
+  reference     | "reference"    | false
+}
+
+pub fn Meaning.topic(self) -> Topic {
+  match self {
+    :quantity(_) => :amount
+    :date(_) => :date
+    :time(_, _) => :time
+    :code(_) => :code
+    :term(_) => :term
+    :reference(_) => :reference
+  }
+}

@@ -38,6 +38,8 @@ fn read_at(tokens: [Token], at: Size, language: Language, glossary: Glossary) ->
       else glossary.read_term(rest)
   }
 
+  if glossary.read_term(rest) is some(term) { return term }
+
   // No figure goes unchecked. One that can't be read any other way is compared as it's spelled.
   as_spelled = Reading { meaning: :code(first.text), size: 1 }
   if is_citation(tokens, at) { return as_spelled }

@@ -31,12 +31,8 @@ pub fn read_quantity(tokens: [Token], language: Language) -> Reading? {
 
 // The figures are what's compared with the translation, and the words have to agree with them.
 fn both_statements(first: Stated, second: Stated, unit_after: Found<Unit>?) -> Reading {
-  (figures, words) = if first.is_spelled {
-    (second.quantity, first.quantity)
-  } else {
-    (first.quantity, second.quantity)
-  }
-
+  figures = if first.is_spelled { second.quantity } else { first.quantity }
+  words = if first.is_spelled { first.quantity } else { second.quantity }
   quantity = Quantity { ..figures, unit: figures.unit else unit_after?.value else words.unit }
   said = Quantity {
     ..quantity,

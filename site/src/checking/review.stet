@@ -1,0 +1,34 @@
+// A whole deed, numbered, read and checked.
+import ../deed/deed { Clause, Deed }
+import ../deed/language { Language, Pair }
+import ../deed/numbering { clause_numbers }
+import ../deed/references { anchors_of }
+import ../reading/glossary { Glossary }
+import ../reading/mentions { Mention, find_mentions }
+import ./warnings { Mentions, Warning, check_clause }
+
+pub data Checked { clause: Clause, number: Text?, mentions: Mentions, warnings: List<Warning> }
+
+pub fn review_deed(deed: Deed) -> List<Checked> {
+  (numbers, anchors) = (clause_numbers(deed), anchors_of(deed))
+  glossaries = Pair.of(language => Glossary(deed.terms, language))
+  var checked = List<Checked>()
+  for at, clause in deed.clauses {
+    mentions = Pair.of(
+      language => find_mentions(clause.text.side(language), language, glossaries.side(language))
+    )
+    checked.push(Checked {
+      clause,
+      number: numbers[at],
+      warnings: check_clause(clause, mentions, anchors),
+      mentions,
+    })
+  }
+
+  checked
+}
+
+// The position of the first warning that underlines this mention.
+pub fn Checked.warning_for(self, language: Language, mention: Mention) -> Size? {
+  @warnings.find_where(warning => warning.marked.side(language).has(mention))
+}

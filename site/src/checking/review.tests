@@ -1,0 +1,66 @@
+import ../deed/drafts { deed_of, term_of }
+
+// What each warning underlines, as "Estonian / English".
+fn underlined(deed: Deed) -> List<Text> {
+  review_deed(deed).flat_map(checked => checked.warnings.map(warning => {
+    sides = Pair.of(
+      language => warning.marked.side(language)
+        .map(mention => mention.span.of(checked.clause.text.side(language)))
+        .join("+")
+    )
+    "{sides.estonian} / {sides.english}"
+  }))
+}
+
+fn compared(estonian: Str, english: Str) -> List<Text> {
+  var deed = deed_of([(:clause, estonian, english)])
+  deed.terms = [
+    term_of("Ostja, Ostjale", "Buyer"),
+    term_of("Müüja", "Seller"),
+    term_of("1. Osamakse", "First Instalment"),
+  ]
+  underlined(deed)
+}
+
+test "the same things in another order and spelling agree" {
+  expect compared("1. mail 2027 Ostjale 1 500,50 eurot", "€1,500.5 to the Buyer on 01/05/2027")
+    == []
+  expect compared("1. Osamakse", "First Instalment") == []
+}
+
+test "the same spelling can be another amount" {
+  expect compared("1,500 eurot ja 7%", "1,500 euros and 7%") == ["1,500 eurot / 1,500 euros"]
+  expect compared("500 eurot", "500 dollars") == ["500 eurot / 500 dollars"]
+}
+
+test "what's on one side only is underlined there" {
+  expect compared("Müüja", "Buyer, by 1 May") == [" / 1 May", "Müüja / Buyer"]
+}
+
+test "a figure has to be repeated as often, but a term doesn't" {
+  expect compared("5, 5 ja 7", "5, 7 and 7") == ["5+5 / 7+7"]
+  expect compared("Ostja, Ostjale", "The Buyer, to him") == []
+}
+
+test "a hole is one warning, and the next clause is still compared with its own translation" {
+  expect underlined(deed_of([
+    (:clause, "5 ja 6", "\u{a0} "),
+    (:clause, "7", "7"),
+    (:clause, "", ""),
+  ])) == ["5+6 / ", " / "]
+}
+
+test "a mistake that both sides share is still found" {
+  expect compared("31.04.2027", "31 April 2027") == ["31.04.2027 / 31 April 2027"]
+}
+
+test "a reference needs exactly one numbered clause with its label" {
+  var deed = deed_of([(:clause, "@Hind", "@hind"), (:clause, "a", "a"), (:clause, "b", "b")])
+  expect underlined(deed) == ["@Hind / @hind"]
+  deed.set_label(2, "hind")
+  expect underlined(deed) == []
+  deed.set_label(3, "hind")
+  expect underlined(deed) == ["@Hind / @hind"]
+  deed.set_kind(2, :unnumbered)
+  expect underlined(deed) == []
+}

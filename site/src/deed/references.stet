@@ -1,0 +1,35 @@
+// Resolves "@price" to the number of the clause that has that label. Neither language has a say in
+// it, so a reference shows the same number in both columns.
+import ./deed { Deed }
+import ./numbering { clause_numbers }
+
+// A clause that can be cited.
+pub data Anchor { label: Text, number: Text }
+
+pub type Target = found(number: Text) | missing | ambiguous
+
+pub fn anchors_of(deed: Deed) -> List<Anchor> {
+  numbers = clause_numbers(deed)
+  var anchors = List<Anchor>()
+  for at, clause in deed.clauses {
+    if numbers[at] is some(number) and not clause.label.is_empty() {
+      anchors.push(Anchor { label: clause.label, number })
+    }
+  }
+
+  anchors
+}
+
+pub fn resolve(label: Str, anchors: [Anchor]) -> Target {
+  // It never guesses between two clauses, and never gives another clause's number.
+  claim (result is :found(_)) == (anchors.count(anchor => anchor.label == label) == 1)
+  claim if result is :found(number) {
+    any anchor in anchors { anchor.label == label and anchor.number == number }
+  }
+
+  match anchors.filter(anchor => anchor.label == label) {
+    [] => :missing
+    [only] => :found(only.number)
+    else => :ambiguous
+  }
+}
