@@ -9,3 +9,10 @@ pub const case_endings: List<Text> = [
 pub fn is_case_of(word: Str, genitive: Str) -> Bool {
   word.strip_prefix(genitive) is some(ending) and (ending.is_empty() or case_endings.has(ending))
 }
+
+// The genitive and the cases that are built on it. The partitive is irregular, so it isn't here.
+pub fn regular_forms(genitive: Str) -> List<Text> {
+  var forms = case_endings.map(ending => "{genitive}{ending}")
+  forms.insert(0, genitive)
+  forms
+}
