@@ -32,3 +32,8 @@ pub fn review_deed(deed: Deed) -> List<Checked> {
 pub fn Checked.warning_for(self, language: Language, mention: Mention) -> Size? {
   @warnings.find_where(warning => warning.marked.side(language).has(mention))
 }
+
+// What to call a clause on the screen, such as "Clause 2.1" or "Title".
+pub fn Checked.name(self) -> Text {
+  if @number is some(number) { "Clause {number}" } else { @clause.kind.label }
+}

@@ -113,6 +113,24 @@
     margin: 0 auto 1.25rem;
     box-shadow: 0 1px 2px #0002, 0 6px 20px #0002;
   }
+
+  .pair {
+    cursor: pointer;
+    scroll-margin: 4rem;
+  }
+
+  .pair:hover,
+  .pair.current {
+    background: #f2f6fc;
+    box-shadow: 0 0 0 0.45em #f2f6fc;
+  }
+
+  .pair.current::before {
+    content: "";
+    position: absolute;
+    inset: -0.45em auto -0.45em -0.7em;
+    border-left: 0.25em solid #1d4f91;
+  }
 }
 
 @media print {

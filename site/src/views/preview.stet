@@ -1,5 +1,6 @@
 // The deed as it will be printed, on sheets of A4.
 import ../checking/marked { Piece }
+import ../cursor
 import ../deed/language { Language }
 import ../draft
 import ../layout/pages { Slice }
@@ -42,10 +43,21 @@ view Sheet(page: Int, slices: [Slice]) {
 
 // Both columns are drawn from one slice, inside one box, which is what keeps them level.
 view RowSlice(row: Row, slice: Slice) {
-  <div class="pair" data-kind={row.kind.name} style.top="{slice.top}lh">
+  <div
+    class="pair"
+    id={if slice.from == 0 { cursor.pair_id(row.id) } else { none }}
+    class.current={cursor.clause_id == row.id}
+    data-kind={row.kind.name}
+    style.top="{slice.top}lh"
+  >
     for language in Language.all {
       lines = row.lines.side(language)
-      <div class="column" lang={language.tag} style.padding-left="{F64(row.indent) / 1000.0}em">
+      <div
+        class="column"
+        on.click={cursor.go_to_passage(row.id, language)}
+        lang={language.tag}
+        style.padding-left="{F64(row.indent) / 1000.0}em"
+      >
         if slice.from == 0 and row.number is some(number) {
           <span class="clause-number">"{number}."</span>
         }
