@@ -1,5 +1,10 @@
 import icons { Icon }
 import extra/panes { Pane, Panes }
+import widgets/shortcuts { Command }
+import widgets/toasts
+import widgets/tooltips
+import ./draft
+import ./views/toolbar { Toolbar }
 import ./views/editor { Editor }
 import ./views/preview { Preview }
 
@@ -8,10 +13,30 @@ const layout = [
   Pane { label: "Preview", least: 320 },
 ]
 
+type Shortcut = undo | redo
+
+const commands = [
+  Command { id: Shortcut.undo, label: "Undo", keys: "mod+z" },
+  Command { id: Shortcut.redo, label: "Redo", keys: "mod+shift+z" },
+  Command { id: Shortcut.redo, label: "Redo", keys: "mod+y" },
+]
+
 view Page() {
-  <div class="app">
+  var listener = shortcuts.Listener()
+
+  // The fields hold the deed, so its history takes the place of theirs.
+  fn press(key: KeyEvent) {
+    shortcut = @listener.press(KeyEvent { ..key, in_text_field: false }, commands) else return
+    match shortcut {
+      :undo => draft.undo()
+      :redo => draft.redo()
+    }
+  }
+
+  <div class="app" on.keydown={press(event)}>
     <header class="bar">
       <h1><Icon name={icons.columns_2}/>"Two Language Deed Editor"</h1>
+      <Toolbar/>
     </header>
     <main>
       <Panes panes={layout}>
@@ -20,5 +45,7 @@ view Page() {
         }
       </Panes>
     </main>
+    <toasts.ToastList/>
+    <tooltips.Tooltips/>
   </div>
 }

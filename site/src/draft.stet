@@ -1,14 +1,26 @@
 // The deed that's being worked on, and all that follows from it.
 import storage
+import extra/undo { History }
 import ./checking/review { review_deed }
-import ./deed/deed { Deed, Kind }
+import ./deed/deed { Clause, Deed, Kind }
 import ./deed/language { Language, Pair }
-import ./deed/references { anchors_of }
+import ./deed/references { anchors_of, label_from }
 import ./deed/sample { sample_deed }
 import ./layout/pages { paginate }
 import ./layout/rows { blocks_of, indent_for, set_row }
 
-live saved = storage.slot("deed", sample_deed(), area: :unsent)
+// Keys that are typed in one field with no longer a pause than this are undone together.
+const typing_pause = 2s
+
+type Field = passage(id: Int, language: Language) | label(id: Int)
+
+// Once another tab has changed the deed, an undo here would erase its work.
+live saved = storage.slot("deed", sample_deed(), area: :unsent, on.outside_change: forget_history())
+var history = History<Deed>.new(max_steps: 200)
+var last_typed: (Field, Moment)? = none
+
+pub live can_undo = @history.can_undo()
+pub live can_redo = @history.can_redo()
 
 pub live deed = @saved.value
 pub live checked = review_deed(@deed)
@@ -17,11 +29,57 @@ live indent = indent_for(@checked.map(clause => clause.number))
 pub live rows = @checked.map(clause => set_row(clause, @anchors, @indent))
 pub live sheets = paginate(blocks_of(@rows))
 
+fn forget_history() {
+  @history.clear()
+  @last_typed = none
+}
+
+// Every edit goes through here, to be saved and to become a step that can be undone.
+fn change(make_change: pure fn(edit Deed), typed_in: Field? = none) {
+  before = copy @deed
+  @saved.change(it => make_change(edit it))
+  if @deed == before { return }
+
+  now = Clock.now()
+  goes_on = @last_typed is some((field, at)) and typed_in == field and now - at <= typing_pause
+  if not goes_on { @history.record(before) }
+  @last_typed = typed_in.map(field => (field, now))
+}
+
+pub fn undo() {
+  var earlier = copy @deed
+  if @history.undo(edit earlier) { @saved.set(earlier) }
+  @last_typed = none
+}
+
+pub fn redo() {
+  var later = copy @deed
+  if @history.redo(edit later) { @saved.set(later) }
+  @last_typed = none
+}
+
 pub fn type_text(id: Int, language: Language, text: Str) {
-  @saved.change(it => it.set_text(id, language, text))
+  change(it => it.set_text(id, language, text), typed_in: :passage(id, language))
+}
+
+pub fn type_label(id: Int, text: Str) {
+  change(it => it.set_label(id, label_from(text)), typed_in: :label(id))
 }
 
 // Returns the new clause's id.
 pub fn add_clause(at: Size, kind: Kind) -> Int {
-  @saved.change(it => it.insert(min(at, it.clauses.size), kind, Pair { estonian: "", english: "" }))
+  change(it => it.insert(min(at, it.clauses.size), kind, Pair { estonian: "", english: "" }))
+  @deed.clauses[min(at, @deed.clauses.size - 1)].id
+}
+
+pub fn set_kind(id: Int, kind: Kind) { change(it => it.set_kind(id, kind)) }
+
+pub fn move_clause(id: Int, to: Size) { change(it => it.move(id, to)) }
+
+pub fn remove_clause(id: Int) { change(it => it.remove(id)) }
+
+// Puts back a clause that was deleted, unless Undo has done that already.
+pub fn restore_clause(at: Size, clause: Clause) {
+  if @deed.clauses.has(clause) { return }
+  change(it => it.insert(min(at, it.clauses.size), clause.kind, clause.text, label: clause.label))
 }

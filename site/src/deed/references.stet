@@ -1,5 +1,7 @@
 // Resolves "@price" to the number of the clause that has that label. Neither language has a say in
 // it, so a reference shows the same number in both columns.
+import unicode
+import ../reading/tokens { is_label_char }
 import ./deed { Deed }
 import ./numbering { clause_numbers }
 
@@ -32,4 +34,14 @@ pub fn resolve(label: Str, anchors: [Anchor]) -> Target {
     [only] => :found(only.number)
     else => :ambiguous
   }
+}
+
+// Keeps just what a reference can spell.
+pub fn label_from(typed: Str) -> Text {
+  var label = ""
+  for char in unicode.lower(unicode.nfc(typed)).replace(" ", "_").chars {
+    if is_label_char(char) { label.push_char(char) }
+  }
+
+  label
 }

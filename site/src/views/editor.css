@@ -32,3 +32,40 @@
   gap: 0.25rem;
   padding: 0.125rem 0.25rem 0.125rem 0.625rem;
 }
+
+/* A clause's controls stay quiet, so that its words stand out. */
+select,
+input {
+  width: auto;
+  height: 1.75rem;
+  min-height: 0;
+  padding-block: 0;
+  padding-left: 0.25rem;
+  border-color: transparent;
+  background-color: transparent;
+  box-shadow: none;
+  color: var(--muted-foreground);
+  font-size: 0.75rem;
+  field-sizing: content;
+}
+
+select {
+  margin-right: auto;
+}
+
+input {
+  min-width: 2.5rem;
+  max-width: 6rem;
+  padding-inline: 0;
+}
+
+.label {
+  display: flex;
+  align-items: center;
+  color: var(--muted-foreground);
+  font-size: 0.75rem;
+}
+
+.clause > header button {
+  color: var(--muted-foreground);
+}

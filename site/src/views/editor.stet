@@ -1,5 +1,7 @@
 // The clauses, each followed by its translation.
 import icons { Icon }
+import extra/sortable { Sortable }
+import widgets/toasts
 import ../checking/review { Checked }
 import ../cursor
 import ../deed/deed { Clause, Kind }
@@ -23,12 +25,32 @@ fn add_clause_after(id: Int) {
   add_clause_at(at + 1)
 }
 
+action delete_clause(id: Int, name: Text) {
+  overlap if running
+
+  at = draft.deed.position(id) else return
+  clause = copy draft.deed.clauses[at]
+  draft.remove_clause(id)
+  if await toasts.show_with_button("{name} was deleted.", "Put it back") {
+    draft.restore_clause(at, clause)
+  }
+}
+
 pub view Editor() {
   <div class="editor">
     <p class="muted hint">
       "Type a clause, then its translation. " <kbd>"Enter"</kbd> " moves on."
     </p>
-    for checked in draft.checked key checked.clause.id { <ClauseCard checked={checked}/> }
+    <Sortable
+      items={draft.checked}
+      id={checked => checked.clause.id}
+      name={checked => checked.name()}
+      label="Clauses"
+      by_handle_only={true}
+      on.move={draft.move_clause(value.id, value.to.index)}
+    >
+      view row(checked) { <ClauseCard checked={checked}/> }
+    </Sortable>
     <button on.click={add_clause_at(draft.deed.clauses.size)}>
       <Icon name={icons.plus}/>"Add a clause"
     </button>
@@ -37,6 +59,7 @@ pub view Editor() {
 
 view ClauseCard(checked: Checked) {
   live id = checked.clause.id
+  live name = checked.name()
 
   // Holding Enter down shouldn't fill the deed with empty clauses.
   fn finish() {
@@ -53,6 +76,40 @@ view ClauseCard(checked: Checked) {
   >
     <header>
       if checked.number is some(number) { <strong>{number}</strong> }
+      <select
+        aria-label="Kind of {@name}"
+        value={checked.clause.kind}
+        on.change={draft.set_kind(@id, value)}
+      >
+        for kind in Kind.all { <option value={kind.name}>{kind.label}</option> }
+      </select>
+      if checked.number is not none {
+        <span class="label" data-tip="Type @ and this label to cite the clause">
+          "@"
+          <input
+            aria-label="Label of {@name}"
+            placeholder="label"
+            value={checked.clause.label}
+            on.input={draft.type_label(@id, value)}
+          />
+        </span>
+      }
+      <button
+        class="ghost icon small"
+        aria-label="Add after {@name}"
+        data-tip="Add a clause below"
+        on.click={add_clause_after(@id)}
+      >
+        <Icon name={icons.plus}/>
+      </button>
+      <button
+        class="ghost icon small"
+        aria-label="Delete {@name}"
+        data-tip="Delete in both languages"
+        on.click={delete_clause(@id, @name)}
+      >
+        <Icon name={icons.trash_2}/>
+      </button>
     </header>
     <Passage
       checked={checked}

@@ -1,4 +1,4 @@
-import test_tabs { css, open_tab }
+import test_tabs { css, open_tab, wait }
 
 with test_tabs
 
@@ -34,4 +34,60 @@ test "a click on a hole goes to the field that fills it" {
   tab = open_tab("/")
   tab.click(css(".hole"))
   expect tab.is_focused("Clause 2.2 in English")
+}
+
+test "a change of kind renumbers both columns, and their references" {
+  tab = open_tab("/")
+  tab.type("Kind of Unnumbered", "Heading")
+  expect tab.texts(css("#pair-6 .clause-number")) == ["3.1.", "3.1."]
+  expect tab.texts(css("#pair-6 [data-topic=reference]")) == ["2.1", "2.1"]
+}
+
+test "a clause is moved together with its translation" {
+  tab = open_tab("/")
+  tab.press_in("Move Clause 3.1", "space")
+  tab.press("down")
+  tab.press("space")
+  expect tab.value("Clause 3.2 in Estonian").starts_with("Müüja annab")
+  expect tab.value("Clause 3.2 in English").starts_with("The Seller shall deliver")
+  expect tab.texts(css("#pair-12 [data-topic=reference]")) == ["3.2", "3.2"]
+}
+
+test "deleting a cited clause breaks its references, until it's put back" {
+  tab = open_tab("/")
+  tab.click("Delete Clause 1.1")
+  expect tab.texts(css("#pair-6 .warned")) == ["[?ese]", "[?ese]"]
+  if each(true, false) { tab.click("Undo") }
+  tab.type("Title in English", "SALE")
+  tab.click("Put it back")
+  expect tab.texts(css("#pair-6 [data-topic=reference]")) == ["1.1", "1.1"]
+  expect tab.value("Title in English") == "SALE"
+}
+
+test "a label keeps only what a reference can spell" {
+  tab = open_tab("/")
+  tab.type("Label of Clause 4.1", "@Müüja kinnitus!")
+  expect tab.value("Label of Clause 4.1") == "müüja_kinnitus"
+}
+
+test "Undo takes back a burst of typing at a time" {
+  tab = open_tab("/")
+  expect tab.is_disabled("Undo")
+  for text in ["O", "Ob"] { tab.type("Clause 1 in English", text) }
+  wait(3s)
+  for text in ["Obj", "Object"] { tab.type("Clause 1 in English", text) }
+  tab.press("ctrl+z")
+  expect tab.value("Clause 1 in English") == "Ob"
+  tab.click("Undo")
+  expect tab.value("Clause 1 in English") == "Object of the sale" and tab.is_disabled("Undo")
+  tab.click("Redo")
+  expect tab.value("Clause 1 in English") == "Ob"
+}
+
+test "two tabs keep each other's typing, and neither can undo the other's" {
+  (first, second) = (open_tab("/"), open_tab("/"))
+  first.type("Title in Estonian", "LEPING")
+  second.type("Title in English", "CONTRACT")
+  expect first.texts(css("#pair-1 .line")) == ["LEPING", "CONTRACT"]
+  expect first.is_disabled("Undo")
 }
