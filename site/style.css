@@ -40,4 +40,8 @@ mark {
     background: var(--slip-wash);
     text-decoration: underline wavy 1px var(--slip);
   }
+
+  mark.spotlit {
+    background: var(--spotlight);
+  }
 }

@@ -5,12 +5,14 @@ import widgets/toasts
 import widgets/tooltips
 import ./draft
 import ./views/toolbar { Toolbar }
+import ./views/warning_list { WarningList }
 import ./views/editor { Editor }
 import ./views/preview { Preview }
 
 const layout = [
-  Pane { label: "Editor", size: 480, least: 340 },
-  Pane { label: "Preview", least: 320 },
+  Pane { label: "Editor", size: 460, least: 340 },
+  Pane { label: "Preview", least: 360 },
+  Pane { label: "Warnings", size: 290, least: 240, collapses: true },
 ]
 
 type Shortcut = undo | redo
@@ -41,7 +43,11 @@ view Page() {
     <main>
       <Panes panes={layout}>
         view pane(index) {
-          if index == 0 { <div class="panel"><Editor/></div> } else { <Preview/> }
+          match index {
+            0 => <div class="panel"><Editor/></div>
+            1 => <Preview/>
+            else => <div class="panel"><WarningList/></div>
+          }
         }
       </Panes>
     </main>

@@ -23,7 +23,9 @@ pub live can_undo = @history.can_undo()
 pub live can_redo = @history.can_redo()
 
 pub live deed = @saved.value
+pub live terms = @deed.terms
 pub live checked = review_deed(@deed)
+pub live warning_count = @checked.sum(clause => clause.warnings.size)
 pub live anchors = anchors_of(@deed)
 live indent = indent_for(@checked.map(clause => clause.number))
 pub live rows = @checked.map(clause => set_row(clause, @anchors, @indent))

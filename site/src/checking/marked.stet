@@ -4,9 +4,10 @@ import ../deed/references { Anchor, resolve }
 import ../reading/mentions { Mention }
 import ../reading/tokens { Span }
 import ./review { Checked }
+import ./warnings { Problem }
 
-// `span` is in the text that's shown, and `warning` is a position in the clause's warnings.
-pub data Mark { span: Span, mention: Mention, warning: Size? }
+// `span` is in the text that's shown, and the mention's own is in the text that was typed.
+pub data Mark { span: Span, mention: Mention, problem: Problem? }
 
 pub data Piece { text: Text, mark: Mark? = none }
 
@@ -16,7 +17,7 @@ pub fn as_typed(checked: Checked, language: Language) -> Marked {
   marks = checked.mentions.side(language).map(mention => Mark {
     span: mention.span,
     mention,
-    warning: checked.warning_for(language, mention),
+    problem: checked.problem_with(language, mention),
   })
 
   Marked { text: checked.clause.text.side(language), marks }

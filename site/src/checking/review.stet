@@ -5,7 +5,7 @@ import ../deed/numbering { clause_numbers }
 import ../deed/references { anchors_of }
 import ../reading/glossary { Glossary }
 import ../reading/mentions { Mention, find_mentions }
-import ./warnings { Mentions, Warning, check_clause }
+import ./warnings { Mentions, Problem, Warning, check_clause }
 
 pub data Checked { clause: Clause, number: Text?, mentions: Mentions, warnings: List<Warning> }
 
@@ -28,9 +28,9 @@ pub fn review_deed(deed: Deed) -> List<Checked> {
   checked
 }
 
-// The position of the first warning that underlines this mention.
-pub fn Checked.warning_for(self, language: Language, mention: Mention) -> Size? {
-  @warnings.find_where(warning => warning.marked.side(language).has(mention))
+// The problem of the first warning that underlines this mention.
+pub fn Checked.problem_with(self, language: Language, mention: Mention) -> Problem? {
+  @warnings.first_where(warning => warning.marked.side(language).has(mention))?.problem
 }
 
 // What to call a clause on the screen, such as "Clause 2.1" or "Title".

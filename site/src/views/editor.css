@@ -4,7 +4,23 @@
   gap: 0.625rem;
 }
 
+/* Each clause is a card already, so the sortable list's rows needn't be. */
+.editor :global(ul[aria-label="Clauses"] > li) {
+  align-items: start;
+  gap: 0;
+  margin-left: -0.625rem;
+  padding: 0;
+  border: 0;
+  background: none;
+}
+
+.hint {
+  margin: 0;
+  font-size: 0.8125rem;
+}
+
 .clause {
+  scroll-margin: 1.5rem;
   flex: 1;
   min-width: 0;
   border: 1px solid var(--border);
@@ -57,6 +73,15 @@ input {
   min-width: 2.5rem;
   max-width: 6rem;
   padding-inline: 0;
+}
+
+input::placeholder {
+  font-style: italic;
+}
+
+input:not(:placeholder-shown) {
+  color: var(--primary-text);
+  font-weight: 600;
 }
 
 .label {

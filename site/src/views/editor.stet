@@ -70,6 +70,7 @@ view ClauseCard(checked: Checked) {
 
   <div
     class="clause"
+    id="clause-{@id}"
     class.current={cursor.clause_id == @id}
     data-kind={checked.clause.kind.name}
     on.focusin={cursor.enter_clause(@id)}

@@ -4,6 +4,7 @@ import ../checking/review { Checked }
 import ../cursor
 import ../deed/language { Language }
 import ../draft
+import ./marked_text { MarkedText }
 
 table prompt(language: Language) -> Str {
   :estonian => "Estonian text"
@@ -27,18 +28,7 @@ pub view Passage(checked: Checked, language: Language, on.finish) {
     <div class="layers" lang={language.tag}>
       // A textarea can't underline its words, so an unseen copy of them behind it does.
       <div class="underlines" aria-hidden="true">
-        for at, piece in @pieces key at {
-          if piece.mark is some(mark) {
-            <mark
-              data-topic={mark.mention.meaning.topic().name}
-              class.warned={mark.warning is not none}
-            >
-              {piece.text}
-            </mark>
-          } else {
-            {piece.text}
-          }
-        }
+        <MarkedText clause_id={@id} pieces={@pieces}/>
       </div>
       <textarea
         id={cursor.field_id(@id, language)}

@@ -1,10 +1,10 @@
 // The deed as it will be printed, on sheets of A4.
-import ../checking/marked { Piece }
 import ../cursor
 import ../deed/language { Language }
 import ../draft
 import ../layout/pages { Slice }
 import ../layout/rows { Line, Row }
+import ./marked_text { MarkedText }
 
 table column_title(language: Language) -> Str {
   :estonian => "Eesti keel"
@@ -62,30 +62,20 @@ view RowSlice(row: Row, slice: Slice) {
           <span class="clause-number">"{number}."</span>
         }
         for at in slice.from..min(slice.to, lines.size) {
-          <TextLine line={lines[at]} language={language}/>
+          <TextLine clause_id={row.id} line={lines[at]} language={language}/>
         }
       </div>
     }
   </div>
 }
 
-view TextLine(line: Line, language: Language) {
+view TextLine(clause_id: Int, line: Line, language: Language) {
   match line {
     :text(pieces) => <div class="line">
-      for at, piece in pieces key at { <MarkedPiece piece={piece}/> }
+      <MarkedText clause_id={clause_id} pieces={pieces}/>
     </div>
     :hole => <div class="line hole">{hole_notice(language)}</div>
     :blank => <div class="line"></div>
     :signing_rule => <div class="line signing-rule"></div>
-  }
-}
-
-view MarkedPiece(piece: Piece) {
-  if piece.mark is some(mark) {
-    <mark data-topic={mark.mention.meaning.topic().name} class.warned={mark.warning is not none}>
-      {piece.text}
-    </mark>
-  } else {
-    {piece.text}
   }
 }

@@ -1,0 +1,117 @@
+// Puts warnings into words.
+import ../deed/deed { Term }
+import ../deed/language { Language }
+import ../deed/references { Anchor, resolve }
+import ../reading/dates { describe_date }
+import ../reading/meaning { Meaning }
+import ./review { Checked }
+import ./warnings { Warning, times_mentioned }
+
+// A meaning is described in the same way whichever language it was read from.
+pub fn describe(meaning: Meaning, terms: [Term], anchors: [Anchor]) -> Text {
+  match meaning {
+    :quantity(quantity) => quantity.text()
+    :date(date) => describe_date(date)
+    :time(hour, minute) => "{hour}:{minute.zero_pad(2)}"
+    :code(code) => code
+    :term(at) => terms.get(at).map(term => "{term.estonian.name} / {term.english.name}") else ""
+    :reference(label) => if resolve(label, anchors) is :found(number) {
+      "clause {number}"
+    } else {
+      "@{label}"
+    }
+  }
+}
+
+pub fn headline(checked: Checked, warning: Warning, anchors: [Anchor]) -> Text {
+  match warning.problem {
+    :hole => match Language.all.filter(language => checked.clause.lacks(language)) {
+      [language] => "The {language.label} is missing"
+      else => "Nothing is typed yet"
+    }
+    :disagreement(topic) => match Language.all.filter(
+      language => not warning.marked.side(language).is_empty()
+    ) {
+      [language] => {
+        count = if meanings_marked(warning, language).size > 1 {
+          "extra {topic.noun}s"
+        } else {
+          "an extra {topic.noun}"
+        }
+
+        "The {language.label} has {count}"
+      }
+      else => "The {topic.noun}s differ"
+    }
+    :flaw(:words_differ(_)) => "The words don't match the figure"
+    :flaw(:unreadable_words) => "The words don't spell a number"
+    :flaw(:impossible_date) => "There's no such date"
+    :broken_reference(label) if resolve(label, anchors) == :ambiguous =>
+      "Several clauses are labelled @{label}"
+    :broken_reference(label) => "No clause is labelled @{label}"
+  }
+}
+
+pub fn meanings_marked(warning: Warning, language: Language) -> List<Meaning> {
+  var meanings = List<Meaning>()
+  for mention in warning.marked.side(language) {
+    if not meanings.has(mention.meaning) { meanings.push(mention.meaning) }
+  }
+
+  meanings
+}
+
+// How one side of a warning was read, or "" if it underlines nothing there.
+pub fn readings(
+  checked: Checked,
+  warning: Warning,
+  language: Language,
+  terms: [Term],
+  anchors: [Anchor],
+) -> Text {
+  meanings = meanings_marked(warning, language)
+  if meanings.is_empty() or warning.problem is :hole | :broken_reference(_) { return "" }
+  listed = meanings
+    .map(meaning => "{describe(meaning, terms, anchors)}{tally(checked, language, meaning)}")
+    .join("; ")
+  if warning.problem is :flaw(:words_differ(said)) {
+    "Read as {listed}, but spelled as {said.text()}"
+  } else {
+    "Read as {listed}"
+  }
+}
+
+// Says how often, for what the other side has too, but fewer times.
+fn tally(checked: Checked, language: Language, meaning: Meaning) -> Text {
+  here = times_mentioned(checked.mentions.side(language), meaning)
+  there = times_mentioned(checked.mentions.side(language.other()), meaning)
+  if 0 < there < here { " ({here} times here, {there} in {language.other().label})" } else { "" }
+}
+
+pub data Excerpt { before: Text, marked: Text, after: Text }
+
+const words_around = 3
+
+// The first thing that a warning underlines, among its neighbours, or else how the passage begins.
+pub fn excerpt(checked: Checked, warning: Warning, language: Language) -> Excerpt {
+  text = checked.clause.text.side(language)
+  if warning.problem != :hole and warning.marked.side(language).first() is some(mention) {
+    return Excerpt {
+      before: last_words(text[..mention.span.start], words_around),
+      marked: mention.span.of(text),
+      after: first_words(text[mention.span.end..], words_around),
+    }
+  }
+
+  Excerpt { before: "", marked: "", after: first_words(text, 2 * words_around) }
+}
+
+pub fn first_words(text: Str, count: Size) -> Text {
+  words = text.split(' ').list()
+  if words.size <= count { text } else { "{words[..count].join(" ")}…" }
+}
+
+fn last_words(text: Str, count: Size) -> Text {
+  words = text.split(' ').list()
+  if words.size <= count { text } else { "…{words[words.size - count..].join(" ")}" }
+}

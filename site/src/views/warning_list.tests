@@ -1,0 +1,54 @@
+import test_tabs { BrowserTab, css, open_tab }
+
+with test_tabs
+
+test "the sample's four slips are listed, with how each side was read" {
+  tab = open_tab("/")
+  expect tab.texts(css(".warnings :is(h2, h3, small)")) == [
+    "4 warnings",
+    "Clause 2.1.1", "The amounts differ", "Read as 18 500 EUR", "Read as 15 800 EUR",
+    "Clause 2.1.2", "The dates differ", "Read as 1 March 2027", "Read as 3 January 2027",
+    "Clause 2.2", "The English is missing",
+    "Clause 3.2", "The English has an extra defined term", "Read as Korter / Property",
+  ]
+}
+
+test "a warning leads to either passage, and picks out both" {
+  tab = open_tab("/")
+  language = each(Language.estonian, Language.english)
+  tab.click(css(".warning-card:first-of-type [data-language={language.tag}]"))
+  expect tab.is_focused("Clause 2.1.1 in {language.label}")
+  expect tab.texts(css(".preview .spotlit")) == ["18 500 eurot", "€15,800"]
+}
+
+test "an underline leads to its warning" {
+  tab = open_tab("/")
+  tab.click(css(".preview mark", text: "03/01/2027"))
+  expect tab.texts(css("#spotlit-warning q"))
+    == ["…Müüjale hiljemalt 1. märtsiks 2027.", "…later than 03/01/2027."]
+}
+
+// The headline and the readings of the first warning, once the title has this text.
+fn first_warning(tab: BrowserTab, estonian: Str, english: Str) -> Text {
+  tab.type("Title in Estonian", estonian)
+  tab.type("Title in English", english)
+  tab.texts(css(".warning-card:first-of-type :is(h3, button small)")).join(". ")
+}
+
+test "each kind of warning says what's wrong" {
+  tab = open_tab("/")
+  expect first_warning(tab, "1,500 €", "€1,500")
+    == "The amounts differ. Read as 1.50 EUR. Read as 1 500 EUR"
+  expect first_warning(tab, "5, 5 ja 6", "5")
+    == "The Estonian has extra amounts. Read as 5 (2 times here, 1 in English); 6"
+  expect first_warning(tab, "13 (kolmkümmend)", "13")
+    == "The words don't match the figure. Read as 13, but spelled as 30"
+  expect first_warning(tab, "31. juuni", "31 June")
+    == "There's no such date. Read as 31 June. Read as 31 June"
+  expect first_warning(tab, "@hind", "@ese")
+    == "The references differ. Read as clause 2.1. Read as clause 1.1"
+  expect first_warning(tab, "@muu", "@muu") == "No clause is labelled @muu"
+  expect first_warning(tab, "", "") == "Nothing is typed yet"
+  tab.type("Label of Clause 4.1", "hind")
+  expect first_warning(tab, "@hind", "@hind") == "Several clauses are labelled @hind"
+}
