@@ -85,3 +85,11 @@ pub fn restore_clause(at: Size, clause: Clause) {
   if @deed.clauses.has(clause) { return }
   change(it => it.insert(min(at, it.clauses.size), clause.kind, clause.text, label: clause.label))
 }
+
+// Labels the clause that's cited, and types the text that cites it, as one step.
+pub fn cite(cited_id: Int, label: Str, id: Int, language: Language, text: Str) {
+  change(it => {
+    it.set_label(cited_id, label)
+    it.set_text(id, language, text)
+  })
+}

@@ -39,7 +39,11 @@ action delete_clause(id: Int, name: Text) {
 pub view Editor() {
   <div class="editor">
     <p class="muted hint">
-      "Type a clause, then its translation. " <kbd>"Enter"</kbd> " moves on."
+      "Type a clause, then its translation. "
+      <kbd>"Enter"</kbd>
+      " moves on, and "
+      <kbd>"@"</kbd>
+      " cites a clause."
     </p>
     <Sortable
       items={draft.checked}

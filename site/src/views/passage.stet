@@ -1,4 +1,7 @@
 // The field for one language of one clause.
+import widgets/combobox
+import ../checking/explanations { first_words }
+import ../deed/citing { Citable, citable, label_for }
 import ../checking/marked { as_typed }
 import ../checking/review { Checked }
 import ../cursor
@@ -15,8 +18,28 @@ pub view Passage(checked: Checked, language: Language, on.finish) {
   live id = checked.clause.id
   live text: Text = checked.clause.text.side(language)
   live pieces = as_typed(checked, language).all_pieces()
+  var caret: Size? = none
+  live citing = if @caret is some(at) { combobox.word_at(@text, at, "@") } else { none }
+  live offered = if @citing is some(typed) {
+    citable(draft.deed, typed.word, language, @id)
+  } else {
+    []
+  }
+
+  live list = combobox.choices(@offered, mode: :in_text, on.pick: cite(value))
+
+  fn cite(choice: Citable) {
+    typed = copy (@citing else return)
+    at = draft.deed.position(choice.id) else return
+    label = label_for(draft.deed, draft.deed.clauses[at])
+    start = "{typed.before}@{label}"
+    draft.cite(choice.id, label, @id, language, "{start}{typed.after}")
+    Window.place_caret(cursor.field_id(@id, language), start)
+    @caret = none
+  }
 
   fn press(key: KeyEvent) {
+    if @list.press(key) { return }
     if key.key == "Enter" and not key.shift {
       key.prevent_default()
       on.finish()
@@ -36,9 +59,22 @@ pub view Passage(checked: Checked, language: Language, on.finish) {
         placeholder={prompt(language)}
         spellcheck="false"
         value={@text}
-        on.input={draft.type_text(@id, language, value)}
+        aria-autocomplete="list"
+        aria-controls={@list.id}
+        aria-activedescendant={@list.active_id}
+        on.input={
+          draft.type_text(@id, language, value)
+          @caret = event.selection?.1
+          @list.start_over()
+        }
+        on.blur={@caret = none}
         on.keydown={press(event)}
       ></textarea>
+      <combobox.Listbox list={@list} popup_label="Clauses to cite">
+        view row(choice) {
+          <strong>"{choice.number} "</strong> {first_words(choice.text, 6)}
+        }
+      </combobox.Listbox>
     </div>
   </div>
 }

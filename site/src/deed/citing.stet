@@ -1,0 +1,61 @@
+// Choosing a clause to cite, and a label to cite it by.
+import unicode
+import ./deed { Clause, Deed }
+import ./language { Language }
+import ./numbering { clause_numbers }
+import ./references { label_from }
+
+pub data Citable { id: Int, number: Text, label: Text, text: Text }
+
+// The numbered clauses that what was typed after an "@" could mean, with the likeliest first.
+pub fn citable(deed: Deed, typed: Str, language: Language, from_id: Int) -> List<Citable> {
+  wanted = unicode.lower(typed)
+  var found = List<Citable>()
+  for at, numbered in clause_numbers(deed) {
+    clause = deed.clauses[at]
+    number = numbered else continue
+    text = clause.text.side(if clause.lacks(language) { language.other() } else { language })
+    fits = number.starts_with(wanted)
+      or clause.label.starts_with(wanted)
+      or (clause.id != from_id and " {unicode.lower(text)}".contains(" {wanted}"))
+    if fits {
+      found.push(Citable { id: clause.id, number, label: clause.label, text })
+    }
+  }
+
+  if not wanted.is_empty() {
+    found.sort_by(
+      it => (
+        it.label != wanted,
+        not it.number.starts_with(wanted),
+        not it.label.starts_with(wanted),
+      )
+    )
+  }
+
+  found
+}
+
+// The clause's own label, or else a new one from its first word.
+pub fn label_for(deed: Deed, clause: Clause) -> Text {
+  if not clause.label.is_empty() { return clause.label }
+  word = label_from(unicode.words(clause.text.estonian).first() else "")
+  stem: Text = if word.is_empty() { "punkt" } else { word }
+  var label = stem, count = 1
+  while is_taken(deed, label) {
+    count += 1
+    label = "{stem}{count}"
+  }
+
+  label
+}
+
+// A broken reference counts too, or it would quietly come to mean another clause.
+fn is_taken(deed: Deed, label: Str) -> Bool {
+  deed.clauses.any(
+    clause => clause.label == label
+      or Language.all.any(
+        language => unicode.lower(clause.text.side(language)).contains("@{label}")
+      )
+  )
+}
