@@ -17,6 +17,11 @@
   margin: 0;
 }
 
+.hint {
+  margin: 0;
+  font-size: 0.8125rem;
+}
+
 /* A mark is something that was read and checked. None of them shows on paper. */
 mark {
   padding: 0;

@@ -16,13 +16,6 @@ h1 {
   font: bold 1.25rem / 1 var(--font-deed);
 }
 
-.panel {
-  box-sizing: border-box;
-  height: 100%;
-  padding: 0.75rem;
-  overflow: auto;
-}
-
 @media screen {
   .app {
     display: grid;

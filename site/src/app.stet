@@ -1,19 +1,10 @@
 import icons { Icon }
-import extra/panes { Pane, Panes }
 import widgets/shortcuts { Command }
 import widgets/toasts
 import widgets/tooltips
 import ./draft
 import ./views/toolbar { Toolbar }
-import ./views/warning_list { WarningList }
-import ./views/editor { Editor }
-import ./views/preview { Preview }
-
-const layout = [
-  Pane { label: "Editor", size: 460, least: 340 },
-  Pane { label: "Preview", least: 360 },
-  Pane { label: "Warnings", size: 290, least: 240, collapses: true },
-]
+import ./views/workspace { Workspace }
 
 type Shortcut = undo | redo
 
@@ -40,17 +31,7 @@ view Page() {
       <h1><Icon name={icons.columns_2}/>"Two Language Deed Editor"</h1>
       <Toolbar/>
     </header>
-    <main>
-      <Panes panes={layout}>
-        view pane(index) {
-          match index {
-            0 => <div class="panel"><Editor/></div>
-            1 => <Preview/>
-            else => <div class="panel"><WarningList/></div>
-          }
-        }
-      </Panes>
-    </main>
+    <main><Workspace/></main>
     <toasts.ToastList/>
     <tooltips.Tooltips/>
   </div>

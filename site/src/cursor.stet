@@ -2,6 +2,12 @@
 import ./checking/warnings { Problem }
 import ./deed/language { Language }
 
+pub table Panel | label: Str {
+  clauses       | "Clauses"
+  terms         | "Terms"
+}
+
+pub var panel = Panel.clauses
 pub var clause_id: Int? = none
 
 // The warning that's picked out in the list, the editor and the preview.
@@ -10,6 +16,8 @@ var spotlit: (Int, Problem)? = none
 pub fn field_id(id: Int, language: Language) -> HtmlName { "passage-{id}-{language.name}" }
 
 pub fn pair_id(id: Int) -> HtmlName { "pair-{id}" }
+
+pub fn open_panel(chosen: Panel) { @panel = chosen }
 
 // The preview follows the clause that's being typed.
 pub fn enter_clause(id: Int) {

@@ -2,7 +2,7 @@
 import storage
 import extra/undo { History }
 import ./checking/review { review_deed }
-import ./deed/deed { Clause, Deed, Kind }
+import ./deed/deed { Clause, Deed, Kind, Term }
 import ./deed/language { Language, Pair }
 import ./deed/references { anchors_of, label_from }
 import ./deed/sample { sample_deed }
@@ -93,3 +93,16 @@ pub fn cite(cited_id: Int, label: Str, id: Int, language: Language, text: Str) {
     it.set_text(id, language, text)
   })
 }
+
+// Puts a term in the place of `original`, or last if it's new.
+pub fn save_term(term: Term, original: Term?) {
+  change(it => {
+    if it.terms.find_where(other => original == other) is some(at) {
+      it.terms[at] = term
+    } else {
+      it.terms.push(term)
+    }
+  })
+}
+
+pub fn remove_term(term: Term) { change(it => it.terms.retain(other => other != term)) }

@@ -14,11 +14,6 @@
   background: none;
 }
 
-.hint {
-  margin: 0;
-  font-size: 0.8125rem;
-}
-
 .clause {
   scroll-margin: 1.5rem;
   flex: 1;
