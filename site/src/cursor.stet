@@ -25,7 +25,10 @@ pub fn enter_clause(id: Int) {
   Window.scroll_into_view(pair_id(id))
 }
 
-pub fn go_to_passage(id: Int, language: Language) { Window.focus(field_id(id, language)) }
+pub fn go_to_passage(id: Int, language: Language) {
+  @panel = :clauses
+  Window.focus(field_id(id, language))
+}
 
 pub fn is_spotlit(id: Int, problem: Problem) -> Bool {
   @spotlit is some((lit_id, lit)) and lit_id == id and lit == problem

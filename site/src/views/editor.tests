@@ -32,6 +32,7 @@ test "erasing a passage leaves a hole, and later clauses keep their translations
 
 test "a click on a hole goes to the field that fills it" {
   tab = open_tab("/")
+  tab.click(each("Clauses", "Terms"))
   tab.click(css(".hole"))
   expect tab.is_focused("Clause 2.2 in English")
 }

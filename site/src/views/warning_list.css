@@ -79,6 +79,16 @@ em {
   font-style: italic;
 }
 
+.suggestion {
+  width: calc(100% - 1rem);
+  height: auto;
+  margin: 0.125rem 0.5rem 0.5rem;
+  padding: 0.25rem;
+  color: var(--primary-text);
+  font-size: 0.8125rem;
+  white-space: normal;
+}
+
 .all-clear {
   display: grid;
   justify-items: center;

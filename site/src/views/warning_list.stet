@@ -2,6 +2,7 @@
 import icons { Icon }
 import ../checking/explanations { excerpt, headline, readings }
 import ../checking/review { Checked }
+import ../checking/suggestions { suggest_forms }
 import ../checking/warnings { Warning }
 import ../cursor
 import ../deed/language { Language }
@@ -47,6 +48,11 @@ view WarningCard(checked: Checked, warning: Warning) {
     </header>
     for language in Language.all {
       <PassageLink checked={checked} warning={warning} language={language}/>
+    }
+    for at, suggestion in suggest_forms(checked, warning, draft.terms) key at {
+      <button class="suggestion" on.click={draft.save_term(suggestion.accepted(), suggestion.term)}>
+        "Add “{suggestion.form}” as a form of {suggestion.term.side(suggestion.language).name}"
+      </button>
     }
   </article>
 }

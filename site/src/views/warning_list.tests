@@ -52,3 +52,13 @@ test "each kind of warning says what's wrong" {
   tab.type("Label of Clause 4.1", "hind")
   expect first_warning(tab, "@hind", "@hind") == "Several clauses are labelled @hind"
 }
+
+test "mending the four slips leaves no warnings" {
+  tab = open_tab("/")
+  tab.click("Add “Korteriga” as a form of Korter")
+  tab.type("Clause 2.1.1 in English", "the Buyer has deposited €18,500;")
+  tab.type("Clause 2.1.2 in English", "the Buyer pays the Seller €166,500 by 1 March 2027.")
+  expect tab.is_visible("1 warning")
+  tab.type("Clause 2.2 in English", "The Seller may claim 0.05% of the sum in clause @jääk daily.")
+  expect tab.is_visible("No warnings") and tab.count(css(".preview .warned")) == 0
+}
