@@ -28,8 +28,12 @@ pub live checked = review_deed(@deed)
 pub live warning_count = @checked.sum(clause => clause.warnings.size)
 pub live anchors = anchors_of(@deed)
 live indent = indent_for(@checked.map(clause => clause.number))
-pub live rows = @checked.map(clause => set_row(clause, @anchors, @indent))
+live rows = @checked.map(clause => set_row(clause, @anchors, @indent))
 pub live sheets = paginate(blocks_of(@rows))
+
+// A view that looks its own clause up in one of these is drawn again only when that clause changes.
+pub live checked_by_id = Map.of(@checked, it => (it.clause.id, it))
+pub live rows_by_block = Map.of(List.filled_by(@rows.size, at => at), at => (at, @rows[at]))
 
 fn forget_history() {
   @history.clear()

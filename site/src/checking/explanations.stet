@@ -14,7 +14,11 @@ pub fn describe(meaning: Meaning, terms: [Term], anchors: [Anchor]) -> Text {
     :date(date) => describe_date(date)
     :time(hour, minute) => "{hour}:{minute.zero_pad(2)}"
     :code(code) => code
-    :term(at) => terms.get(at).map(term => "{term.estonian.name} / {term.english.name}") else ""
+    :term(at) => if terms.get(at) is some(term) {
+      "{term.estonian.name} / {term.english.name}"
+    } else {
+      ""
+    }
     :reference(label) => if resolve(label, anchors) is :found(number) {
       "clause {number}"
     } else {

@@ -1,13 +1,13 @@
 // Reads dates, and times of day.
 import time
-import ../deed/language { Language }
-import ./estonian { is_case_of }
+import ../deed/language { Language, Pair }
+import ./estonian { regular_forms }
 import ./figures { is_digits }
 import ./meaning { Flaw, Reading, TypedDate }
 import ./quantities { read_unit_after }
 import ./tokens { Found, Token, word_at }
 
-// `others` has the Estonian nominative and any short form.
+// `others` has the Estonian nominative, the partitive and any short form.
 table Month | english: Str | genitive: Str | others: Str {
   january   | "January"    | "jaanuari"    | "jaanuar jaanuarit jaan"
   february  | "February"   | "veebruari"   | "veebruar veebruarit veebr"
@@ -17,7 +17,7 @@ table Month | english: Str | genitive: Str | others: Str {
   june      | "June"       | "juuni"       | "juunit"
   july      | "July"       | "juuli"       | "juulit"
   august    | "August"     | "augusti"     | "august augustit aug"
-  september | "September"  | "septembri"   | "september septembrit sept"
+  september | "September"  | "septembri"   | "september septembrit"
   october   | "October"    | "oktoobri"    | "oktoober oktoobrit okt"
   november  | "November"   | "novembri"    | "november novembrit nov"
   december  | "December"   | "detsembri"   | "detsember detsembrit dets"
@@ -103,19 +103,28 @@ fn number_within(word: Str, least: Int, most: Int) -> Int? {
   if least <= number <= most { number } else { none }
 }
 
+fn month_names(language: Language) -> Map<Text, Month> {
+  var names = Map<Text, Month>()
+  for month in Month.all {
+    if language == :estonian {
+      for form in regular_forms(month.genitive) { names[form] = month }
+      for form in month.others.words() { names[form] = month }
+    } else {
+      names[month.name] = month
+      names[month.name[..3]] = month
+    }
+  }
+
+  names["sept"] = :september
+  names
+}
+
+const months = Pair.of(month_names)
+
 // An English month needs its capital, or every "may" would be one.
 fn month_named(token: Token, language: Language) -> Month? {
-  word = token.lower
-  match language {
-    :estonian => Month.all.first_where(
-      month => is_case_of(word, month.genitive) or month.others.words().any(other => other == word)
-    )
-    :english if token.text == word => none
-    :english => Month.all.first_where(month => {
-      name = month.english.lower_ascii()
-      name == word or ((word.size == 3 or word == "sept") and name.starts_with(word))
-    })
-  }
+  if language == :english and token.text == token.lower { return none }
+  months.side(language).get(token.lower)
 }
 
 // Reads "14:30" and "2.30 p.m.", and after "kell" also "14.30" and "14".

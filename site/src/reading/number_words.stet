@@ -50,11 +50,14 @@ const estonian_stems: List<(Text, Stem)> = [
   ("miljardit miljardi miljard", :value(1_000_000_000)),
 ]
 
+// Every word of a deed is tried at each key, so the spellings are split up when the page is built.
+const estonian_spellings = estonian_stems.flat_map(
+  ((spellings, stem)) => spellings.words().list().map(spelling => ("{spelling}", stem))
+)
+
 fn first_stem(word: Str) -> (Stem, Str)? {
-  for (spellings, stem) in estonian_stems {
-    for spelling in spellings.words() {
-      if word.strip_prefix(spelling) is some(rest) { return (stem, rest) }
-    }
+  for (spelling, stem) in estonian_spellings {
+    if word.starts_with(spelling) { return (stem, word[spelling.size..]) }
   }
 
   none

@@ -36,7 +36,12 @@ action delete_clause(id: Int, name: Text) {
   }
 }
 
+data Entry { id: Int, name: Text }
+
 pub view Editor() {
+  // This has none of the text, so that typing doesn't draw the whole list again.
+  live outline = draft.checked.map(checked => Entry { id: checked.clause.id, name: checked.name() })
+
   <div class="editor">
     <p class="muted hint">
       "Type a clause, then its translation. "
@@ -46,14 +51,16 @@ pub view Editor() {
       " cites a clause."
     </p>
     <Sortable
-      items={draft.checked}
-      id={checked => checked.clause.id}
-      name={checked => checked.name()}
+      items={@outline}
+      id={entry => entry.id}
+      name={entry => entry.name}
       label="Clauses"
       by_handle_only={true}
       on.move={draft.move_clause(value.id, value.to.index)}
     >
-      view row(checked) { <ClauseCard checked={checked}/> }
+      view row(entry) {
+        if draft.checked_by_id.get(entry.id) is some(checked) { <ClauseCard checked={checked}/> }
+      }
     </Sortable>
     <button on.click={add_clause_at(draft.deed.clauses.size)}>
       <Icon name={icons.plus}/>"Add a clause"

@@ -15,7 +15,9 @@ pub view MarkedText(clause_id: Int, pieces: [Piece]) {
 }
 
 view Underlined(clause_id: Int, mark: Mark, text: Str) {
+  // The click is a shortcut for a mouse. By keyboard, the list of warnings leads here.
   <mark
+    role="presentation"
     data-topic={mark.mention.meaning.topic().name}
     data-tip="Read as {describe(mark.mention.meaning, draft.terms, draft.anchors)}"
     class.warned={mark.problem is not none}

@@ -33,7 +33,7 @@ view Sheet(page: Int, slices: [Slice]) {
     </header>
     <div class="type-area">
       for slice in slices key slice.block {
-        row = draft.rows.get(slice.block) else continue
+        row = draft.rows_by_block.get(slice.block) else continue
         <RowSlice row={row} slice={slice}/>
       }
     </div>
@@ -54,6 +54,7 @@ view RowSlice(row: Row, slice: Slice) {
       lines = row.lines.side(language)
       <div
         class="column"
+        role="presentation"
         on.click={cursor.go_to_passage(row.id, language)}
         lang={language.tag}
         style.padding-left="{F64(row.indent) / 1000.0}em"
