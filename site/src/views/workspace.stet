@@ -3,6 +3,7 @@ import extra/panes { Pane, Panes }
 import widgets/tabs
 import ../cursor { Panel }
 import ./editor { Editor }
+import ./figure_list { FigureList }
 import ./preview { Preview }
 import ./term_list { TermList }
 import ./warning_list { WarningList }
@@ -40,6 +41,7 @@ view Tabbed(panels: [Panel]) {
       match cursor.panel {
         :clauses => <Editor/>
         :terms => <TermList/>
+        :figures => <FigureList/>
       }
     </tabs.Panel>
   </div>
