@@ -22,6 +22,11 @@
   font-size: 0.8125rem;
 }
 
+tbody td {
+  padding-block: 0.5rem;
+  vertical-align: top;
+}
+
 /* A mark is something that was read and checked. None of them shows on paper. */
 mark {
   padding: 0;

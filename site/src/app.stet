@@ -1,17 +1,20 @@
 import icons { Icon }
+import widgets/dialog
 import widgets/shortcuts { Command }
 import widgets/toasts
 import widgets/tooltips
 import ./draft
+import ./files
 import ./views/toolbar { Toolbar }
 import ./views/workspace { Workspace }
 
-type Shortcut = undo | redo
+type Shortcut = undo | redo | save
 
 const commands = [
   Command { id: Shortcut.undo, label: "Undo", keys: "mod+z" },
   Command { id: Shortcut.redo, label: "Redo", keys: "mod+shift+z" },
   Command { id: Shortcut.redo, label: "Redo", keys: "mod+y" },
+  Command { id: Shortcut.save, label: "Save to a file", keys: "mod+s" },
 ]
 
 view Page() {
@@ -23,6 +26,7 @@ view Page() {
     match shortcut {
       :undo => draft.undo()
       :redo => draft.redo()
+      :save => files.save_file()
     }
   }
 
@@ -32,6 +36,7 @@ view Page() {
       <Toolbar/>
     </header>
     <main><Workspace/></main>
+    <dialog.ConfirmDialog/>
     <toasts.ToastList/>
     <tooltips.Tooltips/>
   </div>

@@ -5,7 +5,7 @@ import ./deed/language { Language }
 pub table Panel | label: Str {
   clauses       | "Clauses"
   terms         | "Terms"
-  figures | "Figures"
+  figures       | "Figures"
 }
 
 pub var panel = Panel.clauses

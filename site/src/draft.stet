@@ -1,6 +1,7 @@
 // The deed that's being worked on, and all that follows from it.
 import storage
 import extra/undo { History }
+import widgets/toasts
 import ./checking/review { review_deed }
 import ./deed/deed { Clause, Deed, Kind, Term }
 import ./deed/language { Language, Pair }
@@ -82,12 +83,18 @@ pub fn set_kind(id: Int, kind: Kind) { change(it => it.set_kind(id, kind)) }
 
 pub fn move_clause(id: Int, to: Size) { change(it => it.move(id, to)) }
 
-pub fn remove_clause(id: Int) { change(it => it.remove(id)) }
+pub action delete_clause(id: Int, name: Text) {
+  overlap if running
 
-// Puts back a clause that was deleted, unless Undo has done that already.
-pub fn restore_clause(at: Size, clause: Clause) {
-  if @deed.clauses.has(clause) { return }
-  change(it => it.insert(min(at, it.clauses.size), clause.kind, clause.text, label: clause.label))
+  at = @deed.position(id) else return
+  clause = copy @deed.clauses[at]
+  change(it => it.remove(id))
+  is_wanted = await toasts.show_with_button("{name} was deleted.", "Put it back")
+
+  // Undo may have brought it back already.
+  if is_wanted and not @deed.clauses.has(clause) {
+    change(it => it.insert(min(at, it.clauses.size), clause.kind, clause.text, label: clause.label))
+  }
 }
 
 // Labels the clause that's cited, and types the text that cites it, as one step.
@@ -110,3 +117,9 @@ pub fn save_term(term: Term, original: Term?) {
 }
 
 pub fn remove_term(term: Term) { change(it => it.terms.retain(other => other != term)) }
+
+pub fn replace_deed(next: Deed) {
+  // A clause that was deleted from one deed mustn't be put back into another.
+  delete_clause.stop()
+  change(it => it = next)
+}

@@ -40,9 +40,16 @@ pub fn list_figures(clauses: [Checked]) -> List<Figure> {
 
 fn spellings(checked: Checked, language: Language, meaning: Meaning) -> Text {
   text = checked.clause.text.side(language)
-  checked.mentions.side(language).filter(mention => mention.meaning == meaning).map(mention => mention.span.of(text)).join("; ")
+  checked.mentions.side(language)
+    .filter(mention => mention.meaning == meaning)
+    .map(mention => mention.span.of(text))
+    .join("; ")
 }
 
 fn is_warned(checked: Checked, meaning: Meaning) -> Bool {
-  checked.warnings.any(warning => Language.all.any(language => warning.marked.side(language).any(mention => mention.meaning == meaning)))
+  checked.warnings.any(
+    warning => Language.all.any(
+      language => warning.marked.side(language).any(mention => mention.meaning == meaning)
+    )
+  )
 }

@@ -5,7 +5,7 @@ import ./language { Language }
 
 pub type Refusal = unnamed(Language) | taken(form: Text, owner: Text)
 
-fn spellings(wording: Wording) -> List<Text> { wording.forms + [wording.name] }
+pub fn spellings(wording: Wording) -> List<Text> { wording.forms + [wording.name] }
 
 // Why a term can't join the others. A form that two terms shared could be read as either.
 pub fn refusal_of(term: Term, others: [Term]) -> Refusal? {

@@ -1,7 +1,6 @@
 // The clauses, each followed by its translation.
 import icons { Icon }
 import extra/sortable { Sortable }
-import widgets/toasts
 import ../checking/review { Checked }
 import ../cursor
 import ../deed/deed { Clause, Kind }
@@ -23,17 +22,6 @@ fn add_clause_at(at: Size) {
 fn add_clause_after(id: Int) {
   at = draft.deed.position(id) else return
   add_clause_at(at + 1)
-}
-
-action delete_clause(id: Int, name: Text) {
-  overlap if running
-
-  at = draft.deed.position(id) else return
-  clause = copy draft.deed.clauses[at]
-  draft.remove_clause(id)
-  if await toasts.show_with_button("{name} was deleted.", "Put it back") {
-    draft.restore_clause(at, clause)
-  }
 }
 
 data Entry { id: Int, name: Text }
@@ -118,7 +106,7 @@ view ClauseCard(checked: Checked) {
         class="ghost icon small"
         aria-label="Delete {@name}"
         data-tip="Delete in both languages"
-        on.click={delete_clause(@id, @name)}
+        on.click={draft.delete_clause(@id, @name)}
       >
         <Icon name={icons.trash_2}/>
       </button>

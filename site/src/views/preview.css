@@ -108,8 +108,6 @@
   }
 
   .sheet-frame {
-    aspect-ratio: 49.6 / 70.1;
-    content-visibility: auto;
     min-width: 30rem;
     max-width: 56rem;
     margin: 0 auto 1.25rem;

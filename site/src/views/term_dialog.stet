@@ -4,15 +4,26 @@ import widgets/combobox
 import widgets/dialog
 import ../deed/deed { Term, Wording }
 import ../deed/language { Language, Pair }
-import ../deed/terms { Refusal, refusal_of }
+import ../deed/terms { Refusal, refusal_of, spellings }
 import ../draft
 import ../reading/estonian { regular_forms }
 
 pub view TermDialog(original: Term?, on.close) {
   var term: Term = original else Pair.of(_ => Wording { name: "" })
+  var genitive = ""
   var refusal: Refusal? = none
 
+  fn add_cases() {
+    if @genitive.is_blank() { return }
+    for form in regular_forms(unicode.trim(@genitive)) {
+      if not spellings(@term.estonian).has(form) { @term.estonian.forms.push(form) }
+    }
+
+    @genitive = ""
+  }
+
   fn save() {
+    add_cases()
     tidied = Pair.of(language => Wording {
       ..@term.side(language),
       name: unicode.trim(@term.side(language).name),
@@ -34,7 +45,25 @@ pub view TermDialog(original: Term?, on.close) {
       <h2>
         if original is none { "New defined term" } else { "Defined term" }
       </h2>
-      <WordingFields language={:estonian} wording={edit @term.estonian}/>
+      <WordingFields language={:estonian} wording={edit @term.estonian}>
+        <div class="input">
+          <input
+            lang="et"
+            aria-label="Genitive"
+            placeholder="Genitive, such as Hüpoteegi"
+            value={edit @genitive}
+            on.keydown.enter.prevent={add_cases()}
+          />
+          <button
+            type="button"
+            class="ghost"
+            disabled={@genitive.is_blank()}
+            on.click={add_cases()}
+          >
+            "Add its regular cases"
+          </button>
+        </div>
+      </WordingFields>
       <WordingFields language={:english} wording={edit @term.english}/>
       if @refusal is some(reason) { <p class="alert danger" role="alert">{explain(reason)}</p> }
       <footer>
@@ -57,7 +86,7 @@ fn explain(refusal: Refusal) -> Text {
   }
 }
 
-view WordingFields(language: Language, edit wording: Wording) {
+view WordingFields(language: Language, edit wording: Wording, children: view()) {
   <div class="stack" style.--gap="0.5rem">
     <label>"{language.label} term" <input lang={language.tag} value={edit @wording.name}/></label>
     <combobox.MultiSelect
@@ -69,37 +98,6 @@ view WordingFields(language: Language, edit wording: Wording) {
       chosen={@wording.forms.map(form => combobox.Option { value: form, label: form })}
       on.change={@wording.forms = value.map(option => option.value)}
     />
-    if language == :estonian { <CaseMaker wording={edit @wording}/> }
-  </div>
-}
-
-view CaseMaker(edit wording: Wording) {
-  var genitive = ""
-
-  fn add_cases() {
-    if @genitive.is_blank() { return }
-    for form in regular_forms(unicode.trim(@genitive)) {
-      if form != @wording.name and not @wording.forms.has(form) { @wording.forms.push(form) }
-    }
-
-    @genitive = ""
-  }
-
-  <div class="input">
-    <input
-      lang="et"
-      aria-label="Genitive"
-      placeholder="Genitive, such as Hüpoteegi"
-      value={edit @genitive}
-      on.keydown.enter.prevent={add_cases()}
-    />
-    <button
-      type="button"
-      class="small ghost"
-      disabled={@genitive.is_blank()}
-      on.click={add_cases()}
-    >
-      "Add its regular cases"
-    </button>
+    children()
   </div>
 }

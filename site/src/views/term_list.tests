@@ -17,7 +17,7 @@ test "a new term is checked in the forms that were typed, and in those made from
   tab.type("Estonian term", "Hüpoteek")
   tab.type("English term", "Mortgage")
   tab.type("Genitive", "Hüpoteegi")
-  tab.click("Add its regular cases")
+  if each(true, false) { tab.click("Add its regular cases") }
   tab.type("Other Estonian forms", "Hüpoteeki")
   tab.click("Save term")
   expect tab.texts(css("#pair-1 .warned")) == ["Hüpoteeki", "Hüpoteegiga"]

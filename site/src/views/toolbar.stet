@@ -1,6 +1,9 @@
 // The buttons that act on the whole deed.
 import icons { Icon }
+import widgets/menus { Menu, MenuItem }
+import ../deed/sample { sample_deed }
 import ../draft
+import ../files
 
 pub view Toolbar() {
   <button
@@ -21,4 +24,32 @@ pub view Toolbar() {
   >
     <Icon name={icons.redo_2}/>
   </button>
+  <DeedMenu/>
+}
+
+view DeedMenu() {
+  var files_chosen = 0
+
+  <Menu class="ghost" aria-label="Deed">
+    view label() { "Deed" <Icon name={icons.chevron_down}/> }
+    <MenuItem on.click={files.switch_to(files.blank_deed())}>"New deed"</MenuItem>
+    <MenuItem on.click={Window.click_match("#deed-file", 0)}>"Open a file…"</MenuItem>
+    <MenuItem on.click={files.save_file()}>"Save to a file"</MenuItem>
+    <MenuItem on.click={files.switch_to(sample_deed())}>"Show the sample"</MenuItem>
+  </Menu>
+
+  // A new key replaces the field, so that the same file can be chosen again.
+  <input
+    type="file"
+    id="deed-file"
+    class="sr-only"
+    tabindex="-1"
+    aria-label="File to open"
+    accept=".json"
+    key={@files_chosen}
+    on.change={
+      for file in event.files { files.open_file(file) }
+      @files_chosen += 1
+    }
+  />
 }
