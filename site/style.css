@@ -17,6 +17,23 @@
   margin: 0;
 }
 
+/* Only the sheets are printed, so the boxes around them give up their layout. */
+@media print {
+  .app :not(:has(.preview), .preview, .preview *) {
+    display: none !important;
+  }
+
+  :has(.preview) {
+    display: block !important;
+    width: auto !important;
+    height: auto !important;
+    padding: 0 !important;
+    overflow: visible !important;
+    contain: none !important;
+    container-type: normal !important;
+  }
+}
+
 .hint {
   margin: 0;
   font-size: 0.8125rem;

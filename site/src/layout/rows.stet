@@ -7,7 +7,7 @@ import ../deed/language { Language, Pair }
 import ../deed/references { Anchor }
 import ../reading/tokens { Span }
 import ./lines { break_lines }
-import ./pages { Block }
+import ./pages { Block, Slice }
 import ./widths { Weight, text_width }
 
 // This has to match the columns in views/preview.css.
@@ -59,6 +59,16 @@ fn set_passage(checked: Checked, language: Language, anchors: [Anchor], width: I
 }
 
 pub fn Row.height(self) -> Size { max(@lines.estonian.size, @lines.english.size) }
+
+// What one column shows of a row on one page. A hole goes on for as long as the passage beside it.
+pub fn Row.lines_in(self, slice: Slice, language: Language) -> [Line] {
+  lines = @lines.side(language)
+  if lines is [:hole] {
+    lines
+  } else {
+    lines[min(slice.from, lines.size)..min(slice.to, lines.size)]
+  }
+}
 
 pub fn blocks_of(rows: [Row]) -> List<Block> {
   // Each block has room for the longer of its two passages.

@@ -20,8 +20,11 @@ const bold_widths: List<Int> = [
   278, 833, 556, 500, 556, 556, 444, 389, 333, 556, 500, 722, 500, 500, 444, 394, 220, 394, 520,
 ]
 
-// An ASCII character that's at least as wide. One that isn't listed gets the widest.
-table stand_in(char: Char) -> Char {
+// This is room enough for "Ю" in bold.
+const unknown_width = 1150
+
+// An ASCII character that's about as wide, or wider.
+table stand_in(char: Char) -> Char? {
   ' '..='~'                              => char
   '\u{a0}' or '\u{2009}' or '\u{202f}' or '\u{300}'..='\u{36f}' => ' '
   '’' or '‘' or '¹' or '²' or '³'        => '('
@@ -29,11 +32,12 @@ table stand_in(char: Char) -> Char {
   '€' or '£' or '§' or '–' or 'õ' or 'ö' => '0'
   'ß'..='å' or 'ç'..='ÿ'                 => 'u'
   'À'..='Å' or 'Ç'..='Þ' or 'Ā'..='ž' or 'а'..='я' => 'O'
-  else                                   => 'W'
+  else                                   => none
 }
 
 pub fn char_width(char: Char, weight: Weight) -> Int {
-  at = Int(stand_in(char)) - ' '
+  similar = stand_in(char) else return unknown_width
+  at = Int(similar) - ' '
   if weight == :bold { bold_widths[at] } else { regular_widths[at] }
 }
 

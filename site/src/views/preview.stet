@@ -51,7 +51,6 @@ view RowSlice(row: Row, slice: Slice) {
     style.top="{slice.top}lh"
   >
     for language in Language.all {
-      lines = row.lines.side(language)
       <div
         class="column"
         role="presentation"
@@ -62,8 +61,8 @@ view RowSlice(row: Row, slice: Slice) {
         if slice.from == 0 and row.number is some(number) {
           <span class="clause-number">"{number}."</span>
         }
-        for at in slice.from..min(slice.to, lines.size) {
-          <TextLine clause_id={row.id} line={lines[at]} language={language}/>
+        for at, line in row.lines_in(slice, language) key at {
+          <TextLine clause_id={row.id} line={line} language={language}/>
         }
       </div>
     }

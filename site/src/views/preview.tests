@@ -1,4 +1,5 @@
-import test_tabs { css, open_tab }
+import test_tabs { BrowserTab, css, open_tab }
+import ./gestures { paste_over }
 
 with test_tabs
 
@@ -18,4 +19,57 @@ test "the sample's slips are underlined, and its hole is marked" {
   tab = open_tab("/")
   expect tab.texts(css(".column[lang=en] .warned")) == ["€15,800", "03/01/2027", "Property"]
   expect tab.texts(css(".hole")) == ["translation missing"]
+}
+
+fn tops(tab: BrowserTab, selector: Str) -> List<F64> {
+  tab.bounding_boxes(css(selector)).map(box => box.y)
+}
+
+test "pairs begin level and stay inside their columns and pages, on screen and on paper" {
+  set_time_limit(120s)
+  tab = open_tab("/")
+  paste_over(tab, "Clause 1.1 in English", "The Property is very well described. ".repeat(70))
+  paste_over(
+    tab,
+    "Clause 2 in Estonian",
+    "\n\nÕUEALA ŽÜRII {"Ш".repeat(40)} {"õäöüš„€”".repeat(20)}",
+  )
+  tab.set_printing(each(false, true))
+
+  expect tops(tab, "[lang=et] > .clause-number") == tops(tab, "[lang=en] > .clause-number")
+
+  // Only the slice that begins a pair has an id.
+  expect tops(tab, ".pair[id] [lang=et] > .line:first-of-type")
+    == tops(tab, ".pair[id] [lang=en] > .line:first-of-type")
+  (areas, pairs) = (tab.bounding_boxes(css(".type-area")), tab.bounding_boxes(css(".pair")))
+  expect areas.size == 4
+  expect tab.texts(css("[lang=en] > .line")).join(" ").count("The Property is very well described.")
+    == 70
+  for at, pair in pairs {
+    expect areas.any(
+      area => area.y <= pair.y and pair.y + pair.height <= area.y + area.height + 1.0
+    )
+    expect at == 0 or not pair.overlaps(pairs[at - 1])
+  }
+
+  expect not tab.overflows_horizontally(css("#pair-4 [lang=en]"))
+  expect not tab.overflows_horizontally(css("#pair-5 [lang=et]"))
+}
+
+test "a hole is marked on each page that its clause reaches" {
+  tab = open_tab("/")
+  paste_over(tab, "Clause 2.2 in Estonian", "rida\n".repeat(20))
+  expect tab.count(css(".hole")) == 2 and tab.count(css(".clause-number", text: "2.2.")) == 2
+}
+
+test "printing asks about warnings first, and prints only sheets of A4" {
+  tab = open_tab("/")
+  tab.click("Print")
+  expect tab.is_visible("Print with 4 warnings?")
+  tab.click("Print anyway")
+  tab.set_printing(true)
+  expect not tab.is_visible("Print") and not tab.is_visible("4 warnings")
+  expect tab.bounding_boxes(css(".sheet"))
+      .map(box => "{box.width.to_fixed(0)}×{box.height.to_fixed(0)}")
+    == ["794×1122", "794×1122"]
 }

@@ -1,9 +1,25 @@
 // The buttons that act on the whole deed.
 import icons { Icon }
+import widgets/dialog
 import widgets/menus { Menu, MenuItem }
 import ../deed/sample { sample_deed }
 import ../draft
 import ../files
+
+action print_deed() {
+  skip if running
+
+  if draft.warning_count > 0 {
+    question = "Print with {draft.warning_count.with_noun("warning", "warnings")}?"
+    detail = "Holes and broken references show on paper, but underlines don't."
+    if not await dialog.confirm(question, detail: detail, accept: "Print anyway") { return }
+
+    // A dialog that's still open would be printed in place of the deed.
+    await next_draw()
+  }
+
+  Window.print()
+}
 
 pub view Toolbar() {
   <button
@@ -25,6 +41,7 @@ pub view Toolbar() {
     <Icon name={icons.redo_2}/>
   </button>
   <DeedMenu/>
+  <button class="primary" on.click={print_deed()}><Icon name={icons.printer}/>"Print"</button>
 }
 
 view DeedMenu() {

@@ -1,4 +1,5 @@
 import test_tabs { BrowserTab, css, open_tab }
+import ./gestures { paste_over }
 
 with test_tabs
 
@@ -30,8 +31,8 @@ test "an underline leads to its warning" {
 
 // The headline and the readings of the first warning, once the title has this text.
 fn first_warning(tab: BrowserTab, estonian: Str, english: Str) -> Text {
-  tab.type("Title in Estonian", estonian)
-  tab.type("Title in English", english)
+  paste_over(tab, "Title in Estonian", estonian)
+  paste_over(tab, "Title in English", english)
   tab.texts(css(".warning-card:first-of-type :is(h3, button small)")).join(". ")
 }
 
@@ -56,9 +57,13 @@ test "each kind of warning says what's wrong" {
 test "mending the four slips leaves no warnings" {
   tab = open_tab("/")
   tab.click("Add “Korteriga” as a form of Korter")
-  tab.type("Clause 2.1.1 in English", "the Buyer has deposited €18,500;")
-  tab.type("Clause 2.1.2 in English", "the Buyer pays the Seller €166,500 by 1 March 2027.")
+  paste_over(tab, "Clause 2.1.1 in English", "the Buyer has deposited €18,500;")
+  paste_over(tab, "Clause 2.1.2 in English", "the Buyer pays the Seller €166,500 by 1 March 2027.")
   expect tab.is_visible("1 warning")
-  tab.type("Clause 2.2 in English", "The Seller may claim 0.05% of the sum in clause @jääk daily.")
+  paste_over(
+    tab,
+    "Clause 2.2 in English",
+    "The Seller may claim 0.05% of the sum in clause @jääk daily.",
+  )
   expect tab.is_visible("No warnings") and tab.count(css(".preview .warned")) == 0
 }
