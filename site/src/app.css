@@ -23,3 +23,18 @@ h1 {
     height: 100dvh;
   }
 }
+
+@media (max-width: 640px) {
+  .bar {
+    gap: 0;
+    padding: 0 0.5rem;
+  }
+
+  h1 {
+    font-size: 0.9375rem;
+  }
+
+  h1 :global(svg) {
+    display: none;
+  }
+}

@@ -102,13 +102,12 @@
 @media screen {
   .preview {
     height: 100%;
-    padding: 1.25rem;
+    padding: min(1.25rem, 2vw);
     overflow: auto;
     background: var(--desk);
   }
 
   .sheet-frame {
-    min-width: 30rem;
     max-width: 56rem;
     margin: 0 auto 1.25rem;
     box-shadow: 0 1px 2px #0002, 0 6px 20px #0002;

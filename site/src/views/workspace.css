@@ -17,3 +17,13 @@
   padding: 0.75rem;
   overflow: auto;
 }
+
+.panel:has(:global(.preview)) {
+  padding: 0;
+}
+
+@media screen {
+  .paper-only {
+    display: none;
+  }
+}
