@@ -6,8 +6,8 @@ pub table Panel | label: Str {
   clauses       | "Clauses"
   terms         | "Terms"
   figures       | "Figures"
-  preview | "Preview"
-  warnings | "Warnings"
+  preview       | "Preview"
+  warnings      | "Warnings"
 }
 
 pub var panel = Panel.clauses

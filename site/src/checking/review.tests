@@ -64,3 +64,28 @@ test "a reference needs exactly one numbered clause with its label" {
   deed.set_kind(2, :unnumbered)
   expect underlined(deed) == []
 }
+
+test "slips that could pass for agreement are warned of" {
+  (estonian, english) = each(
+    ("5%", ".5%"),
+    ("¼ osa", "½ share"),
+    ("5 000 SEK", "5,000 NOK"),
+    ("5 km", "5 m"),
+    ("sada kaheksakümend tuhat eurot", "one hundred and nintey thousand euros"),
+    ("30 (kolmkümend) päeva", "30 (thrity) months"),
+  )
+  expect compared(estonian, english) != []
+}
+
+test "ordinary ways of writing raise no false alarm" {
+  (estonian, english) = each(
+    ("100–200 eurot", "EUR 100 to 200"),
+    ("1/2 osa ja 0,5%", "½ share and .5%"),
+    ("kell 14.00 hinnaga 12,5 eurot", "at 14.00 at 12.50 euros"),
+    ("500 eurot 10 päeva jooksul", "500 EUR 10 days after"),
+    ("1000 (tuhat) eurot", "EUR 1,000 (a thousand euros only)"),
+    ("1. märtsil 2027 päeva lõpuks", "by the end of 1 March 2027"),
+    ("VÕS § 208 lg 1", "section 208(1)"),
+  )
+  expect compared(estonian, english) == []
+}

@@ -93,7 +93,8 @@ fn read_pattern(tokens: [Token], pattern: Str, language: Language) -> Found<Type
   }
 
   // The last figure of "1. märtsiks 2000 eurot" isn't a year.
-  is_counted = read_unit_after(tokens[at..], language) is some(unit) and unit.value != :year
+  is_counted = read_unit_after(tokens[at..], language) is some(unit)
+    and (unit.value.is_currency() or not pattern.ends_with("Y"))
   if is_counted and pattern.contains("M") { return none }
   Found { value: date, size: at }
 }
@@ -127,7 +128,7 @@ fn month_named(token: Token, language: Language) -> Month? {
   months.side(language).get(token.lower)
 }
 
-// Reads "14:30" and "2.30 p.m.", and after "kell" also "14.30" and "14".
+// Reads "14:30", "2.30 p.m.", "at 14.30", "kell 14.30" and "kell 14".
 pub fn read_time(tokens: [Token], word_before: Str) -> Reading? {
   figure = word_at(tokens, 0)
   (hours, minutes) = figure.cut(if figure.has(':') { ':' } else { '.' })
@@ -138,7 +139,9 @@ pub fn read_time(tokens: [Token], word_before: Str) -> Reading? {
     return Reading { meaning: :time(hour % 12 + half.value, minute), size: half.size + 1 }
   }
 
-  is_time = figure.has(':') or word_before is "kell" | "kella"
+  is_after_at =
+    word_before == "at" and minutes is not none and read_unit_after(tokens[1..], :english) is none
+  is_time = figure.has(':') or word_before is "kell" | "kella" or is_after_at
   if is_time { Reading { meaning: :time(hour, minute), size: 1 } } else { none }
 }
 

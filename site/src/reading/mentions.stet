@@ -3,7 +3,7 @@ import ../deed/language { Language }
 import ./codes { is_citation, read_account, read_lettered }
 import ./dates { read_date, read_time }
 import ./glossary { Glossary }
-import ./meaning { Flaw, Meaning, Reading }
+import ./meaning { Flaw, Meaning, Quantity, Reading }
 import ./quantities { read_quantity }
 import ./tokens { Span, Token, tokenize }
 
@@ -22,7 +22,24 @@ pub fn find_mentions(text: Str, language: Language, glossary: Glossary) -> List<
     }
   }
 
+  share_units(edit mentions, text)
   mentions
+}
+
+// Gives both ends of a range its unit, which "100–200 eurot" and "EUR 100–200" put at opposite
+// ends.
+fn share_units(edit mentions: List<Mention>, text: Str) {
+  for at in 1..mentions.size {
+    if text[mentions[at - 1].span.end..mentions[at].span.start] is not "-" | "–" | " kuni "
+        | " to " {
+      continue
+    }
+
+    (:quantity(low), :quantity(high)) =
+      (mentions[at - 1].meaning, mentions[at].meaning) else continue
+    mentions[at - 1].meaning = :quantity(Quantity { ..low, unit: low.unit else high.unit })
+    mentions[at].meaning = :quantity(Quantity { ..high, unit: high.unit else low.unit })
+  }
 }
 
 fn read_at(tokens: [Token], at: Size, language: Language, glossary: Glossary) -> Reading? {

@@ -112,6 +112,12 @@ fn combine(values: [Int]) -> Int? {
 // The longest whole number that the tokens begin with.
 fn read_whole(tokens: [Token], language: Language) -> Found<Int>? {
   var values = List<Int>(), found: Found<Int>? = none, at = 0
+  if language == :english {
+    // English always says how many thousands, so a bare "thousand" follows a misspelled word.
+    if english_large(word_at(tokens, 0)) is not none { return none }
+    if word_at(tokens, 0) == "a" and english_large(word_at(tokens, 1)) is not none { at = 1 }
+  }
+
   while word_values(word_at(tokens, at), language) is some(more) {
     values.extend(more)
     value = combine(values) else break

@@ -50,8 +50,9 @@ fn both_statements(first: Stated, second: Stated, unit_after: Found<Unit>?) -> R
 fn read_bracketed(tokens: [Token], language: Language) -> Stated? {
   if word_at(tokens, 0) != "(" { return none }
   inside = try read_stated(tokens[1..], language)
-  if word_at(tokens, inside.size + 1) != ")" { return none }
-  Stated { ..inside, size: inside.size + 2 }
+  close = inside.size + (if word_at(tokens, inside.size + 1) == "only" { 2 } else { 1 })
+  if word_at(tokens, close) != ")" { return none }
+  Stated { ..inside, size: close + 1 }
 }
 
 // The size of a bracket that's plainly meant to spell a number out, but doesn't.
@@ -64,7 +65,11 @@ fn misspelled_size(tokens: [Token], language: Language) -> Size? {
       and read_unit([token], language) is none
   )
   numbers = words.count(word => word_values(word.lower, language) is not none)
-  is_meant = numbers >= 2 and numbers >= words.size - 1 and words.all(word => word.kind == :word)
+  is_before_unit =
+    read_unit(tokens[close + 1..], language) is not none and not is_figure_at(tokens, close + 2)
+  is_meant = (numbers >= 2 or is_before_unit)
+    and numbers >= words.size - 1
+    and words.all(word => word.kind == :word)
   if is_meant { close + 1 } else { none }
 }
 
@@ -106,7 +111,11 @@ fn read_currency_before(tokens: [Token]) -> Found<Unit>? {
   if not is_figure_at(tokens, 1) and not is_figure_at(tokens, 2) { return none }
   sign = try read_sign(tokens)
   has_figure = is_figure_at(tokens, sign.size + minus_size(tokens[sign.size..]))
-  if sign.value.is_currency() and has_figure { sign } else { none }
+
+  // The second figure of "500 EUR 10 days" has a unit of its own.
+  is_taken = read_unit(tokens[min(sign.size + 1, tokens.size)..], :english) is some(own)
+    and not own.value.is_currency()
+  if sign.value.is_currency() and has_figure and not is_taken { sign } else { none }
 }
 
 fn read_number(tokens: [Token], language: Language) -> Found<Amount>? {

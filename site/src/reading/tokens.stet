@@ -32,7 +32,7 @@ pub fn tokenize(text: Str) -> List<Token> {
 
     is_attached = tokens.last() is some(last) and last.span.end == at and last.text != "("
     is_mid_word = is_attached and tokens.last()?.kind is some(:word | :figure)
-    (kind, size) = token_at(text[at..], first, is_mid_word)
+    (kind, size) = token_at(text[at..], first, is_attached, is_mid_word)
     span = Span { start: at, end: at + size }
     plain = plainly(span.of(text), kind)
     tokens.push(Token { kind, span, lower: unicode.lower(plain), text: plain, is_attached })
@@ -43,8 +43,10 @@ pub fn tokenize(text: Str) -> List<Token> {
 }
 
 // An "@" in the middle of a word belongs to an email address.
-fn token_at(text: Str, first: Char, is_mid_word: Bool) -> (TokenKind, Size) {
-  if first.is_digit() { return (:figure, figure_size(text)) }
+fn token_at(text: Str, first: Char, is_attached: Bool, is_mid_word: Bool) -> (TokenKind, Size) {
+  is_bare_decimal = first is '.' | ',' and not is_attached and text.get(1) is some('0'..='9')
+  if first.is_digit() or is_bare_decimal { return (:figure, figure_size(text)) }
+  if fraction_of(text.first_chars(1)) is not none { return (:figure, first.utf8_size()) }
   if is_letter(first) { return (:word, run_size(text, is_letter)) }
   if first == '@' and not is_mid_word {
     size = run_size(text[1..], is_label_char)
@@ -87,7 +89,18 @@ fn figure_size(text: Str) -> Size {
   size
 }
 
+table fraction_of(typed: Str) -> Text? {
+  "½"  => "1/2"
+  "⅓"  => "1/3"
+  "⅔"  => "2/3"
+  "¼"  => "1/4"
+  "¾"  => "3/4"
+  else => none
+}
+
 fn plainly(typed: Str, kind: TokenKind) -> Text {
+  if fraction_of(typed) is some(fraction) { return fraction }
+  if kind == :figure and typed[0] is '.' | ',' { return "0{typed}" }
   if typed.bytes.all(byte => byte < 128) { return typed }
   if kind != :figure { return unicode.nfc(typed) }
   var plain = ""

@@ -4,23 +4,30 @@ import ./estonian { is_case_of }
 import ./tokens { Found, Token, word_at }
 
 // Spellings are separated by "|". An Estonian word may also take any regular case ending.
-pub table Unit | label: Str     | signs: Str   | estonian: Str                                      | english: Str {
-  euro         | "EUR"          | "€|eur"      | "euro|eurot|eurone|eurose"                         | "euro|euros"
-  dollar       | "USD"          | "$|usd|us $" | "dollar|dollari|dollarit|usa dollari|usa dollarit" | "dollar|dollars|us dollars"
-  pound        | "GBP"          | "£|gbp"      | "nael|naela|naelsterlingi|naelsterlingit"          | "pounds sterling|pound|pounds"
-  cent         | "cents"        | ""           | "sent|sendi|senti|eurosenti"                       | "cent|cents"
-  percent      | "%"            | "%"          | "protsent|protsendi|protsenti"                     | "percent|per cent"
-  square_metre | "m²"           | "m²|m 2"     | "ruutmeeter|ruutmeetri|ruutmeetrit"                | "square metre|square metres|square meter|square meters|sq m|sqm"
-  hectare      | "ha"           | "ha"         | "hektar|hektari|hektarit"                          | "hectare|hectares"
-  day          | "days"         | ""           | "päev|päeva|päevane|päevase|kalendripäev|kalendripäeva" | "day|days|calendar day|calendar days"
-  working_day  | "working days" | ""           | "tööpäev|tööpäeva"                                 | "working day|working days|business day|business days"
-  banking_day  | "banking days" | ""           | "pangapäev|pangapäeva"                             | "banking day|banking days"
-  week         | "weeks"        | ""           | "nädal|nädala|nädalat|nädalane|nädalase"           | "week|weeks"
-  month        | "months"       | ""           | "kuu|kuud|kuune|kuuse|kalendrikuu|kalendrikuud"    | "month|months|calendar month|calendar months"
-  year         | "years"        | ""           | "aasta|aastat|aastane|aastase"                     | "year|years"
+pub table Unit    | label: Str     | signs: Str   | estonian: Str                                      | english: Str {
+  euro            | "EUR"          | "€|eur"      | "euro|eurot|eurone|eurose"                         | "euro|euros"
+  dollar          | "USD"          | "$|usd|us $" | "dollar|dollari|dollarit|usa dollari|usa dollarit" | "dollar|dollars|us dollars"
+  pound           | "GBP"          | "£|gbp"      | "nael|naela|naelsterlingi|naelsterlingit"          | "pounds sterling|pound|pounds"
+  swedish_krona   | "SEK"          | "sek"        | "rootsi krooni"                                    | "swedish kronor"
+  norwegian_krone | "NOK"          | "nok"        | "norra krooni"                                     | "norwegian kroner"
+  swiss_franc     | "CHF"          | "chf"        | "šveitsi frangi|šveitsi franki"                    | "swiss francs"
+  cent            | "cents"        | ""           | "sent|sendi|senti|eurosenti"                       | "cent|cents"
+  percent         | "%"            | "%"          | "protsent|protsendi|protsenti"                     | "percent|per cent"
+  square_metre    | "m²"           | "m²|m 2"     | "ruutmeeter|ruutmeetri|ruutmeetrit"                | "square metre|square metres|square meter|square meters|sq m|sqm"
+  hectare         | "ha"           | "ha"         | "hektar|hektari|hektarit"                          | "hectare|hectares"
+  metre           | "m"            | "m"          | "meeter|meetri|meetrit"                            | "metre|metres|meter|meters"
+  kilometre       | "km"           | "km"         | "kilomeetri|kilomeetrit"                           | "kilometres|kilometers"
+  day             | "days"         | ""           | "päev|päeva|päevane|päevase|kalendripäev|kalendripäeva" | "day|days|calendar day|calendar days"
+  working_day     | "working days" | ""           | "tööpäev|tööpäeva"                                 | "working day|working days|business day|business days"
+  banking_day     | "banking days" | ""           | "pangapäev|pangapäeva"                             | "banking day|banking days"
+  week            | "weeks"        | ""           | "nädal|nädala|nädalat|nädalane|nädalase"           | "week|weeks"
+  month           | "months"       | ""           | "kuu|kuud|kuune|kuuse|kalendrikuu|kalendrikuud"    | "month|months|calendar month|calendar months"
+  year            | "years"        | ""           | "aasta|aastat|aastane|aastase"                     | "year|years"
 }
 
-pub fn Unit.is_currency(self) -> Bool { self is :euro | :dollar | :pound }
+pub fn Unit.is_currency(self) -> Bool {
+  self is :euro | :dollar | :pound | :swedish_krona | :norwegian_krone | :swiss_franc
+}
 
 // The unit whose sign, such as "€" or "EUR", the tokens begin with.
 pub fn read_sign(tokens: [Token]) -> Found<Unit>? {
