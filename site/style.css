@@ -39,6 +39,14 @@
   font-size: 0.8125rem;
 }
 
+.citations {
+  max-height: 13rem !important;
+}
+
+.citations [aria-selected="true"] {
+  background: color-mix(in srgb, var(--primary) 25%, transparent);
+}
+
 tbody td {
   padding-block: 0.5rem;
   vertical-align: top;

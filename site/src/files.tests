@@ -9,7 +9,7 @@ fn choose(tab: BrowserTab, item: Str) {
 
 test "a new deed is ready to type, and has no terms or figures" {
   tab = open_tab("/")
-  choose(tab, "New deed")
+  tab.click("start your own deed")
   expect tab.is_focused("Title in Estonian") and tab.count(css(".pair")) == 1
   tab.click(each("Terms", "Figures"))
   expect tab.is_visible(css(".empty"))

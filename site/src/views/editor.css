@@ -14,6 +14,12 @@
   background: none;
 }
 
+.welcome {
+  padding: 0.5rem 0.75rem;
+  border-radius: var(--radius);
+  background: color-mix(in srgb, var(--primary) 12%, transparent);
+}
+
 .clause {
   scroll-margin: 1.5rem;
   flex: 1;

@@ -4,7 +4,9 @@ import extra/sortable { Sortable }
 import ../checking/review { Checked }
 import ../cursor
 import ../deed/deed { Clause, Kind }
+import ../deed/sample { sample_deed }
 import ../draft
+import ../files
 import ./passage { Passage }
 
 table kind_after(kind: Kind) -> Kind {
@@ -31,6 +33,14 @@ pub view Editor() {
   live outline = draft.checked.map(checked => Entry { id: checked.clause.id, name: checked.name() })
 
   <div class="editor">
+    if draft.deed == sample_deed() {
+      <p class="welcome hint">
+        "This sample has four slips to mend. Follow its warnings, or "
+        <button class="link" on.click={files.switch_to(files.blank_deed())}>
+          "start your own deed"
+        </button> "."
+      </p>
+    }
     <p class="muted hint">
       "Type a clause, then its translation. "
       <kbd>"Enter"</kbd>

@@ -70,7 +70,7 @@ pub view Passage(checked: Checked, language: Language, on.finish) {
         on.blur={@caret = none}
         on.keydown={press(event)}
       ></textarea>
-      <combobox.Listbox list={@list} popup_label="Clauses to cite">
+      <combobox.Listbox list={@list} popup_class="citations" popup_label="Clauses to cite">
         view row(choice) {
           <strong>"{choice.number} "</strong> {first_words(choice.text, 6)}
         }

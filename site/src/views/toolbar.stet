@@ -5,6 +5,7 @@ import widgets/menus { Menu, MenuItem }
 import ../deed/sample { sample_deed }
 import ../draft
 import ../files
+import ./help { Help }
 
 action print_deed() {
   skip if running
@@ -22,6 +23,8 @@ action print_deed() {
 }
 
 pub view Toolbar() {
+  var shows_help = false
+
   <button
     class="ghost icon"
     aria-label="Undo"
@@ -40,6 +43,15 @@ pub view Toolbar() {
   >
     <Icon name={icons.redo_2}/>
   </button>
+  <button
+    class="ghost icon"
+    aria-label="Help"
+    data-tip="How it works"
+    on.click={@shows_help = true}
+  >
+    <Icon name={icons.circle_question_mark}/>
+  </button>
+  if @shows_help { <Help on.close={@shows_help = false}/> }
   <DeedMenu/>
   <button class="primary" on.click={print_deed()}><Icon name={icons.printer}/>"Print"</button>
 }

@@ -1,0 +1,41 @@
+// What's compared, and how to type it.
+import widgets/dialog
+
+// Each is a topic, and then an Estonian and an English passage that agree.
+const examples: List<(Text, Text, Text)> = [
+  ("Amounts", "1 500,50 eurot", "€1,500.5"),
+  ("In words", "200 (kakssada) eurot", "two hundred euros"),
+  ("Periods", "kümne tööpäeva", "10 working days"),
+  ("Dates", "3. aprillil 2027", "03/04/2027"),
+  ("Times", "kell 14.30", "2:30 p.m."),
+]
+
+pub view Help(on.close) {
+  <dialog.Dialog aria-label="How it works" on.close={on.close()}>
+    <div class="stack">
+      <h2>"How it works"</h2>
+      <p>"Each clause is compared with its own translation. All of these agree:"</p>
+      <dl>
+        for (topic, estonian, english) in examples key topic {
+          <dt>{topic}</dt>
+          <dd><span lang="et">{estonian}</span> " = {english}"</dd>
+        }
+      </dl>
+      <p>
+        "A comma marks decimals in Estonian and thousands in English, so 1,500 on both sides is a warning. A date in figures has its day first."
+      </p>
+      <p>
+        "Type "
+        <kbd>"@"</kbd>
+        " to cite a clause, and its number follows it wherever it moves. "
+        <kbd>"Shift"</kbd> " "
+        <kbd>"Enter"</kbd>
+        " starts a new line within a clause."
+      </p>
+      <p>
+        "The wording isn't compared, and nor is the order of the figures in a clause, so the translation still needs reading. The deed never leaves this browser."
+      </p>
+      <button on.click={on.close()}>"Close"</button>
+    </div>
+  </dialog.Dialog>
+}

@@ -1,0 +1,19 @@
+import test_tabs { open_tab }
+import ../checking/review { review_deed }
+import ../deed/drafts { deed_of }
+
+test "each example is read, and agrees" {
+  for checked in review_deed(
+    deed_of(examples.map(example => (:clause, example.1[..], example.2[..])))
+  ) {
+    expect checked.mentions.estonian.size == 1 and checked.warnings.is_empty()
+  }
+}
+
+test "the help opens and closes" with test_tabs {
+  tab = open_tab("/")
+  tab.click("Help")
+  expect tab.is_visible("kell 14.30 = 2:30 p.m.")
+  tab.click("Close")
+  expect not tab.is_visible("kell 14.30 = 2:30 p.m.")
+}
