@@ -10,6 +10,12 @@ import ./warnings { Mentions, Problem, Warning, check_clause }
 pub data Checked { clause: Clause, number: Text?, mentions: Mentions, warnings: List<Warning> }
 
 pub fn review_deed(deed: Deed) -> List<Checked> {
+  // Every pair stays in its place and has its own number, whichever translations are missing.
+  claim result.size == deed.clauses.size
+  claim every at in 0..result.size {
+    result[at].clause == deed.clauses[at] and result[at].number == clause_numbers(deed)[at]
+  }
+
   (numbers, anchors) = (clause_numbers(deed), anchors_of(deed))
   glossaries = Pair.of(language => Glossary(deed.terms, language))
   var checked = List<Checked>()

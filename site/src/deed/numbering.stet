@@ -56,3 +56,9 @@ pub fn clause_numbers(deed: Deed) -> List<Text?> {
 
   number_all(deed.clauses.map(clause => clause.kind)).map(number => number.map(dotted))
 }
+
+// No number depends on any text, so a missing translation can't change one.
+pub proof fn numbers_ignore_text(a: Deed, b: Deed) {
+  require a.clauses.map(clause => clause.kind) == b.clauses.map(clause => clause.kind)
+  claim clause_numbers(a) == clause_numbers(b)
+}

@@ -11,6 +11,12 @@ pub data Anchor { label: Text, number: Text }
 pub type Target = found(number: Text) | missing | ambiguous
 
 pub fn anchors_of(deed: Deed) -> List<Anchor> {
+  claim every anchor in result {
+    any at in 0..deed.clauses.size {
+      deed.clauses[at].label == anchor.label and clause_numbers(deed)[at] == anchor.number
+    }
+  }
+
   numbers = clause_numbers(deed)
   var anchors = List<Anchor>()
   for at, clause in deed.clauses {
