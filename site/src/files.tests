@@ -25,7 +25,7 @@ test "a deed that's saved to a file opens again as it was" {
 
   choose(tab, "New deed")
   tab.add_file("saved.json", "application/json", saved.body)
-  tab.type("File to open", "saved.json")
+  tab.type(css("input[type=file]"), "saved.json")
   expect tab.texts(css(".pair")) == before and tab.is_visible("5 warnings")
 }
 
@@ -46,7 +46,7 @@ test "a file that isn't a deed changes nothing" {
   tab = open_tab("/")
   shared_ids = json.encode(sample_deed()).replace(`"id":2,`, `"id":1,`)
   tab.add_file("other.json", "application/json", each("[1]", shared_ids).bytes)
-  tab.type("File to open", "other.json")
+  tab.type(css("input[type=file]"), "other.json")
   expect tab.is_visible("other.json isn't a deed that was saved from this page.")
   expect tab.is_disabled("Undo")
 }

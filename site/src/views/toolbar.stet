@@ -1,5 +1,6 @@
 // The buttons that act on the whole deed.
 import icons { Icon }
+import uploads
 import widgets/dialog
 import widgets/menus { Menu, MenuItem }
 import ../deed/sample { sample_deed }
@@ -52,13 +53,15 @@ pub view Toolbar() {
     <Icon name={icons.circle_question_mark}/>
   </button>
   if @shows_help { <Help on.close={@shows_help = false}/> }
-  <DeedMenu/>
+  <FileControls/>
   <button class="primary" on.click={print_deed()}><Icon name={icons.printer}/>"Print"</button>
 }
 
-view DeedMenu() {
-  var files_chosen = 0
-
+view FileControls() {
+  <uploads.FileButton id="deed-file" class="ghost wide-only" accept=".json" multiple={false} on.files={for file in value { files.open_file(file) }}>
+    <Icon name={icons.folder_open}/>"Open"
+  </uploads.FileButton>
+  <button class="ghost wide-only" on.click={files.save_file()}><Icon name={icons.download}/>"Save"</button>
   <Menu class="ghost" aria-label="Deed">
     view label() { "Deed" <Icon name={icons.chevron_down}/> }
     <MenuItem on.click={files.switch_to(files.blank_deed())}>"New deed"</MenuItem>
@@ -67,18 +70,4 @@ view DeedMenu() {
     <MenuItem on.click={files.switch_to(sample_deed())}>"Show the sample"</MenuItem>
   </Menu>
 
-  // A new key replaces the field, so that the same file can be chosen again.
-  <input
-    type="file"
-    id="deed-file"
-    class="sr-only"
-    tabindex="-1"
-    aria-label="File to open"
-    accept=".json"
-    key={@files_chosen}
-    on.change={
-      for file in event.files { files.open_file(file) }
-      @files_chosen += 1
-    }
-  />
 }
