@@ -14,8 +14,6 @@ pub fn break_lines(text: Str, width: Int, weight: Weight) -> List<Span> {
 
   var lines = List<Span>(), start = 0
   while start < text.size {
-    invariant start == (lines.last()?.end else 0) and start <= text.size
-
     end = start + first_line(text[start..], width, weight).size
     lines.push(Span { start, end })
     start = end

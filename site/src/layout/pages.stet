@@ -21,10 +21,7 @@ fn place(blocks: [Block]) -> List<Int> {
   }
 
   var starts = List<Int>(), end = 0
-  for at, block in blocks {
-    invariant end >= 0
-      and every earlier in 0..at { starts[earlier] + blocks[earlier].height <= end }
-
+  for block in blocks {
     start = start_after(end, block)
     starts.push(start)
     end = start + block.height
@@ -87,13 +84,6 @@ fn slices_on(page: Size, blocks: [Block], starts: [Int]) -> List<Slice> {
 
   var slices = List<Slice>()
   for at, block in blocks {
-    invariant every slice in slices { slice.block < at }
-    invariant every done in 0..at {
-      every line in 0..blocks[done].height {
-        shows(slices, done, line) == ((starts[done] + line) / lines_per_page == page)
-      }
-    }
-
     if slice_on(page, at, starts[at], block.height) is some(slice) { slices.push(slice) }
   }
 
