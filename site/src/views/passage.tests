@@ -29,3 +29,17 @@ test "a new label never revives a broken reference" {
   tab.press("enter")
   expect tab.texts(css("#pair-9 [lang=en] .line")) == ["[?ostja] and 4.2"]
 }
+
+test "a field underlines its own words" {
+  tab = open_tab("/")
+  expect tab.texts(css("#clause-8 [lang=et] mark"))
+    == ["166 500 eurot", "Ostja", "Müüjale", "1. märtsiks 2027"]
+  expect tab.texts(css("#clause-8 [lang=en] .warned")) == ["03/01/2027"]
+}
+
+test "Shift and Enter start a new line, and not a new clause" {
+  tab = open_tab("/")
+  tab.type("Clause 1 in English", "Object")
+  tab.press("shift+enter")
+  expect tab.value("Clause 1 in English") == "Object\n" and tab.count(css(".clause")) == 19
+}

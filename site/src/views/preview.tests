@@ -73,3 +73,7 @@ test "printing asks about warnings first, and prints only sheets of A4" {
       .map(box => "{box.width.to_fixed(0)}×{box.height.to_fixed(0)}")
     == ["794×1122", "794×1122"]
 }
+
+test "each sheet has its page number" {
+  expect open_tab("/").texts(css(".sheet footer")) == ["1 / 2", "2 / 2"]
+}

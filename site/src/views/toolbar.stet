@@ -58,10 +58,18 @@ pub view Toolbar() {
 }
 
 view FileControls() {
-  <uploads.FileButton id="deed-file" class="ghost wide-only" accept=".json" multiple={false} on.files={for file in value { files.open_file(file) }}>
+  <uploads.FileButton
+    id="deed-file"
+    class="ghost wide-only"
+    accept=".json"
+    multiple={false}
+    on.files={for file in value { files.open_file(file) }}
+  >
     <Icon name={icons.folder_open}/>"Open"
   </uploads.FileButton>
-  <button class="ghost wide-only" on.click={files.save_file()}><Icon name={icons.download}/>"Save"</button>
+  <button class="ghost wide-only" on.click={files.save_file()}>
+    <Icon name={icons.download}/>"Save"
+  </button>
   <Menu class="ghost" aria-label="Deed">
     view label() { "Deed" <Icon name={icons.chevron_down}/> }
     <MenuItem on.click={files.switch_to(files.blank_deed())}>"New deed"</MenuItem>
@@ -69,5 +77,4 @@ view FileControls() {
     <MenuItem on.click={files.save_file()}>"Save to a file"</MenuItem>
     <MenuItem on.click={files.switch_to(sample_deed())}>"Show the sample"</MenuItem>
   </Menu>
-
 }
