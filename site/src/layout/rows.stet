@@ -48,15 +48,18 @@ fn set_passage(checked: Checked, language: Language, anchors: [Anchor], width: I
   var lines: List<Line> = if kind == :signature { [:blank, :signing_rule] } else { [] }
 
   // Blank lines before a passage would make it begin lower than its translation.
-  skipped = unicode.split_prefix_where(shown.text, char => char.is_space()).0.size
-  body = unicode.trim(shown.text[skipped..])
+  (skipped, rest) = unicode.split_prefix_where(shown.text, is_unseen)
+  body = unicode.split_suffix_where(rest, is_unseen).0
   for line in break_lines(body, width, weight) {
-    start = skipped + line.start
+    start = skipped.size + line.start
     lines.push(:text(shown.pieces(Span { start, end: start + line.of(body).trim_end().size })))
   }
 
   lines
 }
+
+// Text that's copied from a file can bring its byte order mark along.
+fn is_unseen(char: Char) -> Bool { char.is_space() or char == '\u{feff}' }
 
 pub fn Row.height(self) -> Size { max(@lines.estonian.size, @lines.english.size) }
 

@@ -56,6 +56,16 @@ test "pairs begin level and stay inside their columns and pages, on screen and o
   expect not tab.overflows_horizontally(css("#pair-5 [lang=et]"))
 }
 
+test "the sheets show every word of a long passage once, and in order" {
+  tab = open_tab("/")
+  language = each(Language.estonian, Language.english)
+  words = List.filled_by(400, at => "sõna{at}").join(" ")
+  column = css("[data-kind=title] [lang={language.tag}] > .line")
+  paste_over(tab, "Title in {language.label}", "@hind {words} (@jääk).")
+  expect tab.count(css(".pair[data-kind=title]")) >= 2
+  expect tab.texts(column).join(" ") == "2.1 {words} (2.1.2)."
+}
+
 test "a hole is marked on each page that its clause reaches" {
   tab = open_tab("/")
   paste_over(tab, "Clause 2.2 in Estonian", "rida\n".repeat(20))
