@@ -1,3 +1,4 @@
+import ./spelling { Case, EnglishStyle, Groups, joined, spell_english, spell_estonian }
 import ./tokens { tokenize }
 
 // The value, if the words are one number from start to end.
@@ -32,19 +33,22 @@ test "words that only begin like a number, or come in the wrong order, aren't on
   ) == "only part"
 }
 
-fn spell_estonian(number: Int) -> Text {
-  digits = ["", "üks", "kaks", "kolm", "neli", "viis", "kuus", "seitse", "kaheksa", "üheksa"]
-  match number {
-    0..=9 => digits[number]
-    10 => "kümme"
-    11..=19 => "{digits[number - 10]}teist"
-    20..=99 => "{digits[number / 10]}kümmend {digits[number % 10]}"
-    100..=999 => "{digits[number / 100]}sada {spell_estonian(number % 100)}"
-    else => "{spell_estonian(number / 1000)} tuhat {spell_estonian(number % 1000)}"
-  }
+test "any number that's spelled out in Estonian reads back" (groups: Groups, case: Case) {
+  expect value(spell_estonian(joined(groups), case), :estonian) == "{joined(groups)}"
 }
 
-test "any number that's spelled out in Estonian reads back" (thousands: u16, rest: u16) {
-  number = max(1, Int(thousands) % 1000 * 1000 + Int(rest) % 1000)
-  expect value(spell_estonian(number), :estonian) == "{number}"
+test "any number that's spelled out in English reads back" (groups: Groups, style: EnglishStyle) {
+  expect value(spell_english(joined(groups), style), :english) == "{joined(groups)}"
+}
+
+test "every number up to 1100 reads back, in each style and case" {
+  for number in 0..=1100 {
+    for style in EnglishStyle.all {
+      expect value(spell_english(number, style), :english) == "{number}"
+    }
+
+    for case in Case.all {
+      expect value(spell_estonian(number, case), :estonian) == "{number}"
+    }
+  }
 }
