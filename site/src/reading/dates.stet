@@ -4,7 +4,7 @@ import ../deed/language { Language, Pair }
 import ./estonian { regular_forms }
 import ./figures { is_digits }
 import ./meaning { Flaw, Reading, TypedDate }
-import ./quantities { read_unit_after }
+import ./quantities { unit_of_figure }
 import ./tokens { Found, Token, word_at }
 
 // `others` has the Estonian nominative, the partitive and any short form.
@@ -93,8 +93,8 @@ fn read_pattern(tokens: [Token], pattern: Str, language: Language) -> Found<Type
   }
 
   // The last figure of "1. märtsiks 2000 eurot" isn't a year.
-  is_counted = read_unit_after(tokens[at..], language) is some(unit)
-    and (unit.value.is_currency() or not pattern.ends_with("Y"))
+  is_counted = unit_of_figure(tokens[at - 1..], language) is some(unit)
+    and (unit.is_currency() or not pattern.ends_with("Y"))
   if is_counted and pattern.contains("M") { return none }
   Found { value: date, size: at }
 }
@@ -140,7 +140,7 @@ pub fn read_time(tokens: [Token], word_before: Str) -> Reading? {
   }
 
   is_after_at =
-    word_before == "at" and minutes is not none and read_unit_after(tokens[1..], :english) is none
+    word_before == "at" and minutes is not none and unit_of_figure(tokens, :english) is none
   is_time = figure.has(':') or word_before is "kell" | "kella" or is_after_at
   if is_time { Reading { meaning: :time(hour, minute), size: 1 } } else { none }
 }

@@ -4,7 +4,7 @@ import ./codes { is_citation, read_account, read_lettered }
 import ./dates { read_date, read_time }
 import ./glossary { Glossary }
 import ./meaning { Flaw, Meaning, Quantity, Reading }
-import ./quantities { read_quantity }
+import ./quantities { is_sum_or_rate, read_quantity }
 import ./tokens { Span, Token, tokenize }
 
 pub data Mention { span: Span, meaning: Meaning, flaw: Flaw? }
@@ -59,7 +59,7 @@ fn read_at(tokens: [Token], at: Size, language: Language, glossary: Glossary) ->
 
   // No figure goes unchecked. One that can't be read any other way is compared as it's spelled.
   as_spelled = Reading { meaning: :code(first.text), size: 1 }
-  if is_citation(tokens, at) { return as_spelled }
+  if is_citation(tokens, at) and not is_sum_or_rate(rest, language) { return as_spelled }
   word_before = if at > 0 { tokens[at - 1].lower } else { "" }
   read_date(rest, language)
     else read_time(rest, word_before)

@@ -38,6 +38,25 @@ test "numbers that name things are compared by their spelling" {
   expect agree("EE38 2200 2210 2014 5685 500 eurot", "EE382200221020145685 EUR500")
 }
 
+test "a sum isn't taken for a time, a year, a day or a clause's number" {
+  (before, sum) = each(
+    ("at", "1.25 million euros"),
+    ("at", "12.00 (twelve) euros"),
+    ("in May", "2000 (two thousand) euros"),
+    ("in May", "5 (five) euros"),
+  )
+  expect found("{before} {sum}", :english) == sum
+  expect found("clause 3.1, 12.50 euros", :english) == "3.1|12.50 euros"
+  expect found("clause 3.1, 0.05%", :english) == "3.1|0.05%"
+}
+
+test "a date or a clause's number is still one when a unit happens to follow it" {
+  expect found("1. märtsiks EUR 500", :estonian) == "1. märtsiks|EUR 500"
+  expect found("mais 2027 tuhat eurot", :estonian) == "mais 2027|tuhat eurot"
+  expect found("1. märtsi päeval", :estonian) == "1. märtsi"
+  expect found("punktides 3.1 ja 3.2 EUR 500", :estonian) == "3.1|3.2|EUR 500"
+}
+
 test "an ordinal is the same number in both languages" {
   expect agree("iga kuu 10. kuupäevaks kell 14", "by the 10th day of each month at 2 p.m.")
 }

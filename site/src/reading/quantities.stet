@@ -132,7 +132,26 @@ table zeros_of(word: Str) -> u8? {
   else                               => none
 }
 
-pub fn read_unit_after(tokens: [Token], language: Language) -> Found<Unit>? {
+// The unit of the figure that the tokens begin with. It may come some way after it, as it does in
+// "1.25 million euros" and "2000 (two thousand) euros".
+pub fn unit_of_figure(tokens: [Token], language: Language) -> Unit? {
+  if not is_figure_at(tokens, 0) { return none }
+
+  // Nobody counts thousands in four digits, so "2027 tuhat eurot" is a year and then a sum.
+  is_scaled =
+    zeros_of(word_at(tokens, 1)) is not none and tokens[0].text.to_int() is not some(1000..=9999)
+  var at = if is_scaled { 2 } else { 1 }
+  if read_bracketed(tokens[at..], language) is some(words) and words.is_spelled { at += words.size }
+  read_unit_after(tokens[at..], language)?.value
+}
+
+// Whether the first figure is plainly money or a percentage, which that of "3.1 EUR 500" isn't.
+pub fn is_sum_or_rate(tokens: [Token], language: Language) -> Bool {
+  unit = unit_of_figure(tokens, language) else return false
+  (unit.is_currency() or unit == :percent) and read_currency_before(tokens[1..]) is none
+}
+
+fn read_unit_after(tokens: [Token], language: Language) -> Found<Unit>? {
   // In "flat 5 EUR 900" the currency belongs to the next figure, but in "900 € 5 päeva" it doesn't.
   if read_currency_before(tokens) is some(currency)
       and (language == :english or is_attached_at(tokens, currency.size)) {

@@ -45,9 +45,10 @@ pub fn spell_english(number: Spellable, style: EnglishStyle) -> Text {
 }
 
 // "miljon" ends with `single` after one, and with `counted` after any other number.
-pub table Case | ones: Str | ten: Str | teen: Str | tens: Str | hundred: Str | thousand: Str | single: Str | counted: Str {
-  nominative | "null üks kaks kolm neli viis kuus seitse kaheksa üheksa" | "kümme" | "teist" | "kümmend" | "sada" | "tuhat" | "" | "it"
-  genitive | "nulli ühe kahe kolme nelja viie kuue seitsme kaheksa üheksa" | "kümne" | "teistkümne" | "kümne" | "saja" | "tuhande" | "i" | "i"
+pub table Case | ones: Str | ten: Str | teen: Str | tens: Str | hundred: Str | thousand: Str
+    | single: Str | counted: Str {
+  nominative | "null üks kaks kolm neli viis kuus seitse kaheksa üheksa"     | "kümme" | "teist"      | "kümmend" | "sada" | "tuhat"   | ""  | "it"
+  genitive   | "nulli ühe kahe kolme nelja viie kuue seitsme kaheksa üheksa" | "kümne" | "teistkümne" | "kümne"   | "saja" | "tuhande" | "i" | "i"
 }
 
 pub fn spell_estonian(number: Spellable, case: Case) -> Text {

@@ -1,0 +1,216 @@
+// Writes one sum into a clause and its translation, in any of the ways that each language accepts.
+import ../deed/language { Language, Pair }
+import ../reading/spelling { EnglishStyle, Groups, joined, spell_english, spell_estonian }
+import ./review { Checked }
+import ./verdicts { both_read_as, filled_in, problems, warned_words }
+
+table Currency | code: Str | sign: Str | estonian: Str    | english: Str {
+  euro         | "EUR"     | "€"       | "eurot"          | "euros"
+  dollar       | "USD"     | "$"       | "dollarit"       | "dollars"
+  us_dollar    | "USD"     | "US$"     | "USA dollarit"   | "US dollars"
+  pound        | "GBP"     | "£"       | "naelsterlingit" | "pounds sterling"
+  krona        | "SEK"     | "SEK"     | "Rootsi krooni"  | "Swedish kronor"
+  krone        | "NOK"     | "NOK"     | "Norra krooni"   | "Norwegian kroner"
+  franc        | "CHF"     | "CHF"     | "Šveitsi franki" | "Swiss francs"
+}
+
+// "," stands for the convention's own mark between thousands.
+table Separator    | mark: Str {
+  nothing          | ""
+  own              | ","
+  space            | " "
+  no_break_space   | "\u{a0}"
+  figure_space     | "\u{2007}"
+  thin_space       | "\u{2009}"
+  narrow_space     | "\u{202f}"
+  apostrophe       | "'"
+  curly_apostrophe | "’"
+}
+
+type Form =
+  | name_after
+  | sign_before
+  | sign_after
+  | code_before
+  | code_after
+  | with_dash
+  | with_cents
+  | in_millions
+  | in_words
+  | figure_then_words
+  | words_then_figure
+  | words_before_name
+
+// `is_foreign` borrows the other language's marks.
+data Style {
+  form: Form,
+  separator: Separator,
+  is_foreign: Bool,
+  keeps_zeros: Bool,
+  words: EnglishStyle,
+}
+
+fn figure(cents: Int, language: Language, style: Style) -> Text {
+  (group_mark, decimal_mark) = if (language == :english) != style.is_foreign {
+    (",", ".")
+  } else {
+    (".", ",")
+  }
+
+  whole = (cents / 100).with_commas().replace(",", style.separator.mark.replace(",", group_mark))
+  both = (cents % 100).zero_pad(2)
+
+  // Without decimals, a foreign "1,500" would rightly be read by the passage's own convention.
+  is_ambiguous = style.is_foreign and whole.count(group_mark) == 1
+  decimals: Text = if style.keeps_zeros or is_ambiguous {
+    both
+  } else {
+    both.trim_suffix("0").trim_suffix("0")
+  }
+
+  if decimals.is_empty() { whole } else { "{whole}{decimal_mark}{decimals}" }
+}
+
+fn millions(cents: Int, language: Language) -> Text {
+  (whole, decimals) = (cents / 100_000_000, (cents % 100_000_000).zero_pad(8))
+  shortest = "{decimals[..2]}{decimals[2..].trim_end_chars(ascii_set("0"))}"
+  if language == :english { "{whole}.{shortest} million" } else { "{whole},{shortest} miljonit" }
+}
+
+fn spelled(number: Int, language: Language, style: Style) -> Text {
+  if language == :english {
+    spell_english(number, style.words)
+  } else {
+    spell_estonian(number, :nominative)
+  }
+}
+
+fn and_cents(count: Str, language: Language) -> Text {
+  if language == :english { "and {count} cents" } else { "ja {count} senti" }
+}
+
+// A form that states the sum twice has `cents` in figures, and `said` in words.
+fn written(cents: Int, said: Int, currency: Currency, language: Language, style: Style) -> Text {
+  name = if language == :english { currency.english } else { currency.estonian }
+  digits = figure(cents, language, style)
+  whole_words = spelled(said / 100, language, style)
+  var words = "{whole_words} {name}"
+  if said % 100 > 0 {
+    words.add(" {and_cents(spelled(said % 100, language, style), language)}")
+  }
+
+  match style.form {
+    :sign_before => "{currency.sign}{digits}"
+    :sign_after => "{digits}{currency.sign}"
+    :code_before => "{currency.code} {digits}"
+    :code_after => "{digits} {currency.code}"
+    :with_dash if cents % 100 == 0 => "{digits}.- {name}"
+    :name_after | :with_dash => "{digits} {name}"
+    :with_cents =>
+      "{figure(cents - cents % 100, language, style)} {name} {and_cents("{cents % 100}", language)}"
+    :in_millions => "{millions(cents, language)} {name}"
+    :in_words => words
+    :words_then_figure => "{words} ({currency.sign}{digits})"
+    :words_before_name if said % 100 == 0 => "{digits} ({whole_words}) {name}"
+    :figure_then_words | :words_before_name => "{currency.code} {digits} ({words})"
+  }
+}
+
+const sentences: List<(Text, Text)> = [
+  ("_", "_"),
+  ("Korteri hind on _.", "The price of the apartment is _."),
+  ("Tagatisraha (_) tagastatakse.", "The deposit (_) is returned."),
+  ("Korter müüakse hinnaga _, mis on lõplik.", "The apartment is sold at _, which is final."),
+  ("Ostja tasub _ 10 päeva jooksul.", "The buyer pays _ within 10 days."),
+  ("Ostja tasub _ 10 päeva pärast.", "The buyer pays _ 10 days later."),
+  ("Ostja tasub _ 1. märtsiks 2027.", "By 1 March 2027, _ is paid."),
+  ("Ostja tasub 01.03.2027 _.", "The buyer pays _ on 01/03/2027."),
+  ("Ostja tasub 1. märtsiks _.", "By March 1, _ is paid."),
+  ("Ostja tasub mais _.", "In May _ is paid."),
+  ("Punkti 3.1 järgi tasutakse _.", "Under clause 3.1, _ is paid."),
+  ("Korter 5, 64,5 m²: _;\nviivis 0,05%.", "Flat 5, 64.5 m²: _;\ninterest 0.05%."),
+  ("Hind – _ ja üks parkimiskoht.", "The price – _ and one parking space."),
+]
+
+type Cents = Int where 0 <= it <= 99
+
+data Sum { whole: Groups, cents: Cents, currency: Currency, sentence: u8, styles: Pair<Style> }
+
+fn Sum.total(self) -> Int { joined(@whole) * 100 + @cents }
+
+// A cent more, or at the very end of what words can spell, a cent less.
+fn Sum.a_cent_off(self) -> Int {
+  if @total() == 999_999_999_999_99 { @total() - 1 } else { @total() + 1 }
+}
+
+fn Sum.phrases(self) -> Pair<Text> {
+  Pair.of(language => written(@total(), @total(), @currency, language, @styles.side(language)))
+}
+
+fn Sum.checked(self, phrases: Pair<Text>) -> Checked {
+  filled_in(sentences[@sentence % sentences.size], phrases)
+}
+
+test "a sum agrees with itself, however each side writes it" (sum: Sum) {
+  checked = sum.checked(sum.phrases())
+  expect problems(checked) == []
+  decimals = if sum.cents == 0 { "" } else { ".{sum.cents.zero_pad(2)}" }
+  expect both_read_as(
+    checked,
+    "{joined(sum.whole).with_commas().replace(",", " ")}{decimals} {sum.currency.code}",
+  )
+}
+
+test "a cent's difference underlines both sums, and nothing else" (sum: Sum, wrong: Language) {
+  var phrases = sum.phrases()
+  off = sum.a_cent_off()
+  phrases.side(wrong) = written(off, off, sum.currency, wrong, sum.styles.side(wrong))
+  checked = sum.checked(phrases)
+  expect problems(checked) == [:disagreement(:amount)]
+  expect warned_words(checked) == phrases
+}
+
+test "another currency underlines both sums, and nothing else" (
+  sum: Sum,
+  other: Currency,
+  wrong: Language,
+) {
+  var phrases = sum.phrases()
+  phrases.side(wrong) = written(sum.total(), sum.total(), other, wrong, sum.styles.side(wrong))
+  if other.code == sum.currency.code {
+    expect problems(sum.checked(phrases)) == []
+  } else {
+    expect warned_words(sum.checked(phrases)) == phrases
+  }
+}
+
+test "words that are a cent off their figure are underlined on that side alone" (
+  sum: Sum,
+  wrong: Language,
+) {
+  form = each(Form.figure_then_words, Form.words_then_figure, Form.words_before_name)
+  var phrases = sum.phrases()
+  phrases.side(wrong) = written(sum.total(), sum.a_cent_off(), sum.currency, wrong, Style {
+    ..sum.styles.side(wrong),
+    form,
+  })
+
+  checked = sum.checked(phrases)
+  expect problems(checked) is [:flaw(:words_differ(_))]
+  expect warned_words(checked).side(wrong) == phrases.side(wrong)
+  expect warned_words(checked).side(wrong.other()) == ""
+}
+
+// A drawn sum seldom happens to look like a day, a time or a year.
+test "a sum that could pass for something else agrees in every form and sentence" {
+  total = each(5, 5_00, 12_50, 2000_00, 1_250_000_00)
+  for sentence in sentences {
+    for form in Form.all {
+      for keeps_zeros in [false, true] {
+        style = Style { form, separator: :nothing, is_foreign: false, keeps_zeros, words: :british }
+        phrases = Pair.of(language => written(total, total, :euro, language, style))
+        expect problems(filled_in(sentence, phrases)) == []
+      }
+    }
+  }
+}

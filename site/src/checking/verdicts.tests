@@ -1,0 +1,40 @@
+// What a test can ask about one clause and its translation.
+import ../deed/drafts { deed_of }
+import ../deed/language { Pair }
+import ./explanations { describe }
+import ./marked { as_typed }
+import ./review { Checked, review_deed }
+import ./warnings { Problem }
+
+pub fn reviewed(passages: Pair<Text>) -> Checked {
+  review_deed(deed_of([(:clause, passages.estonian, passages.english)]))[0]
+}
+
+// Puts each language's phrase in place of the "_" in its sentence.
+pub fn filled_in(sentences: (Text, Text), phrases: Pair<Text>) -> Checked {
+  reviewed(Pair {
+    estonian: sentences.0.replace("_", phrases.estonian),
+    english: sentences.1.replace("_", phrases.english),
+  })
+}
+
+pub fn problems(checked: Checked) -> List<Problem> {
+  checked.warnings.map(warning => warning.problem)
+}
+
+// The words that are drawn with a warning's underline, with "+" between the stretches.
+pub fn warned_words(checked: Checked) -> Pair<Text> {
+  Pair.of(
+    language => as_typed(checked, language).all_pieces()
+      .filter(piece => piece.mark?.problem is not none)
+      .map(piece => piece.text)
+      .join("+")
+  )
+}
+
+// Whether both passages have something that the page describes as "Read as" this.
+pub fn both_read_as(checked: Checked, value: Str) -> Bool {
+  [checked.mentions.estonian, checked.mentions.english].all(
+    mentions => mentions.any(mention => describe(mention.meaning, [], []) == value)
+  )
+}
