@@ -32,7 +32,12 @@ pub fn tokenize(text: Str) -> List<Token> {
 
     is_attached = tokens.last() is some(last) and last.span.end == at and last.text != "("
     is_mid_word = is_attached and tokens.last()?.kind is some(:word | :figure)
-    (kind, size) = token_at(text[at..], first, is_attached, is_mid_word)
+    (kind, size) = if is_day_of_iso_date(text, at) {
+      (TokenKind.figure, 2)
+    } else {
+      token_at(text[at..], first, is_attached, is_mid_word)
+    }
+
     span = Span { start: at, end: at + size }
     plain = plainly(span.of(text), kind)
     tokens.push(Token { kind, span, lower: unicode.lower(plain), text: plain, is_attached })
@@ -40,6 +45,16 @@ pub fn tokenize(text: Str) -> List<Token> {
   }
 
   tokens
+}
+
+// The day of "2027-03-18 500 eurot" doesn't begin a figure of 18 500.
+fn is_day_of_iso_date(text: Str, at: Size) -> Bool {
+  8 <= at <= text.size - 2
+    and text[at - 1] == '-'
+    and text[at - 4] == '-'
+    and [-8, -7, -6, -5, -3, -2, 0, 1].all(offset => text[at + offset].is_digit())
+    and text[at + 2..].chars.next() is some(next)
+    and is_narrow_gap(next)
 }
 
 // An "@" in the middle of a word belongs to an email address.

@@ -12,6 +12,11 @@ test "a space joins only groups of thousands" {
   expect split("8 2027") == "8|2027"
 }
 
+test "a date's last figure isn't joined to the sum after it" {
+  expect split("2027-03-18 500") == "2027|-|03|-|18|500"
+  expect split("2027-18 500") == "2027|-|18 500"
+}
+
 test "an email address isn't a reference" {
   references = tokenize("mari@example.ee (@üür_2).").filter(token => token.kind == :reference)
   expect references.map(token => token.text) == ["@üür_2"]
