@@ -25,7 +25,8 @@ pub fn problems(checked: Checked) -> List<Problem> {
 // The words that are drawn with a warning's underline, with "+" between the stretches.
 pub fn warned_words(checked: Checked) -> Pair<Text> {
   Pair.of(
-    language => as_typed(checked, language).all_pieces()
+    language => as_typed(checked, language)
+      .all_pieces()
       .filter(piece => piece.mark?.problem is not none)
       .map(piece => piece.text)
       .join("+")

@@ -53,8 +53,8 @@ pub fn Deed.insert(
   label: Str = "",
 ) -> ignorable Int {
   require at <= @clauses.size
-  claim @clauses.without(at) == old @clauses
-  claim @clauses[at].id == result and @clauses[at].text == text
+  claim @clauses.without(at) == old @clauses and @terms == old @terms
+  claim @clauses[at] == Clause { id: result, kind, label, text }
 
   id = (@clauses.map(clause => clause.id).max() else 0) + 1
   @clauses.insert(at, Clause { id, kind, label, text })
@@ -62,14 +62,24 @@ pub fn Deed.insert(
 }
 
 pub fn Deed.remove(edit self, id: Int) {
-  claim @clauses == (old @clauses).filter(clause => clause.id != id)
+  claim @clauses == (old @clauses).filter(clause => clause.id != id) and @terms == old @terms
 
   @clauses.retain(clause => clause.id != id)
 }
 
 // Moves a clause, with its translation, so that `to` other clauses come before it.
 pub fn Deed.move(edit self, id: Int, to: Size) {
-  claim is_permutation(@clauses, old @clauses)
+  claim is_permutation(@clauses, old @clauses) and @terms == old @terms
+
+  // It lands where it was sent, or else last, and the others keep their order.
+  claim every from, clause in old @clauses {
+    landing = min(to, @clauses.size - 1)
+    if clause.id == id {
+      @clauses[landing] == clause and @clauses.without(landing) == (old @clauses).without(from)
+    }
+  }
+
+  claim if (old @clauses).all(clause => clause.id != id) { @clauses == old @clauses }
 
   from = @position(id) else return
   clause = @clauses.remove(from)
@@ -78,10 +88,10 @@ pub fn Deed.move(edit self, id: Int, to: Size) {
 
 pub fn Deed.set_text(edit self, id: Int, language: Language, text: Str) {
   // Typing or erasing one passage leaves every other passage as it was, and where it was.
-  claim @clauses.size == old @clauses.size
+  claim @clauses.size == old @clauses.size and @terms == old @terms
   claim every at in 0..@clauses.size {
     (before, after) = ((old @clauses)[at], @clauses[at])
-    after.kind == before.kind and every side: Language {
+    after == Clause { ..before, text: after.text } and every side: Language {
       if before.id == id and side == language {
         after.text.side(side) == text
       } else {
@@ -95,11 +105,21 @@ pub fn Deed.set_text(edit self, id: Int, language: Language, text: Str) {
 }
 
 pub fn Deed.set_kind(edit self, id: Int, kind: Kind) {
+  claim @clauses.size == old @clauses.size and @terms == old @terms
+  claim every at, before in old @clauses {
+    @clauses[at] == if before.id == id { Clause { ..before, kind } } else { before }
+  }
+
   at = @position(id) else return
   @clauses[at].kind = kind
 }
 
 pub fn Deed.set_label(edit self, id: Int, label: Str) {
+  claim @clauses.size == old @clauses.size and @terms == old @terms
+  claim every at, before in old @clauses {
+    @clauses[at] == if before.id == id { Clause { ..before, label } } else { before }
+  }
+
   at = @position(id) else return
   @clauses[at].label = label
 }
