@@ -74,12 +74,30 @@ spec fn shows(page: [Slice], block: Int, line: Int) -> Bool {
   any slice in page { slice.block == block and slice.from <= line < slice.to }
 }
 
+// The slice has only lines that its block has, and none of them is off the page.
+spec fn fits(slice: Slice, blocks: [Block]) -> Bool {
+  slice.block < blocks.size
+    and 0 <= slice.from < slice.to <= blocks[slice.block].height
+    and 0 <= slice.top
+    and bottom(slice) <= lines_per_page
+}
+
+spec fn bottom(slice: Slice) -> Int { slice.top + slice.to - slice.from }
+
 fn slices_on(page: Size, blocks: [Block], starts: [Int]) -> List<Slice> {
   require starts.size == blocks.size
   claim every at in 0..blocks.size {
     every line in 0..blocks[at].height {
       shows(result, at, line) == ((starts[at] + line) / lines_per_page == page)
     }
+  }
+
+  claim every slice in result {
+    fits(slice, blocks) and page * lines_per_page + slice.top == starts[slice.block] + slice.from
+  }
+
+  claim every later in 0..result.size {
+    every earlier in 0..later { result[earlier].block < result[later].block }
   }
 
   var slices = List<Slice>()
@@ -97,6 +115,32 @@ pub fn paginate(blocks: [Block]) -> List<List<Slice>> {
       home = (place(blocks)[at] + line) / lines_per_page
       0 <= home < result.size
         and every page in 0..result.size { shows(result[page], at, line) == (page == home) }
+    }
+  }
+
+  // Each slice is inside its page, at the height that its place on the roll gives it.
+  claim every page, slices in result {
+    every slice in slices {
+      fits(slice, blocks)
+        and page * lines_per_page + slice.top == place(blocks)[slice.block] + slice.from
+    }
+  }
+
+  // A page has its blocks once each and in order, and none is drawn over another.
+  claim every slices in result {
+    every later in 0..slices.size {
+      every earlier in 0..later {
+        slices[earlier].block < slices[later].block and bottom(slices[earlier]) <= slices[later].top
+      }
+    }
+  }
+
+  // Turning a page never goes back in the deed.
+  claim every later in 0..result.size {
+    every earlier in 0..later {
+      every a in result[earlier] {
+        every b in result[later] { a.block < b.block or (a.block == b.block and a.to <= b.from) }
+      }
     }
   }
 
