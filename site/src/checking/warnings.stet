@@ -27,14 +27,42 @@ fn unmatched(topic: Topic, own: [Mention], other: [Mention]) -> List<Mention> {
   )
 }
 
-spec fn mention_the_same(mentions: Mentions) -> Bool {
-  every meaning: Meaning {
-    times_mentioned(mentions.estonian, meaning) == times_mentioned(mentions.english, meaning)
+// The claims count for themselves, so that a slip in the code above can't change what they say.
+pub spec fn occurrences(mentions: [Mention], meaning: Meaning) -> Int {
+  mentions.count(mention => mention.meaning == meaning)
+}
+
+// Whether the other passage falls short of this one: it has a figure less often, or lacks a term or
+// a reference altogether.
+pub spec fn is_extra(meaning: Meaning, mentions: Mentions, language: Language) -> Bool {
+  here = occurrences(mentions.side(language), meaning)
+  there = occurrences(mentions.side(language.other()), meaning)
+  if meaning is :term(_) | :reference(_) { here > 0 and there == 0 } else { here > there }
+}
+
+pub spec fn agree(mentions: Mentions) -> Bool {
+  every language: Language {
+    every mention in mentions.side(language) { not is_extra(mention.meaning, mentions, language) }
   }
 }
 
+// Whether a mention is wrong whatever its translation says.
+pub spec fn is_faulty(mention: Mention, anchors: [Anchor]) -> Bool {
+  mention.flaw is not none
+    or (mention.meaning is :reference(label)
+      and anchors.count(anchor => anchor.label == label) != 1)
+}
+
 fn disagreement(topic: Topic, mentions: Mentions) -> Warning? {
-  claim if mention_the_same(mentions) { result is none }
+  claim if agree(mentions) { result is none }
+  claim every language: Language {
+    every mention: Mention {
+      (result is some(warning) and warning.marked.side(language).has(mention))
+        == (mentions.side(language).has(mention)
+          and mention.meaning.topic() == topic
+          and is_extra(mention.meaning, mentions, language))
+    }
+  }
 
   estonian = unmatched(topic, mentions.estonian, mentions.english)
   english = unmatched(topic, mentions.english, mentions.estonian)
@@ -44,9 +72,32 @@ fn disagreement(topic: Topic, mentions: Mentions) -> Warning? {
 
 // The warnings that a passage earns by itself, whatever its translation says.
 fn faults(mentions: Mentions, anchors: [Anchor]) -> List<Warning> {
+  claim every language: Language {
+    every mention: Mention {
+      underlines(result, language, mention)
+        == (mentions.side(language).has(mention) and is_faulty(mention, anchors))
+    }
+  }
+
+  claim every warning in result {
+    warning.problem is :flaw(_) | :broken_reference(_) and marks_something(warning)
+  }
+
   var warnings = List<Warning>()
-  for language in Language.all {
-    for mention in mentions.side(language) {
+  for done, language in Language.all {
+    invariant underlines_only_faults(warnings, mentions, anchors)
+    invariant every side in Language.all[..done] {
+      underlines_faults_in(warnings, side, mentions.side(side), anchors)
+    }
+
+    for at, mention in mentions.side(language) {
+      invariant underlines_only_faults(warnings, mentions, anchors)
+      invariant every side in Language.all[..done] {
+        underlines_faults_in(warnings, side, mentions.side(side), anchors)
+      }
+
+      invariant underlines_faults_in(warnings, language, mentions.side(language)[..at], anchors)
+
       problem = fault_in(mention, anchors) else continue
       if not warnings.any(warning => warning.problem == problem) {
         warnings.push(Warning { problem, marked: Pair { estonian: [], english: [] } })
@@ -61,7 +112,30 @@ fn faults(mentions: Mentions, anchors: [Anchor]) -> List<Warning> {
   warnings
 }
 
+spec fn underlines_only_faults(warnings: [Warning], mentions: Mentions, anchors: [Anchor]) -> Bool {
+  every warning in warnings {
+    every language: Language {
+      every mention in warning.marked.side(language) {
+        mentions.side(language).has(mention) and is_faulty(mention, anchors)
+      }
+    }
+  }
+}
+
+spec fn underlines_faults_in(
+  warnings: [Warning],
+  language: Language,
+  mentions: [Mention],
+  anchors: [Anchor],
+) -> Bool {
+  every mention in mentions {
+    if is_faulty(mention, anchors) { underlines(warnings, language, mention) }
+  }
+}
+
 fn fault_in(mention: Mention, anchors: [Anchor]) -> Problem? {
+  claim (result is not none) == is_faulty(mention, anchors)
+
   if mention.meaning is :reference(label) and resolve(label, anchors) is not :found(_) {
     return :broken_reference(label)
   }
@@ -69,22 +143,45 @@ fn fault_in(mention: Mention, anchors: [Anchor]) -> Problem? {
   :flaw(try mention.flaw)
 }
 
-spec fn underlines(warnings: [Warning], language: Language, mention: Mention) -> Bool {
+pub spec fn marks_something(warning: Warning) -> Bool {
+  warning.marked.estonian.size + warning.marked.english.size > 0
+}
+
+pub spec fn underlines(warnings: [Warning], language: Language, mention: Mention) -> Bool {
   any warning in warnings { warning.marked.side(language).has(mention) }
 }
 
 fn compare(mentions: Mentions) -> List<Warning> {
   claim every language: Language {
-    (own, other) = (mentions.side(language), mentions.side(language.other()))
-    every mention in own {
-      underlines(result, language, mention) == is_unmatched(mention.meaning, own, other)
+    every mention: Mention {
+      underlines(result, language, mention)
+        == (mentions.side(language).has(mention) and is_extra(mention.meaning, mentions, language))
     }
   }
 
-  // Passages that mention the same things as often, in any order, don't disagree.
-  claim if mention_the_same(mentions) { result.is_empty() }
+  claim every warning in result {
+    warning.problem is :disagreement(_) and marks_something(warning)
+  }
 
-  Topic.all.filter_map(topic => disagreement(topic, mentions))
+  claim result.is_empty() == agree(mentions)
+
+  warnings = Topic.all.filter_map(topic => disagreement(topic, mentions))
+  prove every topic: Topic { Topic.all.has(topic) }
+  prove every topic: Topic {
+    if disagreement(topic, mentions) is some(warning) { warnings.has(warning) }
+  }
+
+  prove every language: Language {
+    every mention in mentions.side(language) {
+      if is_extra(mention.meaning, mentions, language) {
+        disagreement(mention.meaning.topic(), mentions) is some(warning)
+          and warnings.has(warning)
+          and warning.marked.side(language).has(mention)
+      }
+    }
+  }
+
+  warnings
 }
 
 pub fn check_clause(clause: Clause, mentions: Mentions, anchors: [Anchor]) -> List<Warning> {
@@ -96,11 +193,27 @@ pub fn check_clause(clause: Clause, mentions: Mentions, anchors: [Anchor]) -> Li
     }
   }
 
+  // Exactly this is underlined: all that's beside a hole, what's extra, and what's faulty.
+  spec is_whole = not clause.lacks(:estonian) and not clause.lacks(:english)
   claim every language: Language {
-    if clause.lacks(language) {
-      any warning in result { warning.problem == :hole }
+    every mention: Mention {
+      underlines(result, language, mention)
+        == (mentions.side(language).has(mention)
+          and (not is_whole
+            or is_extra(mention.meaning, mentions, language)
+            or is_faulty(mention, anchors)))
     }
   }
+
+  // A pair that lacks a passage gets one warning of a hole, and a pair that has both gets none.
+  claim result.count(warning => warning.problem == :hole) == if is_whole { 0 } else { 1 }
+
+  // There's a disagreement just when both passages are there and they don't agree.
+  claim result.any(warning => warning.problem is :disagreement(_))
+    == (is_whole and not agree(mentions))
+
+  // Only a hole can have nothing to underline, so a sound pair has no warnings at all.
+  claim every warning in result { warning.problem == :hole or marks_something(warning) }
 
   // One warning is enough for a hole, however much is missing with it.
   has_hole = clause.lacks(:estonian) or clause.lacks(:english)
