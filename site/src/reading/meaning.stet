@@ -23,7 +23,7 @@ pub type Flaw =
   | impossible_date
 
 // What a reader made of the first `size` of its tokens.
-pub data Reading { meaning: Meaning, size: Size, flaw: Flaw? = none }
+pub data Reading { meaning: Meaning, size: Size, flaw: Flaw? = none } where size > 0
 
 pub fn Quantity.text(self) -> Text {
   sign = if @is_negative { "−" } else { "" }

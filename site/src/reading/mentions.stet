@@ -5,14 +5,22 @@ import ./dates { read_date, read_time }
 import ./glossary { Glossary }
 import ./meaning { Flaw, Meaning, Quantity, Reading }
 import ./quantities { is_sum_or_rate, read_quantity }
-import ./tokens { Span, Token, tokenize }
+import ./tokens { Span, Token, are_in_order, tokenize }
 
 pub data Mention { span: Span, meaning: Meaning, flaw: Flaw? }
 
 pub fn find_mentions(text: Str, language: Language, glossary: Glossary) -> List<Mention> {
+  // Mentions that overlapped couldn't each be underlined.
+  claim are_in_order(result.map(mention => mention.span), text.size)
+
   tokens = tokenize(text)
   var mentions = List<Mention>(), at = 0
   while at < tokens.size {
+    invariant are_in_order(
+      mentions.map(mention => mention.span),
+      tokens.get(at)?.span.start else text.size,
+    )
+
     if read_at(tokens, at, language, glossary) is some(reading) {
       span = Span { start: tokens[at].span.start, end: tokens[at + reading.size - 1].span.end }
       mentions.push(Mention { span, meaning: reading.meaning, flaw: reading.flaw })
@@ -29,6 +37,8 @@ pub fn find_mentions(text: Str, language: Language, glossary: Glossary) -> List<
 // Gives both ends of a range its unit, which "100–200 eurot" and "EUR 100–200" put at opposite
 // ends.
 fn share_units(edit mentions: List<Mention>, text: Str) {
+  claim mentions.map(mention => mention.span) == (old mentions).map(mention => mention.span)
+
   for at in 1..mentions.size {
     if text[mentions[at - 1].span.end..mentions[at].span.start] is not "-" | "–" | " kuni "
         | " to " {

@@ -7,6 +7,13 @@ pub data Span { start: Size, end: Size }
 
 pub fn Span.of(self, text: Str) -> Str { text[@start..@end] }
 
+// Each span has something in it, and lies after those before it, within a text of this size.
+pub spec fn are_in_order(spans: [Span], size: Int) -> Bool {
+  every later, span in spans {
+    span.start < span.end <= size and every earlier in 0..later { spans[earlier].end <= span.start }
+  }
+}
+
 pub type TokenKind = word | figure | reference | symbol
 
 // `text` has plain spaces and apostrophes, and composed letters, however they were typed.
@@ -23,8 +30,12 @@ pub data Token {
 pub data Found<T> { value: T, size: Size }
 
 pub fn tokenize(text: Str) -> List<Token> {
+  claim are_in_order(result.map(token => token.span), text.size)
+
   var tokens = List<Token>(), at = 0
   while text[at..].chars.next() is some(first) {
+    invariant at <= text.size and are_in_order(tokens.map(token => token.span), at)
+
     if first.is_space() {
       at += first.utf8_size()
       continue
@@ -59,6 +70,9 @@ fn is_day_of_iso_date(text: Str, at: Size) -> Bool {
 
 // An "@" in the middle of a word belongs to an email address.
 fn token_at(text: Str, first: Char, is_attached: Bool, is_mid_word: Bool) -> (TokenKind, Size) {
+  proved require text.size > 0 and utf8_point(text, 0) == Int(first)
+  claim result.1 > 0
+
   is_bare_decimal = first is '.' | ',' and not is_attached and text.get(1) is some('0'..='9')
   if first.is_digit() or is_bare_decimal { return (:figure, figure_size(text)) }
   if fraction_of(text.first_chars(1)) is not none { return (:figure, first.utf8_size()) }
@@ -88,8 +102,14 @@ fn is_narrow_gap(char: Char) -> Bool {
 
 // A figure runs on over a mark that has a digit after it, but over a space only between thousands.
 fn figure_size(text: Str) -> Size {
+  proved require text.get(0) is some('0'..='9')
+    or (text.get(0) is some('.' | ',') and text.get(1) is some('0'..='9'))
+  claim result > 0
+
   var size = run_size(text, char => char.is_digit())
   while text[size..].chars.next() is some(mark) {
+    invariant size > 0 or text[0] is '.' | ','
+
     digits = run_size(text[size + mark.utf8_size()..], char => char.is_digit())
     goes_on = if is_narrow_gap(mark) {
       digits == 3 and is_grouped(plainly(text[..size], :figure), ' ')
