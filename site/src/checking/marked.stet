@@ -2,18 +2,28 @@
 import ../deed/language { Language }
 import ../deed/references { Anchor, resolve }
 import ../reading/mentions { Mention }
-import ../reading/tokens { Span }
+import ../reading/tokens { Span, are_in_order }
 import ./review { Checked }
-import ./warnings { Problem }
+import ./warnings { Problem, underlines }
 
 // `span` is in the text that's shown, and the mention's own is in the text that was typed.
 pub data Mark { span: Span, mention: Mention, problem: Problem? }
 
 pub data Piece { text: Text, mark: Mark? = none }
 
-pub type Marked { pub readonly text: Text, marks: List<Mark> }
+pub type Marked { pub readonly text: Text, pub readonly marks: List<Mark> }
+  claim are_in_order(@marks.map(mark => mark.span), @text.size)
 
 pub fn as_typed(checked: Checked, language: Language) -> Marked {
+  // Each mention has a mark on its own words, which has a problem just if a warning names it.
+  claim result.text == checked.clause.text.side(language)
+  claim result.marks.map(mark => mark.mention) == checked.mentions.side(language)
+  claim every mark in result.marks {
+    mark.span == mark.mention.span
+      and mark.problem == checked.problem_with(language, mark.mention)
+      and (mark.problem is not none) == underlines(checked.warnings, language, mark.mention)
+  }
+
   marks = checked.mentions.side(language).map(mention => Mark {
     span: mention.span,
     mention,
@@ -42,12 +52,45 @@ pub fn Marked.with_references_resolved(self, anchors: [Anchor]) -> Marked {
   Marked { text, marks }
 }
 
-pub fn Marked.all_pieces(self) -> List<Piece> { @pieces(Span { start: 0, end: @text.size }) }
+pub spec fn text_of(pieces: [Piece]) -> [u8] { pieces.flat_map(piece => piece.text.bytes) }
+
+pub spec fn marks_of(pieces: [Piece]) -> [Mark] { pieces.filter_map(piece => piece.mark) }
+
+pub spec fn overlap(a: Span, b: Span) -> Bool { max(a.start, b.start) < min(a.end, b.end) }
+
+pub fn Marked.all_pieces(self) -> List<Piece> {
+  claim text_of(result) == @text.bytes
+  claim marks_of(result) == @marks
+  claim every piece in result {
+    if piece.mark is some(mark) {
+      piece.text.bytes == @text.bytes[mark.span.start..mark.span.end]
+    }
+  }
+
+  @pieces(Span { start: 0, end: @text.size })
+}
 
 // A part of the text, cut wherever a mark begins or ends.
 pub fn Marked.pieces(self, part: Span) -> List<Piece> {
+  proved require part.start <= part.end <= @text.size
+  claim text_of(result) == @text.bytes[part.start..part.end]
+
+  // Each mark that reaches into the part is on one piece, which is just its share of the part.
+  claim marks_of(result) == @marks.filter(mark => overlap(mark.span, part))
+  claim every piece in result {
+    if piece.mark is some(mark) {
+      overlap(mark.span, part)
+        and piece.text.bytes
+          == @text.bytes[max(mark.span.start, part.start)..min(mark.span.end, part.end)]
+    }
+  }
+
   var pieces = List<Piece>(), at = part.start
-  for mark in @marks {
+  for done, mark in @marks {
+    invariant part.start <= at <= part.end and text_of(pieces) == @text.bytes[part.start..at]
+    invariant marks_of(pieces) == @marks[..done].filter(it => overlap(it.span, part))
+    invariant at == part.start or every later in @marks[done..] { at <= later.span.start }
+
     (start, end) = (max(mark.span.start, at), min(mark.span.end, part.end))
     if start >= end { continue }
     if at < start { pieces.push(Piece { text: @text[at..start] }) }

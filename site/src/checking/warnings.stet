@@ -53,6 +53,19 @@ pub spec fn is_faulty(mention: Mention, anchors: [Anchor]) -> Bool {
       and anchors.count(anchor => anchor.label == label) != 1)
 }
 
+// Exactly this is warned of: all that's beside a hole, what's extra, and what's faulty.
+pub spec fn needs_a_look(
+  mention: Mention,
+  language: Language,
+  clause: Clause,
+  mentions: Mentions,
+  anchors: [Anchor],
+) -> Bool {
+  has_hole = clause.lacks(:estonian) or clause.lacks(:english)
+  mentions.side(language).has(mention)
+    and (has_hole or is_extra(mention.meaning, mentions, language) or is_faulty(mention, anchors))
+}
+
 fn disagreement(topic: Topic, mentions: Mentions) -> Warning? {
   claim if agree(mentions) { result is none }
   claim every language: Language {
@@ -193,19 +206,15 @@ pub fn check_clause(clause: Clause, mentions: Mentions, anchors: [Anchor]) -> Li
     }
   }
 
-  // Exactly this is underlined: all that's beside a hole, what's extra, and what's faulty.
-  spec is_whole = not clause.lacks(:estonian) and not clause.lacks(:english)
   claim every language: Language {
     every mention: Mention {
       underlines(result, language, mention)
-        == (mentions.side(language).has(mention)
-          and (not is_whole
-            or is_extra(mention.meaning, mentions, language)
-            or is_faulty(mention, anchors)))
+        == needs_a_look(mention, language, clause, mentions, anchors)
     }
   }
 
   // A pair that lacks a passage gets one warning of a hole, and a pair that has both gets none.
+  spec is_whole = not clause.lacks(:estonian) and not clause.lacks(:english)
   claim result.count(warning => warning.problem == :hole) == if is_whole { 0 } else { 1 }
 
   // There's a disagreement just when both passages are there and they don't agree.

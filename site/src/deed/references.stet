@@ -6,7 +6,7 @@ import ./deed { Deed }
 import ./numbering { clause_numbers }
 
 // A clause that can be cited.
-pub data Anchor { label: Text, number: Text }
+pub data Anchor { label: Text, number: Text } where not number.is_empty()
 
 pub type Target = found(number: Text) | missing | ambiguous
 
