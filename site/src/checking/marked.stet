@@ -33,8 +33,32 @@ pub fn as_typed(checked: Checked, language: Language) -> Marked {
   Marked { text: checked.clause.text.side(language), marks }
 }
 
+// A reference that's broken prints with its label, so that it can't pass for a number.
+pub spec fn printed(piece: Piece, anchors: [Anchor]) -> [u8] {
+  if piece.mark?.mention.meaning is some(:reference(label)) {
+    if resolve(label, anchors) is :found(number) {
+      number.bytes
+    } else {
+      "[?".bytes + label.bytes + "]".bytes
+    }
+  } else {
+    piece.text.replace("\t", " ")
+  }
+}
+
 // Puts a clause's number in place of each reference to it.
 pub fn Marked.with_references_resolved(self, anchors: [Anchor]) -> Marked {
+  claim result.text.bytes == @all_pieces().flat_map(piece => printed(piece, anchors))
+
+  // Each mark keeps its problem, and moves to what its words have become.
+  spec marked = @all_pieces().filter(piece => piece.mark is not none)
+  claim result.marks.size == marked.size
+  claim every at, mark in result.marks {
+    marked[at].mark is some(before)
+      and mark == Mark { ..before, span: mark.span }
+      and result.text.bytes[mark.span.start..mark.span.end] == printed(marked[at], anchors)
+  }
+
   var text = "", marks = List<Mark>()
   for piece in @all_pieces() {
     start = text.size
