@@ -94,20 +94,24 @@ pub fn Marked.all_pieces(self) -> List<Piece> {
   @pieces(Span { start: 0, end: @text.size })
 }
 
+// The pieces spell this part of the text. Each mark that reaches into it is on one piece, which is
+// just that mark's share of the part.
+pub spec fn Marked.is_cut_into(self, pieces: [Piece], part: Span) -> Bool {
+  part.start <= part.end <= @text.size
+    and text_of(pieces) == @text.bytes[part.start..part.end]
+    and marks_of(pieces) == @marks.filter(mark => overlap(mark.span, part))
+    and every piece in pieces {
+      if piece.mark is some(mark) {
+        (start, end) = (max(mark.span.start, part.start), min(mark.span.end, part.end))
+        start < end and piece.text.bytes == @text.bytes[start..end]
+      }
+    }
+}
+
 // A part of the text, cut wherever a mark begins or ends.
 pub fn Marked.pieces(self, part: Span) -> List<Piece> {
   proved require part.start <= part.end <= @text.size
-  claim text_of(result) == @text.bytes[part.start..part.end]
-
-  // Each mark that reaches into the part is on one piece, which is just its share of the part.
-  claim marks_of(result) == @marks.filter(mark => overlap(mark.span, part))
-  claim every piece in result {
-    if piece.mark is some(mark) {
-      overlap(mark.span, part)
-        and piece.text.bytes
-          == @text.bytes[max(mark.span.start, part.start)..min(mark.span.end, part.end)]
-    }
-  }
+  claim @is_cut_into(result, part)
 
   var pieces = List<Piece>(), at = part.start
   for done, mark in @marks {

@@ -1,12 +1,11 @@
 // Sets each pair of clauses as one row of two columns. Widths are in thousandths of an em.
-import unicode
-import ../checking/marked { Piece, as_typed }
+import ../checking/marked { Marked, Piece, as_typed, text_of }
 import ../checking/review { Checked }
 import ../deed/deed { Kind }
 import ../deed/language { Language, Pair }
 import ../deed/references { Anchor }
 import ../reading/tokens { Span }
-import ./lines { break_lines }
+import ./lines { ink, printed_lines }
 import ./pages { Block, Slice }
 import ./widths { Weight, text_width }
 
@@ -27,10 +26,40 @@ pub fn indent_for(numbers: [Text?]) -> Int {
   (numbers.map(number => text_width(number else "", :bold)).max() else 0) + 750
 }
 
+spec fn ink_on(line: Line) -> List<Int> {
+  if line is :text(pieces) { ink(text_of(pieces)) } else { [] }
+}
+
+// After any room to sign, the lines are these stretches of the passage, with the marks on them.
+spec fn are_cut_at(lines: [Line], passage: Marked, spans: [Span]) -> Bool {
+  room = lines.size - spans.size
+  room >= 0
+    and lines[..room].all(line => line is :blank | :signing_rule)
+    and every at, span in spans {
+      (at == 0 or spans[at - 1].end <= span.start)
+        and lines[room + at] is :text(pieces)
+        and passage.is_cut_into(pieces, span)
+    }
+}
+
+// The lines are stretches of the passage, and have all of its ink between them, once and in order.
+spec fn spell_out(lines: [Line], passage: Marked) -> Bool {
+  lines.flat_map(ink_on) == ink(passage.text)
+    and any spans: List<Span> { are_cut_at(lines, passage, spans) }
+}
+
 pub fn set_row(checked: Checked, anchors: [Anchor], number_indent: Int) -> Row {
   claim result.number == checked.number
+  claim result.id == checked.clause.id and result.kind == checked.clause.kind
   claim every language: Language {
-    if checked.clause.lacks(language) { result.lines.side(language) == [Line.hole] }
+    if checked.clause.lacks(language) {
+      result.lines.side(language) == [Line.hole]
+    } else {
+      spell_out(
+        result.lines.side(language),
+        as_typed(checked, language).with_references_resolved(anchors),
+      )
+    }
   }
 
   indent = if checked.number is none { 0 } else { number_indent }
@@ -39,27 +68,34 @@ pub fn set_row(checked: Checked, anchors: [Anchor], number_indent: Int) -> Row {
 }
 
 fn set_passage(checked: Checked, language: Language, anchors: [Anchor], width: Int) -> List<Line> {
-  claim if checked.clause.lacks(language) { result == [Line.hole] }
+  claim if checked.clause.lacks(language) {
+    result == [Line.hole]
+  } else {
+    spell_out(result, as_typed(checked, language).with_references_resolved(anchors))
+  }
 
   if checked.clause.lacks(language) { return [:hole] }
   shown = as_typed(checked, language).with_references_resolved(anchors)
   kind = checked.clause.kind
   weight: Weight = if kind is :title | :heading { :bold } else { :regular }
   var lines: List<Line> = if kind == :signature { [:blank, :signing_rule] } else { [] }
+  spec room = lines.size
+  spans = printed_lines(shown.text, width, weight)
+  for at, span in spans {
+    invariant lines.flat_map(ink_on)
+      == spans[..at].flat_map(it => ink(shown.text.bytes[it.start..it.end]))
+    invariant lines.size == room + at
+      and every line in lines[..room] { line is :blank | :signing_rule }
+    invariant every done in 0..at {
+      lines[room + done] is :text(pieces) and shown.is_cut_into(pieces, spans[done])
+    }
 
-  // Blank lines before a passage would make it begin lower than its translation.
-  (skipped, rest) = unicode.split_prefix_where(shown.text, is_unseen)
-  body = unicode.split_suffix_where(rest, is_unseen).0
-  for line in break_lines(body, width, weight) {
-    start = skipped.size + line.start
-    lines.push(:text(shown.pieces(Span { start, end: start + line.of(body).trim_end().size })))
+    lines.push(:text(shown.pieces(span)))
   }
 
+  prove are_cut_at(lines, shown, spans)
   lines
 }
-
-// Text that's copied from a file can bring its byte order mark along.
-fn is_unseen(char: Char) -> Bool { char.is_space() or char == '\u{feff}' }
 
 pub fn Row.height(self) -> Size { max(@lines.estonian.size, @lines.english.size) }
 
