@@ -7,8 +7,8 @@ import ./deed/deed { Clause, Deed, Kind, Term }
 import ./deed/language { Language, Pair }
 import ./deed/references { anchors_of, label_from }
 import ./deed/sample { sample_deed }
-import ./layout/pages { paginate }
-import ./layout/rows { blocks_of, indent_for, set_row }
+import ./layout/printing { sheets_of }
+import ./layout/rows { indent_for, set_row }
 
 // Keys that are typed in one field with no longer a pause than this are undone together.
 const typing_pause = 2s
@@ -30,7 +30,7 @@ pub live warning_count = @checked.sum(clause => clause.warnings.size)
 pub live anchors = anchors_of(@deed)
 live indent = indent_for(@checked.map(clause => clause.number))
 live rows = @checked.map(clause => set_row(clause, @anchors, @indent))
-pub live sheets = paginate(blocks_of(@rows))
+pub live sheets = sheets_of(@rows)
 
 // A view that looks its own clause up in one of these is drawn again only when that clause changes.
 pub live checked_by_id = Map.of(@checked, it => (it.clause.id, it))

@@ -8,10 +8,10 @@ pub const lines_per_page = 46
 pub data Block { height: Size, gap: u8, together: Size }
 
 // Lines `from` up to `to` of a block, the first of which is `top` lines down its page.
-pub data Slice { block: Size, from: Int, to: Int, top: Int }
+pub data Slice { block: Size, from: Int, to: Int, top: Int } where 0 <= from < to
 
 // Where on the roll each block starts.
-fn place(blocks: [Block]) -> List<Int> {
+pub fn place(blocks: [Block]) -> List<Int> {
   claim result.size == blocks.size
   claim every start in result { start >= 0 }
 
@@ -70,12 +70,12 @@ fn slice_on(page: Size, block: Size, start: Size, height: Size) -> Slice? {
   Slice { block, from, to, top: start + from - page_start }
 }
 
-spec fn shows(page: [Slice], block: Int, line: Int) -> Bool {
+pub spec fn shows(page: [Slice], block: Int, line: Int) -> Bool {
   any slice in page { slice.block == block and slice.from <= line < slice.to }
 }
 
 // The slice has only lines that its block has, and none of them is off the page.
-spec fn fits(slice: Slice, blocks: [Block]) -> Bool {
+pub spec fn fits(slice: Slice, blocks: [Block]) -> Bool {
   slice.block < blocks.size
     and 0 <= slice.from < slice.to <= blocks[slice.block].height
     and 0 <= slice.top

@@ -3,10 +3,9 @@ import unicode
 import ../checking/review { review_deed }
 import ../deed/deed { Deed, Kind }
 import ../deed/drafts { deed_of }
-import ../deed/language { Language, Pair }
+import ../deed/language { Pair }
 import ../deed/references { anchors_of }
-import ./pages { paginate }
-import ./rows { Line, blocks_of, indent_for, set_row }
+import ./rows { indent_for, set_row }
 
 // A column's lines from the first sheet to the last, each with its clause's position.
 fn column(deed: Deed, language: Language) -> List<(Size, Line)> {
@@ -14,7 +13,7 @@ fn column(deed: Deed, language: Language) -> List<(Size, Line)> {
   indent = indent_for(checked.map(clause => clause.number))
   rows = checked.map(clause => set_row(clause, anchors, indent))
   var lines = List<(Size, Line)>()
-  for sheet in paginate(blocks_of(rows)) {
+  for sheet in sheets_of(rows) {
     for slice in sheet.sorted_by(slice => slice.top) {
       for line in rows[slice.block].lines_in(slice, language) { lines.push((slice.block, line)) }
     }
@@ -96,6 +95,12 @@ test "a column, read over all its sheets, is what was typed with its references 
     own = lines.filter(line => line.0 == first + at).map(line => line.1)
     passage = printed(passages.side(language))
     expect spell(own, passage)
+
+    // A blank first line would make it begin lower than its translation.
+    if own.first_where(line => line is :text(_)) is some(top) {
+      expect not unicode.words(text_of(top)).is_empty()
+    }
+
     expect own.has(:hole) == unicode.words(passage).is_empty()
   }
 }
