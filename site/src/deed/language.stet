@@ -7,6 +7,8 @@ pub table Language | label: Str | tag: Literal | decimal_mark: Ascii | group_mar
 }
 
 pub fn Language.other(self) -> Language {
+  claim result != self
+
   if self == :estonian { :english } else { :estonian }
 }
 

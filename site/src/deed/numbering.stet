@@ -8,6 +8,16 @@ spec fn comes_before(a: Number, b: Number) -> Bool {
   a.0 < b.0 or (a.0 == b.0 and (a.1 < b.1 or (a.1 == b.1 and a.2 < b.2)))
 }
 
+// There's no 2.3.4 without a 1, a 2.2 and a 2.3.3 before it, or something under those.
+spec fn skips_none(number: Number, before: [Number?]) -> Bool {
+  (heading, clause, subclause) = number
+  (heading <= 1 or any it in before { it is some(n) and n.0 == heading - 1 })
+    and (clause <= 1 or any it in before { it is some(n) and n.0 == heading and n.1 == clause - 1 })
+    and (subclause <= 1 or any it in before {
+      it is some(n) and n.0 == heading and n.1 == clause and n.2 == subclause - 1
+    })
+}
+
 // A level that was skipped counts as its first, so a deed can begin with 1.1.
 fn next_number(last: Number, kind: Kind) -> Number {
   match kind {
@@ -29,10 +39,20 @@ fn number_all(kinds: [Kind]) -> List<Number?> {
     }
   }
 
+  claim every at, number in result {
+    if number is some(given) { skips_none(given, result[..at]) }
+  }
+
   var numbers = List<Number?>(), last = (0, 0, 0)
   for kind in kinds {
     invariant every number in numbers {
       if number is some(given) { not comes_before(last, given) }
+    }
+
+    invariant skips_none(last, numbers) and (last == (0, 0, 0) or numbers.has(last))
+    invariant (last.2 == 0 or last.1 > 0) and (last.1 == 0 or last.0 > 0)
+    invariant every at, number in numbers {
+      if number is some(given) { skips_none(given, numbers[..at]) }
     }
 
     last = next_number(last, kind)
@@ -42,7 +62,15 @@ fn number_all(kinds: [Kind]) -> List<Number?> {
   numbers
 }
 
+spec fn undotted(text: [u8]) -> (Int?, Int?, Int?) {
+  (heading, rest) = text.cut('.')
+  (clause, subclause) = (rest else "0".bytes).cut('.')
+  (parsed_int(heading), parsed_int(clause), parsed_int(subclause else "0".bytes))
+}
+
 fn dotted(number: Number) -> Text {
+  claim undotted(result) == (some(number.0), some(number.1), some(number.2))
+
   match number {
     (heading, 0, 0) => "{heading}"
     (heading, clause, 0) => "{heading}.{clause}"
@@ -53,6 +81,18 @@ fn dotted(number: Number) -> Text {
 // Each clause's number as it's cited, such as "2.1", or none for a clause that has no number.
 pub fn clause_numbers(deed: Deed) -> List<Text?> {
   claim result.size == deed.clauses.size
+  claim every at, clause in deed.clauses { (result[at] is none) == (clause.kind.level == 0) }
+
+  // No two are written alike, so a printed reference can mean just one clause.
+  claim every later, number in result {
+    number is none or every earlier in 0..later { result[earlier] != number }
+  }
+
+  prove every a: Number {
+    every b: Number {
+      if dotted(a) == dotted(b) { a == b }
+    }
+  }
 
   number_all(deed.clauses.map(clause => clause.kind)).map(number => number.map(dotted))
 }

@@ -17,6 +17,13 @@ pub fn anchors_of(deed: Deed) -> List<Anchor> {
     }
   }
 
+  // None is left out, so each can be cited, and a label that two share is seen to be shared.
+  claim every label: Text {
+    label.is_empty()
+      or result.count(anchor => anchor.label == label)
+        == deed.clauses.count(clause => clause.label == label and clause.kind.level > 0)
+  }
+
   numbers = clause_numbers(deed)
   var anchors = List<Anchor>()
   for at, clause in deed.clauses {
