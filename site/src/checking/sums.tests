@@ -214,3 +214,25 @@ test "a sum that could pass for something else agrees in every form and sentence
     }
   }
 }
+
+// Every unit but the currencies, and then none.
+const units: List<(Text, Text)> = [
+  ("senti", "cents"), ("protsenti", "per cent"), ("ruutmeetrit", "m²"), ("ha", "hectares"),
+  ("meetrit", "metres"), ("km", "kilometres"), ("kalendripäeva", "days"),
+  ("tööpäeva", "business days"), ("pangapäevaga", "banking days"), ("nädalaks", "weeks"),
+  ("kuud", "calendar months"), ("aastat", "years"), ("tükki", "pieces"),
+]
+
+test "a count agrees only with the same count of the same unit" (
+  whole: Groups,
+  cents: Cents,
+  styles: Pair<Style>,
+  pick: u8,
+) {
+  digits = Pair.of(language => figure(joined(whole) * 100 + cents, language, styles.side(language)))
+  (estonian, translation) = units[pick % units.size]
+  for (_, english) in units {
+    checked = filled_in(("Kokku on _ {estonian}.", "The total is _ {english}."), digits)
+    expect problems(checked).is_empty() == (english == translation)
+  }
+}

@@ -87,3 +87,12 @@ test "printing asks about warnings first, and prints only sheets of A4" {
 test "each sheet has its page number" {
   expect open_tab("/").texts(css(".sheet footer")) == ["1 / 2", "2 / 2"]
 }
+
+test "a figure that one side repeats is underlined there, in its field and on the sheet" {
+  tab = open_tab("/")
+  paste_over(tab, "Title in Estonian", "5 eurot, 7 päeva ja 5,00 €")
+  paste_over(tab, "Title in English", "seven days and €5")
+  place = each("#clause-1", "#pair-1")
+  expect tab.texts(css("{place} [lang=et] .warned")) == ["5 eurot", "5,00 €"]
+  expect tab.texts(css("{place} mark:not(.warned)")) == ["7 päeva", "seven days", "€5"]
+}
