@@ -98,16 +98,12 @@ fn faults(mentions: Mentions, anchors: [Anchor]) -> List<Warning> {
 
   var warnings = List<Warning>()
   for done, language in Language.all {
-    invariant underlines_only_faults(warnings, mentions, anchors)
     invariant every side in Language.all[..done] {
       underlines_faults_in(warnings, side, mentions.side(side), anchors)
     }
 
     for at, mention in mentions.side(language) {
       invariant underlines_only_faults(warnings, mentions, anchors)
-      invariant every side in Language.all[..done] {
-        underlines_faults_in(warnings, side, mentions.side(side), anchors)
-      }
 
       invariant underlines_faults_in(warnings, language, mentions.side(language)[..at], anchors)
 
@@ -179,11 +175,8 @@ fn compare(mentions: Mentions) -> List<Warning> {
   claim result.is_empty() == agree(mentions)
 
   warnings = Topic.all.filter_map(topic => disagreement(topic, mentions))
-  prove every topic: Topic { Topic.all.has(topic) }
-  prove every topic: Topic {
-    if disagreement(topic, mentions) is some(warning) { warnings.has(warning) }
-  }
 
+  // Every meaning has a topic, and that topic's warning is the one that marks it.
   prove every language: Language {
     every mention in mentions.side(language) {
       if is_extra(mention.meaning, mentions, language) {

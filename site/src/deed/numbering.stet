@@ -51,9 +51,6 @@ fn number_all(kinds: [Kind]) -> List<Number?> {
 
     invariant skips_none(last, numbers) and (last == (0, 0, 0) or numbers.has(last))
     invariant (last.2 == 0 or last.1 > 0) and (last.1 == 0 or last.0 > 0)
-    invariant every at, number in numbers {
-      if number is some(given) { skips_none(given, numbers[..at]) }
-    }
 
     last = next_number(last, kind)
     numbers.push(if kind.level == 0 { none } else { last })
@@ -62,6 +59,7 @@ fn number_all(kinds: [Kind]) -> List<Number?> {
   numbers
 }
 
+// A number can be read back from how it's written, which is why no two are written alike.
 spec fn undotted(text: [u8]) -> (Int?, Int?, Int?) {
   (heading, rest) = text.cut('.')
   (clause, subclause) = (rest else "0".bytes).cut('.')
@@ -86,12 +84,6 @@ pub fn clause_numbers(deed: Deed) -> List<Text?> {
   // No two are written alike, so a printed reference can mean just one clause.
   claim every later, number in result {
     number is none or every earlier in 0..later { result[earlier] != number }
-  }
-
-  prove every a: Number {
-    every b: Number {
-      if dotted(a) == dotted(b) { a == b }
-    }
   }
 
   number_all(deed.clauses.map(clause => clause.kind)).map(number => number.map(dotted))

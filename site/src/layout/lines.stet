@@ -6,7 +6,7 @@ import ./widths { Weight, char_width }
 // The characters that leave ink on the paper.
 pub spec fn ink(text: [u8]) -> List<Int> { utf8_chars(text).filter(is_inked) }
 
-pub spec fn is_inked(code: Int) -> Bool {
+spec fn is_inked(code: Int) -> Bool {
   code != 0xfeff and not (Char.of(code) is some(char) and char.is_space())
 }
 
@@ -21,14 +21,12 @@ pub fn printed_lines(text: Str, width: Int, weight: Weight) -> List<Span> {
   var lines = List<Span>()
   spec var reached = body.start
   for line in break_lines(body.of(text), width, weight) {
-    invariant body.start <= reached <= body.end and text.is_boundary(reached)
     invariant lines.flat_map(it => ink(text.bytes[it.start..it.end]))
       == ink(text.bytes[body.start..reached])
 
     (start, spaced) = (body.start + line.start, line.of(body.of(text)))
     prove start == reached
     spec reached = body.start + line.end
-    prove spaced.bytes == text.bytes[start..reached]
     proof ink_adds_up(text, body.start, start, reached)
     proof trimming_keeps_ink(spaced)
     end = start + spaced.trim_end().size
@@ -39,6 +37,7 @@ pub fn printed_lines(text: Str, width: Int, weight: Weight) -> List<Span> {
   lines
 }
 
+// The text without the spaces at its two ends.
 fn inked_part(text: Str) -> Span {
   claim result.start <= result.end <= text.size
   claim ink(text.bytes[result.start..result.end]) == ink(text)
@@ -46,7 +45,6 @@ fn inked_part(text: Str) -> Span {
   var start = 0, end = 0, at = 0
   for char in text.chars {
     invariant 0 <= start <= end <= at <= text.size and _rest == text.bytes[at..]
-    invariant text.is_boundary(start) and text.is_boundary(at)
     invariant ink(text.bytes[start..at]) == ink(text.bytes[..at])
     invariant ink(text.bytes[start..end]) == ink(text.bytes[..at])
 
@@ -109,8 +107,6 @@ proof fn ink_adds_up(text: Str, start: Int, cut: Int, end: Int) {
   require text.is_boundary(start) and text.is_boundary(cut) and text.is_boundary(end)
   claim ink(text.bytes[start..end]) == ink(text.bytes[start..cut]) + ink(text.bytes[cut..end])
 
-  utf8_chars_cut(text.bytes, end)
-  utf8_chars_cut(text.bytes[..end], start)
   utf8_chars_cut(text.bytes[start..end], cut - start)
 }
 

@@ -61,11 +61,5 @@ pub fn sheets_of(rows: [Row]) -> List<List<Slice>> {
     }
   }
 
-  prove every row in rows {
-    every slice: Slice {
-      if slice.from == 0 { begins(slice, row) }
-    }
-  }
-
   sheets
 }

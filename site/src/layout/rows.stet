@@ -93,7 +93,6 @@ fn set_passage(checked: Checked, language: Language, anchors: [Anchor], width: I
     lines.push(:text(shown.pieces(span)))
   }
 
-  prove are_cut_at(lines, shown, spans)
   lines
 }
 

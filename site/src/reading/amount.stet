@@ -20,7 +20,7 @@ fn without_trailing_zeros(digits: [Digit]) -> [Digit] {
 
 // The digits in a text, whatever stands between them.
 pub fn digits_in(text: Str) -> List<Digit> {
-  claim result.map(digit => Int(digit) + 48)
+  claim result.map(digit => Int(digit) + '0')
     == text.bytes.filter(byte => byte is '0'..='9').map(byte => Int(byte))
 
   text.bytes.filter_map(byte => Digit.of(Int(byte) - '0'))

@@ -35,10 +35,6 @@ proof fn has_its_share(sheet: [Slice], page: Int, blocks: [Block], at: Int, star
       shows(sheet, at, slice.from) and shows(sheet, at, slice.to - 1)
     }
   }
-
-  prove every slice in sheet {
-    if slice.block == at { from <= slice.from and slice.to <= to }
-  }
 }
 
 proof fn row_reads_back(
