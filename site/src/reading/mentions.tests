@@ -74,3 +74,10 @@ test "every digit that's typed is in exactly one mention" (picks: List<u8>, lang
     expect covering == 1 or (covering == 0 and not byte.is_digit())
   }
 }
+
+test "a figure that could end a date or begin a sum goes with the sum, unless a comma parts them" {
+  expect found("March 18 500 euros", :english) == "18 500 euros"
+  expect found("March 18, 500 euros", :english) == "March 18|500 euros"
+  expect found("1. mail 2027 EUR 500", :estonian) == "1. mail|2027 EUR|500"
+  expect found("1. mail 2027, EUR 500", :estonian) == "1. mail 2027|EUR 500"
+}

@@ -55,3 +55,17 @@ test "a minus counts, and a number word alone doesn't" {
   expect reads(each("-€5", "EUR -5", "−5 euros"), :english) == "−5 EUR"
   expect reads("one of them", :english) == "unread"
 }
+
+test "a minus counts in Estonian too" {
+  expect reads(each("-5 eurot", "–5 €", "EUR −5"), :estonian) == "−5 EUR"
+}
+
+test "each word for thousands, millions or billions multiplies its figure" {
+  (estonian, english, value) = each(
+    ("tuhat tuhande", "thousand", "1 250 EUR"),
+    ("miljon miljoni miljonit mln", "million", "1 250 000 EUR"),
+    ("miljard miljardi miljardit", "billion", "1 250 000 000 EUR"),
+  )
+  for word in estonian.words() { expect reads("1,25 {word} eurot", :estonian) == value }
+  expect reads("€1.25 {english}", :english) == value
+}
