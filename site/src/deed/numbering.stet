@@ -81,6 +81,13 @@ pub fn clause_numbers(deed: Deed) -> List<Text?> {
   claim result.size == deed.clauses.size
   claim every at, clause in deed.clauses { (result[at] is none) == (clause.kind.level == 0) }
 
+  // What's written is the number that was worked out for that clause.
+  claim every at, number in number_all(deed.clauses.map(clause => clause.kind)) {
+    if number is some(n) {
+      result[at] is some(text) and undotted(text) == (some(n.0), some(n.1), some(n.2))
+    }
+  }
+
   // No two are written alike, so a printed reference can mean just one clause.
   claim every later, number in result {
     number is none or every earlier in 0..later { result[earlier] != number }

@@ -39,6 +39,9 @@ pub fn sheets_of(rows: [Row]) -> List<List<Slice>> {
     }
   }
 
+  // All that's claimed of `paginate` holds of these sheets.
+  claim result == paginate(blocks_of(rows))
+
   blocks = blocks_of(rows)
   sheets = paginate(blocks)
   prove every at, row in rows {
