@@ -69,3 +69,14 @@ test "each word for thousands, millions or billions multiplies its figure" {
   for word in estonian.words() { expect reads("1,25 {word} eurot", :estonian) == value }
   expect reads("€1.25 {english}", :english) == value
 }
+
+test "a sum keeps its millions after decimals in words, after a bracket, and when they're short" {
+  expect reads(
+    each("kaks koma viis miljonit eurot", "2,5 miljonist eurost", "2,5 mln. eurot"),
+    :estonian,
+  ) == "2 500 000 EUR"
+  expect reads(
+    each("two point five million euros", "EUR 2.5 (two point five) million", "€2,500k"),
+    :english,
+  ) == "2 500 000 EUR"
+}
