@@ -50,6 +50,14 @@ data Style {
   words: EnglishStyle,
 }
 
+const plain_style = Style {
+  form: :name_after,
+  separator: :space,
+  is_foreign: false,
+  keeps_zeros: false,
+  words: :british,
+}
+
 fn figure(cents: Int, language: Language, style: Style) -> Text {
   (group_mark, decimal_mark) = if (language == :english) != style.is_foreign {
     (",", ".")
@@ -234,5 +242,45 @@ test "a count agrees only with the same count of the same unit" (
   for (_, english) in units {
     checked = filled_in(("Kokku on _ {estonian}.", "The total is _ {english}."), digits)
     expect problems(checked).is_empty() == (english == translation)
+  }
+}
+
+// Each is a power of ten, and then its Estonian and its English spellings.
+const scales: List<(Int, Text, Text)> = [
+  (1000, " tuhat| tuhande| tuhandeni| tuh| tuh.", " thousand| thousands|k|K"),
+  (
+    1_000_000,
+    " miljonit| miljoni| miljonist| miljonile| mln| mln.| milj",
+    " million| millions|-million|m|M| mn| mln",
+  ),
+  (1_000_000_000, " miljardit| miljardiga| mld| mld.", " billion| billions|bn| bn"),
+]
+
+// <f> is a number in figures, <w> is it in words, <s> is the scale, and <S> is that in full.
+const scaled_forms = Pair {
+  estonian: "<f><s> eurot|€<f><s>|<w><S> eurot|<f> (<w>)<S> eurot|<w> (<f>)<S> eurot|<f><s> (<w><S>) eurot",
+  english: "<f><s> euros|€<f><s>|<w><S> euros|EUR <f> (<w>)<S>|<w> (<f>)<S> euros|€<f><s> (<w><S> euros)",
+}
+
+type Tenths = Int where 0 <= it <= 9999
+
+test "a sum that's counted in thousands, millions or billions is worth that many" (
+  tenths: Tenths,
+  language: Language,
+  picks: (u8, u8, u8),
+) {
+  (scale, estonian, english) = scales[picks.0 % scales.size]
+  spellings = (if language == :english { english } else { estonian }).split('|').list()
+  (mark, point) = if language == :english { (".", "point") } else { (",", "koma") }
+  words = [tenths / 10, tenths % 10].map(part => spelled(part, language, plain_style))
+  total = tenths * scale * 10
+  for form in scaled_forms.side(language).split('|') {
+    var phrases = Pair.of(side => written(total, total, :euro, side, plain_style))
+    phrases.side(language) = form
+      .replace("<f>", "{tenths / 10}{mark}{tenths % 10}")
+      .replace("<w>", words.join(" {point} "))
+      .replace("<s>", spellings[picks.1 % spellings.size])
+      .replace("<S>", spellings[0])
+    expect problems(filled_in(sentences[picks.2 % sentences.size], phrases)) == []
   }
 }
