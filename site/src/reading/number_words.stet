@@ -135,15 +135,20 @@ fn read_whole(tokens: [Token], language: Language) -> Found<Int>? {
 // The number that the tokens begin with, which may have decimals, as "null koma viis" does.
 pub fn read_words(tokens: [Token], language: Language) -> Found<Amount>? {
   whole = try read_whole(tokens, language)
-  var decimals = "", size = whole.size
+  var decimals = "", zeros: u8 = 0, size = whole.size
   if word_at(tokens, size) is "koma" | "point" {
     var at = size + 1
-    while read_whole(tokens[at..], language) is some(more) {
-      decimals.add("{more.value}")
+    while zeros == 0 and read_whole(tokens[at..], language) is some(more) {
+      if word_values(word_at(tokens, at), language) is some([first]) and first >= 1000 { break }
+
+      // The last word of "two point five million" multiplies all of it, and not just the five.
+      var digits = more.value
+      while digits > 0 and digits % 1000 == 0 { (digits, zeros) = (digits / 1000, zeros + 3) }
+      decimals.add("{digits}")
       at += more.size
       size = at
     }
   }
 
-  Found { value: Amount(digits_in("{whole.value}"), digits_in(decimals)), size }
+  Found { value: Amount(digits_in("{whole.value}"), digits_in(decimals)).shifted(zeros), size }
 }

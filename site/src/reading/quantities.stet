@@ -1,6 +1,7 @@
 // Reads an amount with all that belongs to it, as in "EUR 1,500 (one thousand five hundred euros)".
 import ../deed/language { Language }
 import ./amount { Amount }
+import ./estonian { is_case_of }
 import ./figures { read_figure }
 import ./meaning { Flaw, Quantity, Reading }
 import ./number_words { read_words, word_values }
@@ -14,15 +15,14 @@ pub fn read_quantity(tokens: [Token], language: Language) -> Reading? {
   first = try read_stated(tokens, language)
   rest = tokens[first.size..]
   if read_bracketed(rest, language) is some(second) and second.is_spelled != first.is_spelled {
-    return both_statements(first, second, read_unit_after(rest[second.size..], language))
+    return both_statements(first, second, rest[second.size..], language)
   }
 
   // Alone, a number word is too often something else, as in "no one" or "üks pooltest".
   if first.is_spelled and first.quantity.unit is none { return none }
   var reading = Reading { meaning: :quantity(first.quantity), size: first.size }
   if misspelled_size(rest, language) is some(size) {
-    unit = read_unit_after(rest[size..], language)
-    reading = both_statements(first, Stated { ..first, size }, unit)
+    reading = both_statements(first, Stated { ..first, size }, rest[size..], language)
     reading.flaw = :unreadable_words
   }
 
@@ -30,19 +30,27 @@ pub fn read_quantity(tokens: [Token], language: Language) -> Reading? {
 }
 
 // The figures are what's compared with the translation, and the words have to agree with them.
-fn both_statements(first: Stated, second: Stated, unit_after: Found<Unit>?) -> Reading {
+// What follows the bracket belongs to both, as in "2 (two) million euros".
+fn both_statements(first: Stated, second: Stated, rest: [Token], language: Language) -> Reading {
   figures = if first.is_spelled { second.quantity } else { first.quantity }
   words = if first.is_spelled { first.quantity } else { second.quantity }
-  quantity = Quantity { ..figures, unit: figures.unit else unit_after?.value else words.unit }
+  scale = read_scale(rest, language)
+  unit_after = read_unit_after(rest[scale.size..], language)
+  quantity = Quantity {
+    ..figures,
+    amount: figures.amount.shifted(scale.value),
+    unit: figures.unit else unit_after?.value else words.unit,
+  }
+
   said = Quantity {
     ..quantity,
-    amount: words.amount,
+    amount: words.amount.shifted(scale.value),
     unit: words.unit else unit_after?.value else quantity.unit,
   }
 
   Reading {
     meaning: :quantity(quantity),
-    size: first.size + second.size + (unit_after?.size else 0),
+    size: first.size + second.size + scale.size + (unit_after?.size else 0),
     flaw: if said == quantity { none } else { Flaw.words_differ(said) },
   }
 }
@@ -83,7 +91,7 @@ fn read_stated(tokens: [Token], language: Language) -> Stated? {
   }
 
   is_spelled = not is_figure_at(tokens, at)
-  number = try read_number(tokens[at..], language)
+  number = try read_number(tokens[at..], language, is_money: unit is not none)
   at += number.size
   if unit is none and read_unit_after(tokens[at..], language) is some(after) {
     unit = after.value
@@ -113,23 +121,67 @@ fn read_currency_before(tokens: [Token]) -> Found<Unit>? {
   has_figure = is_figure_at(tokens, sign.size + minus_size(tokens[sign.size..]))
 
   // The second figure of "500 EUR 10 days" has a unit of its own.
-  is_taken = read_unit(tokens[min(sign.size + 1, tokens.size)..], :english) is some(own)
+  after = tokens[min(sign.size + 1, tokens.size)..]
+  is_taken = read_unit(after, :english) is some(own)
     and not own.value.is_currency()
+    and zeros_of_letter(after) is none
   if sign.value.is_currency() and has_figure and not is_taken { sign } else { none }
 }
 
-fn read_number(tokens: [Token], language: Language) -> Found<Amount>? {
-  if not is_figure_at(tokens, 0) { return read_words(tokens, language) }
-  value = try read_figure(tokens[0].text, language)
-  places = zeros_of(word_at(tokens, 1)) else return Found { value, size: 1 }
-  Found { value: value.shifted(places), size: 2 }
+fn read_number(tokens: [Token], language: Language, is_money: Bool = false) -> Found<Amount>? {
+  number = if is_figure_at(tokens, 0) {
+    Found { value: try read_figure(tokens[0].text, language), size: 1 }
+  } else {
+    try read_words(tokens, language)
+  }
+
+  scale = read_scale(tokens[number.size..], language, is_money: is_money)
+  Found { value: number.value.shifted(scale.value), size: number.size + scale.size }
 }
 
-table zeros_of(word: Str) -> u8? {
-  "tuhat" or "tuhande" or "thousand" => 3
-  "miljon" or "miljoni" or "miljonit" or "mln" or "million" => 6
-  "miljard" or "miljardi" or "miljardit" or "billion" => 9
-  else                               => none
+const no_scale = Found { value: u8(0), size: 0 }
+
+// The zeros that a word such as "million" adds to the number before it.
+fn read_scale(tokens: [Token], language: Language, is_money: Bool = false) -> Found<u8> {
+  if zeros_of_letter(tokens) is some(zeros) and (is_money or is_currency(tokens[1..], language)) {
+    return Found { value: zeros, size: 1 }
+  }
+
+  // It takes the hyphen of "€2-million" along, and the full stop of "2 mln. eurot".
+  var size = if word_at(tokens, 0) == "-" and is_attached_at(tokens, 0) { 2 } else { 1 }
+  word = word_at(tokens, size - 1)
+  zeros = zeros_of(word) else return no_scale
+  if word is "tuh" | "milj" | "mln" | "mld" and word_at(tokens, size) == "." {
+    if word_at(tokens, size + 1) == "(" or is_currency(tokens[size + 1..], language) { size += 1 }
+  }
+
+  Found { value: zeros, size }
+}
+
+fn is_currency(tokens: [Token], language: Language) -> Bool {
+  read_unit_after(tokens, language) is some(unit) and unit.value.is_currency()
+}
+
+fn zeros_of(word: Str) -> u8? {
+  match word {
+    "tuhat" | "tuh" | "thousand" | "thousands" => 3
+    "miljon" | "miljonit" | "milj" | "mln" | "million" | "millions" | "mn" => 6
+    "miljard" | "miljardit" | "mld" | "billion" | "billions" | "bn" => 9
+    _ if is_case_of(word, "tuhande") => 3
+    _ if is_case_of(word, "miljoni") => 6
+    _ if is_case_of(word, "miljardi") => 9
+    else => none
+  }
+}
+
+// These only count for money. Even then, "5 m" is a length and "5m2" is an area.
+fn zeros_of_letter(tokens: [Token]) -> u8? {
+  if is_figure_at(tokens, 1) and is_attached_at(tokens, 1) { return none }
+  match word_at(tokens, 0) {
+    "k" => 3
+    "m" if tokens[0].is_attached or tokens[0].text == "M" => 6
+    else => none
+  }
 }
 
 // The unit of the figure that the tokens begin with. It may come some way after it, as it does in
@@ -138,10 +190,16 @@ pub fn unit_of_figure(tokens: [Token], language: Language) -> Unit? {
   if not is_figure_at(tokens, 0) { return none }
 
   // Nobody counts thousands in four digits, so "2027 tuhat eurot" is a year and then a sum.
-  is_scaled =
-    zeros_of(word_at(tokens, 1)) is not none and tokens[0].text.to_int() is not some(1000..=9999)
-  var at = if is_scaled { 2 } else { 1 }
-  if read_bracketed(tokens[at..], language) is some(words) and words.is_spelled { at += words.size }
+  var at = 1
+  if tokens[0].text.to_int() is not some(1000..=9999) {
+    at += read_scale(tokens[at..], language).size
+  }
+
+  if read_bracketed(tokens[at..], language) is some(words) and words.is_spelled {
+    at += words.size
+    at += read_scale(tokens[at..], language).size
+  }
+
   read_unit_after(tokens[at..], language)?.value
 }
 
