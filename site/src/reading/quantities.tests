@@ -80,3 +80,8 @@ test "a sum keeps its millions after decimals in words, after a bracket, and whe
     :english,
   ) == "2 500 000 EUR"
 }
+
+test "half a million isn't a million" {
+  expect reads("pool miljonit eurot", :estonian) == "500 000 EUR"
+  expect reads("half a million euros", :english) == "500 000 EUR"
+}
