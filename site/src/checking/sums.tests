@@ -284,3 +284,41 @@ test "a sum that's counted in thousands, millions or billions is worth that many
     expect problems(filled_in(sentences[picks.2 % sentences.size], phrases)) == []
   }
 }
+
+// Whether a phrase agrees with the other language's figure for this many cents.
+fn is_worth(phrase: Str, language: Language, cents: Int) -> Bool {
+  var phrases = Pair.of(side => written(cents, cents, :euro, side, plain_style))
+  phrases.side(language) = phrase
+  sentences.all(sentence => problems(filled_in(sentence, phrases)).is_empty())
+}
+
+type Count = Int where 1 <= it <= 999
+
+test "a half in words is part of its number" (count: Count) {
+  (estonian, english) = (spell_estonian(count, :nominative), spell_english(count, :british))
+  genitive = spell_estonian(count, :genitive)
+  cents = count * 100 + 50
+  expect is_worth("{estonian} ja pool eurot", :estonian, cents)
+  expect is_worth("{genitive} ja poole tuhande euro", :estonian, cents * 1000)
+  expect is_worth("{english} and a half euros", :english, cents)
+  expect is_worth("{english} and a half million euros", :english, cents * 1_000_000)
+}
+
+test "a part of a million is worth that part" {
+  (estonian, english, euros) = each(
+    ("veerand miljonit", "a quarter of a million", 250_000),
+    ("pool miljonit", "half a million", 500_000),
+    ("poole miljardi", "half of a billion", 500_000_000),
+    ("kolmveerand miljonit", "three-quarters of a million", 750_000),
+    ("poolteist miljonit", "one and one-half million", 1_500_000),
+  )
+  expect is_worth("{estonian} eurot", :estonian, euros * 100)
+  expect is_worth("{english} euros", :english, euros * 100)
+}
+
+// "pool" is also the word for a party to a contract.
+test "a party isn't a half, and several million aren't one" {
+  expect is_worth("teine pool tuhat eurot", :estonian, 1000_00)
+  expect is_worth("teine pool miljon eurot", :estonian, 1_000_000_00)
+  expect not is_worth("mitu miljonit eurot", :estonian, 1_000_000_00)
+}
