@@ -111,6 +111,9 @@ fn combine(values: [Int]) -> Int? {
 
 // The longest whole number that the tokens begin with.
 fn read_whole(tokens: [Token], language: Language) -> Found<Int>? {
+  // These forms only ever follow a count.
+  if word_at(tokens, 0) is "miljonit" | "miljardit" { return none }
+
   var values = List<Int>(), found: Found<Int>? = none, at = 0
   if language == :english {
     // English always says how many thousands, so a bare "thousand" follows a misspelled word.
@@ -132,9 +135,54 @@ fn read_whole(tokens: [Token], language: Language) -> Found<Int>? {
   found
 }
 
+type Phrase = List<Text>
+
+fn phrases(spellings: Str) -> List<Phrase> {
+  spellings.split('|').list().map(spelling => spelling.words().list().map(word => "{word}"))
+}
+
+fn begins_with(tokens: [Token], phrase: [Text]) -> Bool {
+  for at, word in phrase {
+    if word_at(tokens, at) != word { return false }
+  }
+
+  true
+}
+
+const and_a_half = phrases("ja pool|ja poole|and a half|and one half|and one - half")
+
+// Each is a part's decimals, and then its spellings.
+const parts: List<(Text, List<Phrase>)> = [
+  ("25", phrases("veerand|veerandi|quarter of a")),
+  ("5", phrases("pool|poole|half a|half of a")),
+  ("75", phrases("kolmveerand|kolmveerandi|three quarters of a|three - quarters of a")),
+]
+
+// Reads "poolteist", or the start of "pool miljonit". A "pool" before anything else may be a party.
+fn read_part(tokens: [Token]) -> Found<Amount>? {
+  if word_at(tokens, 0) is "poolteist" | "poolteise" | "pooleteise" {
+    return Found { value: Amount([1], [5]), size: 1 }
+  }
+
+  for (decimals, spellings) in parts {
+    phrase = spellings.first_where(spelling => begins_with(tokens, spelling)) else continue
+    next = word_at(tokens, phrase.size)
+    if ["miljoni", "miljardi", "million", "billion"].any(stem => next.starts_with(stem)) {
+      return Found { value: Amount([], digits_in(decimals)), size: phrase.size }
+    }
+  }
+
+  none
+}
+
 // The number that the tokens begin with, which may have decimals, as "null koma viis" does.
 pub fn read_words(tokens: [Token], language: Language) -> Found<Amount>? {
+  if read_part(tokens) is some(part) { return part }
   whole = try read_whole(tokens, language)
+  if and_a_half.first_where(phrase => begins_with(tokens[whole.size..], phrase)) is some(half) {
+    return Found { value: Amount(digits_in("{whole.value}"), [5]), size: whole.size + half.size }
+  }
+
   var decimals = "", zeros: u8 = 0, size = whole.size
   if word_at(tokens, size) is "koma" | "point" {
     var at = size + 1
