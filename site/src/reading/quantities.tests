@@ -85,3 +85,7 @@ test "half a million isn't a million" {
   expect reads("pool miljonit eurot", :estonian) == "500 000 EUR"
   expect reads("half a million euros", :english) == "500 000 EUR"
 }
+
+test "cents belong to a sum that has its words in a bracket" {
+  expect reads("100 (sada) eurot ja 50 (viiskümmend) senti", :estonian) == "100.50 EUR"
+}
