@@ -40,6 +40,7 @@ type Form =
   | figure_then_words
   | words_then_figure
   | words_before_name
+  | words_after_each_part
 
 // `is_foreign` borrows the other language's marks.
 data Style {
@@ -116,6 +117,10 @@ fn written(cents: Int, said: Int, currency: Currency, language: Language, style:
     :name_after | :with_dash => "{digits} {name}"
     :with_cents =>
       "{figure(cents - cents % 100, language, style)} {name} {and_cents("{cents % 100}", language)}"
+    :words_after_each_part => {
+      rest = and_cents("{cents % 100} ({spelled(said % 100, language, style)})", language)
+      "{figure(cents - cents % 100, language, style)} ({whole_words}) {name} {rest}"
+    }
     :in_millions => "{millions(cents, language)} {name}"
     :in_words => words
     :words_then_figure => "{words} ({currency.sign}{digits})"
@@ -196,7 +201,10 @@ test "words that are a cent off their figure are underlined on that side alone" 
   sum: Sum,
   wrong: Language,
 ) {
-  form = each(Form.figure_then_words, Form.words_then_figure, Form.words_before_name)
+  form = each(
+    Form.figure_then_words, Form.words_then_figure, Form.words_before_name,
+    Form.words_after_each_part,
+  )
   var phrases = sum.phrases()
   phrases.side(wrong) = written(sum.total(), sum.a_cent_off(), sum.currency, wrong, Style {
     ..sum.styles.side(wrong),
