@@ -12,6 +12,12 @@ import ./units { Unit, read_sign, read_unit }
 type Stated { quantity: Quantity, size: Size, is_spelled: Bool }
 
 pub fn read_quantity(tokens: [Token], language: Language) -> Reading? {
+  reading = try read_with_bracket(tokens, language)
+  with_bracketed_cents(reading, tokens[reading.size..], language) else reading
+}
+
+// One statement, and any bracket after it that makes another.
+fn read_with_bracket(tokens: [Token], language: Language) -> Reading? {
   first = try read_stated(tokens, language)
   rest = tokens[first.size..]
   if read_bracketed(rest, language) is some(second) and second.is_spelled != first.is_spelled {
@@ -229,20 +235,39 @@ fn read_unit_after(tokens: [Token], language: Language) -> Found<Unit>? {
 
 // Adds the end of "five euros and fifty cents".
 fn with_cents(stated: Stated, rest: [Token], language: Language) -> Stated? {
-  sum = stated.quantity.amount
-  if sum.fraction.size > 0 or not (try stated.quantity.unit).is_currency() { return none }
-  start = if word_at(rest, 0) is "and" | "ja" { 1 } else { 0 }
+  start = try start_of_cents(stated.quantity, rest)
   cents = try read_number(rest[start..], language)
   unit = try read_unit(rest[start + cents.size..], language)
-  if unit.value != :cent or cents.value.whole.size > 2 or cents.value.fraction.size > 0 {
-    return none
-  }
-
-  var fraction = cents.value.whole
-  if fraction.size == 1 { fraction.insert(0, 0) }
   Stated {
     ..stated,
-    quantity: Quantity { ..stated.quantity, amount: Amount(sum.whole, fraction) },
+    quantity: try plus_cents(stated.quantity, Quantity { amount: cents.value, unit: unit.value }),
     size: stated.size + start + cents.size + unit.size,
   }
+}
+
+// Adds the end of "5 (five) euros and 50 (fifty) cents".
+fn with_bracketed_cents(reading: Reading, rest: [Token], language: Language) -> Reading? {
+  :quantity(sum) = reading.meaning else panic("this is only given a quantity")
+  start = try start_of_cents(sum, rest)
+  end = try read_with_bracket(rest[start..], language)
+  :quantity(cents) = end.meaning else panic("read_with_bracket only reads quantities")
+  Reading {
+    meaning: :quantity(try plus_cents(sum, cents)),
+    size: reading.size + start + end.size,
+    flaw: reading.flaw else end.flaw,
+  }
+}
+
+// Only a whole sum of money can have cents after it.
+fn start_of_cents(sum: Quantity, rest: [Token]) -> Size? {
+  if sum.amount.fraction.size > 0 or not (try sum.unit).is_currency() { return none }
+  if word_at(rest, 0) is "and" | "ja" { 1 } else { 0 }
+}
+
+fn plus_cents(sum: Quantity, cents: Quantity) -> Quantity? {
+  if cents.unit != some(:cent) or cents.is_negative { return none }
+  if cents.amount.whole.size > 2 or cents.amount.fraction.size > 0 { return none }
+  var fraction = cents.amount.whole
+  if fraction.size == 1 { fraction.insert(0, 0) }
+  Quantity { ..sum, amount: Amount(sum.amount.whole, fraction) }
 }
