@@ -89,3 +89,8 @@ test "ordinary ways of writing raise no false alarm" {
   )
   expect compared(estonian, english) == []
 }
+
+test "a minus or a decimal point counts after a quotation mark" {
+  expect compared("„-500 eurot“", "“500 euros”") == ["-500 eurot / 500 euros"]
+  expect compared("[5%]", "[.5%]") == ["5% / .5%"]
+}
