@@ -81,3 +81,26 @@ test "a figure that could end a date or begin a sum goes with the sum, unless a 
   expect found("1. mail 2027 EUR 500", :estonian) == "1. mail|2027 EUR|500"
   expect found("1. mail 2027, EUR 500", :estonian) == "1. mail 2027|EUR 500"
 }
+
+// Each pair goes around a phrase.
+const enclosures: List<(Text, Text)> = [
+  ("(", ")"), ("[", "]"), ("„", "“"), ("“", "”"), ("\"", "\""), ("‘", "’"), ("'", "'"), ("«", "»"),
+  ("(„", "“)"), ("saldo:", ""), ("x=", ""),
+]
+
+test "a figure means the same inside any quotation marks or brackets" (
+  number: u16,
+  language: Language,
+) {
+  for start in ["", "-", "−", "–", ".", ",", "-€", "€"] {
+    alone = mentions_in("{start}{number}", language).map(mention => mention.meaning)
+    for (open, close) in enclosures {
+      enclosed = mentions_in("on {open}{start}{number}{close}", language)
+      expect enclosed.map(mention => mention.meaning) == alone
+    }
+  }
+}
+
+test "a dash after a closing quotation mark isn't a minus" {
+  expect found("„Kase“-5 “Kase”-5 \"Kase\"-5", :estonian) == "5|5|5"
+}
