@@ -41,7 +41,7 @@ pub fn tokenize(text: Str) -> List<Token> {
       continue
     }
 
-    is_attached = tokens.last() is some(last) and last.span.end == at and last.text != "("
+    is_attached = tokens.last() is some(last) and last.span.end == at and not is_opening(last)
     is_mid_word = is_attached and tokens.last()?.kind is some(:word | :figure)
     (kind, size) = if is_day_of_iso_date(text, at) {
       (TokenKind.figure, 2)
@@ -56,6 +56,15 @@ pub fn tokenize(text: Str) -> List<Token> {
   }
 
   tokens
+}
+
+// What follows one of these begins afresh, so it may begin with a minus or a decimal mark.
+fn is_opening(token: Token) -> Bool {
+  match token.text {
+    "(" | "[" | ":" | "=" => true
+    "„" | "“" | "\"" | "‘" | "'" | "«" => not token.is_attached
+    else => false
+  }
 }
 
 // The day of "2027-03-18 500 eurot" doesn't begin a figure of 18 500.
