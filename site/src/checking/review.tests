@@ -94,3 +94,9 @@ test "a minus or a decimal point counts after a quotation mark" {
   expect compared("„-500 eurot“", "“500 euros”") == ["-500 eurot / 500 euros"]
   expect compared("[5%]", "[.5%]") == ["5% / .5%"]
 }
+
+test "a unit isn't taken for one that its name or its sign has in it" {
+  expect compared("50 eurot", "50 euro cents") == ["50 eurot / 50 euro cents"]
+  english = each("C$500", "$500 CAD", "HK$500")
+  expect compared("500 USD", english) == ["500 USD / {english}"]
+}
