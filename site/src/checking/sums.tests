@@ -330,3 +330,34 @@ test "a party isn't a half, and several million aren't one" {
   expect is_worth("teine pool miljon eurot", :estonian, 1_000_000_00)
   expect not is_worth("mitu miljonit eurot", :estonian, 1_000_000_00)
 }
+
+// Each unit's Estonian and English spellings, in which "_" stands for the figure.
+const unit_spellings: List<(Text, Text)> = [
+  ("_ euro|_ eurot|_ €", "_ euro|_ euros|EUR _"),
+  ("_ sent|_ eurosent|_ eurosendi|_ eurosenti", "_ cent|_ euro cent|_ euro cents"),
+  ("_ USA dollar|_ dollarit|_ US$", "_ US dollar|a $_|US $_|US$_|USD$_|$_ USD"),
+  ("_ Kanada dollar|_ Kanada dollarit|_ CAD", "_ Canadian dollar|C$_|CA$_|$_ CAD"),
+  ("_ Austraalia dollari|_ AUD", "_ Australian dollars|A$_|AU$_|$_ AUD"),
+  ("_ naelsterling|_ naela", "_ pound sterling|£_"),
+  ("_ Rootsi kroon|_ SEK", "_ Swedish krona|_ Swedish kronor"),
+  ("_ Norra kroon|_ NOK", "_ Norwegian krone|_ Norwegian kroner"),
+  ("_ Taani kroon|_ Taani krooni", "_ Danish krone|_ Danish kroner|DKK _"),
+  ("_ Poola zlott|_ zlotti|_ Poola zloti", "_ Polish zloty|_ zlotys|PLN _"),
+  ("_ Šveitsi frank|_ CHF", "_ Swiss franc|_ Swiss francs"),
+  ("_ kilomeeter|_ km", "_ kilometre|_ kilometer"),
+  ("_", "_"),
+]
+
+test "every spelling of a unit agrees with that unit's, and with no other's" (
+  count: u32,
+  picks: (u8, u8),
+) {
+  own = picks.0 % unit_spellings.size
+  estonian = unit_spellings[own].0.split('|').list()
+  for other, (_, english) in unit_spellings {
+    for spelling in english.split('|') {
+      checked = filled_in((estonian[picks.1 % estonian.size], spelling), Pair.of(_ => "{count}"))
+      expect problems(checked).is_empty() == (other == own)
+    }
+  }
+}
