@@ -97,6 +97,7 @@ test "a minus or a decimal point counts after a quotation mark" {
 
 test "a unit isn't taken for one that its name or its sign has in it" {
   expect compared("50 eurot", "50 euro cents") == ["50 eurot / 50 euro cents"]
-  english = each("C$500", "$500 CAD", "HK$500")
+  english = each("C$500", "$500 CAD")
   expect compared("500 USD", english) == ["500 USD / {english}"]
+  expect compared("500 USD", "HK$500") == ["500 USD / ", " / HK$500"]
 }

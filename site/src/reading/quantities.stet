@@ -99,9 +99,12 @@ fn read_stated(tokens: [Token], language: Language) -> Stated? {
   is_spelled = not is_figure_at(tokens, at)
   number = try read_number(tokens[at..], language, is_money: unit is not none)
   at += number.size
-  if unit is none and read_unit_after(tokens[at..], language) is some(after) {
-    unit = after.value
-    at += after.size
+  if read_unit_after(tokens[at..], language) is some(after) {
+    // In "$500 CAD", the code says which dollar the sign means.
+    if unit is none or (unit == some(:dollar) and after.value.is_dollar()) {
+      unit = after.value
+      at += after.size
+    }
   }
 
   stated = Stated {

@@ -85,13 +85,19 @@ fn token_at(text: Str, first: Char, is_attached: Bool, is_mid_word: Bool) -> (To
   is_bare_decimal = first is '.' | ',' and not is_attached and text.get(1) is some('0'..='9')
   if first.is_digit() or is_bare_decimal { return (:figure, figure_size(text)) }
   if fraction_of(text.first_chars(1)) is not none { return (:figure, first.utf8_size()) }
-  if is_letter(first) { return (:word, run_size(text, is_letter)) }
+  if is_letter(first) { return (:word, word_size(text)) }
   if first == '@' and not is_mid_word {
     size = run_size(text[1..], is_label_char)
     if size > 0 { return (:reference, size + 1) }
   }
 
   (:symbol, first.utf8_size())
+}
+
+// The "$" of "HK$" stays with its letters, since alone it would mean another currency.
+fn word_size(text: Str) -> Size {
+  size = run_size(text, is_letter)
+  if text.get(size) is some('$') { size + 1 } else { size }
 }
 
 fn run_size(text: Str, belongs: fn(Char) -> Bool) -> Size {
