@@ -104,3 +104,8 @@ test "a figure means the same inside any quotation marks or brackets" (
 test "a dash after a closing quotation mark isn't a minus" {
   expect found("„Kase“-5 “Kase”-5 \"Kase\"-5", :estonian) == "5|5|5"
 }
+
+test "a foreign account ends before the sum that follows it" {
+  account = each("LT12 1000 0111 0100 1000", "FI21 1234 5600 0007 85")
+  expect found("{account} 500 eurot", :estonian) == "{account}|500 eurot"
+}
