@@ -109,3 +109,32 @@ test "a foreign account ends before the sum that follows it" {
   account = each("LT12 1000 0111 0100 1000", "FI21 1234 5600 0007 85")
   expect found("{account} 500 eurot", :estonian) == "{account}|500 eurot"
 }
+
+// These are the examples that the countries' banks publish.
+const accounts: List<Text> = [
+  "NO93 8601 1117 947",
+  "BE68 5390 0754 7034",
+  "FI21 1234 5600 0007 85",
+  "NL91 ABNA 0417 1643 00",
+  "SI56 2633 0001 2039 086",
+  "EE38 2200 2210 2014 5685",
+  "LT12 1000 0111 0100 1000",
+  "LV80 BANK 0000 4351 9500 1",
+  "GB29 NWBK 6016 1331 9268 19",
+  "SE45 5000 0000 0583 9825 7466",
+  "ES91 2100 0418 4502 0005 1332",
+  "FR14 2004 1010 0505 0001 3M02 606",
+  "PL61 1090 1014 0000 0712 1981 2874",
+]
+
+test "an account and what follows it mean what each means alone" (number: u16, language: Language) {
+  gap = each(" ", "\u{a0}", "")
+  for account in accounts {
+    for next in ["{number} EUR", "EUR {number}", "{100 + number % 900} €", "Swedbank"] {
+      alone = mentions_in(next, language).map(mention => mention.meaning)
+      together = mentions_in("{account.replace(" ", gap)} {next}", language)
+      expect together[0].meaning == :code(account.replace(" ", ""))
+      expect together[1..].map(mention => mention.meaning) == alone
+    }
+  }
+}
