@@ -4,31 +4,6 @@ import ./figures { is_digits }
 import ./meaning { Reading }
 import ./tokens { Token, is_attached_at, is_figure_at, word_at }
 
-const shortest_iban = 15
-
-// Reads a bank account such as "EE38 2200 2210 2014 5685", with its spaces or without.
-pub fn read_account(tokens: [Token]) -> Reading? {
-  country = try tokens.first()
-  if country.kind != :word
-      or country.text.size != 2
-      or not is_figure_at(tokens, 1)
-      or not is_attached_at(tokens, 1) {
-    return none
-  }
-
-  var code = "", size = 0
-  for token in tokens {
-    // Spaces come only after whole groups of four, and an Estonian account has five of those.
-    may_go_on =
-      token.is_attached or (code.size % 4 == 0 and (country.text != "EE" or code.size < 20))
-    if not may_go_on or not token.text.bytes.all(byte => byte is 'A'..='Z' | '0'..='9') { break }
-    code.add(token.text)
-    size += 1
-  }
-
-  if code.size >= shortest_iban { Reading { meaning: :code(code), size } } else { none }
-}
-
 // Reads a figure that's run together with letters, as in "12a" or "B2".
 pub fn read_lettered(tokens: [Token]) -> Reading? {
   var size = 1

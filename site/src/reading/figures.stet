@@ -39,3 +39,8 @@ pub fn is_grouped(text: Str, mark: Ascii) -> Bool {
 pub fn is_digits(text: Str) -> Bool {
   not text.is_empty() and text.bytes.all(byte => byte.is_digit())
 }
+
+// The spaces that may stand between groups of digits.
+pub fn is_narrow_gap(char: Char) -> Bool {
+  char is ' ' | '\u{a0}' | '\u{2007}' | '\u{2009}' | '\u{202f}'
+}

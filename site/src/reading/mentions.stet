@@ -1,6 +1,6 @@
 // Finds all that a passage mentions which its translation has to mention too.
 import ../deed/language { Language }
-import ./codes { is_citation, read_account, read_lettered }
+import ./codes { is_citation, read_lettered }
 import ./dates { read_date, read_time }
 import ./glossary { Glossary }
 import ./meaning { Flaw, Meaning, Quantity, Reading }
@@ -58,11 +58,9 @@ fn read_at(tokens: [Token], at: Size, language: Language, glossary: Glossary) ->
     return Reading { meaning: :reference(first.lower[1..]), size: 1 }
   }
 
+  if first.kind == :account { return Reading { meaning: :code(first.text), size: 1 } }
   if first.kind != :figure {
-    return read_date(rest, language)
-      else read_account(rest)
-      else read_number(rest, language)
-      else glossary.read_term(rest)
+    return read_date(rest, language) else read_number(rest, language) else glossary.read_term(rest)
   }
 
   if glossary.read_term(rest) is some(term) { return term }

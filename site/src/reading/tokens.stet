@@ -1,6 +1,7 @@
-// Splits a passage into words, figures, references and symbols, for the readers to work on.
+// Splits a passage into words, figures, accounts, references and symbols, for the readers.
 import unicode
-import ./figures { is_grouped }
+import ./accounts { account_size }
+import ./figures { is_grouped, is_narrow_gap }
 
 // A part of a passage, in bytes.
 pub data Span { start: Size, end: Size }
@@ -14,7 +15,7 @@ pub spec fn are_in_order(spans: [Span], size: Int) -> Bool {
   }
 }
 
-pub type TokenKind = word | figure | reference | symbol
+pub type TokenKind = word | figure | account | reference | symbol
 
 // `text` has plain spaces and apostrophes, and composed letters, however they were typed.
 pub data Token {
@@ -85,6 +86,7 @@ fn token_at(text: Str, first: Char, is_attached: Bool, is_mid_word: Bool) -> (To
   is_bare_decimal = first is '.' | ',' and not is_attached and text.get(1) is some('0'..='9')
   if first.is_digit() or is_bare_decimal { return (:figure, figure_size(text)) }
   if fraction_of(text.first_chars(1)) is not none { return (:figure, first.utf8_size()) }
+  if account_size(text) is some(size) { return (:account, size) }
   if is_letter(first) { return (:word, word_size(text)) }
   if first == '@' and not is_mid_word {
     size = run_size(text[1..], is_label_char)
@@ -110,10 +112,6 @@ fn is_letter(char: Char) -> Bool {
 }
 
 pub fn is_label_char(char: Char) -> Bool { is_letter(char) or char.is_digit() or char == '_' }
-
-fn is_narrow_gap(char: Char) -> Bool {
-  char is ' ' | '\u{a0}' | '\u{2007}' | '\u{2009}' | '\u{202f}'
-}
 
 // A figure runs on over a mark that has a digit after it, but over a space only between thousands.
 fn figure_size(text: Str) -> Size {
@@ -150,6 +148,7 @@ table fraction_of(typed: Str) -> Text? {
 
 fn plainly(typed: Str, kind: TokenKind) -> Text {
   if fraction_of(typed) is some(fraction) { return fraction }
+  if kind == :account { return unicode.words(typed).join("") }
   if kind == :figure and typed[0] is '.' | ',' { return "0{typed}" }
   if typed.bytes.all(byte => byte < 128) { return typed }
   if kind != :figure { return unicode.nfc(typed) }
