@@ -101,3 +101,8 @@ test "a unit isn't taken for one that its name or its sign has in it" {
   expect compared("500 USD", english) == ["500 USD / {english}"]
   expect compared("500 USD", "HK$500") == ["500 USD / ", " / HK$500"]
 }
+
+test "a date with hyphens or spaces doesn't agree with its day and month swapped" {
+  expect compared("01-03-2027", "03-01-2027") == ["01-03-2027 / 03-01-2027"]
+  expect compared("01. 03. 2027", "03. 01. 2027") == ["01. 03. 2027 / 03. 01. 2027"]
+}
