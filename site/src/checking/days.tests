@@ -35,6 +35,10 @@ const estonian_forms: List<Text> = [
   "<dd>.<mm>.<y>",
   "<dd>/<mm>/<y>",
   "<y>-<mm>-<dd>",
+  "<dd>. <mm>. <y>",
+  "<d>-<m>-<y>",
+  "<y>–<mm>–<dd>",
+  "<y>.<mm>.<dd>",
   "<d>. <nominative> <y>",
   "<d>. <genitive> <y>",
   "<d>. <genitive>l <y>",
@@ -49,7 +53,8 @@ const estonian_forms: List<Text> = [
 const english_forms: List<Text> = [
   "<d>/<m>/<y>", "<dd>/<mm>/<y>", "<dd>.<mm>.<y>", "<y>-<mm>-<dd>", "<d> <Month> <y>",
   "<dd> <Mon> <y>", "<dth> <Month> <y>", "<dth> of <Month> <y>", "<dth> day of <Month>, <y>",
-  "<Month> <d>, <y>", "<Month> <dth>, <y>", "<Mon>. <d> <y>",
+  "<Month> <d>, <y>", "<Month> <dth>, <y>", "<Mon>. <d> <y>", "<dd>-<mm>-<y>", "<dd>–<mm>–<y>",
+  "<y>\u{2011}<mm>\u{2011}<dd>", "<y>/<mm>/<dd>", "<d>-<Mon>-<y>", "<dth> of <Month> of <y>",
 ]
 
 const nominatives =
