@@ -24,19 +24,16 @@ table Month | english: Str | genitive: Str | others: Str {
 }
 
 // D, M and Y are the day, the month's name and the year, and N is the month's number. "|" offers a
-// choice, and "?" marks what may be left out. The first pattern that fits is used.
-const estonian_patterns: List<Text> = [
-  "Y - N - D",
-  "Y .? aasta|a .? D .? M",
-  "D .? M .? Y",
-  "Y .? aasta|a .? M",
-  "M Y",
-  "D .? M",
-]
+// choice, and "?" marks what may be left out. The first pattern that fits is used. n has to be a
+// real month, since a court case can have a number such as 2-21-2345.
+const patterns_in_figures: List<Text> = ["Y -|– N -|– D", "D -|– n -|– Y", "D . n . Y"]
 
-const english_patterns: List<Text> = [
-  "Y - N - D",
-  "D st|nd|rd|th? day? of? M .? ,? Y",
+const estonian_patterns: List<Text> = patterns_in_figures
+  + ["Y .? aasta|a .? D .? M", "D .? M .? Y", "Y .? aasta|a .? M", "M Y", "D .? M"]
+
+const english_patterns: List<Text> = patterns_in_figures + [
+  "D - M - Y",
+  "D st|nd|rd|th? day? of? M .? ,|of? Y",
   "M .? D st|nd|rd|th? ,? Y",
   "M of? Y",
   "D st|nd|rd|th? day? of? M",
@@ -55,11 +52,19 @@ pub fn read_date(tokens: [Token], language: Language) -> Reading? {
   }
 }
 
-// The day comes first in both languages, as it does in British English.
+// Unless the year does, the day comes first in both languages, as it does in British English.
 fn read_in_figures(figure: Str) -> Found<TypedDate>? {
-  [day, month, year] = figure.split(if figure.has('/') { '/' } else { '.' }).list() else return none
+  mark: Ascii = if figure.has('/') { '/' } else { '.' }
+  [first, month, last] = figure.split(mark).list() else return none
+  (day, year) = if first.size == 4 { (last, first) } else { (first, last) }
   if day.size > 2 or month.size > 2 or year.size != 4 { return none }
   date = TypedDate { year: try year.to_int(), month: try month.to_int(), day: try day.to_int() }
+
+  // "2014/17/1" is the number of a document.
+  if first.size == 4 and (number_within(year, 1800, 2999) is none or date.month > 12) {
+    return none
+  }
+
   Found { value: date, size: 1 }
 }
 
@@ -81,6 +86,7 @@ fn read_pattern(tokens: [Token], pattern: Str, language: Language) -> Found<Type
     match part {
       "D" => date.day = try number_within(word, 0, 39)
       "N" => date.month = try number_within(word, 0, 39)
+      "n" => date.month = try number_within(word, 1, 12)
       "Y" => date.year = try number_within(word, 1800, 2999)
       "M" => date.month = Int(try month_named(try tokens.get(at), language)) + 1
       else => if not part.trim_suffix("?").split('|').any(choice => choice == word) {

@@ -1,7 +1,7 @@
 // Splits a passage into words, figures, accounts, references and symbols, for the readers.
 import unicode
 import ./accounts { account_size }
-import ./figures { is_grouped, is_narrow_gap }
+import ./figures { is_digits, is_grouped, is_narrow_gap }
 
 // A part of a passage, in bytes.
 pub data Span { start: Size, end: Size }
@@ -17,7 +17,7 @@ pub spec fn are_in_order(spans: [Span], size: Int) -> Bool {
 
 pub type TokenKind = word | figure | account | reference | symbol
 
-// `text` has plain spaces and apostrophes, and composed letters, however they were typed.
+// `text` has plain spaces, hyphens and apostrophes, and composed letters, however they were typed.
 pub data Token {
   kind: TokenKind,
   span: Span,
@@ -44,7 +44,7 @@ pub fn tokenize(text: Str) -> List<Token> {
 
     is_attached = tokens.last() is some(last) and last.span.end == at and not is_opening(last)
     is_mid_word = is_attached and tokens.last()?.kind is some(:word | :figure)
-    (kind, size) = if is_day_of_iso_date(text, at) {
+    (kind, size) = if is_day_of_iso_date(text[at..], tokens) {
       (TokenKind.figure, 2)
     } else {
       token_at(text[at..], first, is_attached, is_mid_word)
@@ -69,12 +69,18 @@ fn is_opening(token: Token) -> Bool {
 }
 
 // The day of "2027-03-18 500 eurot" doesn't begin a figure of 18 500.
-fn is_day_of_iso_date(text: Str, at: Size) -> Bool {
-  8 <= at <= text.size - 2
-    and text[at - 1] == '-'
-    and text[at - 4] == '-'
-    and [-8, -7, -6, -5, -3, -2, 0, 1].all(offset => text[at + offset].is_digit())
-    and text[at + 2..].chars.next() is some(next)
+fn is_day_of_iso_date(text: Str, before: [Token]) -> Bool {
+  [year, dash, month, last] = before[max(before.size - 4, 0)..] else return false
+  year.text.size == 4
+    and month.text.size == 2
+    and dash.text is "-" | "–"
+    and last.text == dash.text
+    and last.is_attached
+    and is_digits(year.text)
+    and is_digits(month.text)
+    and text.size > 2
+    and text.bytes[..2].all(byte => byte.is_digit())
+    and text[2..].chars.next() is some(next)
     and is_narrow_gap(next)
 }
 
@@ -151,6 +157,7 @@ fn plainly(typed: Str, kind: TokenKind) -> Text {
   if kind == :account { return unicode.words(typed).join("") }
   if kind == :figure and typed[0] is '.' | ',' { return "0{typed}" }
   if typed.bytes.all(byte => byte < 128) { return typed }
+  if typed is "\u{2010}" | "\u{2011}" { return "-" }
   if kind != :figure { return unicode.nfc(typed) }
   var plain = ""
   for char in typed.chars {
