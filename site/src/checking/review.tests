@@ -107,3 +107,8 @@ test "a date with hyphens or spaces doesn't agree with its day and month swapped
   expect compared("01-03-2027", "03-01-2027") == ["01-03-2027 / 03-01-2027"]
   expect compared("01. 03. 2027", "03. 01. 2027") == ["01. 03. 2027 / 03. 01. 2027"]
 }
+
+test "a day in words is part of its date" {
+  expect compared("kaheksandal jaanuaril 2027", "the ninth of January 2027")
+    == ["kaheksandal jaanuaril 2027 / ninth of January 2027"]
+}
