@@ -77,6 +77,23 @@ fn ordinal(day: Int) -> Text {
   }
 }
 
+// Each has the days from 1 to 20, and then the 30th.
+const english_days = "first second third fourth fifth sixth seventh eighth ninth tenth eleventh twelfth thirteenth fourteenth fifteenth sixteenth seventeenth eighteenth nineteenth twentieth thirtieth"
+
+const nominative_days = "esimene teine kolmas neljas viies kuues seitsmes kaheksas üheksas kümnes üheteistkümnes kaheteistkümnes kolmeteistkümnes neljateistkümnes viieteistkümnes kuueteistkümnes seitsmeteistkümnes kaheksateistkümnes üheksateistkümnes kahekümnes kolmekümnes"
+
+const genitive_days = "esimese teise kolmanda neljanda viienda kuuenda seitsmenda kaheksanda üheksanda kümnenda üheteistkümnenda kaheteistkümnenda kolmeteistkümnenda neljateistkümnenda viieteistkümnenda kuueteistkümnenda seitsmeteistkümnenda kaheksateistkümnenda üheksateistkümnenda kahekümnenda kolmekümnenda"
+
+fn day_in_words(day: DayOfMonth, days: Str, twenty: Str, thirty: Str) -> Text {
+  words = days.words().list()
+  match day {
+    1..=20 => words[day - 1]
+    21..=29 => "{twenty}{words[day - 21]}"
+    30 => words[20]
+    else => "{thirty}{words[0]}"
+  }
+}
+
 fn written(date: Day, form: Str) -> Text {
   (year, month, day) = (date.year, date.month, date.day)
   english = english_months.words().list()[month - 1]
@@ -177,5 +194,27 @@ test "a date with no year or no day agrees only with one that leaves out the sam
   for other in [written(next_month, english), written(date, "<d> <Month> <y>")] {
     phrases.english = other
     expect warned_words(filled_in(sentences[1], phrases)) == phrases
+  }
+}
+
+test "a date whose day is in words agrees with that date in figures" (
+  drawn: Day,
+  setting: Setting,
+) {
+  for day in 1..=drawn.month_length() {
+    date = Day { ..drawn, day }
+    english = day_in_words(day, english_days, "twenty-", "thirty ")
+    nominative = day_in_words(day, nominative_days, "kahekümne ", "kolmekümne ")
+    genitive = day_in_words(day, genitive_days, "kahekümne ", "kolmekümne ")
+    for (language, form) in [
+      (Language.english, "the {english} day of <Month> <y>"),
+      (Language.english, "<Month> the {english}, <y>"),
+      (Language.estonian, "{nominative} <nominative> <y>"),
+      (Language.estonian, "<y>. aasta {genitive}l <genitive>l"),
+    ] {
+      var phrases = setting.phrases(date)
+      phrases.side(language) = written(date, form)
+      expect problems(setting.checked(phrases)) == []
+    }
   }
 }
