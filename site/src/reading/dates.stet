@@ -4,8 +4,9 @@ import ../deed/language { Language, Pair }
 import ./estonian { regular_forms }
 import ./figures { is_digits }
 import ./meaning { Flaw, Reading, TypedDate }
+import ./number_words { read_ordinal }
 import ./quantities { unit_of_figure }
-import ./tokens { Found, Token, word_at }
+import ./tokens { Found, Token, is_figure_at, word_at }
 
 // `others` has the Estonian nominative, the partitive and any short form.
 table Month | english: Str | genitive: Str | others: Str {
@@ -34,7 +35,7 @@ const estonian_patterns: List<Text> = patterns_in_figures
 const english_patterns: List<Text> = patterns_in_figures + [
   "D - M - Y",
   "D st|nd|rd|th? day? of? M .? ,|of? Y",
-  "M .? D st|nd|rd|th? ,? Y",
+  "M .? the? D st|nd|rd|th? ,? Y",
   "M of? Y",
   "D st|nd|rd|th? day? of? M",
   "M D st|nd|rd|th?",
@@ -70,7 +71,10 @@ fn read_in_figures(figure: Str) -> Found<TypedDate>? {
 
 fn read_by_patterns(tokens: [Token], language: Language) -> Found<TypedDate>? {
   first = try tokens.first()
-  if first.kind != :figure and month_named(first, language) is none { return none }
+  can_begin = first.kind == :figure
+    or month_named(first, language) is not none
+    or read_ordinal(tokens, language) is not none
+  if not can_begin { return none }
   patterns = if language == :estonian { estonian_patterns } else { english_patterns }
   for pattern in patterns {
     if read_pattern(tokens, pattern, language) is some(found) { return found }
@@ -84,6 +88,12 @@ fn read_pattern(tokens: [Token], pattern: Str, language: Language) -> Found<Type
   for part in pattern.words() {
     word = word_at(tokens, at)
     match part {
+      // Without a year in figures, the year may be in words too, and those aren't read.
+      "D" if pattern.has('Y') and pattern.has('M') and not is_figure_at(tokens, at) => {
+        day = try read_ordinal(tokens[at..], language)
+        date.day = day.value
+        at += day.size - 1
+      }
       "D" => date.day = try number_within(word, 0, 39)
       "N" => date.month = try number_within(word, 0, 39)
       "n" => date.month = try number_within(word, 1, 12)

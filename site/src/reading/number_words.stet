@@ -1,7 +1,7 @@
 // Reads a number that's spelled out, such as "kakssada viiskümmend" or "two hundred and fifty".
 import ../deed/language { Language }
 import ./amount { Amount, digits_in }
-import ./estonian { case_endings }
+import ./estonian { case_endings, is_case_of }
 import ./tokens { Found, Token, word_at }
 
 const english_small: List<Text> = [
@@ -199,4 +199,42 @@ pub fn read_words(tokens: [Token], language: Language) -> Found<Amount>? {
   }
 
   Found { value: Amount(digits_in("{whole.value}"), digits_in(decimals)).shifted(zeros), size }
+}
+
+// Reads an ordinal below a hundred, such as "twenty-first" or "kahekümne esimesel".
+pub fn read_ordinal(tokens: [Token], language: Language) -> Found<Int>? {
+  first = word_at(tokens, 0)
+  if ordinal_value(first, language) is some(value) { return Found { value, size: 1 } }
+  [tens] = try word_values(first, language) else return none
+  at = if word_at(tokens, 1) == "-" { 2 } else { 1 }
+  ones = try ordinal_value(word_at(tokens, at), language)
+  Found { value: try combine([tens, ones]), size: at + 1 }
+}
+
+fn ordinal_value(word: Str, language: Language) -> Int? {
+  cardinal = if language == :english { english_cardinal(word) } else { estonian_cardinal(word) }
+  [value] = try word_values(try cardinal, language) else return none
+  value
+}
+
+fn english_cardinal(ordinal: Str) -> Text? {
+  match ordinal {
+    "first" => "one"
+    "second" => "two"
+    "third" => "three"
+    "fifth" => "five"
+    "eighth" => "eight"
+    "ninth" => "nine"
+    "twelfth" => "twelve"
+    else => (try ordinal.strip_suffix("th")).replace("tie", "ty")
+  }
+}
+
+// From the fourth on, an ordinal adds "s" to the genitive, or "nda" and a case's ending.
+fn estonian_cardinal(ordinal: Str) -> Text? {
+  if ordinal is "esimene" | "esimest" or is_case_of(ordinal, "esimese") { return "üks" }
+  if ordinal is "teine" | "teist" or is_case_of(ordinal, "teise") { return "kaks" }
+  if ordinal == "kolmas" or ordinal.starts_with("kolmanda") { return "kolm" }
+  (genitive, ending) = ordinal.cut_text("nda")
+  if ending is none { "{try ordinal.strip_suffix("s")}" } else { "{genitive}" }
 }
