@@ -86,6 +86,7 @@ test "ordinary ways of writing raise no false alarm" {
     ("1000 (tuhat) eurot", "EUR 1,000 (a thousand euros only)"),
     ("1. märtsil 2027 päeva lõpuks", "by the end of 1 March 2027"),
     ("tsiviilasi 2-21-2345", "civil case 2-21-2345"),
+    ("1. Jaan Tamm, 2. Mai Kask", "1. Jaan Tamm, 2. Mai Kask"),
     ("VÕS § 208 lg 1", "section 208(1)"),
   )
   expect compared(estonian, english) == []
