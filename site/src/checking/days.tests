@@ -218,3 +218,16 @@ test "a date whose day is in words agrees with that date in figures" (
     }
   }
 }
+
+test "a person who's named like a month isn't a date" (place: DayOfMonth, year: Year) {
+  for name in ["Jaan Tamm", "Mai Kask", "August Õun", "Juuli Saar", "Mai-Liis Kuusk", "JAAN TAMM"] {
+    names = Pair.of(_ => "{name}")
+    expect problems(filled_in(("{place}. _", "{place}. _"), names)) == []
+    expect problems(filled_in(("ostis {year}. a _", "_ bought it in {year}"), names)) == []
+  }
+}
+
+test "a month is still one with a capital, or with a name after it" (day: DayOfMonth) {
+  estonian = each("_. Mai 2027 Tallinn", "2027. a _. mai Tallinnas", "_. MAIL 2027 TALLINNAS")
+  expect problems(filled_in((estonian, "_ May 2027"), Pair.of(_ => "{day}"))) == []
+}
