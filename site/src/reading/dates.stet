@@ -72,7 +72,7 @@ fn read_in_figures(figure: Str) -> Found<TypedDate>? {
 fn read_by_patterns(tokens: [Token], language: Language) -> Found<TypedDate>? {
   first = try tokens.first()
   can_begin = first.kind == :figure
-    or month_named(first, language) is not none
+    or month_named(tokens, language) is not none
     or read_ordinal(tokens, language) is not none
   if not can_begin { return none }
   patterns = if language == :estonian { estonian_patterns } else { english_patterns }
@@ -98,7 +98,7 @@ fn read_pattern(tokens: [Token], pattern: Str, language: Language) -> Found<Type
       "N" => date.month = try number_within(word, 0, 39)
       "n" => date.month = try number_within(word, 1, 12)
       "Y" => date.year = try number_within(word, 1800, 2999)
-      "M" => date.month = Int(try month_named(try tokens.get(at), language)) + 1
+      "M" => date.month = Int(try month_named(tokens[at..], language)) + 1
       else => if not part.trim_suffix("?").split('|').any(choice => choice == word) {
         if part.ends_with("?") { continue }
         return none
@@ -139,9 +139,21 @@ fn month_names(language: Language) -> Map<Text, Month> {
 const months = Pair.of(month_names)
 
 // An English month needs its capital, or every "may" would be one.
-fn month_named(token: Token, language: Language) -> Month? {
-  if language == :english and token.text == token.lower { return none }
-  months.side(language).get(token.lower)
+fn month_named(tokens: [Token], language: Language) -> Month? {
+  if language == :english and not has_capital_at(tokens, 0) { return none }
+  if language == :estonian and is_person(tokens) { return none }
+  months.side(language).get(word_at(tokens, 0))
+}
+
+// "1. Jaan Tamm" and "2. Mai-Liis Kask" are parties.
+fn is_person(tokens: [Token]) -> Bool {
+  word_at(tokens, 0) is "jaan" | "mai" | "juuli" | "august"
+    and has_capital_at(tokens, 0)
+    and has_capital_at(tokens, if word_at(tokens, 1) == "-" { 2 } else { 1 })
+}
+
+fn has_capital_at(tokens: [Token], at: Size) -> Bool {
+  at < tokens.size and tokens[at].text != tokens[at].lower
 }
 
 // Reads "14:30", "2.30 p.m.", "at 14.30", "kell 14.30" and "kell 14".
