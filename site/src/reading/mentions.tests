@@ -138,3 +138,9 @@ test "an account and what follows it mean what each means alone" (number: u16, l
     }
   }
 }
+
+test "an annex or an article has a number, and an area after one is still an area" {
+  expect not agree("lisas 2.1", "in Annex 2.10")
+  expect agree("artiklis 3.1", "in article 3.1") and agree("p. 3.1", "clause 3.1")
+  expect agree("Punkti 3.1 järgi 64,5 m²", "Under clause 3.1, 64.5 m²")
+}
