@@ -144,3 +144,29 @@ test "an annex or an article has a number, and an area after one is still an are
   expect agree("artiklis 3.1", "in article 3.1") and agree("p. 3.1", "clause 3.1")
   expect agree("Punkti 3.1 järgi 64,5 m²", "Under clause 3.1, 64.5 m²")
 }
+
+const estonian_parts = "punktis alapunkti p p. artikkel artiklis lõige lõikes lõigus jaos jaotises peatükis paragrahvi lisa lisas lisades §"
+
+const english_parts = "clause sub-clause Section subsection paragraph subparagraph Article Chapter Annex Appendix Schedule Exhibit cl."
+
+type Part = Int where 1 <= it <= 9
+
+test "a typed section number agrees with just that number, whatever each side calls it" (
+  parts: (Part, Part),
+  pick: u8,
+) {
+  number = "{parts.0}.{parts.1}"
+  names = estonian_parts.words().list()
+  estonian = "{names[pick % names.size]} {number}"
+  for english in english_parts.words() {
+    expect agree(estonian, "{english} {number}")
+    expect not agree(estonian, "{english} {number}0")
+    for (unit, translation) in [("m²", "m²"), ("aastat", "years"), ("eurot", "euros")] {
+      expect agree("{estonian}, 2,5 {unit}", "{english} {number}, 2.5 {translation}")
+    }
+  }
+}
+
+test "a word that only begins like a section's name cites nothing" {
+  expect agree("lisatasu 2.50", "a fee of 2.5") and agree("kavas 2,5", "scheduled 2.50")
+}
