@@ -1,5 +1,5 @@
 // Reads the numbers that name things. They're compared by their spelling, so 3.1 isn't 3.10.
-import ./estonian { case_endings }
+import ./estonian { case_endings, is_case_of }
 import ./figures { is_digits }
 import ./meaning { Reading }
 import ./tokens { Token, is_attached_at, is_figure_at, word_at }
@@ -21,14 +21,27 @@ fn is_ending(word: Str) -> Bool {
 // Whether the figure at this position is a clause's number, as both are in "punktid 3.1 ja 3.10".
 pub fn is_citation(tokens: [Token], at: Size) -> Bool {
   if not is_dotted(word_at(tokens, at)) { return false }
-  before = tokens[..at].last_where(
+  before = tokens[..at].find_last_where(
     token => not is_dotted(token.text) and not is_list_word(token.lower)
   ) else return false
-  [
-    "punkt", "alapunkt", "clause", "subclause", "section", "paragraph", "article", "item", "point",
-    "§",
-  ].any(stem => before.lower.starts_with(stem)) or before.lower == "p"
+  word = tokens[before].lower
+  if word == "." {
+    return before > 0 and is_short_for_section(tokens[before - 1].lower)
+  }
+
+  section_stems.any(stem => word.starts_with(stem))
+    or is_short_for_section(word)
+    or word is "schedule" | "schedules"
+    or ["lisa", "lisade", "jao"].any(genitive => is_case_of(word, genitive))
 }
+
+const section_stems: List<Text> = [
+  "punkt", "alapunkt", "artik", "lõige", "lõigu", "lõik", "jagu", "jaotis", "peatük", "paragrahv",
+  "clause", "subclause", "section", "subsection", "paragraph", "subparagraph", "article", "chapter",
+  "annex", "appendi", "attachment", "exhibit", "item", "point", "§",
+]
+
+fn is_short_for_section(word: Str) -> Bool { word is "p" | "cl" | "art" | "lg" }
 
 fn is_dotted(text: Str) -> Bool {
   text.has('.') and text.split('.').all(part => part.size <= 2 and is_digits(part))

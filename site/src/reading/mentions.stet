@@ -4,7 +4,7 @@ import ./codes { is_citation, read_lettered }
 import ./dates { read_date, read_time }
 import ./glossary { Glossary }
 import ./meaning { Flaw, Meaning, Quantity, Reading }
-import ./quantities { is_sum_or_rate, read_quantity }
+import ./quantities { is_sum_or_rate, read_quantity, unit_of_figure }
 import ./tokens { Span, Token, are_in_order, tokenize }
 
 pub data Mention { span: Span, meaning: Meaning, flaw: Flaw? }
@@ -67,12 +67,20 @@ fn read_at(tokens: [Token], at: Size, language: Language, glossary: Glossary) ->
 
   // No figure goes unchecked. One that can't be read any other way is compared as it's spelled.
   as_spelled = Reading { meaning: :code(first.text), size: 1 }
-  if is_citation(tokens, at) and not is_sum_or_rate(rest, language) { return as_spelled }
   word_before = if at > 0 { tokens[at - 1].lower } else { "" }
+  if is_citation(tokens, at) and not is_amount(rest, word_before, language) { return as_spelled }
   read_date(rest, language)
     else read_time(rest, word_before)
     else read_number(rest, language)
     else as_spelled
+}
+
+// Whether a figure is an amount, though it stands where a clause's number could.
+fn is_amount(tokens: [Token], word_before: Str, language: Language) -> Bool {
+  is_sum_or_rate(tokens, language)
+    or (language == :english
+      and word_before == ","
+      and unit_of_figure(tokens, language) is not none)
 }
 
 // "EUR500" is a sum, but "12a" is more than the 12 that it begins with.
