@@ -170,3 +170,12 @@ test "a typed section number agrees with just that number, whatever each side ca
 test "a word that only begins like a section's name cites nothing" {
   expect agree("lisatasu 2.50", "a fee of 2.5") and agree("kavas 2,5", "scheduled 2.50")
 }
+
+test "every fraction that's one character is compared" {
+  spellings = "1/4 1/2 3/4 1/7 1/9 1/10 1/3 2/3 1/5 2/5 3/5 4/5 1/6 5/6 1/8 3/8 5/8 7/8"
+  for own, fraction in "¼½¾⅐⅑⅒⅓⅔⅕⅖⅗⅘⅙⅚⅛⅜⅝⅞".char_list() {
+    for other, spelling in spellings.words().list() {
+      expect agree("{fraction} osa", "{spelling} share") == (own == other)
+    }
+  }
+}
