@@ -91,7 +91,7 @@ fn token_at(text: Str, first: Char, is_attached: Bool, is_mid_word: Bool) -> (To
 
   is_bare_decimal = first is '.' | ',' and not is_attached and text.get(1) is some('0'..='9')
   if first.is_digit() or is_bare_decimal { return (:figure, figure_size(text)) }
-  if fraction_of(text.first_chars(1)) is not none { return (:figure, first.utf8_size()) }
+  if is_fraction(first) { return (:figure, first.utf8_size()) }
   if account_size(text) is some(size) { return (:account, size) }
   if is_letter(first) { return (:word, word_size(text)) }
   if first == '@' and not is_mid_word {
@@ -143,22 +143,15 @@ fn figure_size(text: Str) -> Size {
   size
 }
 
-table fraction_of(typed: Str) -> Text? {
-  "½"  => "1/2"
-  "⅓"  => "1/3"
-  "⅔"  => "2/3"
-  "¼"  => "1/4"
-  "¾"  => "3/4"
-  else => none
-}
+fn is_fraction(char: Char) -> Bool { char is '¼'..='¾' | '⅐'..='⅞' }
 
 fn plainly(typed: Str, kind: TokenKind) -> Text {
-  if fraction_of(typed) is some(fraction) { return fraction }
   if kind == :account { return unicode.words(typed).join("") }
   if kind == :figure and typed[0] is '.' | ',' { return "0{typed}" }
   if typed.bytes.all(byte => byte < 128) { return typed }
   if typed is "\u{2010}" | "\u{2011}" { return "-" }
   if kind != :figure { return unicode.nfc(typed) }
+  if run_size(typed, is_fraction) > 0 { return unicode.nfkc(typed).replace("\u{2044}", "/") }
   var plain = ""
   for char in typed.chars {
     plain.push_char(if is_narrow_gap(char) { ' ' } else if char == '’' { '\'' } else { char })
