@@ -1,5 +1,6 @@
 // The rules for declaring a defined term.
 import unicode
+import ../reading/tokens { tokenize }
 import ./deed { Term, Wording }
 import ./language { Language }
 
@@ -14,7 +15,7 @@ pub fn refusal_of(term: Term, others: [Term]) -> Refusal? {
     if unicode.trim(wording.name).is_empty() { return :unnamed(language) }
     for form in spellings(wording) {
       owner = others.first_where(
-        other => spellings(other.side(language)).any(it => unicode.equals_no_case(it, form))
+        other => spellings(other.side(language)).any(it => words_of(it) == words_of(form))
       ) else continue
       return :taken(form, owner.side(language).name)
     }
@@ -22,3 +23,5 @@ pub fn refusal_of(term: Term, others: [Term]) -> Refusal? {
 
   none
 }
+
+fn words_of(form: Str) -> List<Text> { tokenize(form).map(token => token.lower) }

@@ -60,7 +60,10 @@ fn read_at(tokens: [Token], at: Size, language: Language, glossary: Glossary) ->
 
   if first.kind == :account { return Reading { meaning: :code(first.text), size: 1 } }
   if first.kind != :figure {
-    return read_date(rest, language) else read_number(rest, language) else glossary.read_term(rest)
+    // A term such as "Five Year Term" may begin like a figure, so the longer reading wins.
+    figure = read_date(rest, language) else read_number(rest, language)
+    if glossary.read_term(rest) is some(term) and term.size >= (figure?.size else 0) { return term }
+    return figure
   }
 
   if glossary.read_term(rest) is some(term) { return term }

@@ -102,9 +102,12 @@ fn token_at(text: Str, first: Char, is_attached: Bool, is_mid_word: Bool) -> (To
   (:symbol, first.utf8_size())
 }
 
+// A word processor leaves these where a word may be broken.
+const soft_hyphen: Char = '\u{ad}'
+
 // The "$" of "HK$" stays with its letters, since alone it would mean another currency.
 fn word_size(text: Str) -> Size {
-  size = run_size(text, is_letter)
+  size = run_size(text, char => is_letter(char) or char == soft_hyphen)
   if text.get(size) is some('$') { size + 1 } else { size }
 }
 
@@ -150,7 +153,8 @@ fn plainly(typed: Str, kind: TokenKind) -> Text {
   if kind == :figure and typed[0] is '.' | ',' { return "0{typed}" }
   if typed.bytes.all(byte => byte < 128) { return typed }
   if typed is "\u{2010}" | "\u{2011}" { return "-" }
-  if kind != :figure { return unicode.nfc(typed) }
+  if typed == "’" { return "'" }
+  if kind != :figure { return unicode.nfc(typed.replace("{soft_hyphen}", "")) }
   if run_size(typed, is_fraction) > 0 { return unicode.nfkc(typed).replace("\u{2044}", "/") }
   var plain = ""
   for char in typed.chars {
