@@ -110,3 +110,9 @@ test "a passage that's pasted with a byte order mark keeps its last digits" {
   expect column(deed, :english).map(line => text_of(line.1)) == ["EUR 185,000"]
   expect column(deed, :estonian).map(line => text_of(line.1)) == ["Müüja"]
 }
+
+test "a zero-width space is no translation, and doesn't push one down" {
+  deed = deed_of([(:clause, "\u{200b}\nMüüja", "\u{200b}")])
+  expect column(deed, :english).map(line => line.1) == [Line.hole]
+  expect column(deed, :estonian).map(line => text_of(line.1)) == ["Müüja"]
+}
