@@ -1,6 +1,7 @@
 // A deed as it's typed and saved. Numbers, warnings and pages are all worked out from this.
 import json { Json }
 import unicode
+import ./ink { ink }
 import ./language { Language, Pair }
 
 // `level` is how many parts a clause's number has.
@@ -39,6 +40,9 @@ pub Deed is Json
 pub fn Deed.new() -> Deed { Deed { clauses: [], terms: [] } }
 
 pub fn Clause.lacks(self, language: Language) -> Bool {
+  // A passage is missing just when it would print nothing.
+  claim result == ink(@text.side(language)).is_empty()
+
   unicode.trim(@text.side(language)).is_empty()
 }
 

@@ -1,14 +1,8 @@
 // Breaks a passage into lines.
 import unicode
+import ../deed/ink { ink }
 import ../reading/tokens { Span }
 import ./widths { Weight, char_width }
-
-// The characters that leave ink on the paper.
-pub spec fn ink(text: [u8]) -> List<Int> { utf8_chars(text).filter(is_inked) }
-
-spec fn is_inked(code: Int) -> Bool {
-  code != 0xfeff and not (Char.of(code) is some(char) and char.is_space())
-}
 
 // The lines as they're printed, without the spaces that end them.
 pub fn printed_lines(text: Str, width: Int, weight: Weight) -> List<Span> {

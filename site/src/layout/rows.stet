@@ -2,10 +2,11 @@
 import ../checking/marked { Marked, Piece, as_typed, text_of }
 import ../checking/review { Checked }
 import ../deed/deed { Kind }
+import ../deed/ink { ink }
 import ../deed/language { Language, Pair }
 import ../deed/references { Anchor }
 import ../reading/tokens { Span }
-import ./lines { ink, printed_lines }
+import ./lines { printed_lines }
 import ./pages { Block, Slice }
 import ./widths { Weight, text_width }
 

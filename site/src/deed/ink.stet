@@ -1,0 +1,9 @@
+// What a reader can see of a text.
+import unicode
+
+// The characters that leave ink on the paper.
+pub spec fn ink(text: [u8]) -> List<Int> { utf8_chars(text).filter(is_inked) }
+
+spec fn is_inked(code: Int) -> Bool {
+  not (Char.of(code) is some(char) and (char.is_space() or unicode.is_default_ignorable(char)))
+}
