@@ -1,6 +1,6 @@
 // Breaks a passage into lines.
 import unicode
-import ../deed/ink { ink }
+import ../deed/ink { ink, is_unseen }
 import ../reading/tokens { Span }
 import ./widths { Weight, char_width }
 
@@ -52,9 +52,6 @@ fn inked_part(text: Str) -> Span {
 
   Span { start, end }
 }
-
-// Text that's copied from a file can bring its byte order mark along.
-fn is_unseen(char: Char) -> Bool { char.is_space() or char == '\u{feff}' }
 
 // Each line includes the spaces or the line break that end it.
 pub fn break_lines(text: Str, width: Int, weight: Weight) -> List<Span> {

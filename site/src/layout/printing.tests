@@ -26,14 +26,18 @@ fn text_of(line: Line) -> Text {
   if line is :text(pieces) { pieces.map(piece => piece.text).join("") } else { "" }
 }
 
-// Whether the lines are the passage, but for the spaces at their ends.
+fn trimmed(text: Str) -> Str {
+  unicode.trim_where(text, char => char.is_space() or unicode.is_default_ignorable(char))
+}
+
+// Whether the lines are the passage, but for what can't be seen at their ends.
 fn spell(lines: [Line], passage: Str) -> Bool {
   var rest = passage
   for line in lines {
-    rest = unicode.trim(rest).strip_prefix(unicode.trim(text_of(line))) else return false
+    rest = trimmed(rest).strip_prefix(trimmed(text_of(line))) else return false
   }
 
-  unicode.trim(rest).is_empty()
+  trimmed(rest).is_empty()
 }
 
 // Each is what's typed, and what it should print as in a deed that begins with `opening()`.
@@ -54,6 +58,7 @@ fn opening() -> Deed {
 const phrases: List<Text> = [
   "Müüja ", "185 000,50 eurot", "€1,500.00", "8. märtsil 2027", "March 8, 2027", "mari@hind.ee",
   "Mu\u{308}u\u{308}ja", "Ш".repeat(25), "🏠", " ", "   ", "\n", "\r\n", "\t", "\u{a0}", "\u{feff}",
+  "\u{200b}",
 ]
 
 type Scrap = phrase(u8) | reference(u8) | numbered_words(u8) | anything(Text)
@@ -98,10 +103,10 @@ test "a column, read over all its sheets, is what was typed with its references 
 
     // A blank first line would make it begin lower than its translation.
     if own.first_where(line => line is :text(_)) is some(top) {
-      expect not unicode.words(text_of(top)).is_empty()
+      expect not trimmed(text_of(top)).is_empty()
     }
 
-    expect own.has(:hole) == unicode.words(passage).is_empty()
+    expect own.has(:hole) == trimmed(passage).is_empty()
   }
 }
 
