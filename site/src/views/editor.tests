@@ -92,3 +92,11 @@ test "two tabs keep each other's typing, and neither can undo the other's" {
   expect first.texts(css("#pair-1 .line")) == ["LEPING", "CONTRACT"]
   expect first.is_disabled("Undo")
 }
+
+test "Undo brings back a translation that was typed over as soon as it was written" {
+  tab = open_tab("/")
+  tab.type("Clause 2.2 in English", "Interest is due")
+  tab.type("Clause 2.2 in English", "a")
+  tab.click("Undo")
+  expect tab.value("Clause 2.2 in English") == "Interest is due"
+}
