@@ -15,10 +15,13 @@ const typing_pause = 2s
 
 type Field = passage(id: Int, language: Language) | label(id: Int)
 
+// The keys that the latest step of the history is made of.
+type Typing { field: Field, at: Moment, has_added: Bool }
+
 // Once another tab has changed the deed, an undo here would erase its work.
 live saved = storage.slot("deed", sample_deed(), area: :unsent, on.outside_change: forget_history())
 var history = History<Deed>.new(max_steps: 200)
-var last_typed: (Field, Moment)? = none
+var last_typed: Typing? = none
 
 pub live can_undo = @history.can_undo()
 pub live can_redo = @history.can_redo()
@@ -47,10 +50,35 @@ fn change(make_change: pure fn(edit Deed), typed_in: Field? = none) {
   @saved.change(it => make_change(edit it))
   if @deed == before { return }
 
+  earlier = @last_typed.take()
+  field = typed_in else return @history.record(before)
+  (from, to) = (field.text_in(before), field.text_in(@deed))
   now = Clock.now()
-  goes_on = @last_typed is some((field, at)) and typed_in == field and now - at <= typing_pause
+
+  // If one step both added some text and erased it, no Undo could reach that text.
+  goes_on = earlier is some(typing)
+    and typing.field == field
+    and now - typing.at <= typing_pause
+    and (only_adds(from, to) or not typing.has_added)
   if not goes_on { @history.record(before) }
-  @last_typed = typed_in.map(field => (field, now))
+  @last_typed = Typing { field, at: now, has_added: not only_adds(to, from) }
+}
+
+// Another tab may have deleted the clause.
+fn Field.text_in(self, version: Deed) -> Text {
+  match self {
+    :passage(id, language) =>
+      version.clauses[version.position(id) else return ""].text.side(language)
+    :label(id) => version.clauses[version.position(id) else return ""].label
+  }
+}
+
+// Whether `to` is `from` with something put in at one place.
+fn only_adds(from: [u8], to: [u8]) -> Bool {
+  if to.size < from.size { return false }
+  var same = 0
+  while same < from.size and from[same] == to[same] { same += 1 }
+  to.ends_with(from[same..])
 }
 
 pub fn undo() {

@@ -74,9 +74,9 @@ test "a label keeps only what a reference can spell" {
 test "Undo takes back a burst of typing at a time" {
   tab = open_tab("/")
   expect tab.is_disabled("Undo")
-  for text in ["O", "Ob"] { tab.type("Clause 1 in English", text) }
+  tab.type("Clause 1 in English", "Ob")
   wait(3s)
-  for text in ["Obj", "Object"] { tab.type("Clause 1 in English", text) }
+  for letter in ["j", "e", "c", "t"] { tab.press(letter) }
   tab.press("ctrl+z")
   expect tab.value("Clause 1 in English") == "Ob"
   tab.click("Undo")
