@@ -100,3 +100,11 @@ test "Undo brings back a translation that was typed over as soon as it was writt
   tab.click("Undo")
   expect tab.value("Clause 2.2 in English") == "Interest is due"
 }
+
+test "a deleted clause isn't put back under another heading" {
+  tab = open_tab("/")
+  tab.click("Delete Clause 4.1")
+  tab.click("Add after Title")
+  if tab.is_visible("Put it back") { tab.click("Put it back") }
+  expect tab.is_visible("Clause 3.2 in English") and not tab.is_visible("Clause 3.3 in English")
+}
