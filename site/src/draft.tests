@@ -1,5 +1,5 @@
 import json
-import test_tabs { BrowserTab, open_tab }
+import test_tabs { BrowserTab, css, open_tab }
 import ./deed/drafts { deed_of }
 
 with test_tabs
@@ -35,4 +35,31 @@ test "whatever is typed and then erased, however quickly, Undo can reach" {
   }
 
   expect typed.filter(text => not reached.any(it => it.contains(text))) == []
+}
+
+type Interruption = nothing | typing | adding | undoing | undoing_and_typing | another_deed
+
+test "whatever happens after a deletion, Put it back is gone or puts the clause in its own place" {
+  tab = open_deed(["a", "b", "c", "d"])
+  tab.click("Delete Clause 1.3")
+  interruption = Interruption.all[each(0..Interruption.all.size)]
+  match interruption {
+    :nothing => {}
+    :typing => tab.type("Clause 1.1 in English", "x")
+    :adding => tab.click("Add after Clause 1.1")
+    :undoing => tab.click("Undo")
+    :undoing_and_typing => {
+      tab.click("Undo")
+      tab.type("Clause 1.3 in English", "x")
+    }
+    :another_deed => {
+      other = open_tab("/")
+      for control in ["Deed", "New deed", "Replace it"] { other.click(control) }
+    }
+  }
+
+  if interruption is :nothing | :typing or tab.is_visible("Put it back") {
+    tab.click("Put it back")
+    expect tab.texts(css("[lang=et] > .line:not(.hole)")) == ["a", "b", "c", "d"]
+  }
 }
