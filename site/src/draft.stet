@@ -41,7 +41,13 @@ pub live rows_by_block = Map.of(List.filled_by(@rows.size, at => at), at => (at,
 
 fn forget_history() {
   @history.clear()
+  forget_last_edit()
+}
+
+// Once the deed is another version, its last edit can't be carried on or put back.
+fn forget_last_edit() {
   @last_typed = none
+  offer_to_put_back.stop()
 }
 
 // Every edit goes through here, to be saved and to become a step that can be undone.
@@ -49,6 +55,7 @@ fn change(make_change: pure fn(edit Deed), typed_in: Field? = none) {
   before = copy @deed
   @saved.change(it => make_change(edit it))
   if @deed == before { return }
+  if @deed.clauses.map(it => it.id) != before.clauses.map(it => it.id) { offer_to_put_back.stop() }
 
   earlier = @last_typed.take()
   field = typed_in else return @history.record(before)
@@ -84,13 +91,13 @@ fn only_adds(from: [u8], to: [u8]) -> Bool {
 pub fn undo() {
   var earlier = copy @deed
   if @history.undo(edit earlier) { @saved.set(earlier) }
-  @last_typed = none
+  forget_last_edit()
 }
 
 pub fn redo() {
   var later = copy @deed
   if @history.redo(edit later) { @saved.set(later) }
-  @last_typed = none
+  forget_last_edit()
 }
 
 pub fn type_text(id: Int, language: Language, text: Str) {
@@ -111,16 +118,18 @@ pub fn set_kind(id: Int, kind: Kind) { change(it => it.set_kind(id, kind)) }
 
 pub fn move_clause(id: Int, to: Size) { change(it => it.move(id, to)) }
 
-pub action delete_clause(id: Int, name: Text) {
-  overlap if running
-
+pub fn delete_clause(id: Int, name: Text) {
   at = @deed.position(id) else return
   clause = copy @deed.clauses[at]
   change(it => it.remove(id))
-  is_wanted = await toasts.show_with_button("{name} was deleted.", "Put it back")
+  offer_to_put_back(clause, at, name)
+}
 
-  // Undo may have brought it back already.
-  if is_wanted and not @deed.clauses.has(clause) {
+// `at` is only its place while the other clauses keep theirs, so whatever shifts them stops this.
+action offer_to_put_back(clause: Clause, at: Size, name: Text) {
+  restart if running
+
+  if await toasts.show_with_button("{name} was deleted.", "Put it back") {
     change(it => it.insert(min(at, it.clauses.size), clause.kind, clause.text, label: clause.label))
   }
 }
@@ -147,7 +156,6 @@ pub fn save_term(term: Term, original: Term?) {
 pub fn remove_term(term: Term) { change(it => it.terms.retain(other => other != term)) }
 
 pub fn replace_deed(next: Deed) {
-  // A clause that was deleted from one deed mustn't be put back into another.
-  delete_clause.stop()
+  forget_last_edit()
   change(it => it = next)
 }

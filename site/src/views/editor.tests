@@ -58,9 +58,11 @@ test "deleting a cited clause breaks its references, until it's put back" {
   tab = open_tab("/")
   tab.click("Delete Clause 1.1")
   expect tab.texts(css("#pair-6 .warned")) == ["[?ese]", "[?ese]"]
-  if each(true, false) { tab.click("Undo") }
+  is_undone = each(true, false)
+  if is_undone { tab.click("Undo") }
   tab.type("Title in English", "SALE")
-  tab.click("Put it back")
+  expect tab.is_visible("Put it back") == not is_undone
+  if not is_undone { tab.click("Put it back") }
   expect tab.texts(css("#pair-6 [data-topic=reference]")) == ["1.1", "1.1"]
   expect tab.value("Title in English") == "SALE"
 }
