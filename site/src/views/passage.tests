@@ -43,3 +43,13 @@ test "Shift and Enter start a new line, and not a new clause" {
   tab.press("shift+enter")
   expect tab.value("Clause 1 in English") == "Object\n" and tab.count(css(".clause")) == 19
 }
+
+test "a number that's typed after @ never prints as another clause's" {
+  tab = open_tab("/")
+  tab.type("Clause 4.1 in Estonian", "2. osamakse")
+  tab.type("Clause 2.2 in English", "@4.1")
+  tab.press("enter")
+  tab.type("Title in English", "@2")
+  tab.press("enter")
+  expect tab.texts(css("#pair-1 [lang=en] .line")) == ["2"]
+}
