@@ -36,11 +36,13 @@ pub fn citable(deed: Deed, typed: Str, language: Language, from_id: Int) -> List
   found
 }
 
-// The clause's own label, or else a new one from its first word.
+// The clause's own label, or else a new one from its first word. A figure won't do, since "@2"
+// looks as if it cites clause 2.
 pub fn label_for(deed: Deed, clause: Clause) -> Text {
   if not clause.label.is_empty() { return clause.label }
-  word = label_from(unicode.words(clause.text.estonian).first() else "")
-  stem: Text = if word.is_empty() { "punkt" } else { word }
+  words = unicode.words(clause.text.estonian).map(word => label_from(word))
+  stem: Text =
+    words.first_where(word => word.get(0) is some(byte) and not byte.is_digit()) else "punkt"
   var label = stem, count = 1
   while is_taken(deed, label) {
     count += 1
