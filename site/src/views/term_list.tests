@@ -48,3 +48,13 @@ test "a term can be changed in its place, or removed" {
   tab.click("Remove term")
   expect tab.is_visible("3 warnings")
 }
+
+test "a term that's half typed outlasts the window getting narrow" {
+  tab = open_tab("/")
+  tab.click("Terms")
+  tab.click("Declare a term")
+  tab.type("Estonian term", "Hüpoteek")
+  tab.resize(900, 900)
+  expect tab.count(css("dialog")) == 1
+  expect tab.value("Estonian term") == "Hüpoteek"
+}
