@@ -19,3 +19,22 @@ test "no run of clicks and keys makes the page panic" {
   set_time_limit(5m)
   open_tab("/").run_random_steps(60)
 }
+
+test "what's typed in any kind of field outlasts a change of layout" {
+  set_time_limit(120s)
+  (before, after) = each((1400, 900), (900, 1400))
+  (panel, opener, field) = each(
+    ("Clauses", "Title in English", "Title in English"),
+    ("Clauses", "Label of Clause 1", "Label of Clause 1"),
+    ("Terms", "Declare a term", "English term"),
+    ("Terms", "Edit Korter", "Genitive"),
+  )
+  tab = open_tab("/")
+  tab.resize(before, 900)
+  tab.click(panel)
+  tab.click(opener)
+  tab.type(field, "pant")
+  tab.resize(after, 900)
+  expect tab.is_visible(field)
+  expect tab.value(field) == "pant"
+}
