@@ -14,6 +14,8 @@ pub TermRow is fields.Fields
 
 type Editing = nothing | new_term | declared(Term)
 
+var editing = Editing.nothing
+
 fn row_for(position: Size) -> TermRow {
   term = draft.terms[position]
   clauses = draft.checked.count(
@@ -25,7 +27,6 @@ fn row_for(position: Size) -> TermRow {
 }
 
 pub view TermList() {
-  var editing = Editing.nothing
   live rows = List.filled_by(draft.terms.size, position => row_for(position))
   live columns = [
     data_table.column("estonian", "Estonian", cell_class: "wrap"),
@@ -59,6 +60,10 @@ pub view TermList() {
     }
     <button on.click={@editing = :new_term}><Icon name={icons.plus}/>"Declare a term"</button>
   </div>
+}
+
+// This is drawn outside the panes, which start afresh when the window gets narrow or wide.
+pub view OpenTerm() {
   match @editing {
     :nothing => {}
     :new_term => <TermDialog original={none} on.close={@editing = :nothing}/>

@@ -5,7 +5,7 @@ import ../cursor { Panel }
 import ./editor { Editor }
 import ./figure_list { FigureList }
 import ./preview { Preview }
-import ./term_list { TermList }
+import ./term_list { OpenTerm, TermList }
 import ./warning_list { WarningList }
 import ../draft
 
@@ -35,6 +35,7 @@ pub view Workspace() {
   } else {
     <SideBySide/>
   }
+  <OpenTerm/>
 }
 
 view SideBySide() {
