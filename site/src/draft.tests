@@ -7,7 +7,12 @@ with test_tabs
 // Opens a deed that has a clause for each text.
 fn open_deed(texts: [Str]) -> BrowserTab {
   tab = open_tab("/")
-  tab.store(:unsent, "deed", json.encode(deed_of(texts.map(text => (:clause, text, text)))))
+  file = json.encode(deed_of(texts.map(text => (:clause, text, text))))
+  tab.add_file("deed.json", "application/json", file.bytes)
+  tab.type(css("input[type=file]"), "deed.json")
+
+  // This forgets the step that opened it.
+  tab.reload()
   tab
 }
 
