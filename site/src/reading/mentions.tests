@@ -62,8 +62,48 @@ test "an ordinal is the same number in both languages" {
 }
 
 const scraps: List<Text> = [
-  "1", "500", "2027", " ", " ", ".", ",", "-", "(", ")", "€", "EUR", "May", "mai", "üks", "one",
-  "sada", "senti", "and", "@", "EE", ":", "kell", "punkt", "Buyer",
+  "1",
+  "500",
+  "2027",
+  " ",
+  " ",
+  ".",
+  ",",
+  "-",
+  "(",
+  ")",
+  "€",
+  "EUR",
+  "May",
+  "mai",
+  "üks",
+  "one",
+  "sada",
+  "senti",
+  "and",
+  "@",
+  "EE",
+  ":",
+  "kell",
+  "punkt",
+  "Buyer",
+  "$",
+  "m",
+  "k",
+  "mln",
+  "million",
+  "koma",
+  "pool",
+  "half a",
+  "ja",
+  "first",
+  "twenty",
+  "–",
+  "„",
+  "p",
+  "03",
+  "½",
+  "LT12 1000 0111 0100",
 ]
 
 test "every digit that's typed is in exactly one mention" (picks: List<u8>, language: Language) {
