@@ -87,6 +87,8 @@ test "ordinary ways of writing raise no false alarm" {
     ("1. märtsil 2027 päeva lõpuks", "by the end of 1 March 2027"),
     ("tsiviilasi 2-21-2345", "civil case 2-21-2345"),
     ("1. Jaan Tamm, 2. Mai Kask", "1. Jaan Tamm, 2. Mai Kask"),
+    ("lisa järgi 2,5 korda", "under the Annex, 2.5 times"),
+    ("1-märts-2027", "1-March-2027"),
     ("VÕS § 208 lg 1", "section 208(1)"),
   )
   expect compared(estonian, english) == []
