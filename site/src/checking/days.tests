@@ -37,6 +37,7 @@ const estonian_forms: List<Text> = [
   "<y>-<mm>-<dd>",
   "<dd>. <mm>. <y>",
   "<d>-<m>-<y>",
+  "<d>-<nominative>-<y>",
   "<y>–<mm>–<dd>",
   "<y>.<mm>.<dd>",
   "<d>. <nominative> <y>",

@@ -201,6 +201,7 @@ test "a typed section number agrees with just that number, whatever each side ca
   for english in english_parts.words() {
     expect agree(estonian, "{english} {number}")
     expect not agree(estonian, "{english} {number}0")
+    for word in [",", " and", " to"] { expect agree("2,5 korda", "{english}{word} 2.5 times") }
     for (unit, translation) in [("m²", "m²"), ("aastat", "years"), ("eurot", "euros")] {
       expect agree("{estonian}, 2,5 {unit}", "{english} {number}, 2.5 {translation}")
     }
