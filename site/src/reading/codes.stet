@@ -24,6 +24,9 @@ pub fn is_citation(tokens: [Token], at: Size) -> Bool {
   before = tokens[..at].find_last_where(
     token => not is_dotted(token.text) and not is_list_word(token.lower)
   ) else return false
+
+  // A list begins with a number, so "this clause, 2.5 times" isn't one.
+  if not is_dotted(tokens[before + 1].text) { return false }
   word = tokens[before].lower
   if word == "." {
     return before > 0 and is_short_for_section(tokens[before - 1].lower)

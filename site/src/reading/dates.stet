@@ -27,13 +27,12 @@ table Month | english: Str | genitive: Str | others: Str {
 // D, M and Y are the day, the month's name and the year, and N is the month's number. "|" offers a
 // choice, and "?" marks what may be left out. The first pattern that fits is used. n has to be a
 // real month, since a court case can have a number such as 2-21-2345.
-const patterns_in_figures: List<Text> = ["Y -|– N -|– D", "D -|– n -|– Y", "D . n . Y"]
+const shared_patterns: List<Text> = ["Y -|– N -|– D", "D -|– n -|– Y", "D . n . Y", "D - M - Y"]
 
-const estonian_patterns: List<Text> = patterns_in_figures
-  + ["Y .? aasta|a .? D .? M", "D .? M .? Y", "Y .? aasta|a .? M", "M Y", "D .? M"]
+const estonian_patterns: List<Text> =
+  shared_patterns + ["Y .? aasta|a .? D .? M", "D .? M .? Y", "Y .? aasta|a .? M", "M Y", "D .? M"]
 
-const english_patterns: List<Text> = patterns_in_figures + [
-  "D - M - Y",
+const english_patterns: List<Text> = shared_patterns + [
   "D st|nd|rd|th? day? of? M .? ,|of? Y",
   "M .? the? D st|nd|rd|th? ,? Y",
   "M of? Y",
