@@ -32,6 +32,15 @@ fn number_all(kinds: [Kind]) -> List<Number?> {
   claim result.size == kinds.size
   claim every at in 0..kinds.size { (result[at] is none) == (kinds[at].level == 0) }
 
+  // A heading has one part, a clause two and a subclause three, and none of those is a zero.
+  claim every at, number in result {
+    if number is some(given) {
+      given.0 > 0
+        and (given.1 > 0) == (kinds[at].level >= 2)
+        and (given.2 > 0) == (kinds[at].level == 3)
+    }
+  }
+
   // Numbers only go up, so no two clauses have the same one.
   claim every later in 0..kinds.size {
     every earlier in 0..later {

@@ -4,6 +4,7 @@ pub type Digit = Int where 0 <= it <= 9
 
 // An amount has no spare zeros at either end, which is why `==` compares two of them by value.
 pub type Amount { pub readonly whole: List<Digit>, pub readonly fraction: List<Digit> }
+  claim @whole.first() != some(0) and @fraction.last() != some(0)
 
 pub fn Amount.new(whole: [Digit], fraction: [Digit]) -> Amount {
   Amount { whole: without_leading_zeros(whole), fraction: without_trailing_zeros(fraction) }
