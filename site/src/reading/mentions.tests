@@ -46,6 +46,7 @@ test "a sum isn't taken for a time, a year, a day or a clause's number" {
     ("in May", "5 (five) euros"),
   )
   expect found("{before} {sum}", :english) == sum
+  expect found("korter 5.\n2. 2000 eurot", :estonian) == "5|2|2000 eurot"
   expect found("clause 3.1, 12.50 euros", :english) == "3.1|12.50 euros"
   expect found("clause 3.1, 0.05%", :english) == "3.1|0.05%"
 }
