@@ -142,6 +142,7 @@ const sentences: List<(Text, Text)> = [
   ("Ostja tasub mais _.", "In May _ is paid."),
   ("Punkti 3.1 järgi tasutakse _.", "Under clause 3.1, _ is paid."),
   ("Korter 5, 64,5 m²: _;\nviivis 0,05%.", "Flat 5, 64.5 m²: _;\ninterest 0.05%."),
+  ("1. korter 5.\n2. _.", "1. flat 5.\n2. _."),
   ("Hind – _ ja üks parkimiskoht.", "The price – _ and one parking space."),
 ]
 
@@ -226,6 +227,10 @@ test "a sum that could pass for something else agrees in every form and sentence
         style = Style { form, separator: :nothing, is_foreign: false, keeps_zeros, words: :british }
         phrases = Pair.of(language => written(total, total, :euro, language, style))
         expect problems(filled_in(sentence, phrases)) == []
+
+        // Both sides could be misread alike.
+        in_dollars = Pair { ..phrases, english: written(total, total, :dollar, :english, style) }
+        expect warned_words(filled_in(sentence, in_dollars)) == in_dollars
       }
     }
   }
