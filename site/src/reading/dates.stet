@@ -110,7 +110,7 @@ fn read_pattern(tokens: [Token], pattern: Str, language: Language) -> Found<Type
   // The last figure of "1. märtsiks 2000 eurot" isn't a year.
   is_counted = unit_of_figure(tokens[at - 1..], language) is some(unit)
     and (unit.is_currency() or not pattern.ends_with("Y"))
-  if is_counted and pattern.contains("M") { return none }
+  if is_counted and (pattern.contains("M") or pattern.ends_with("Y")) { return none }
   Found { value: date, size: at }
 }
 
