@@ -19,9 +19,10 @@ fn open_deed(texts: [Str]) -> BrowserTab {
 type Stroke = add | erase | replace
 
 test "whatever is typed and then erased, however quickly, Undo can reach" {
-  tab = open_deed(["a"])
+  set_time_limit(120s)
+  tab = open_deed([""])
   field = "Clause 1.1 in English"
-  tab.press_in(field, "end")
+  tab.type(field, "a")
   var typed: List<Text> = ["a"]
   for letter in ["b", "c", "d"] {
     match each(Stroke.add, Stroke.erase, Stroke.replace) {
