@@ -115,3 +115,13 @@ test "a day in words is part of its date" {
   expect compared("kaheksandal jaanuaril 2027", "the ninth of January 2027")
     == ["kaheksandal jaanuaril 2027 / ninth of January 2027"]
 }
+
+test "a date that's all in words is compared" {
+  estonian = "kaheksandal jaanuaril kahe tuhande kahekümne seitsmendal aastal"
+  expect compared(estonian, "on the ninth of January two thousand and twenty-seven")
+    == ["{estonian.trim_suffix(" aastal")} / ninth of January two thousand and twenty-seven"]
+  expect compared(estonian, "on 8 January 2027") == []
+  expect compared("esimesel märtsil", "on the second of April")
+    == ["esimesel märtsil / second of April"]
+  expect compared("esimesel märtsil", "on 1 March") == []
+}
