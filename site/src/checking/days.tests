@@ -1,5 +1,6 @@
 // Writes one date into a clause and its translation, in any of the ways that each language accepts.
 import ../deed/language { Language, Pair }
+import ../reading/spelling { spell_english, spell_estonian }
 import ./review { Checked }
 import ./verdicts { both_read_as, filled_in, problems, warned_words }
 
@@ -95,10 +96,40 @@ fn day_in_words(day: DayOfMonth, days: Str, twenty: Str, thirty: Str) -> Text {
   }
 }
 
+// In the genitive, as in "kahe tuhande kahekümne seitsmenda".
+fn estonian_ordinal(year: Year) -> Text {
+  (rest, last) = if year % 100 < 20 {
+    (year - year % 100, year % 100)
+  } else {
+    (year - year % 10, year % 10)
+  }
+
+  start = spell_estonian(rest, :genitive)
+  if last == 0 { "{start}nda" } else { "{start} {genitive_days.words().list()[last - 1]}" }
+}
+
+// As it's spoken, as in "nineteen seventy-eight".
+fn in_pairs(year: Year) -> Text {
+  (century, rest) = (spell_english(year / 100, :british), spell_english(year % 100, :british))
+  match year % 100 {
+    0 => "{century} hundred"
+    1..=9 => "{century} oh {rest}"
+    else => "{century} {rest}"
+  }
+}
+
+// A part in words is named by how the first day, or the year 2000, is said in that form.
 fn written(date: Day, form: Str) -> Text {
   (year, month, day) = (date.year, date.month, date.day)
   english = english_months.words().list()[month - 1]
   form
+    .replace("<first>", day_in_words(day, english_days, "twenty-", "thirty "))
+    .replace("<esimene>", day_in_words(day, nominative_days, "kahekümne ", "kolmekümne "))
+    .replace("<esimese>", day_in_words(day, genitive_days, "kahekümne ", "kolmekümne "))
+    .replace("<two thousand>", spell_english(year, :british))
+    .replace("<twenty hundred>", in_pairs(year))
+    .replace("<kaks tuhat>", spell_estonian(year, :nominative))
+    .replace("<kahe tuhandenda>", estonian_ordinal(year))
     .replace("<y>", "{year}")
     .replace("<m>", "{month}")
     .replace("<mm>", month.zero_pad(2))
@@ -231,4 +262,84 @@ test "a person who's named like a month isn't a date" (place: DayOfMonth, year: 
 test "a month is still one with a capital, or with a name after it" (day: DayOfMonth) {
   estonian = each("_. Mai 2027 Tallinn", "2027. a _. mai Tallinnas", "_. MAIL 2027 TALLINNAS")
   expect problems(filled_in((estonian, "_ May 2027"), Pair.of(_ => "{day}"))) == []
+}
+
+const forms_in_words: List<(Language, Text)> = [
+  (:estonian, "<esimese>l <genitive>l <kahe tuhandenda>l aastal"),
+  (:estonian, "<esimese>ks <genitive>ks <kahe tuhandenda>l aastal"),
+  (:estonian, "<d>. <genitive>l <kahe tuhandenda>l aastal"),
+  (:estonian, "<esimene> <nominative> <kaks tuhat>"),
+  (:estonian, "<esimese>l <genitive>l aastal <kaks tuhat>"),
+  (:estonian, "<kahe tuhandenda> aasta <esimese>l <genitive>l"),
+  (:estonian, "<kahe tuhandenda> aasta <genitive>kuu <esimese>l päeval"),
+  (:estonian, "<y>. aasta <genitive> kuu <esimese>ks kuupäevaks"),
+  (:estonian, "<y>. a <genitive> <d>. päeval"),
+  (:estonian, "<genitive>kuu <esimese>l päeval <kahe tuhandenda>l aastal"),
+  (:estonian, "<esimese>l <genitive>kuu päeval <y>. aastal"),
+  (:english, "the <first> of <Month> <two thousand>"),
+  (:english, "the <first> day of <Month> in the year <two thousand>"),
+  (:english, "the <first> day of <Month>, in the year <y>"),
+  (:english, "the <dth> of <Month> of the year <two thousand>"),
+  (:english, "<d> <Month> <twenty hundred>"),
+  (:english, "<Month> the <first>, <two thousand>"),
+  (:english, "<Month> <first>, <twenty hundred>"),
+]
+
+test "a date means the same day in words as in figures" (drawn: Day, setting: Setting) {
+  date = drawn.in_calendar()
+  for (language, form) in forms_in_words {
+    var phrases = setting.phrases(date)
+    phrases.side(language) = written(date, form)
+    checked = setting.checked(phrases)
+    expect problems(checked) == [] and both_read_as(checked, written(date, "<d> <Month> <y>"))
+
+    phrases.side(language) = written(date.next(), form)
+    expect problems(setting.checked(phrases)) == [:disagreement(:date)]
+  }
+}
+
+test "every year means the same in words as in figures" {
+  for year in 1800..=2999 {
+    date = Day { year, month: 1, day: 8 }
+    for forms in [
+      ("8. jaanuaril <kahe tuhandenda>l aastal", "8 January <two thousand>"),
+      ("8. jaanuar <kaks tuhat>", "8 January <twenty hundred>"),
+    ] {
+      phrases = Pair { estonian: written(date, forms.0), english: written(date, forms.1) }
+      expect both_read_as(filled_in(sentences[0], phrases), "8 January {year}")
+    }
+  }
+}
+
+test "a day and a month in words are a date with no year" (drawn: Day, pick: u8) {
+  date = drawn.in_calendar()
+  sentence = [
+    ("Leping jõustub _.", "The contract takes effect on _."),
+    ("Valdus antakse üle _ kell 14.30.", "Possession passes on _ at 2:30 p.m."),
+    ("Ostja tasub _ kaks tuhat eurot.", "On _, two thousand euros is paid."),
+    ("Ostja tasub _ kaks tuhat (2000) eurot.", "On _, two thousand (2000) euros is paid."),
+  ][pick % 4]
+  for estonian in [
+    "<esimene> <nominative>", "<esimese>l <genitive>l", "<esimese>st <genitive>st",
+    "<esimese> <genitive>ni", "<genitive>kuu <esimese>l päeval", "<esimese>l <genitive> päeval",
+  ] {
+    for english in ["the <first> of <Month>", "the <first> <Month>", "<Month> the <first>"] {
+      phrases = Pair { estonian: written(date, estonian), english: written(date, english) }
+      checked = filled_in(sentence, phrases)
+      expect problems(checked) == [] and both_read_as(checked, written(date, "<d> <Month>"))
+    }
+  }
+}
+
+test "a month alone isn't read, though an ordinal beside it counts something else" (date: Day) {
+  for (estonian, english) in [
+    ("<genitive>s", "in <Month>"),
+    ("<esimene> <genitive>s tehtav makse", "the <first> <Month> payment"),
+    ("<esimese>l <genitive> tööpäeval", "on the <first> working day of <Month>"),
+    ("<genitive>s <esimese>l päeval pärast teadet", "in <Month> the <first> instalment is due"),
+    ("ühes <genitive> üüriga", "in <Month> <first> parties may object"),
+  ] {
+    phrases = Pair { estonian: written(date, estonian), english: written(date, english) }
+    expect filled_in(sentences[0], phrases).mentions == Pair { estonian: [], english: [] }
+  }
 }
