@@ -1,11 +1,11 @@
 // Reads dates, and times of day.
 import time
 import ../deed/language { Language, Pair }
-import ./estonian { regular_forms }
+import ./estonian { is_case_of, ordinal_agrees, regular_forms }
 import ./figures { is_digits }
 import ./meaning { Flaw, Reading, TypedDate }
-import ./number_words { read_ordinal }
-import ./quantities { unit_of_figure }
+import ./number_words { read_ordinal, read_year_words }
+import ./quantities { read_quantity, unit_of_figure }
 import ./tokens { Found, Token, is_figure_at, word_at }
 
 // `others` has the Estonian nominative, the partitive and any short form.
@@ -26,18 +26,34 @@ table Month | english: Str | genitive: Str | others: Str {
 
 // D, M and Y are the day, the month's name and the year, and N is the month's number. "|" offers a
 // choice, and "?" marks what may be left out. The first pattern that fits is used. n has to be a
-// real month, since a court case can have a number such as 2-21-2345.
+// real month, since a court case can have a number such as 2-21-2345. Beside a month's name, D and
+// Y may be in words, and W is a day that has to be. G is a month in the genitive, P is a case of
+// "päev", and "!" checks that an ordinal isn't counting something else.
 const shared_patterns: List<Text> = ["Y -|– N -|– D", "D -|– n -|– Y", "D . n . Y", "D - M - Y"]
 
-const estonian_patterns: List<Text> =
-  shared_patterns + ["Y .? aasta|a .? D .? M", "D .? M .? Y", "Y .? aasta|a .? M", "M Y", "D .? M"]
+const estonian_patterns: List<Text> = shared_patterns + [
+  "Y .? aasta|a .? D .? M",
+  "Y .? aasta|a .? G kuu? D .? P",
+  "D .? M .? aastal? Y",
+  "D .? G kuu? P aastal? Y",
+  "G kuu? D .? P aastal? Y",
+  "Y .? aasta|a .? M",
+  "M Y",
+  "W G kuu? P",
+  "G kuu? D .? P",
+  "D .? M !",
+]
 
 const english_patterns: List<Text> = shared_patterns + [
   "D st|nd|rd|th? day? of? M .? ,|of? Y",
+  "D st|nd|rd|th? day? of? M ,? in|of the year Y",
   "M .? the? D st|nd|rd|th? ,? Y",
+  "M .? the? D st|nd|rd|th? ,? in|of the year Y",
   "M of? Y",
-  "D st|nd|rd|th? day? of? M",
-  "M D st|nd|rd|th?",
+  "D st|nd|rd|th? day? of M",
+  "D st|nd|rd|th? day? M !",
+  "M D st|nd|rd|th? !",
+  "M the W !",
 ]
 
 pub fn read_date(tokens: [Token], language: Language) -> Reading? {
@@ -73,6 +89,7 @@ fn read_by_patterns(tokens: [Token], language: Language) -> Found<TypedDate>? {
   can_begin = first.kind == :figure
     or month_named(tokens, language) is not none
     or read_ordinal(tokens, language) is not none
+    or (language == :estonian and read_year_words(tokens, language) is not none)
   if not can_begin { return none }
   patterns = if language == :estonian { estonian_patterns } else { english_patterns }
   for pattern in patterns {
@@ -83,35 +100,90 @@ fn read_by_patterns(tokens: [Token], language: Language) -> Found<TypedDate>? {
 }
 
 fn read_pattern(tokens: [Token], pattern: Str, language: Language) -> Found<TypedDate>? {
-  var date = TypedDate {}, at = 0
+  has_name = pattern.has('M') or pattern.has('G')
+  var date = TypedDate {}, at = 0, last = 0
   for part in pattern.words() {
     word = word_at(tokens, at)
+    var size = 1
     match part {
-      // Without a year in figures, the year may be in words too, and those aren't read.
-      "D" if pattern.has('Y') and pattern.has('M') and not is_figure_at(tokens, at) => {
-        day = try read_ordinal(tokens[at..], language)
-        date.day = day.value
-        at += day.size - 1
+      "D" | "Y" if not has_name and not is_figure_at(tokens, at) => return none
+      "W" if is_figure_at(tokens, at) => return none
+      "D" | "W" => {
+        day = try read_day(tokens[at..], language)
+        (date.day, size) = (day.value, day.size)
       }
-      "D" => date.day = try number_within(word, 0, 39)
+      "Y" => {
+        year = try read_year(tokens[at..], language)
+        (date.year, size) = (year.value, year.size)
+      }
       "N" => date.month = try number_within(word, 0, 39)
       "n" => date.month = try number_within(word, 1, 12)
-      "Y" => date.year = try number_within(word, 1800, 2999)
-      "M" => date.month = Int(try month_named(tokens[at..], language)) + 1
+      "G" if not word.ends_with("i") and not word.ends_with("kuu") => return none
+      "M" | "G" => date.month = Int(try month_named(tokens[at..], language)) + 1
+      "P" => if not is_day_noun(word) { return none }
+      "!" => if counts_something_else(tokens, at, language) { return none } else { continue }
       else => if not part.trim_suffix("?").split('|').any(choice => choice == word) {
         if part.ends_with("?") { continue }
         return none
       }
     }
 
-    at += 1
+    if part != "P" { last = at }
+    at += size
   }
 
-  // The last figure of "1. märtsiks 2000 eurot" isn't a year.
-  is_counted = unit_of_figure(tokens[at - 1..], language) is some(unit)
+  // The last figure of "1. märtsiks 2000 eurot" isn't a year, nor that of "mai 10 päeva" a day.
+  is_counted = unit_of_figure(tokens[last..], language) is some(unit)
     and (unit.is_currency() or not pattern.ends_with("Y"))
-  if is_counted and (pattern.contains("M") or pattern.ends_with("Y")) { return none }
+  if is_counted and (has_name or pattern.ends_with("Y")) { return none }
   Found { value: date, size: at }
+}
+
+fn read_day(tokens: [Token], language: Language) -> Found<Int>? {
+  if is_figure_at(tokens, 0) {
+    return Found { value: try number_within(tokens[0].text, 0, 39), size: 1 }
+  }
+
+  day = try read_ordinal(tokens, language)
+  if day.value < 100 { day } else { none }
+}
+
+fn read_year(tokens: [Token], language: Language) -> Found<Int>? {
+  if is_figure_at(tokens, 0) {
+    return Found { value: try number_within(tokens[0].text, 1800, 2999), size: 1 }
+  }
+
+  year = try read_year_words(tokens, language)
+
+  // The words of "1 March two thousand euros" are a sum.
+  is_sum = read_quantity(tokens, language)?.meaning is some(:quantity(sum))
+    and sum.unit is some(unit)
+    and unit.is_currency()
+  if 1800 <= year.value <= 2999 and not is_sum { year } else { none }
+}
+
+fn is_day_noun(word: Str) -> Bool {
+  noun = word.trim_prefix("kuu")
+  noun == "päev" or is_case_of(noun, "päeva")
+}
+
+// These can follow a date, and can't be what an ordinal counts.
+const words_after_a_date: List<Text> = [
+  "a", "and", "at", "by", "each", "every", "for", "from", "in", "is", "or", "shall", "the", "to",
+  "until",
+]
+
+// Whether the first `size` tokens are an ordinal in words and a month that only happen to meet, as
+// in "esimene märtsis tehtav makse" or "in March the first instalment".
+fn counts_something_else(tokens: [Token], size: Size, language: Language) -> Bool {
+  if tokens[..size].any(token => token.kind == :figure) { return false }
+  if language == :estonian {
+    return not ordinal_agrees(tokens[size - 2].lower, tokens[size - 1].lower)
+  }
+
+  next = tokens.get(size) else return false
+  is_yearly = next.lower == "of" and word_at(tokens, size + 1) is "each" | "every"
+  next.kind == :word and not words_after_a_date.has(next.lower) and not is_yearly
 }
 
 fn number_within(word: Str, least: Int, most: Int) -> Int? {
@@ -124,6 +196,7 @@ fn month_names(language: Language) -> Map<Text, Month> {
   for month in Month.all {
     if language == :estonian {
       for form in regular_forms(month.genitive) { names[form] = month }
+      names["{month.genitive}kuu"] = month
       for form in month.others.words() { names[form] = month }
     } else {
       names[month.name] = month

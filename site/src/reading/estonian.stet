@@ -10,6 +10,16 @@ pub fn is_case_of(word: Str, genitive: Str) -> Bool {
   word.strip_prefix(genitive) is some(ending) and (ending.is_empty() or case_endings.has(ending))
 }
 
+// Whether an ordinal counts the month after it. That of "esimesel märtsi nädalal" counts weeks,
+// which shows since its case isn't the month's. Before the last four cases, an ordinal takes no
+// ending.
+pub fn ordinal_agrees(ordinal: Str, month: Str) -> Bool {
+  case_endings[..case_endings.size - 4].all(ending => {
+    is_ordinal_in_case = ordinal.ends_with("nda{ending}") or ordinal.ends_with("se{ending}")
+    is_ordinal_in_case == month.ends_with("i{ending}")
+  })
+}
+
 // The genitive and the cases that are built on it. The partitive is irregular, so it isn't here.
 pub fn regular_forms(genitive: Str) -> List<Text> {
   var forms = case_endings.map(ending => "{genitive}{ending}")

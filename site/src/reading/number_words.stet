@@ -126,13 +126,15 @@ fn read_whole(tokens: [Token], language: Language) -> Found<Int>? {
     value = combine(values) else break
     at += 1
     found = Found { value, size: at }
-    joiner = word_at(tokens, at)
-    if language == :english and (joiner == "-" or (joiner is "and" | "," and value % 100 == 0)) {
-      at += 1
-    }
+    if language == :english and is_joiner(word_at(tokens, at), value) { at += 1 }
   }
 
   found
+}
+
+// Whether a number that's worth this much so far can go on after the word.
+fn is_joiner(word: Str, value: Int) -> Bool {
+  word == "-" or (word is "and" | "," and value % 100 == 0)
 }
 
 type Phrase = List<Text>
@@ -201,20 +203,38 @@ pub fn read_words(tokens: [Token], language: Language) -> Found<Amount>? {
   Found { value: Amount(digits_in("{whole.value}"), digits_in(decimals)).shifted(zeros), size }
 }
 
-// Reads an ordinal below a hundred, such as "twenty-first" or "kahekümne esimesel".
-pub fn read_ordinal(tokens: [Token], language: Language) -> Found<Int>? {
-  first = word_at(tokens, 0)
-  if ordinal_value(first, language) is some(value) { return Found { value, size: 1 } }
-  [tens] = try word_values(first, language) else return none
-  at = if word_at(tokens, 1) == "-" { 2 } else { 1 }
-  ones = try ordinal_value(word_at(tokens, at), language)
-  Found { value: try combine([tens, ones]), size: at + 1 }
+// Reads a year as it's said: "kahe tuhande esimesel", "two thousand and one" or "nineteen oh five".
+pub fn read_year_words(tokens: [Token], language: Language) -> Found<Int>? {
+  if language == :estonian {
+    return read_ordinal(tokens, language) else read_whole(tokens, language)
+  }
+
+  first = try read_whole(tokens, language)
+  if first.value >= 100 { return first }
+  has_zero = word_at(tokens, first.size) == "oh"
+  at = first.size + (if has_zero { 1 } else { 0 })
+  rest = try read_whole(tokens[at..], language)
+  if rest.value >= 100 or has_zero != (rest.value < 10) { return none }
+  Found { value: 100 * first.value + rest.value, size: at + rest.size }
 }
 
-fn ordinal_value(word: Str, language: Language) -> Int? {
+// Reads an ordinal, such as "twenty-first" or "kahekümne esimesel".
+pub fn read_ordinal(tokens: [Token], language: Language) -> Found<Int>? {
+  var values = List<Int>(), at = 0
+  loop {
+    word = word_at(tokens, at)
+    if ordinal_values(word, language) is some(last) {
+      return Found { value: try combine(values + last), size: at + 1 }
+    }
+
+    values.extend(try word_values(word, language))
+    at += if is_joiner(word_at(tokens, at + 1), try combine(values)) { 2 } else { 1 }
+  }
+}
+
+fn ordinal_values(word: Str, language: Language) -> List<Int>? {
   cardinal = if language == :english { english_cardinal(word) } else { estonian_cardinal(word) }
-  [value] = try word_values(try cardinal, language) else return none
-  value
+  word_values(try cardinal, language)
 }
 
 fn english_cardinal(ordinal: Str) -> Text? {
@@ -235,6 +255,7 @@ fn estonian_cardinal(ordinal: Str) -> Text? {
   if ordinal is "esimene" | "esimest" or is_case_of(ordinal, "esimese") { return "üks" }
   if ordinal is "teine" | "teist" or is_case_of(ordinal, "teise") { return "kaks" }
   if ordinal == "kolmas" or ordinal.starts_with("kolmanda") { return "kolm" }
+  if ordinal is "ühes" | "kahes" | "kolmes" { return none }
   (genitive, ending) = ordinal.cut_text("nda")
   if ending is none { "{try ordinal.strip_suffix("s")}" } else { "{genitive}" }
 }
