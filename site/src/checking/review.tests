@@ -125,3 +125,17 @@ test "a date that's all in words is compared" {
     == ["esimesel märtsil / second of April"]
   expect compared("esimesel märtsil", "on 1 March") == []
 }
+
+test "a date and its bracket count as one" {
+  estonian = each(
+    "kahe tuhande kahekümne seitsmenda aasta jaanuarikuu kaheksandal päeval (08.01.2027)",
+    "8. jaanuaril 2027 (08.01.2027)",
+  )
+  expect compared(estonian, "on 8 January 2027") == []
+}
+
+test "a date that contradicts its bracket is warned of, though both sides do" {
+  (estonian, english) =
+    ("üheksandal jaanuaril 2027 (08.01.2027)", "ninth of January 2027 (08.01.2027)")
+  expect compared(estonian, "on the {english}") == ["{estonian} / {english}"]
+}
