@@ -2,7 +2,7 @@
 import ../deed/language { Language, Pair }
 import ../reading/spelling { spell_english, spell_estonian }
 import ./review { Checked }
-import ./verdicts { both_read_as, filled_in, problems, warned_words }
+import ./verdicts { both_read_as, filled_in, problems, reviewed, warned_words }
 
 // Beside a month's name, only these are read as years.
 type Year = Int where 1800 <= it <= 2999
@@ -342,4 +342,87 @@ test "a month alone isn't read, though an ordinal beside it counts something els
     phrases = Pair { estonian: written(date, estonian), english: written(date, english) }
     expect filled_in(sentences[0], phrases).mentions == Pair { estonian: [], english: [] }
   }
+}
+
+// The phrase has `date` in figures, which is what's compared, and `said` in words.
+fn expect_words_checked(setting: Setting, date: Day, said: Day, language: Language, phrase: Str) {
+  var phrases = setting.phrases(date)
+  phrases.side(language) = phrase
+  checked = setting.checked(phrases)
+  expect both_read_as(checked, written(date, "<d> <Month> <y>"))
+  if said == date {
+    expect problems(checked) == []
+  } else {
+    expect problems(checked) is [:flaw(:words_differ(_))]
+    expect warned_words(checked).side(language) != ""
+    expect warned_words(checked).side(language.other()) == ""
+  }
+}
+
+test "a date in words has to be the date in figures beside it, whichever is in the bracket" (
+  drawn: Day,
+  other: Day,
+  setting: Setting,
+  pick: u8,
+) {
+  date = drawn.in_calendar()
+  (language, form) = forms_in_words[pick % forms_in_words.size]
+  for said in [
+    date,
+    date.next(),
+    Day { ..date, month: other.month }.in_calendar(),
+    Day { ..date, year: other.year }.in_calendar(),
+  ] {
+    (words, figures) = (written(said, form), written(date, "<dd>.<mm>.<y>"))
+    for phrase in ["{words} ({figures})", "{figures} ({words})"] {
+      expect_words_checked(setting, date, said, language, phrase)
+    }
+  }
+}
+
+test "a day or a year that's said twice has to be the same both times" (
+  drawn: Day,
+  other: Day,
+  setting: Setting,
+) {
+  date = drawn.in_calendar()
+  for (language, form) in [
+    (Language.estonian, "[d]. (<esimese>l) [genitive]l [y]. (<kahe tuhandenda>l) aastal"),
+    (Language.estonian, "<esimese>l ([d].) [genitive]l <kahe tuhandenda>l aastal ([y])"),
+    (Language.english, "the [dth] (<first>) day of [Month] [y] (<two thousand>)"),
+    (Language.english, "[Month] the <first> ([dth]), <twenty hundred> ([y])"),
+  ] {
+    for said in [date, Day { ..date, day: other.day }, Day { ..date, year: other.year }] {
+      phrase = written(date, written(said, form).replace("[", "<").replace("]", ">"))
+      expect_words_checked(setting, date, said, language, phrase)
+    }
+  }
+}
+
+test "any two ways of writing a date are one date, if the second is alone in a bracket" (
+  drawn: Day,
+  first: Setting,
+  second: Setting,
+) {
+  date = drawn.in_calendar()
+  for inside in [date, date.next()] {
+    phrases = Pair.of(
+      language => "{first.phrases(date).side(language)} ({second.phrases(inside).side(language)})"
+    )
+    checked = filled_in(sentences[1], phrases)
+    for language in Language.all {
+      expect checked.mentions.side(language).map(mention => mention.flaw is none)
+        == [inside == date]
+    }
+  }
+}
+
+test "a bracket may add what its date leaves out, and one that says more is read by itself" {
+  (estonian, english) = each(
+    ("8. jaanuaril (08.01.2027)", "8 January 2027"),
+    ("08.01.2027. a (8. jaanuaril 2027. a.)", "08.01.2027 (on the eighth of January)"),
+    ("08.01.2027 (hiljemalt 09.01.2027)", "8 January 2027 (9 January 2027 at the latest)"),
+    ("01.05.2027 (esimene)", "1 May 2027 (first)"),
+  )
+  expect problems(reviewed(Pair { estonian, english })) == []
 }
