@@ -79,7 +79,7 @@ pub fn readings(
     .map(meaning => "{describe(meaning, terms, anchors)}{tally(checked, language, meaning)}")
     .join("; ")
   if warning.problem is :flaw(:words_differ(said)) {
-    "Read as {listed}, but spelled as {said.text()}"
+    "Read as {listed}, but spelled as {describe(said, terms, anchors)}"
   } else {
     "Read as {listed}"
   }

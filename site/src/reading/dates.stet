@@ -4,7 +4,7 @@ import ../deed/language { Language, Pair }
 import ./estonian { is_case_of, ordinal_agrees, regular_forms }
 import ./figures { is_digits }
 import ./meaning { Flaw, Reading, TypedDate }
-import ./number_words { read_ordinal, read_year_words }
+import ./number_words { read_ordinal, read_whole, read_year_words }
 import ./quantities { read_quantity, unit_of_figure }
 import ./tokens { Found, Token, is_figure_at, word_at }
 
@@ -56,20 +56,81 @@ const english_patterns: List<Text> = shared_patterns + [
   "M the W !",
 ]
 
+// One statement of a date. `said` is what its words make it, if they don't match its figures.
+type Stated { date: TypedDate, said: TypedDate? = none }
+
 pub fn read_date(tokens: [Token], language: Language) -> Reading? {
-  found = try (read_in_figures(word_at(tokens, 0)) else read_by_patterns(tokens, language))
+  var found = try read_stated(tokens, language)
+  rest = tokens[found.size..]
+  if read_bracket(rest, language, inside => read_stated(inside, language)) is some(second) {
+    found = both_statements(tokens, found, second)
+  }
 
   // 2000 was a leap year, so 29 February is allowed when no year is given.
-  real = time.Date.of(found.value.year else 2000, found.value.month, found.value.day else 1)
-  Reading {
-    meaning: :date(found.value),
-    size: found.size,
-    flaw: if real is none { Flaw.impossible_date } else { none },
+  date = found.value.date
+  real = time.Date.of(date.year else 2000, date.month, date.day else 1)
+  flaw: Flaw? = match found.value.said {
+    some(said) => Flaw.words_differ(:date(said))
+    none => if real is none { Flaw.impossible_date } else { none }
   }
+
+  Reading { meaning: :date(date), size: found.size, flaw }
+}
+
+fn read_stated(tokens: [Token], language: Language) -> Found<Stated>? {
+  read_in_figures(word_at(tokens, 0)) else read_by_patterns(tokens, language)
+}
+
+// The statement with fewer words is what's compared with the translation, and the other has to
+// agree with it. Either may leave out a day or a year that the other gives.
+fn both_statements(tokens: [Token], first: Found<Stated>, second: Found<Stated>) -> Found<Stated> {
+  size = first.size + second.size
+  (figures, words) = if word_count(tokens[first.size..size]) < word_count(tokens[..first.size]) {
+    (second.value, first.value)
+  } else {
+    (first.value, second.value)
+  }
+
+  date = completed(figures.date, words.date)
+  is_same = date == completed(words.date, figures.date)
+  said = if is_same { figures.said else words.said } else { words.date }
+  Found { value: Stated { date, said }, size }
+}
+
+fn word_count(tokens: [Token]) -> Int { tokens.count(token => token.kind == :word) }
+
+fn completed(date: TypedDate, other: TypedDate) -> TypedDate {
+  TypedDate { ..date, year: date.year else other.year, day: date.day else other.day }
+}
+
+// A bracket straight after a date or a part of one, if it holds only what `read` finds.
+fn read_bracket<T: Copy>(
+  tokens: [Token],
+  language: Language,
+  read: fn([Token]) -> Found<T>?,
+) -> Found<T>? {
+  var at = tail_size(tokens, language)
+  if word_at(tokens, at) != "(" { return none }
+  at += 1
+  while word_at(tokens, at) is "on" | "the" | "this" { at += 1 }
+  inside = try read(tokens[at..])
+  at += inside.size
+  at += tail_size(tokens[at..], language)
+  if word_at(tokens, at) == ")" { Found { value: inside.value, size: at + 1 } } else { none }
+}
+
+// What grammar puts after a day or a year, as in "8th" or "2027. aastal".
+fn tail_size(tokens: [Token], language: Language) -> Size {
+  tokens.find_where(token => match language {
+    :estonian => token.lower is not "." | "a"
+      and not is_case_of(token.lower, "aasta")
+      and not is_day_noun(token.lower)
+    :english => token.lower is not "st" | "nd" | "rd" | "th"
+  }) else tokens.size
 }
 
 // Unless the year does, the day comes first in both languages, as it does in British English.
-fn read_in_figures(figure: Str) -> Found<TypedDate>? {
+fn read_in_figures(figure: Str) -> Found<Stated>? {
   mark: Ascii = if figure.has('/') { '/' } else { '.' }
   [first, month, last] = figure.split(mark).list() else return none
   (day, year) = if first.size == 4 { (last, first) } else { (first, last) }
@@ -81,10 +142,10 @@ fn read_in_figures(figure: Str) -> Found<TypedDate>? {
     return none
   }
 
-  Found { value: date, size: 1 }
+  Found { value: Stated { date }, size: 1 }
 }
 
-fn read_by_patterns(tokens: [Token], language: Language) -> Found<TypedDate>? {
+fn read_by_patterns(tokens: [Token], language: Language) -> Found<Stated>? {
   first = try tokens.first()
   can_begin = first.kind == :figure
     or month_named(tokens, language) is not none
@@ -99,9 +160,9 @@ fn read_by_patterns(tokens: [Token], language: Language) -> Found<TypedDate>? {
   none
 }
 
-fn read_pattern(tokens: [Token], pattern: Str, language: Language) -> Found<TypedDate>? {
+fn read_pattern(tokens: [Token], pattern: Str, language: Language) -> Found<Stated>? {
   has_name = pattern.has('M') or pattern.has('G')
-  var date = TypedDate {}, at = 0, last = 0
+  var date = TypedDate {}, said = TypedDate {}, at = 0, last = 0
   for part in pattern.words() {
     word = word_at(tokens, at)
     var size = 1
@@ -109,12 +170,12 @@ fn read_pattern(tokens: [Token], pattern: Str, language: Language) -> Found<Type
       "D" | "Y" if not has_name and not is_figure_at(tokens, at) => return none
       "W" if is_figure_at(tokens, at) => return none
       "D" | "W" => {
-        day = try read_day(tokens[at..], language)
-        (date.day, size) = (day.value, day.size)
+        day = with_bracket(tokens[at..], try read_day(tokens[at..], language), language)
+        (date.day, said.day, size) = (day.figure, day.words, day.size)
       }
       "Y" => {
-        year = try read_year(tokens[at..], language)
-        (date.year, size) = (year.value, year.size)
+        year = with_bracket(tokens[at..], try read_year(tokens[at..], language), language)
+        (date.year, said.year, size) = (year.figure, year.words, year.size)
       }
       "N" => date.month = try number_within(word, 0, 39)
       "n" => date.month = try number_within(word, 1, 12)
@@ -136,7 +197,34 @@ fn read_pattern(tokens: [Token], pattern: Str, language: Language) -> Found<Type
   is_counted = unit_of_figure(tokens[last..], language) is some(unit)
     and (unit.is_currency() or not pattern.ends_with("Y"))
   if is_counted and (has_name or pattern.ends_with("Y")) { return none }
-  Found { value: date, size: at }
+  said.month = date.month
+  Found { value: Stated { date, said: if said == date { none } else { said } }, size: at }
+}
+
+// A day or a year. Unless it's written both ways, its two values are the same.
+type Part { figure: Int, words: Int, size: Size }
+
+// Takes in a bracket that says a part again, as in "8th (eighth)".
+fn with_bracket(tokens: [Token], first: Found<Int>, language: Language) -> Part {
+  alone = Part { figure: first.value, words: first.value, size: first.size }
+  is_figure = is_figure_at(tokens, 0)
+  second = read_bracket(tokens[first.size..], language, inside => if is_figure {
+    read_ordinal(inside, language)
+      else read_year_words(inside, language)
+      else read_whole(inside, language)
+  } else {
+    Found { value: try word_at(inside, 0).to_int(), size: 1 }
+  }) else return alone
+
+  // The bracket of "1 May 2027 (first)" isn't a year.
+  if (first.value < 100) != (second.value < 100) { return alone }
+  (figure, words) = if is_figure {
+    (first.value, second.value)
+  } else {
+    (second.value, first.value)
+  }
+
+  Part { figure, words, size: first.size + second.size }
 }
 
 fn read_day(tokens: [Token], language: Language) -> Found<Int>? {

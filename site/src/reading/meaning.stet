@@ -18,7 +18,7 @@ pub type Meaning =
 
 // Something that's wrong in one passage, whatever its translation says.
 pub type Flaw =
-  | words_differ(Quantity)  // This is what the words say.
+  | words_differ(Meaning)  // This is what the words say.
   | unreadable_words
   | impossible_date
 

@@ -110,7 +110,7 @@ fn combine(values: [Int]) -> Int? {
 }
 
 // The longest whole number that the tokens begin with.
-fn read_whole(tokens: [Token], language: Language) -> Found<Int>? {
+pub fn read_whole(tokens: [Token], language: Language) -> Found<Int>? {
   // These forms only ever follow a count.
   if word_at(tokens, 0) is "miljonit" | "miljardit" { return none }
 

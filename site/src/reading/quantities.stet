@@ -57,7 +57,7 @@ fn both_statements(first: Stated, second: Stated, rest: [Token], language: Langu
   Reading {
     meaning: :quantity(quantity),
     size: first.size + second.size + scale.size + (unit_after?.size else 0),
-    flaw: if said == quantity { none } else { Flaw.words_differ(said) },
+    flaw: if said == quantity { none } else { Flaw.words_differ(:quantity(said)) },
   }
 }
 

@@ -6,7 +6,7 @@ fn reads(text: Str, language: Language) -> Text {
   reading = read_quantity(words, language) else return "unread"
   :quantity(quantity) = reading.meaning else return "no quantity"
   flaw = match reading.flaw {
-    some(:words_differ(said)) => " but {said.text()}"
+    some(:words_differ(:quantity(said))) => " but {said.text()}"
     some(_) => " misspelled"
     none => ""
   }

@@ -44,6 +44,8 @@ test "each kind of warning says what's wrong" {
     == "The Estonian has extra amounts. Read as 5 (2 times here, 1 in English); 6"
   expect first_warning(tab, "13 (kolmkümmend)", "13")
     == "The words don't match the figure. Read as 13, but spelled as 30"
+  expect first_warning(tab, "esimesel märtsil (02.03.2027)", "2 March 2027")
+    == "The words don't match the figure. Read as 2 March 2027, but spelled as 1 March"
   expect first_warning(tab, "31. juuni", "31 June")
     == "There's no such date. Read as 31 June. Read as 31 June"
   expect first_warning(tab, "@hind", "@ese")
