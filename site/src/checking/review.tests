@@ -139,3 +139,11 @@ test "a date that contradicts its bracket is warned of, though both sides do" {
     ("üheksandal jaanuaril 2027 (08.01.2027)", "ninth of January 2027 (08.01.2027)")
   expect compared(estonian, "on the {english}") == ["{estonian} / {english}"]
 }
+
+test "a share is compared by its two numbers, whatever their separators" {
+  estonian = "645/12 345 mõttelist osa"
+  expect compared(estonian, each("a 645/12,345 share", "a 645/12345 share")) == []
+  expect compared(estonian, "a 645/12,354 share") == ["645/12 345 / 645/12,354"]
+  expect compared("1/2 185 000 eurost", "1/2 of EUR 185,000") == []
+  expect compared("1/2", "2/4") == ["1/2 / 2/4"]
+}
