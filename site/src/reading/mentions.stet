@@ -5,6 +5,7 @@ import ./dates { read_date, read_time }
 import ./glossary { Glossary }
 import ./meaning { Flaw, Meaning, Quantity, Reading }
 import ./quantities { is_sum_or_rate, read_quantity, unit_of_figure }
+import ./shares { read_share }
 import ./tokens { Span, Token, are_in_order, tokenize }
 
 pub data Mention { span: Span, meaning: Meaning, flaw: Flaw? }
@@ -90,5 +91,5 @@ fn is_amount(tokens: [Token], word_before: Str, language: Language) -> Bool {
 fn read_number(tokens: [Token], language: Language) -> Reading? {
   quantity = read_quantity(tokens, language)
   if read_lettered(tokens) is some(code) and code.size > (quantity?.size else 0) { return code }
-  quantity
+  quantity else read_share(tokens, language)
 }

@@ -25,6 +25,8 @@ pub data Token {
   lower: Text,
   // Whether it runs on from the token before, as the "th" of "8th" does.
   is_attached: Bool,
+  // Whether just one space comes before it, as one does between thousands.
+  follows_narrow_gap: Bool,
 }
 
 // What a reader made of the first `size` of its tokens.
@@ -52,11 +54,24 @@ pub fn tokenize(text: Str) -> List<Token> {
 
     span = Span { start: at, end: at + size }
     plain = plainly(span.of(text), kind)
-    tokens.push(Token { kind, span, lower: unicode.lower(plain), text: plain, is_attached })
+    follows_narrow_gap = is_one_narrow_gap(text[(tokens.last()?.span.end else 0)..at])
+    tokens.push(Token {
+      kind,
+      span,
+      lower: unicode.lower(plain),
+      text: plain,
+      is_attached,
+      follows_narrow_gap,
+    })
+
     at += size
   }
 
   tokens
+}
+
+fn is_one_narrow_gap(text: Str) -> Bool {
+  text.chars.next() is some(gap) and is_narrow_gap(gap) and gap.utf8_size() == text.size
 }
 
 // What follows one of these begins afresh, so it may begin with a minus or a decimal mark.
