@@ -147,3 +147,10 @@ test "a share is compared by its two numbers, whatever their separators" {
   expect compared("1/2 185 000 eurost", "1/2 of EUR 185,000") == []
   expect compared("1/2", "2/4") == ["1/2 / 2/4"]
 }
+
+test "a share in words has to match its figures" {
+  expect compared("1/2 (üks kolmandik) mõttelist osa", "a 1/2 (one half) legal share")
+    == ["1/2 (üks kolmandik) / "]
+  expect compared("kaks kolmandikku (2/3)", "2/3 (two thirds)") == []
+  expect compared("kolmas isik", "one third party") == []
+}
