@@ -1,8 +1,8 @@
 // Writes one share into a clause and its translation, in any of the ways that each language
 // accepts.
 import ../deed/language { Language, Pair }
-import ../reading/spelling { Groups, joined }
-import ./verdicts { filled_in, problems, reviewed, warned_words }
+import ../reading/spelling { Case, Groups, joined, spell_english, spell_estonian }
+import ./verdicts { both_read_as, filled_in, problems, reviewed, warned_words }
 
 const sentences: List<(Text, Text)> = [
   ("_", "_"),
@@ -71,4 +71,91 @@ test "a figure after a share stays with its own words, and an area may be a shar
 test "a document's number is still compared by its spelling" {
   (estonian, english) = each(("007/2027", "7/2027"), ("1/03", "1/3"), ("1/2/3", "1/2/03"))
   expect problems(reviewed(Pair { estonian, english })) == [:disagreement(:code)]
+}
+
+fn english_denominator(number: Int) -> Text {
+  if number == 2 { return "half" }
+  word = spell_english(number, :british)
+  for (cardinal, ordinal) in [
+    ("one", "first"), ("two", "second"), ("three", "third"), ("five", "fifth"), ("eight", "eighth"),
+    ("nine", "ninth"), ("twelve", "twelfth"), ("y", "ieth"),
+  ] {
+    if word.strip_suffix(cardinal) is some(start) { return "{start}{ordinal}" }
+  }
+
+  "{word.replace("one hundred", "hundred")}th"
+}
+
+fn in_words(numerator: Int, denominator: Int, language: Language, case: Case) -> Text {
+  if language == :english {
+    part = english_denominator(denominator)
+    plural = if numerator == 1 { part } else { "{part}s".replace("halfs", "halves") }
+    return "{spell_english(numerator, :british)} {plural}"
+  }
+
+  part = "{spell_estonian(denominator, :genitive)}ndik"
+    .replace("kolmendik", "kolmandik")
+    .replace("ühesaja", "saja")
+  ending = if case == :genitive { "u" } else if numerator == 1 { "" } else { "ku" }
+  "{spell_estonian(numerator, case)} {part}{ending}"
+}
+
+test "every share up to hundredths is warned of just when its words say another" {
+  set_time_limit(120s)
+  for denominator in 2..=100 {
+    for numerator in 1..=denominator {
+      case = Case.all[(numerator + denominator / 2) % 2]
+      words = Pair.of(language => in_words(numerator, denominator, language, case))
+      own = "{numerator}/{denominator}"
+      for figure in [own, "{numerator - 1}/{denominator}", "{numerator}/{denominator + 1}"] {
+        phrases = Pair.of(language => if numerator % 3 == Int(language) {
+          "{words.side(language)} ({figure})"
+        } else {
+          "{figure} ({words.side(language)})"
+        })
+
+        checked = filled_in(sentences[denominator % sentences.size], phrases)
+        expect both_read_as(checked, figure)
+        if figure == own {
+          expect problems(checked) == []
+        } else {
+          expect problems(checked) is [:flaw(:words_differ(_))] and warned_words(checked) == phrases
+        }
+      }
+    }
+  }
+}
+
+test "a share's other names are checked too, and so is one with its noun" {
+  (estonian, english, own) = each(
+    ("_ (pool)", "_ (half)", "1/2"),
+    ("poole (_)", "one-half (_)", "1/2"),
+    ("_ (veerand)", "_ (a quarter)", "1/4"),
+    ("_ (kolmveerand)", "three-quarters (_)", "3/4"),
+    ("kolm veerandit (_)", "_ (three fourths)", "3/4"),
+    ("kolmandik (_)", "a third (_)", "1/3"),
+    ("_ (kaks viiendikku)", "_th (two fifths)", "2/5"),
+    ("_ (kahekümne esimendik)", "_ (one-twenty-first)", "1/21"),
+    ("_ (kahekümnest sajandikust)", "_ (twenty one-hundredths)", "20/100"),
+    ("_ (üks kolmandik mõttelist osa)", "one third legal share (_)", "1/3"),
+    ("_ suurune mõtteline osa (üks kolmandik)", "_ share (one third)", "1/3"),
+  )
+  expect problems(filled_in((estonian, english), Pair.of(_ => "{own}"))) == []
+  expect problems(filled_in((estonian, english), Pair.of(_ => "2/4")))
+    == [:flaw(:words_differ(:code(own)))]
+}
+
+test "other shares in words, and words that only look like one, stay unread" {
+  (estonian, english) = each(
+    ("üks kolmandik", "one half"),
+    ("1/125 (üks saja kahekümne viiendik)", "1/125 (one hundred and twenty-fifth)"),
+    ("üks saja kahekümne viiendik (1/125)", "one one hundred and twenty-fifth (1/125)"),
+    ("20/300 (kahekümne kolme sajandiku)", "20/300 (twenty three hundredths)"),
+    ("1/2 (üks tuhandik)", "1/2 (one two-hundredth)"),
+    ("teine pool (1/3)", "the second quarter (1/3)"),
+    ("ostja poolt (1/3)", "the twenty-first (1/3)"),
+    ("2/3 (teine)", "2/3 (third)"),
+    ("2 1/3 (kaks ja pool)", "2, two and a half (1/3)"),
+  )
+  expect problems(reviewed(Pair { estonian, english })) == []
 }
