@@ -5,7 +5,7 @@ import ./dates { read_date, read_time }
 import ./glossary { Glossary }
 import ./meaning { Flaw, Meaning, Quantity, Reading }
 import ./quantities { is_sum_or_rate, read_quantity, unit_of_figure }
-import ./shares { read_share }
+import ./shares { read_share, read_spelled_share }
 import ./tokens { Span, Token, are_in_order, tokenize }
 
 pub data Mention { span: Span, meaning: Meaning, flaw: Flaw? }
@@ -64,7 +64,7 @@ fn read_at(tokens: [Token], at: Size, language: Language, glossary: Glossary) ->
     // A term such as "Five Year Term" may begin like a figure, so the longer reading wins.
     figure = read_date(rest, language) else read_number(rest, language)
     if glossary.read_term(rest) is some(term) and term.size >= (figure?.size else 0) { return term }
-    return figure
+    return figure else read_spelled_share(tokens, at, language)
   }
 
   if glossary.read_term(rest) is some(term) { return term }

@@ -220,10 +220,47 @@ pub fn read_year_words(tokens: [Token], language: Language) -> Found<Int>? {
 
 // Reads an ordinal, such as "twenty-first" or "kahekümne esimesel".
 pub fn read_ordinal(tokens: [Token], language: Language) -> Found<Int>? {
+  read_up_to(tokens, language, word => ordinal_values(word, language))
+}
+
+// Reads what a share is counted in, such as "twenty-fifths" or "kahekümne viiendikku".
+pub fn read_denominator(tokens: [Token], language: Language) -> Found<Int>? {
+  if named_denominator(word_at(tokens, 0), language) is some(value) {
+    return Found { value, size: 1 }
+  }
+
+  found = try read_up_to(tokens, language, word => match language {
+    :estonian => {
+      (genitive, some(_)) = word.cut_text("ndik") else return none
+      estonian_values(genitive.replace("kolma", "kolme").replace("esime", "ühe"))
+    }
+    :english => ordinal_values(word.trim_suffix("s"), language)
+  })
+
+  // "One second" isn't a half.
+  if language == :english and found.value < 3 { none } else { found }
+}
+
+fn named_denominator(word: Str, language: Language) -> Int? {
+  match (language, word) {
+    (:english, "half" | "halves") | (:estonian, "pool" | "poolt") => 2
+    (:english, "quarter" | "quarters") | (:estonian, "veerand" | "veerandit") => 4
+    (:estonian, _) if is_case_of(word, "poole") => 2
+    (:estonian, _) if is_case_of(word, "veerandi") => 4
+    else => none
+  }
+}
+
+// Reads a number whose last word has a form of its own, which `last_values` knows.
+fn read_up_to(
+  tokens: [Token],
+  language: Language,
+  last_values: fn(Str) -> List<Int>?,
+) -> Found<Int>? {
   var values = List<Int>(), at = 0
   loop {
     word = word_at(tokens, at)
-    if ordinal_values(word, language) is some(last) {
+    if last_values(word) is some(last) {
       return Found { value: try combine(values + last), size: at + 1 }
     }
 

@@ -1,10 +1,13 @@
 // Reads a share, such as "645/12 345". Its two numbers are compared by value, so 1/2 isn't 2/4.
+// Its words are only read beside its figures, since "one third" may be a party.
 import ../deed/language { Language }
-import ./amount { Amount }
+import ./amount { Amount, digits_in }
+import ./estonian { is_case_of }
 import ./figures { is_grouped, read_figure }
-import ./meaning { Meaning, Reading }
+import ./meaning { Flaw, Meaning, Reading }
+import ./number_words { read_denominator, read_ordinal, read_whole, word_values }
 import ./quantities { read_quantity }
-import ./tokens { Found, Token, is_figure_at }
+import ./tokens { Found, Token, is_figure_at, word_at }
 
 type Share { numerator: Amount, denominator: Amount }
 
@@ -13,9 +16,131 @@ fn Share.meaning(self) -> Meaning {
   :code("{@numerator.text()}/{@denominator.text()}".replace(" ", ""))
 }
 
+// One way to read a share's words.
+type Said { numerator: Int, denominator: Int }
+
+const largest_denominator = 100
+
+fn Said.share(self) -> Share {
+  Share {
+    numerator: Amount(digits_in("{@numerator}"), []),
+    denominator: Amount(digits_in("{@denominator}"), []),
+  }
+}
+
+// Reads "1/2" or "1/2 (one half)".
 pub fn read_share(tokens: [Token], language: Language) -> Reading? {
-  share = try read_in_figures(tokens, language)
-  Reading { meaning: share.value.meaning(), size: share.size }
+  figures = try read_in_figures(tokens, language)
+  checked = read_bracket(tokens[figures.size..], inside => read_in_words(inside, language))
+  if checked is some(words) and said_beside(figures.value, words.value) is some(said) {
+    return both_statements(figures.value, said, figures.size + words.size)
+  }
+
+  Reading { meaning: figures.value.meaning(), size: figures.size }
+}
+
+// Reads "one half (1/2)" at this position.
+pub fn read_spelled_share(tokens: [Token], at: Size, language: Language) -> Reading? {
+  words = try read_in_words(tokens[at..], language)
+  figures = try read_bracket(tokens[at + words.size..], inside => read_in_figures(inside, language))
+  if continues_a_number(tokens[..at], language) { return none }
+  if words.size == 1 and has_another_sense(tokens, at, language) { return none }
+  both_statements(
+    figures.value,
+    try said_beside(figures.value, words.value),
+    words.size + figures.size,
+  )
+}
+
+// The figures are what's compared with the translation, and the words have to agree with them.
+fn both_statements(figures: Share, said: Share, size: Size) -> Reading {
+  flaw: Flaw? = if said == figures { none } else { Flaw.words_differ(said.meaning()) }
+  Reading { meaning: figures.meaning(), size, flaw }
+}
+
+// Words that could be a smaller or an improper share, as "twenty three hundredths" could, are
+// that one if the figures say so.
+fn said_beside(figures: Share, readings: [Said]) -> Share? {
+  is_unusual = readings.any(
+    said => said.share() == figures
+      and not (said.numerator <= said.denominator <= largest_denominator)
+  )
+  if is_unusual { return figures }
+  likeliest = try readings.first()
+  if likeliest.denominator <= largest_denominator { likeliest.share() } else { none }
+}
+
+// A bracket that holds only what `read` finds. The share's noun may come before it, or in it.
+fn read_bracket<T: Copy>(tokens: [Token], read: fn([Token]) -> Found<T>?) -> Found<T>? {
+  open = noun_size(tokens)
+  if word_at(tokens, open) != "(" { return none }
+  inside = try read(tokens[open + 1..])
+  end = open + 1 + inside.size
+  close = end + noun_size(tokens[end..])
+  if word_at(tokens, close) == ")" { Found { value: inside.value, size: close + 1 } } else { none }
+}
+
+// The "rd" of "1/3rd" goes with the noun. A word with a capital doesn't, since it may be a term.
+fn noun_size(tokens: [Token]) -> Size {
+  tokens.find_where(token => not is_part_of_noun(token.text)) else tokens.size
+}
+
+fn is_part_of_noun(word: Str) -> Bool {
+  word is "legal" | "notional" | "undivided" | "share" | "shares" | "part" | "parts"
+    or word is "rd" | "th"
+    or word.starts_with("mõtteli")
+    or word.starts_with("suuru")
+    or is_case_of(word, "osa")
+}
+
+// Each way to part the words into a numerator and a denominator, with the likeliest first.
+fn read_in_words(tokens: [Token], language: Language) -> Found<List<Said>>? {
+  if word_at(tokens, 0).starts_with("kolmveerand") {
+    return Found { value: [Said { numerator: 3, denominator: 4 }], size: 1 }
+  }
+
+  if (try tokens.first()).kind != :word { return none }
+  last = try tokens.find_where(
+    token => not is_link(token.lower) and word_values(token.lower, language) is none
+  )
+  words = tokens[..last + 1]
+
+  // In English, "third" or "twenty-fifth" alone is an ordinal.
+  if read_ordinal(words, language) is some(ordinal) and ordinal.value < 100 { return none }
+  var readings = List<(Said, Bool)>()
+  for at in reverse 0..words.size {
+    denominator = read_denominator(words[at..], language) else continue
+    is_at_hyphen = at > 0 and words[at - 1].text == "-"
+    numerator =
+      read_numerator(words[..if is_at_hyphen { at - 1 } else { at }], language) else continue
+    readings.push((Said { numerator, denominator: denominator.value }, is_at_hyphen))
+  }
+
+  if readings.is_empty() { return none }
+  readings.sort_by(((said, is_at_hyphen)) => (said.numerator > said.denominator, is_at_hyphen))
+  Found { value: readings.map(reading => reading.0), size: words.size }
+}
+
+fn read_numerator(words: [Token], language: Language) -> Int? {
+  if words.is_empty() or (words.size == 1 and words[0].lower == "a") { return 1 }
+  whole = try read_whole(words, language)
+  if whole.size == words.size { whole.value } else { none }
+}
+
+fn is_link(word: Str) -> Bool { word is "-" | "and" | "a" }
+
+// Whether these tokens end in the middle of a number, as "one hundred and" does.
+fn continues_a_number(before: [Token], language: Language) -> Bool {
+  last = before.last_where(token => not is_link(token.lower)) else return false
+  word_values(last.lower, language) is not none
+}
+
+// "teine pool" is a party, "ostja poolt" is "by the buyer", and "the second quarter" is a period.
+fn has_another_sense(tokens: [Token], at: Size, language: Language) -> Bool {
+  if tokens[at].lower == "poolt" { return true }
+  at > 0
+    and (tokens[at - 1].lower is "iga" | "kumbki"
+      or read_ordinal(tokens[at - 1..at], language) is not none)
 }
 
 fn read_in_figures(tokens: [Token], language: Language) -> Found<Share>? {

@@ -46,6 +46,8 @@ test "each kind of warning says what's wrong" {
     == "The words don't match the figure. Read as 13, but spelled as 30"
   expect first_warning(tab, "esimesel märtsil (02.03.2027)", "2 March 2027")
     == "The words don't match the figure. Read as 2 March 2027, but spelled as 1 March"
+  expect first_warning(tab, "1/2 (üks kolmandik)", "1/2 (one half)")
+    == "The words don't match the figure. Read as 1/2, but spelled as 1/3"
   expect first_warning(tab, "31. juuni", "31 June")
     == "There's no such date. Read as 31 June. Read as 31 June"
   expect first_warning(tab, "@hind", "@ese")
