@@ -154,3 +154,10 @@ test "a share in words has to match its figures" {
   expect compared("kaks kolmandikku (2/3)", "2/3 (two thirds)") == []
   expect compared("kolmas isik", "one third party") == []
 }
+
+test "a sum in yen, yuan, kroons or roubles has its currency" {
+  expect compared("500 JPY", "CNY 500") == ["500 JPY / CNY 500"]
+  expect compared("500 JPY", "JPY 500") == []
+  expect compared("500 000 Eesti krooni", "EEK 500,000") == []
+  expect compared("500 000 Eesti krooni", "RUB 500,000") == ["500 000 Eesti krooni / RUB 500,000"]
+}
