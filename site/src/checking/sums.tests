@@ -12,6 +12,8 @@ table Currency | code: Str | sign: Str | estonian: Str    | english: Str {
   krona        | "SEK"     | "SEK"     | "Rootsi krooni"  | "Swedish kronor"
   krone        | "NOK"     | "NOK"     | "Norra krooni"   | "Norwegian kroner"
   franc        | "CHF"     | "CHF"     | "Šveitsi franki" | "Swiss francs"
+  kroon        | "EEK"     | "EEK"     | "Eesti krooni"   | "Estonian kroons"
+  yen          | "JPY"     | "JPY"     | "JPY"            | "JPY"
 }
 
 // "," stands for the convention's own mark between thousands.
@@ -349,6 +351,8 @@ const unit_spellings: List<(Text, Text)> = [
   ("_ Taani kroon|_ Taani krooni", "_ Danish krone|_ Danish kroner|DKK _"),
   ("_ Poola zlott|_ zlotti|_ Poola zloti", "_ Polish zloty|_ zlotys|PLN _"),
   ("_ Šveitsi frank|_ CHF", "_ Swiss franc|_ Swiss francs"),
+  ("_ Eesti kroon|_ Eesti kroonile|_ EEK", "_ Estonian kroon|_ Estonian kroons|EEK _"),
+  ("_ NZD|NZD _", "_ NZD|$_ NZD"),
   ("_ kilomeeter|_ km", "_ kilometre|_ kilometer"),
   ("_", "_"),
 ]
@@ -365,4 +369,50 @@ test "every spelling of a unit agrees with that unit's, and with no other's" (
       expect problems(checked).is_empty() == (other == own)
     }
   }
+}
+
+const older_codes = "AUD CAD CHF DKK EUR GBP NOK PLN SEK USD"
+const capital_codes = "AED CNY CZK EEK HKD HUF ILS INR ISK JPY NZD RUB SGD TRY UAH"
+
+test "each currency's code agrees with itself, and with no other" {
+  codes = "{older_codes} {capital_codes}".words().list()
+  for own in codes {
+    for other in codes {
+      for (estonian, english) in [("_ {own}", "{other} _"), ("{own}_", "_ {other}")] {
+        checked = filled_in((estonian, english), Pair.of(_ => "500"))
+        expect problems(checked) == if own == other { [] } else { [:disagreement(:amount)] }
+      }
+    }
+  }
+}
+
+test "a word that's spelled like a code, or like a case's ending, isn't a currency" {
+  for code in capital_codes.words() {
+    for word in [code.lower_ascii(), "{code[..1]}{code[1..].lower_ascii()}", "ta", "s"] {
+      expect problems(filled_in(("_ {word}", "_"), Pair.of(_ => "500"))) == []
+      expect problems(filled_in(("_", "{word} _"), Pair.of(_ => "500"))) == []
+    }
+  }
+}
+
+test "a sum that has a code is checked against words that name its currency" {
+  (code, estonian, english) = each(
+    ("JPY", "jeeni", "yen"),
+    ("EEK", "krooni", "kroons"),
+    ("HKD", "dollarit", "dollars and zero cents"),
+    ("CZK", "Tšehhi krooni", "Czech koruna"),
+    ("NZD", "Uus-Meremaa dollarit", "New Zealand dollars"),
+  )
+  sentence = ("_ {code} (viissada {estonian})", "_ {code} (five hundred {english})")
+  expect problems(filled_in(sentence, Pair.of(_ => "500"))) == []
+  checked = filled_in(sentence, Pair.of(_ => "600"))
+  expect problems(checked) is [:flaw(:words_differ(_))]
+  expect warned_words(checked).estonian != "" and warned_words(checked).english != ""
+}
+
+test "words that name another currency don't match their figure" {
+  english =
+    each("NZD _ (five Canadian dollars)", "JPY _ (five euros)", "CZK _ (five Estonian kroons)")
+  expect problems(filled_in(("_ {english[..3]}", english), Pair.of(_ => "5")))
+    is [:flaw(:words_differ(_))]
 }
