@@ -20,7 +20,8 @@ pub fn read_quantity(tokens: [Token], language: Language) -> Reading? {
 fn read_with_bracket(tokens: [Token], language: Language) -> Reading? {
   first = try read_stated(tokens, language)
   rest = tokens[first.size..]
-  if read_bracketed(rest, language) is some(second) and second.is_spelled != first.is_spelled {
+  if read_bracketed(rest, language, first.quantity.unit) is some(second)
+      and second.is_spelled != first.is_spelled {
     return both_statements(first, second, rest[second.size..], language)
   }
 
@@ -61,9 +62,9 @@ fn both_statements(first: Stated, second: Stated, rest: [Token], language: Langu
   }
 }
 
-fn read_bracketed(tokens: [Token], language: Language) -> Stated? {
+fn read_bracketed(tokens: [Token], language: Language, unit_before: Unit? = none) -> Stated? {
   if word_at(tokens, 0) != "(" { return none }
-  inside = try read_stated(tokens[1..], language)
+  inside = try read_stated(tokens[1..], language, unit_before)
   close = inside.size + (if word_at(tokens, inside.size + 1) == "only" { 2 } else { 1 })
   if word_at(tokens, close) != ")" { return none }
   Stated { ..inside, size: close + 1 }
@@ -87,7 +88,8 @@ fn misspelled_size(tokens: [Token], language: Language) -> Size? {
   if is_meant { close + 1 } else { none }
 }
 
-fn read_stated(tokens: [Token], language: Language) -> Stated? {
+// In a bracket, `unit_before` is the unit of the statement before it, which may be named in full.
+fn read_stated(tokens: [Token], language: Language, unit_before: Unit? = none) -> Stated? {
   var at = minus_size(tokens), unit: Unit? = none
   var is_negative = at > 0
   if read_currency_before(tokens[at..]) is some(currency) {
@@ -99,7 +101,12 @@ fn read_stated(tokens: [Token], language: Language) -> Stated? {
   is_spelled = not is_figure_at(tokens, at)
   number = try read_number(tokens[at..], language, is_money: unit is not none)
   at += number.size
-  if read_unit_after(tokens[at..], language) is some(after) {
+  if is_spelled
+      and unit_before is some(own)
+      and own.name_size(tokens[at..], language) is some(size) {
+    unit = own
+    at += size
+  } else if read_unit_after(tokens[at..], language) is some(after) {
     // In "$500 CAD", the code says which dollar the sign means.
     if unit is none or (unit == some(:dollar) and after.value.is_dollar()) {
       unit = after.value

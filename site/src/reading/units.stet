@@ -3,39 +3,83 @@ import ../deed/language { Language }
 import ./estonian { is_case_of }
 import ./tokens { Found, Token, word_at }
 
-// Spellings are separated by "|". An Estonian word may also take any regular case ending.
-pub table Unit      | label: Str     | signs: Str            | estonian: Str                                   | english: Str {
-  euro              | "EUR"          | "€|eur"               | "euro|eurot|eurone|eurose"                      | "euro|euros"
-  dollar            | "USD"          | "$|usd|us$|us $|usd$" | "dollar|dollari|dollarit|usa dollar|usa dollari|usa dollarit" | "dollar|dollars|us dollar|us dollars"
-  canadian_dollar   | "CAD"          | "cad|c$|ca$"          | "kanada dollar|kanada dollari|kanada dollarit"  | "canadian dollar|canadian dollars"
-  australian_dollar | "AUD"          | "aud|a$|au$"          | "austraalia dollar|austraalia dollari|austraalia dollarit" | "australian dollar|australian dollars"
-  pound             | "GBP"          | "£|gbp"               | "nael|naela|naelsterling|naelsterlingi|naelsterlingit" | "pound sterling|pounds sterling|pound|pounds"
-  swedish_krona     | "SEK"          | "sek"                 | "rootsi kroon|rootsi krooni"                    | "swedish krona|swedish kronor"
-  norwegian_krone   | "NOK"          | "nok"                 | "norra kroon|norra krooni"                      | "norwegian krone|norwegian kroner"
-  danish_krone      | "DKK"          | "dkk"                 | "taani kroon|taani krooni"                      | "danish krone|danish kroner"
-  zloty             | "PLN"          | "pln"                 | "zlott|zloti|zlotti|poola zlott|poola zloti|poola zlotti" | "zloty|zlotys|polish zloty|polish zlotys"
-  swiss_franc       | "CHF"          | "chf"                 | "šveitsi frank|šveitsi frangi|šveitsi franki"   | "swiss franc|swiss francs"
-  cent              | "cents"        | ""                    | "sent|sendi|senti|eurosent|eurosendi|eurosenti" | "cent|cents|euro cent|euro cents"
-  percent           | "%"            | "%"                   | "protsent|protsendi|protsenti"                  | "percent|per cent"
-  square_metre      | "m²"           | "m²|m 2"              | "ruutmeeter|ruutmeetri|ruutmeetrit"             | "square metre|square metres|square meter|square meters|sq m|sqm"
-  hectare           | "ha"           | "ha"                  | "hektar|hektari|hektarit"                       | "hectare|hectares"
-  metre             | "m"            | "m"                   | "meeter|meetri|meetrit"                         | "metre|metres|meter|meters"
-  kilometre         | "km"           | "km"                  | "kilomeeter|kilomeetri|kilomeetrit"             | "kilometre|kilometres|kilometer|kilometers"
-  day               | "days"         | ""                    | "päev|päeva|päevane|päevase|kalendripäev|kalendripäeva" | "day|days|calendar day|calendar days"
-  working_day       | "working days" | ""                    | "tööpäev|tööpäeva"                              | "working day|working days|business day|business days"
-  banking_day       | "banking days" | ""                    | "pangapäev|pangapäeva"                          | "banking day|banking days"
-  week              | "weeks"        | ""                    | "nädal|nädala|nädalat|nädalane|nädalase"        | "week|weeks"
-  month             | "months"       | ""                    | "kuu|kuud|kuune|kuuse|kalendrikuu|kalendrikuud" | "month|months|calendar month|calendar months"
-  year              | "years"        | ""                    | "aasta|aastat|aastane|aastase"                  | "year|years"
+// Spellings are separated by "|". An Estonian word may also take any regular case ending. A sign
+// that's in capitals here has to be typed in them, since "try" and "rub" are words.
+pub table Unit       | label: Str     | signs: Str            | estonian: Str                            | english: Str {
+  euro               | "EUR"          | "€|eur"               | "euro|eurot|eurone|eurose"               | "euro|euros"
+  dollar             | "USD"          | "$|usd|us$|us $|usd$" | "dollar|dollari|dollarit|usa dollar|usa dollari|usa dollarit" | "dollar|dollars|us dollar|us dollars"
+  canadian_dollar    | "CAD"          | "cad|c$|ca$"          | "kanada dollar|kanada dollari|kanada dollarit" | "canadian dollar|canadian dollars"
+  australian_dollar  | "AUD"          | "aud|a$|au$"          | "austraalia dollar|austraalia dollari|austraalia dollarit" | "australian dollar|australian dollars"
+  pound              | "GBP"          | "£|gbp"               | "nael|naela|naelsterling|naelsterlingi|naelsterlingit" | "pound sterling|pounds sterling|pound|pounds"
+  swedish_krona      | "SEK"          | "sek"                 | "rootsi kroon|rootsi krooni"             | "swedish krona|swedish kronor"
+  norwegian_krone    | "NOK"          | "nok"                 | "norra kroon|norra krooni"               | "norwegian krone|norwegian kroner"
+  danish_krone       | "DKK"          | "dkk"                 | "taani kroon|taani krooni"               | "danish krone|danish kroner"
+  zloty              | "PLN"          | "pln"                 | "zlott|zloti|zlotti|poola zlott|poola zloti|poola zlotti" | "zloty|zlotys|polish zloty|polish zlotys"
+  swiss_franc        | "CHF"          | "chf"                 | "šveitsi frank|šveitsi frangi|šveitsi franki" | "swiss franc|swiss francs"
+  kroon              | "EEK"          | "EEK"                 | "eesti kroon|eesti krooni"               | "estonian kroon|estonian kroons"
+  dirham             | "AED"          | "AED"                 | ""                                       | ""
+  yuan               | "CNY"          | "CNY"                 | ""                                       | ""
+  czech_koruna       | "CZK"          | "CZK"                 | ""                                       | ""
+  hong_kong_dollar   | "HKD"          | "HKD"                 | ""                                       | ""
+  forint             | "HUF"          | "HUF"                 | ""                                       | ""
+  shekel             | "ILS"          | "ILS"                 | ""                                       | ""
+  rupee              | "INR"          | "INR"                 | ""                                       | ""
+  icelandic_krona    | "ISK"          | "ISK"                 | ""                                       | ""
+  yen                | "JPY"          | "JPY"                 | ""                                       | ""
+  new_zealand_dollar | "NZD"          | "NZD"                 | ""                                       | ""
+  rouble             | "RUB"          | "RUB"                 | ""                                       | ""
+  singapore_dollar   | "SGD"          | "SGD"                 | ""                                       | ""
+  lira               | "TRY"          | "TRY"                 | ""                                       | ""
+  hryvnia            | "UAH"          | "UAH"                 | ""                                       | ""
+  cent               | "cents"        | ""                    | "sent|sendi|senti|eurosent|eurosendi|eurosenti" | "cent|cents|euro cent|euro cents"
+  percent            | "%"            | "%"                   | "protsent|protsendi|protsenti"           | "percent|per cent"
+  square_metre       | "m²"           | "m²|m 2"              | "ruutmeeter|ruutmeetri|ruutmeetrit"      | "square metre|square metres|square meter|square meters|sq m|sqm"
+  hectare            | "ha"           | "ha"                  | "hektar|hektari|hektarit"                | "hectare|hectares"
+  metre              | "m"            | "m"                   | "meeter|meetri|meetrit"                  | "metre|metres|meter|meters"
+  kilometre          | "km"           | "km"                  | "kilomeeter|kilomeetri|kilomeetrit"      | "kilometre|kilometres|kilometer|kilometers"
+  day                | "days"         | ""                    | "päev|päeva|päevane|päevase|kalendripäev|kalendripäeva" | "day|days|calendar day|calendar days"
+  working_day        | "working days" | ""                    | "tööpäev|tööpäeva"                       | "working day|working days|business day|business days"
+  banking_day        | "banking days" | ""                    | "pangapäev|pangapäeva"                   | "banking day|banking days"
+  week               | "weeks"        | ""                    | "nädal|nädala|nädalat|nädalane|nädalase" | "week|weeks"
+  month              | "months"       | ""                    | "kuu|kuud|kuune|kuuse|kalendrikuu|kalendrikuud" | "month|months|calendar month|calendar months"
+  year               | "years"        | ""                    | "aasta|aastat|aastane|aastase"           | "year|years"
 }
 
-pub fn Unit.is_currency(self) -> Bool {
-  @is_dollar()
-    or self is :euro | :pound | :zloty | :swiss_franc
-    or self is :swedish_krona | :norwegian_krone | :danish_krone
+// Only a currency has a code for its label.
+pub fn Unit.is_currency(self) -> Bool { @label[0] is 'A'..='Z' }
+
+pub fn Unit.is_dollar(self) -> Bool {
+  self is :dollar | :canadian_dollar | :australian_dollar
+    or self is :hong_kong_dollar | :new_zealand_dollar | :singapore_dollar
 }
 
-pub fn Unit.is_dollar(self) -> Bool { self is :dollar | :canadian_dollar | :australian_dollar }
+// How a currency's name begins in either language, for those whose names aren't read as units.
+table name_stems(unit: Unit) -> Str {
+  :kroon or :czech_koruna or :icelandic_krona => "kroon korun kron krón crown"
+  :hong_kong_dollar or :new_zealand_dollar or :singapore_dollar => "dollar"
+  :dirham                                     => "dirham"
+  :yuan                                       => "jüaan yuan renminbi"
+  :forint                                     => "forint"
+  :shekel                                     => "seek šeek shekel"
+  :rupee                                      => "ruupia rupee"
+  :yen                                        => "jeen yen"
+  :rouble                                     => "rubla rouble ruble"
+  :lira                                       => "liir lira"
+  :hryvnia                                    => "grivna hryvn"
+  else                                        => ""
+}
+
+// The size of such a name with any country's, which ends the words of "JPY 5 (five Japanese yen)".
+pub fn Unit.name_size(self, tokens: [Token], language: Language) -> Size? {
+  // "Canadian dollars" name another currency.
+  if read_unit(tokens, language) is some(listed) and listed.size > 1 { return none }
+  for at, token in tokens {
+    if name_stems(self).words().any(stem => token.lower.starts_with(stem)) { return at + 1 }
+    if token.text == token.lower and token.text != "-" { break }
+  }
+
+  none
+}
 
 // The unit whose sign, such as "€" or "EUR", the tokens begin with.
 pub fn read_sign(tokens: [Token]) -> Found<Unit>? {
@@ -65,12 +109,13 @@ pub fn read_unit(tokens: [Token], language: Language) -> Found<Unit>? {
 }
 
 fn spelled_size(tokens: [Token], spellings: Str, is_inflected: Bool = false) -> Size? {
-  if tokens.is_empty() { return none }
+  if tokens.is_empty() or spellings.is_empty() { return none }
   for spelling in spellings.split('|') {
     (first, second) = spelling.cut(' ')
     if second is not none and word_at(tokens, 0) != first { continue }
     (size, last) = if second is some(word) { (2, word) } else { (1, first) }
     typed = word_at(tokens, size - 1)
+    if tokens[0].text == spelling { return size }
     if typed == last or (is_inflected and is_case_of(typed, last)) { return size }
   }
 
