@@ -161,3 +161,7 @@ test "a sum in yen, yuan, kroons or roubles has its currency" {
   expect compared("500 000 Eesti krooni", "EEK 500,000") == []
   expect compared("500 000 Eesti krooni", "RUB 500,000") == ["500 000 Eesti krooni / RUB 500,000"]
 }
+
+test "a sum that's given two currencies is warned of" {
+  expect compared("500 eurot", "€500 dollars") == [" / €500 dollars"]
+}
