@@ -416,3 +416,76 @@ test "words that name another currency don't match their figure" {
   expect problems(filled_in(("_ {english[..3]}", english), Pair.of(_ => "5")))
     is [:flaw(:words_differ(_))]
 }
+
+// The capitals are the second currency's sign, code and name.
+const named_twice: List<Text> = [
+  "<sign><f> <NAME>",
+  "<code> <f> <CODE>",
+  "<sign><f><SIGN>",
+  "<f> <name> <CODE>",
+  "<f> <code> <NAME>",
+  "<code> <SIGN><f>",
+  "<sign><f>.- <NAME>",
+  "<f> <name> (<CODE>)",
+  "<w> <name> <CODE>",
+  "<sign><f> (<w> <name>) <NAME>",
+  "<f> (<w>) <name> <CODE>",
+  "<w> (<sign><f> <NAME>)",
+]
+
+test "a sum whose currency is named twice is warned of just when the two differ" (
+  count: Count,
+  currencies: (Currency, Currency),
+  sentence: u8,
+) {
+  (own, other) = currencies
+  for form in named_twice {
+    phrases = Pair.of(language => {
+      names = [own, other].map(it => if language == :english { it.english } else { it.estonian })
+      form
+        .replace("<f>", "{count}")
+        .replace("<w>", spelled(count, language, plain_style))
+        .replace("<sign>", own.sign)
+        .replace("<code>", own.code)
+        .replace("<name>", names[0])
+        .replace("<SIGN>", other.sign)
+        .replace("<CODE>", other.code)
+        .replace("<NAME>", names[1])
+    })
+
+    around = sentences[sentence % sentences.size]
+    checked = filled_in(around, phrases)
+    if around.0.contains("_ 1") {
+      // In Estonian, a spare code belongs to any figure that comes straight after it.
+      expect own.code == other.code or warned_words(checked).english != ""
+    } else if own.code == other.code {
+      expect problems(checked) == []
+    } else {
+      expect problems(checked) is [:flaw(_)] and warned_words(checked) == phrases
+    }
+  }
+}
+
+test "a bare dollar is whichever dollar its sum names, and a US dollar is no other" {
+  code = each("CAD", "HKD")
+  for form in ["$_ {code}", "{code} $_", "{code} _ dollars", "_ (five) dollars ({code})"] {
+    expect problems(filled_in(("_ {code}", form), Pair.of(_ => "5"))) == []
+  }
+
+  for form in ["{code} _ USD", "{code} US$_", "{code} _ US dollars"] {
+    expect problems(filled_in(("_ {code}", form), Pair.of(_ => "5"))) is [:flaw(_)]
+  }
+
+  expect problems(filled_in(("_ USD", "US$_ {code}"), Pair.of(_ => "5"))) is [:flaw(_)]
+}
+
+test "the next sum's currency, or that of a rate, isn't a second one" {
+  sentence = each(
+    ("EUR _ USD 600", "€_ $600"),
+    ("_ eurot (USD 600)", "_ euros US $600"),
+    ("€_ (viis eurot) USD 600", "EUR _-USD 600"),
+    ("_ dollarit euro kohta", "_ dollars per euro"),
+    ("_ eurot dollari kursi järgi", "the €_ dollar equivalent"),
+  )
+  expect problems(filled_in(sentence, Pair.of(_ => "5"))) == []
+}
