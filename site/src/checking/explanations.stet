@@ -49,6 +49,7 @@ pub fn headline(checked: Checked, warning: Warning, anchors: [Anchor]) -> Text {
     }
     :flaw(:words_differ(_)) => "The words don't match the figure"
     :flaw(:unreadable_words) => "The words don't spell a number"
+    :flaw(:second_currency(_)) => "The sum has two currencies"
     :flaw(:impossible_date) => "There's no such date"
     :broken_reference(label) if resolve(label, anchors) == :ambiguous =>
       "Several clauses are labelled @{label}"
@@ -78,10 +79,11 @@ pub fn readings(
   listed = meanings
     .map(meaning => "{describe(meaning, terms, anchors)}{tally(checked, language, meaning)}")
     .join("; ")
-  if warning.problem is :flaw(:words_differ(said)) {
-    "Read as {listed}, but spelled as {describe(said, terms, anchors)}"
-  } else {
-    "Read as {listed}"
+  match warning.problem {
+    :flaw(:words_differ(said)) =>
+      "Read as {listed}, but spelled as {describe(said, terms, anchors)}"
+    :flaw(:second_currency(unit)) => "Read as {listed}, but also given in {unit.label}"
+    else => "Read as {listed}"
   }
 }
 

@@ -20,6 +20,7 @@ pub type Meaning =
 pub type Flaw =
   | words_differ(Meaning)  // This is what the words say.
   | unreadable_words
+  | second_currency(Unit)
   | impossible_date
 
 // What a reader made of the first `size` of its tokens.

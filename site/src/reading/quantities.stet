@@ -4,12 +4,13 @@ import ./amount { Amount }
 import ./estonian { is_case_of }
 import ./figures { read_figure }
 import ./meaning { Flaw, Quantity, Reading }
+import ./naming { Naming }
 import ./number_words { read_words, word_values }
 import ./tokens { Found, Token, is_attached_at, is_figure_at, word_at }
 import ./units { Unit, read_sign, read_unit }
 
 // One statement of a quantity. A deed often makes two, in figures and then in words.
-type Stated { quantity: Quantity, size: Size, is_spelled: Bool }
+type Stated { quantity: Quantity, naming: Naming, size: Size, is_spelled: Bool }
 
 pub fn read_quantity(tokens: [Token], language: Language) -> Reading? {
   reading = try read_with_bracket(tokens, language)
@@ -27,7 +28,12 @@ fn read_with_bracket(tokens: [Token], language: Language) -> Reading? {
 
   // Alone, a number word is too often something else, as in "no one" or "üks pooltest".
   if first.is_spelled and first.quantity.unit is none { return none }
-  var reading = Reading { meaning: :quantity(first.quantity), size: first.size }
+  var reading = Reading {
+    meaning: :quantity(first.quantity),
+    size: first.size,
+    flaw: first.naming.flaw(),
+  }
+
   if misspelled_size(rest, language) is some(size) {
     reading = both_statements(first, Stated { ..first, size }, rest[size..], language)
     reading.flaw = :unreadable_words
@@ -39,26 +45,39 @@ fn read_with_bracket(tokens: [Token], language: Language) -> Reading? {
 // The figures are what's compared with the translation, and the words have to agree with them.
 // What follows the bracket belongs to both, as in "2 (two) million euros".
 fn both_statements(first: Stated, second: Stated, rest: [Token], language: Language) -> Reading {
-  figures = if first.is_spelled { second.quantity } else { first.quantity }
-  words = if first.is_spelled { first.quantity } else { second.quantity }
+  figures = if first.is_spelled { second } else { first }
+  words = if first.is_spelled { first } else { second }
   scale = read_scale(rest, language)
-  unit_after = read_unit_after(rest[scale.size..], language)
+  var at = scale.size, after = Naming()
+  if read_unit_after(rest[at..], language) is some(unit)
+      and not (unit.value.is_currency() and figures.naming.is_money() and words.naming.is_money()) {
+    after.add(unit.value, rest[at..at + unit.size])
+    at += unit.size
+  }
+
+  var naming =
+    copy ([figures.naming, after].first_where(it => it.unit is not none) else words.naming)
   quantity = Quantity {
-    ..figures,
-    amount: figures.amount.shifted(scale.value),
-    unit: figures.unit else unit_after?.value else words.unit,
+    ..figures.quantity,
+    amount: figures.quantity.amount.shifted(scale.value),
+    unit: naming.unit,
   }
 
   said = Quantity {
     ..quantity,
-    amount: words.amount.shifted(scale.value),
-    unit: words.unit else unit_after?.value else quantity.unit,
+    amount: words.quantity.amount.shifted(scale.value),
+    unit: words.naming.unit else after.unit else naming.unit,
   }
 
+  at += add_further_currencies(edit naming, rest[at..], language)
   Reading {
-    meaning: :quantity(quantity),
-    size: first.size + second.size + scale.size + (unit_after?.size else 0),
-    flaw: if said == quantity { none } else { Flaw.words_differ(:quantity(said)) },
+    meaning: :quantity(Quantity { ..quantity, unit: naming.unit }),
+    size: first.size + second.size + at,
+    flaw: if said == quantity {
+      naming.flaw() else words.naming.flaw()
+    } else {
+      Flaw.words_differ(:quantity(said))
+    },
   }
 }
 
@@ -90,32 +109,38 @@ fn misspelled_size(tokens: [Token], language: Language) -> Size? {
 
 // In a bracket, `unit_before` is the unit of the statement before it, which may be named in full.
 fn read_stated(tokens: [Token], language: Language, unit_before: Unit? = none) -> Stated? {
-  var at = minus_size(tokens), unit: Unit? = none
+  var at = minus_size(tokens), naming = Naming()
   var is_negative = at > 0
+  if read_outer_currency(tokens[at..]) is some(currency) {
+    naming.add(currency.value, tokens[at..at + currency.size])
+    at += currency.size
+  }
+
   if read_currency_before(tokens[at..]) is some(currency) {
-    unit = currency.value
+    naming.add(currency.value, tokens[at..at + currency.size])
     at += currency.size
     if not is_figure_at(tokens, at) { (is_negative, at) = (true, at + 1) }
   }
 
   is_spelled = not is_figure_at(tokens, at)
-  number = try read_number(tokens[at..], language, is_money: unit is not none)
+  number = try read_number(tokens[at..], language, is_money: naming.is_money())
   at += number.size
-  if is_spelled
-      and unit_before is some(own)
-      and own.name_size(tokens[at..], language) is some(size) {
-    unit = own
-    at += size
-  } else if read_unit_after(tokens[at..], language) is some(after) {
-    // In "$500 CAD", the code says which dollar the sign means.
-    if unit is none or (unit == some(:dollar) and after.value.is_dollar()) {
-      unit = after.value
-      at += after.size
-    }
+  named = if is_spelled and unit_before is some(own) {
+    own.read_name(tokens[at..], language)
+  } else {
+    none
   }
 
+  if (named else read_unit_after(tokens[at..], language)) is some(after)
+      and (naming.unit is none or (naming.is_bare_dollar and after.value.is_dollar())) {
+    naming.add(after.value, tokens[at..at + after.size])
+    at += after.size
+  }
+
+  at += add_further_currencies(edit naming, tokens[at..], language)
   stated = Stated {
-    quantity: Quantity { amount: number.value, unit, is_negative },
+    quantity: Quantity { amount: number.value, unit: naming.unit, is_negative },
+    naming,
     size: at,
     is_spelled,
   }
@@ -142,6 +167,42 @@ fn read_currency_before(tokens: [Token]) -> Found<Unit>? {
     and not own.value.is_currency()
     and zeros_of_letter(after) is none
   if sign.value.is_currency() and has_figure and not is_taken { sign } else { none }
+}
+
+// The first of two currencies before a figure, as in "CAD $500".
+fn read_outer_currency(tokens: [Token]) -> Found<Unit>? {
+  if not is_figure_at(tokens, 2) and not is_figure_at(tokens, 3) { return none }
+  sign = try read_sign(tokens)
+  is_outer = sign.value.is_currency() and read_currency_before(tokens[sign.size..]) is not none
+  if is_outer { sign } else { none }
+}
+
+// Adds the currencies that follow a sum which has one already, and returns their size.
+fn add_further_currencies(edit naming: Naming, tokens: [Token], language: Language) -> Size {
+  var at = 0
+  while naming.is_money() and read_further_currency(tokens[at..], language) is some(currency) {
+    naming.add(currency.value, tokens[at..at + currency.size])
+    at += currency.size
+  }
+
+  at
+}
+
+// These follow the currency that a sum is measured against, as in "1,08 dollarit euro kohta".
+const rate_stems: List<Text> = ["kohta", "kurs", "ekvivalen", "equivalent"]
+
+fn read_further_currency(tokens: [Token], language: Language) -> Found<Unit>? {
+  if word_at(tokens, 0) == "(" {
+    inside = try read_unit(tokens[1..], language)
+    if not inside.value.is_currency() or word_at(tokens, inside.size + 1) != ")" { return none }
+    return Found { value: inside.value, size: inside.size + 2 }
+  }
+
+  unit = try read_unit_after(tokens, language)
+  is_further = unit.value.is_currency()
+    and read_currency_before(tokens[unit.size - 1..]) is none
+    and not rate_stems.any(stem => word_at(tokens, unit.size).starts_with(stem))
+  if is_further { unit } else { none }
 }
 
 fn read_number(tokens: [Token], language: Language, is_money: Bool = false) -> Found<Amount>? {

@@ -69,12 +69,15 @@ table name_stems(unit: Unit) -> Str {
   else                                        => ""
 }
 
-// The size of such a name with any country's, which ends the words of "JPY 5 (five Japanese yen)".
-pub fn Unit.name_size(self, tokens: [Token], language: Language) -> Size? {
+// Reads such a name with any country's, which ends the words of "JPY 5 (five Japanese yen)".
+pub fn Unit.read_name(self, tokens: [Token], language: Language) -> Found<Unit>? {
   // "Canadian dollars" name another currency.
   if read_unit(tokens, language) is some(listed) and listed.size > 1 { return none }
   for at, token in tokens {
-    if name_stems(self).words().any(stem => token.lower.starts_with(stem)) { return at + 1 }
+    if name_stems(self).words().any(stem => token.lower.starts_with(stem)) {
+      return Found { value: self, size: at + 1 }
+    }
+
     if token.text == token.lower and token.text != "-" { break }
   }
 

@@ -48,6 +48,8 @@ test "each kind of warning says what's wrong" {
     == "The words don't match the figure. Read as 2 March 2027, but spelled as 1 March"
   expect first_warning(tab, "1/2 (üks kolmandik)", "1/2 (one half)")
     == "The words don't match the figure. Read as 1/2, but spelled as 1/3"
+  expect first_warning(tab, "500 eurot", "€500 dollars")
+    == "The sum has two currencies. Read as 500 EUR, but also given in USD"
   expect first_warning(tab, "31. juuni", "31 June")
     == "There's no such date. Read as 31 June. Read as 31 June"
   expect first_warning(tab, "@hind", "@ese")
