@@ -165,3 +165,9 @@ test "a sum in yen, yuan, kroons or roubles has its currency" {
 test "a sum that's given two currencies is warned of" {
   expect compared("500 eurot", "€500 dollars") == [" / €500 dollars"]
 }
+
+test "a house and a flat that have changed places are warned of" {
+  expect compared("Kase 12-5", "Kase 5-12") == ["12+5 / 5+12"]
+  expect compared("Kase 12-5", "Kase 12-5") == []
+  expect compared("10-15 päeva", "10 to 15 days") == []
+}
