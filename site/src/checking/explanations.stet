@@ -47,6 +47,7 @@ pub fn headline(checked: Checked, warning: Warning, anchors: [Anchor]) -> Text {
       }
       else => "The {topic.noun}s differ"
     }
+    :swapped => "The numbers have changed places"
     :flaw(:words_differ(_)) => "The words don't match the figure"
     :flaw(:unreadable_words) => "The words don't spell a number"
     :flaw(:second_currency(_)) => "The sum has two currencies"
@@ -76,6 +77,11 @@ pub fn readings(
 ) -> Text {
   meanings = meanings_marked(warning, language)
   if meanings.is_empty() or warning.problem is :hole | :broken_reference(_) { return "" }
+  if warning.problem == :swapped {
+    joins = Set.of(warning.marked.side(language).flat_map(mention => mention.joins))
+    return "Read as {joins.map(join => "{join.left.text()}-{join.right.text()}").join("; ")}"
+  }
+
   listed = meanings
     .map(meaning => "{describe(meaning, terms, anchors)}{tally(checked, language, meaning)}")
     .join("; ")
@@ -101,11 +107,15 @@ const words_around = 3
 // The first thing that a warning underlines, among its neighbours, or else how the passage begins.
 pub fn excerpt(checked: Checked, warning: Warning, language: Language) -> Excerpt {
   text = checked.clause.text.side(language)
-  if warning.problem != :hole and warning.marked.side(language).first() is some(mention) {
+  marked = warning.marked.side(language)
+  if warning.problem != :hole and not marked.is_empty() {
+    // Numbers that have changed places are marked two by two.
+    (start, end) =
+      (marked[0].span.start, marked[if warning.problem == :swapped { 1 } else { 0 }].span.end)
     return Excerpt {
-      before: last_words(text[..mention.span.start], words_around),
-      marked: mention.span.of(text),
-      after: first_words(text[mention.span.end..], words_around),
+      before: last_words(text[..start], words_around),
+      marked: text[start..end],
+      after: first_words(text[end..], words_around),
     }
   }
 

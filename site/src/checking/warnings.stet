@@ -2,12 +2,13 @@
 import ../deed/deed { Clause }
 import ../deed/language { Language, Pair }
 import ../deed/references { Anchor, resolve }
+import ../reading/amount { Amount }
 import ../reading/meaning { Flaw, Meaning, Topic }
-import ../reading/mentions { Mention }
+import ../reading/mentions { Join, Mention }
 
 pub type Mentions = Pair<List<Mention>>
 
-pub type Problem = hole | disagreement(Topic) | flaw(Flaw) | broken_reference(label: Text)
+pub type Problem = hole | disagreement(Topic) | swapped | flaw(Flaw) | broken_reference(label: Text)
 
 // `marked` is what the warning underlines in each passage.
 pub data Warning { problem: Problem, marked: Mentions }
@@ -53,7 +54,32 @@ pub spec fn is_faulty(mention: Mention, anchors: [Anchor]) -> Bool {
       and anchors.count(anchor => anchor.label == label) != 1)
 }
 
-// Exactly this is warned of: all that's beside a hole, what's extra, and what's faulty.
+pub spec fn has_joined(mentions: [Mention], left: Amount, right: Amount) -> Bool {
+  any mention in mentions { mention.joins.has(Join { left, right }) }
+}
+
+// Whether this passage joins two numbers that the other has joined only in the opposite order.
+pub spec fn is_reversed(
+  left: Amount,
+  right: Amount,
+  mentions: Mentions,
+  language: Language,
+) -> Bool {
+  other = mentions.side(language.other())
+  has_joined(mentions.side(language), left, right)
+    and has_joined(other, right, left)
+    and not has_joined(other, left, right)
+}
+
+// Both sides of such a pair are marked.
+pub spec fn is_swapped(mention: Mention, mentions: Mentions, language: Language) -> Bool {
+  any join in mention.joins {
+    is_reversed(join.left, join.right, mentions, language)
+      or is_reversed(join.right, join.left, mentions, language.other())
+  }
+}
+
+// Exactly this is warned of: all that's beside a hole, and what's extra, swapped or faulty.
 pub spec fn needs_a_look(
   mention: Mention,
   language: Language,
@@ -63,7 +89,10 @@ pub spec fn needs_a_look(
 ) -> Bool {
   has_hole = clause.lacks(:estonian) or clause.lacks(:english)
   mentions.side(language).has(mention)
-    and (has_hole or is_extra(mention.meaning, mentions, language) or is_faulty(mention, anchors))
+    and (has_hole
+      or is_extra(mention.meaning, mentions, language)
+      or is_swapped(mention, mentions, language)
+      or is_faulty(mention, anchors))
 }
 
 fn disagreement(topic: Topic, mentions: Mentions) -> Warning? {
@@ -81,6 +110,34 @@ fn disagreement(topic: Topic, mentions: Mentions) -> Warning? {
   english = unmatched(topic, mentions.english, mentions.estonian)
   if estonian.is_empty() and english.is_empty() { return none }
   Warning { problem: :disagreement(topic), marked: Pair { estonian, english } }
+}
+
+fn swapped_in(own: [Mention], other: [Mention]) -> List<Mention> {
+  own.filter(mention => mention.joins.any(join => {
+    reversed = Join { left: join.right, right: join.left }
+    has_join(other, reversed) and not (has_join(other, join) and has_join(own, reversed))
+  }))
+}
+
+fn has_join(mentions: [Mention], join: Join) -> Bool {
+  mentions.any(mention => mention.joins.has(join))
+}
+
+// One warning marks all the numbers that have changed places, if there are any.
+fn swaps(mentions: Mentions) -> List<Warning> {
+  claim every language: Language {
+    every mention: Mention {
+      underlines(result, language, mention)
+        == (mentions.side(language).has(mention) and is_swapped(mention, mentions, language))
+    }
+  }
+
+  claim every warning in result { warning.problem == :swapped and marks_something(warning) }
+
+  estonian = swapped_in(mentions.estonian, mentions.english)
+  english = swapped_in(mentions.english, mentions.estonian)
+  if estonian.is_empty() and english.is_empty() { return [] }
+  [Warning { problem: :swapped, marked: Pair { estonian, english } }]
 }
 
 // The warnings that a passage earns by itself, whatever its translation says.
@@ -222,7 +279,7 @@ pub fn check_clause(clause: Clause, mentions: Mentions, anchors: [Anchor]) -> Li
   across: List<Warning> = if has_hole {
     [Warning { problem: :hole, marked: mentions }]
   } else {
-    compare(mentions)
+    compare(mentions) + swaps(mentions)
   }
 
   across + faults(mentions, anchors)

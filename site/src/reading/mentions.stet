@@ -1,5 +1,6 @@
 // Finds all that a passage mentions which its translation has to mention too.
 import ../deed/language { Language }
+import ./amount { Amount }
 import ./codes { is_citation, read_lettered }
 import ./dates { read_date, read_time }
 import ./glossary { Glossary }
@@ -8,7 +9,11 @@ import ./quantities { is_sum_or_rate, read_quantity, unit_of_figure }
 import ./shares { read_share, read_spelled_share }
 import ./tokens { Span, Token, are_in_order, tokenize }
 
-pub data Mention { span: Span, meaning: Meaning, flaw: Flaw? }
+// Two whole numbers with a hyphen between them, as a house and a flat have in "Kase 12-5".
+pub data Join { left: Amount, right: Amount }
+
+// `joins` are those that it's a part of.
+pub data Mention { span: Span, meaning: Meaning, flaw: Flaw?, joins: List<Join> = [] }
 
 pub fn find_mentions(text: Str, language: Language, glossary: Glossary) -> List<Mention> {
   // Mentions that overlapped couldn't each be underlined.
@@ -32,6 +37,7 @@ pub fn find_mentions(text: Str, language: Language, glossary: Glossary) -> List<
   }
 
   share_units(edit mentions, text)
+  find_joins(edit mentions, text)
   mentions
 }
 
@@ -51,6 +57,26 @@ fn share_units(edit mentions: List<Mention>, text: Str) {
     mentions[at - 1].meaning = :quantity(Quantity { ..low, unit: low.unit else high.unit })
     mentions[at].meaning = :quantity(Quantity { ..high, unit: high.unit else low.unit })
   }
+}
+
+fn find_joins(edit mentions: List<Mention>, text: Str) {
+  claim mentions.map(mention => mention.span) == (old mentions).map(mention => mention.span)
+
+  for at in 1..mentions.size {
+    join = join_of(mentions[at - 1], mentions[at], text) else continue
+    mentions[at - 1].joins.push(join)
+    mentions[at].joins.push(join)
+  }
+}
+
+fn join_of(before: Mention, after: Mention, text: Str) -> Join? {
+  (:quantity(left), :quantity(right)) = (before.meaning, after.meaning) else return none
+  is_joined = text[before.span.end..after.span.start] is "-" | "\u{2010}" | "\u{2011}" | "–"
+    and text[before.span.end - 1].is_digit()
+    and text[after.span.start].is_digit()
+    and left.amount.fraction.is_empty()
+    and right.amount.fraction.is_empty()
+  if is_joined { Join { left: left.amount, right: right.amount } } else { none }
 }
 
 fn read_at(tokens: [Token], at: Size, language: Language, glossary: Glossary) -> Reading? {

@@ -50,6 +50,9 @@ test "each kind of warning says what's wrong" {
     == "The words don't match the figure. Read as 1/2, but spelled as 1/3"
   expect first_warning(tab, "500 eurot", "€500 dollars")
     == "The sum has two currencies. Read as 500 EUR, but also given in USD"
+  expect first_warning(tab, "Kase 12-5", "Kase 5-12")
+    == "The numbers have changed places. Read as 12-5. Read as 5-12"
+  expect tab.texts(css(".warning-card:first-of-type mark")) == ["12-5", "5-12"]
   expect first_warning(tab, "31. juuni", "31 June")
     == "There's no such date. Read as 31 June. Read as 31 June"
   expect first_warning(tab, "@hind", "@ese")
