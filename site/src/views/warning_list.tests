@@ -63,6 +63,17 @@ test "each kind of warning says what's wrong" {
   expect first_warning(tab, "@hind", "@hind") == "Several clauses are labelled @hind"
 }
 
+test "a reference without its space is warned of, and an email address isn't" {
+  tab = open_tab("/")
+  expect first_warning(tab, "punktis@hind", "clause@hind") == "A space is missing before the @"
+  expect tab.texts(css("#pair-1 .warned")) == ["@hind", "@hind"]
+  expect tab.texts(css("#pair-1 .line")) == ["punktis@hind", "clause@hind"]
+
+  _ = first_warning(tab, "mari@hind.ee", "mari@hind.ee")
+  expect tab.is_visible("4 warnings")
+  expect tab.texts(css("#pair-1 .line")) == ["mari@hind.ee", "mari@hind.ee"]
+}
+
 test "mending the four slips leaves no warnings" {
   tab = open_tab("/")
   tab.click("Add “Korteriga” as a form of Korter")
