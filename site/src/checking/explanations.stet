@@ -52,6 +52,7 @@ pub fn headline(checked: Checked, warning: Warning, anchors: [Anchor]) -> Text {
     :flaw(:unreadable_words) => "The words don't spell a number"
     :flaw(:second_currency(_)) => "The sum has two currencies"
     :flaw(:impossible_date) => "There's no such date"
+    :flaw(:missing_space) => "A space is missing before the @"
     :broken_reference(label) if resolve(label, anchors) == :ambiguous =>
       "Several clauses are labelled @{label}"
     :broken_reference(label) => "No clause is labelled @{label}"
@@ -76,7 +77,11 @@ pub fn readings(
   anchors: [Anchor],
 ) -> Text {
   meanings = meanings_marked(warning, language)
-  if meanings.is_empty() or warning.problem is :hole | :broken_reference(_) { return "" }
+  if meanings.is_empty()
+      or warning.problem is :hole | :broken_reference(_) | :flaw(:missing_space) {
+    return ""
+  }
+
   if warning.problem == :swapped {
     joins = Set.of(warning.marked.side(language).flat_map(mention => mention.joins))
     return "Read as {joins.map(join => "{join.left.text()}-{join.right.text()}").join("; ")}"

@@ -33,9 +33,12 @@ pub fn as_typed(checked: Checked, language: Language) -> Marked {
   Marked { text: checked.clause.text.side(language), marks }
 }
 
-// A reference that's broken prints with its label, so that it can't pass for a number.
+// A reference that's broken prints with its label, so that it can't pass for a number. One that
+// lacks its space prints as it's typed.
 pub spec fn printed(piece: Piece, anchors: [Anchor]) -> [u8] {
-  if piece.mark?.mention.meaning is some(:reference(label)) {
+  if piece.mark?.mention is some(mention)
+      and mention.meaning is :reference(label)
+      and mention.flaw != some(:missing_space) {
     if resolve(label, anchors) is :found(number) {
       number.bytes
     } else {
@@ -62,7 +65,9 @@ pub fn Marked.with_references_resolved(self, anchors: [Anchor]) -> Marked {
   var text = "", marks = List<Mark>()
   for piece in @all_pieces() {
     start = text.size
-    if piece.mark?.mention.meaning is some(:reference(label)) {
+    if piece.mark?.mention is some(mention)
+        and mention.meaning is :reference(label)
+        and mention.flaw != some(:missing_space) {
       text.add(if resolve(label, anchors) is :found(number) { "{number}" } else { "[?{label}]" })
     } else {
       text.add(piece.text.replace("\t", " "))

@@ -28,11 +28,15 @@ pub fn review_deed(deed: Deed) -> List<Checked> {
     result[at].clause == deed.clauses[at] and result[at].number == clause_numbers(deed)[at]
   }
 
-  // Each passage is read by its own language's conventions and terms.
+  // Each passage is read by its own language's conventions and terms, and with every label.
   claim every pair in result {
     every language: Language {
-      pair.mentions.side(language)
-        == find_mentions(pair.clause.text.side(language), language, Glossary(deed.terms, language))
+      pair.mentions.side(language) == find_mentions(
+        pair.clause.text.side(language),
+        language,
+        Glossary(deed.terms, language),
+        deed.clauses.map(clause => clause.label),
+      )
     }
   }
 
@@ -52,10 +56,16 @@ pub fn review_deed(deed: Deed) -> List<Checked> {
 
   (numbers, anchors) = (clause_numbers(deed), anchors_of(deed))
   glossaries = Pair.of(language => Glossary(deed.terms, language))
+  labels = deed.clauses.map(clause => clause.label)
   var checked = List<Checked>()
   for at, clause in deed.clauses {
     mentions = Pair.of(
-      language => find_mentions(clause.text.side(language), language, glossaries.side(language))
+      language => find_mentions(
+        clause.text.side(language),
+        language,
+        glossaries.side(language),
+        labels,
+      )
     )
     checked.push(Checked {
       clause,

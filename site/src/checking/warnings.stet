@@ -202,11 +202,9 @@ spec fn underlines_faults_in(
 fn fault_in(mention: Mention, anchors: [Anchor]) -> Problem? {
   claim (result is not none) == is_faulty(mention, anchors)
 
-  if mention.meaning is :reference(label) and resolve(label, anchors) is not :found(_) {
-    return :broken_reference(label)
-  }
-
-  :flaw(try mention.flaw)
+  if mention.flaw is some(flaw) { return :flaw(flaw) }
+  :reference(label) = mention.meaning else return none
+  if resolve(label, anchors) is :found(_) { none } else { Problem.broken_reference(label) }
 }
 
 pub spec fn marks_something(warning: Warning) -> Bool {

@@ -22,6 +22,7 @@ pub type Flaw =
   | unreadable_words
   | second_currency(Unit)
   | impossible_date
+  | missing_space  // A reference runs on from a word, so it prints as it's typed.
 
 // What a reader made of the first `size` of its tokens.
 pub data Reading { meaning: Meaning, size: Size, flaw: Flaw? = none } where size > 0

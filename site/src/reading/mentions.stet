@@ -15,11 +15,16 @@ pub data Join { left: Amount, right: Amount }
 // `joins` are those that it's a part of.
 pub data Mention { span: Span, meaning: Meaning, flaw: Flaw?, joins: List<Join> = [] }
 
-pub fn find_mentions(text: Str, language: Language, glossary: Glossary) -> List<Mention> {
+pub fn find_mentions(
+  text: Str,
+  language: Language,
+  glossary: Glossary,
+  labels: [Text] = [],
+) -> List<Mention> {
   // Mentions that overlapped couldn't each be underlined.
   claim are_in_order(result.map(mention => mention.span), text.size)
 
-  tokens = tokenize(text)
+  tokens = tokenize(text, labels)
   var mentions = List<Mention>(), at = 0
   while at < tokens.size {
     invariant are_in_order(
@@ -81,8 +86,9 @@ fn join_of(before: Mention, after: Mention, text: Str) -> Join? {
 
 fn read_at(tokens: [Token], at: Size, language: Language, glossary: Glossary) -> Reading? {
   (first, rest) = (tokens[at], tokens[at..])
-  if first.kind == :reference {
-    return Reading { meaning: :reference(first.lower[1..]), size: 1 }
+  if first.kind is :reference | :unspaced_reference {
+    flaw = if first.kind == :reference { none } else { Flaw.missing_space }
+    return Reading { meaning: :reference(first.lower[1..]), size: 1, flaw }
   }
 
   if first.kind == :account { return Reading { meaning: :code(first.text), size: 1 } }

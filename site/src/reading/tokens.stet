@@ -15,7 +15,7 @@ pub spec fn are_in_order(spans: [Span], size: Int) -> Bool {
   }
 }
 
-pub type TokenKind = word | figure | account | reference | symbol
+pub type TokenKind = word | figure | account | reference | unspaced_reference | symbol
 
 // `text` has plain spaces, hyphens and apostrophes, and composed letters, however they were typed.
 pub data Token {
@@ -32,7 +32,8 @@ pub data Token {
 // What a reader made of the first `size` of its tokens.
 pub data Found<T> { value: T, size: Size }
 
-pub fn tokenize(text: Str) -> List<Token> {
+// `labels` are those of the deed's clauses, which tell "clause@hind" from an email address.
+pub fn tokenize(text: Str, labels: [Text] = []) -> List<Token> {
   claim are_in_order(result.map(token => token.span), text.size)
 
   var tokens = List<Token>(), at = 0
@@ -48,6 +49,8 @@ pub fn tokenize(text: Str) -> List<Token> {
     is_mid_word = is_attached and tokens.last()?.kind is some(:word | :figure)
     (kind, size) = if is_day_of_iso_date(text[at..], tokens) {
       (TokenKind.figure, 2)
+    } else if first == '@' and unspaced_label_size(text, at, labels) is some(label_size) {
+      (TokenKind.unspaced_reference, label_size + 1)
     } else {
       token_at(text[at..], first, is_attached, is_mid_word)
     }
@@ -99,7 +102,19 @@ fn is_day_of_iso_date(text: Str, before: [Token]) -> Bool {
     and is_narrow_gap(next)
 }
 
-// An "@" in the middle of a word belongs to an email address.
+// The size of a label after the "@" at this position, if that follows a letter.
+fn unspaced_label_size(text: Str, at: Size, labels: [Text]) -> Size? {
+  if unicode.split_suffix_where(text[..at], is_letter).1.is_empty() { return none }
+  (name, rest) = unicode.split_prefix_where(text[at + 1..], is_label_char)
+  if name.is_empty() or not labels.has(unicode.lower(unicode.nfc(name))) { return none }
+
+  // The first part of an address's domain may have hyphens.
+  end = rest[run_size(rest, char => is_label_char(char) or char == '-')..]
+  is_address = end.starts_with(".") and run_size(end[1..], is_letter) > 0
+  if is_address { none } else { name.size }
+}
+
+// Any other "@" in the middle of a word belongs to an email address.
 fn token_at(text: Str, first: Char, is_attached: Bool, is_mid_word: Bool) -> (TokenKind, Size) {
   proved require text.size > 0 and utf8_point(text, 0) == Int(first)
   claim result.1 > 0
