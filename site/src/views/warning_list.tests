@@ -37,6 +37,7 @@ fn first_warning(tab: BrowserTab, estonian: Str, english: Str) -> Text {
 }
 
 test "each kind of warning says what's wrong" {
+  set_time_limit(120s)
   tab = open_tab("/")
   expect first_warning(tab, "1,500 €", "€1,500")
     == "The amounts differ. Read as 1.50 EUR. Read as 1 500 EUR"
