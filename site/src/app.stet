@@ -5,6 +5,7 @@ import widgets/toasts
 import widgets/tooltips
 import ./draft
 import ./files
+import ./views/notices { Notices }
 import ./views/toolbar { Toolbar }
 import ./views/workspace { Workspace }
 
@@ -35,6 +36,7 @@ view Page() {
       <h1><Icon name={icons.columns_2}/>"Two Language Deed Editor"</h1>
       <Toolbar/>
     </header>
+    <Notices/>
     <main><Workspace/></main>
     <dialog.ConfirmDialog/>
     <toasts.ToastList/>

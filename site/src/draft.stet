@@ -9,6 +9,7 @@ import ./deed/references { anchors_of, label_from }
 import ./deed/sample { sample_deed }
 import ./layout/printing { sheets_of }
 import ./layout/rows { indent_for, set_row }
+import ./unread
 
 // Keys that are typed in one field with no longer a pause than this are undone together.
 const typing_pause = 2s
@@ -54,6 +55,7 @@ fn forget_last_edit() {
 fn change(make_change: pure fn(edit Deed), typed_in: Field? = none) {
   before = copy @deed
   @saved.change(it => make_change(edit it))
+  unread.look_for_replaced()
   if @deed == before { return }
   if @deed.clauses.map(it => it.id) != before.clauses.map(it => it.id) { offer_to_put_back.stop() }
 
@@ -88,15 +90,20 @@ fn only_adds(from: [u8], to: [u8]) -> Bool {
   to.ends_with(from[same..])
 }
 
+fn go_to_version(version: Deed) {
+  @saved.set(version)
+  unread.look_for_replaced()
+}
+
 pub fn undo() {
   var earlier = copy @deed
-  if @history.undo(edit earlier) { @saved.set(earlier) }
+  if @history.undo(edit earlier) { go_to_version(earlier) }
   forget_last_edit()
 }
 
 pub fn redo() {
   var later = copy @deed
-  if @history.redo(edit later) { @saved.set(later) }
+  if @history.redo(edit later) { go_to_version(later) }
   forget_last_edit()
 }
 

@@ -1,0 +1,12 @@
+.notice {
+  display: flex;
+  flex-wrap: wrap;
+  align-items: center;
+  gap: 0.5rem;
+  margin: 0.5rem;
+}
+
+.notice p {
+  flex: 1 1 20rem;
+  margin: 0;
+}
