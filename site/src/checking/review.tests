@@ -171,3 +171,19 @@ test "a house and a flat that have changed places are warned of" {
   expect compared("Kase 12-5", "Kase 12-5") == []
   expect compared("10-15 päeva", "10 to 15 days") == []
 }
+
+test "a year in words is compared when it comes first, or after a comma" {
+  expect compared(
+    "kahe tuhande kahekümne seitsmendal aastal kaheksandal jaanuaril",
+    "in the year two thousand and twenty-eight, on the eighth day of January",
+  ) != []
+  expect compared(
+    "kaheksandal jaanuaril, kahe tuhande kahekümne seitsmendal aastal",
+    "on the eighth of January in two thousand and twenty-eight",
+  ) != []
+}
+
+test "a share of a month's rent isn't a date, and a name doesn't hide one" {
+  expect compared("üks kolmandik märtsi üürist", "one third of March rent") == []
+  expect compared("esimesel märtsil tasub Oliver", "on March first Oliver pays") == []
+}
