@@ -276,6 +276,10 @@ const forms_in_words: List<(Language, Text)> = [
   (:estonian, "<y>. a <genitive> <d>. päeval"),
   (:estonian, "<genitive>kuu <esimese>l päeval <kahe tuhandenda>l aastal"),
   (:estonian, "<esimese>l <genitive>kuu päeval <y>. aastal"),
+  (:estonian, "<esimese>l <genitive>l, <kahe tuhandenda>l aastal"),
+  (:estonian, "<kahe tuhandenda>l aastal <esimese>l <genitive>l"),
+  (:english, "the year <two thousand>, on the <first> day of <Month>"),
+  (:english, "the <first> of <Month> in <two thousand>"),
   (:english, "the <first> of <Month> <two thousand>"),
   (:english, "the <first> day of <Month> in the year <two thousand>"),
   (:english, "the <first> day of <Month>, in the year <y>"),
@@ -337,6 +341,8 @@ test "a month alone isn't read, though an ordinal beside it counts something els
     ("<esimene> <genitive>s tehtav makse", "the <first> <Month> payment"),
     ("<esimese>l <genitive> tööpäeval", "on the <first> working day of <Month>"),
     ("<genitive>s <esimese>l päeval pärast teadet", "in <Month> the <first> instalment is due"),
+    ("üks kolmandik <genitive> üürist", "one third, a fifth or one-tenth of <Month> rent"),
+    ("üks viiendik <genitive> üürist", "a fifth of <Month>'s rent"),
     ("ühes <genitive> üüriga", "in <Month> <first> parties may object"),
   ] {
     phrases = Pair { estonian: written(date, estonian), english: written(date, english) }
