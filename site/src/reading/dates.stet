@@ -27,14 +27,16 @@ table Month | english: Str | genitive: Str | others: Str {
 // D, M and Y are the day, the month's name and the year, and N is the month's number. "|" offers a
 // choice, and "?" marks what may be left out. The first pattern that fits is used. n has to be a
 // real month, since a court case can have a number such as 2-21-2345. Beside a month's name, D and
-// Y may be in words, and W is a day that has to be. G is a month in the genitive, P is a case of
-// "päev", and "!" checks that an ordinal isn't counting something else.
+// Y may be in words, and W and V are a day and a year that have to be. G is a month in the
+// genitive, P is a case of "päev", and "!" checks that an ordinal isn't counting something else.
 const shared_patterns: List<Text> = ["Y -|– N -|– D", "D -|– n -|– Y", "D . n . Y", "D - M - Y"]
 
 const estonian_patterns: List<Text> = shared_patterns + [
   "Y .? aasta|a .? D .? M",
   "Y .? aasta|a .? G kuu? D .? P",
+  "V aastal ,? D .? M",
   "D .? M .? aastal? Y",
+  "D .? M , V aastal",
   "D .? G kuu? P aastal? Y",
   "G kuu? D .? P aastal? Y",
   "Y .? aasta|a .? M",
@@ -45,10 +47,11 @@ const estonian_patterns: List<Text> = shared_patterns + [
 ]
 
 const english_patterns: List<Text> = shared_patterns + [
-  "D st|nd|rd|th? day? of? M .? ,|of? Y",
+  "D st|nd|rd|th? day? of? M .? ,|of|in? Y",
   "D st|nd|rd|th? day? of? M ,? in|of the year Y",
   "M .? the? D st|nd|rd|th? ,? Y",
   "M .? the? D st|nd|rd|th? ,? in|of the year Y",
+  "year V ,? on the? D st|nd|rd|th? day? of? M",
   "M of? Y",
   "D st|nd|rd|th? day? of M",
   "D st|nd|rd|th? day? M !",
@@ -148,6 +151,7 @@ fn read_in_figures(figure: Str) -> Found<Stated>? {
 fn read_by_patterns(tokens: [Token], language: Language) -> Found<Stated>? {
   first = try tokens.first()
   can_begin = first.kind == :figure
+    or first.lower == "year"
     or month_named(tokens, language) is not none
     or read_ordinal(tokens, language) is not none
     or (language == :estonian and read_year_words(tokens, language) is not none)
@@ -168,12 +172,12 @@ fn read_pattern(tokens: [Token], pattern: Str, language: Language) -> Found<Stat
     var size = 1
     match part {
       "D" | "Y" if not has_name and not is_figure_at(tokens, at) => return none
-      "W" if is_figure_at(tokens, at) => return none
+      "W" | "V" if is_figure_at(tokens, at) => return none
       "D" | "W" => {
         day = with_bracket(tokens[at..], try read_day(tokens[at..], language), language)
         (date.day, said.day, size) = (day.figure, day.words, day.size)
       }
-      "Y" => {
+      "Y" | "V" => {
         year = with_bracket(tokens[at..], try read_year(tokens[at..], language), language)
         (date.year, said.year, size) = (year.figure, year.words, year.size)
       }
@@ -271,7 +275,12 @@ fn counts_something_else(tokens: [Token], size: Size, language: Language) -> Boo
 
   next = tokens.get(size) else return false
   is_yearly = next.lower == "of" and word_at(tokens, size + 1) is "each" | "every"
-  next.kind == :word and not words_after_a_date.has(next.lower) and not is_yearly
+
+  // "March first Oliver pays" has no "the", so it isn't the first Oliver.
+  is_name = has_capital_at(tokens, size)
+    and not has_capital_at(tokens, size - 1)
+    and word_at(tokens, 1) != "the"
+  next.kind == :word and not words_after_a_date.has(next.lower) and not is_yearly and not is_name
 }
 
 fn number_within(word: Str, least: Int, most: Int) -> Int? {

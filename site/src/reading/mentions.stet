@@ -6,7 +6,7 @@ import ./dates { read_date, read_time }
 import ./glossary { Glossary }
 import ./meaning { Flaw, Meaning, Quantity, Reading }
 import ./quantities { is_sum_or_rate, read_quantity, unit_of_figure }
-import ./shares { read_share, read_spelled_share }
+import ./shares { is_denominator_at, read_share, read_spelled_share }
 import ./tokens { Span, Token, are_in_order, tokenize }
 
 // Two whole numbers with a hyphen between them, as a house and a flat have in "Kase 12-5".
@@ -94,7 +94,8 @@ fn read_at(tokens: [Token], at: Size, language: Language, glossary: Glossary) ->
   if first.kind == :account { return Reading { meaning: :code(first.text), size: 1 } }
   if first.kind != :figure {
     // A term such as "Five Year Term" may begin like a figure, so the longer reading wins.
-    figure = read_date(rest, language) else read_number(rest, language)
+    date = if is_denominator_at(tokens, at, language) { none } else { read_date(rest, language) }
+    figure = date else read_number(rest, language)
     if glossary.read_term(rest) is some(term) and term.size >= (figure?.size else 0) { return term }
     return figure else read_spelled_share(tokens, at, language)
   }

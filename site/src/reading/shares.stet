@@ -52,6 +52,14 @@ pub fn read_spelled_share(tokens: [Token], at: Size, language: Language) -> Read
   )
 }
 
+// The "third" of "one third of March rent" isn't a day.
+pub fn is_denominator_at(tokens: [Token], at: Size, language: Language) -> Bool {
+  before = tokens[..at].last_where(token => token.text != "-") else return false
+  before.lower is "a" | "one"
+    and language == :english
+    and read_denominator(tokens[at..], language) is not none
+}
+
 // The figures are what's compared with the translation, and the words have to agree with them.
 fn both_statements(figures: Share, said: Share, size: Size) -> Reading {
   flaw: Flaw? = if said == figures { none } else { Flaw.words_differ(said.meaning()) }
