@@ -4,7 +4,7 @@ import ../deed/language { Language, Pair }
 import ./estonian { is_case_of, ordinal_agrees, regular_forms }
 import ./figures { is_digits }
 import ./meaning { Flaw, Reading, TypedDate }
-import ./number_words { read_ordinal, read_whole, read_year_words }
+import ./number_words { is_number_word, read_ordinal, read_whole, read_year_words }
 import ./quantities { read_quantity, unit_of_figure }
 import ./tokens { Found, Token, is_figure_at, word_at }
 
@@ -153,8 +153,7 @@ fn read_by_patterns(tokens: [Token], language: Language) -> Found<Stated>? {
   can_begin = first.kind == :figure
     or first.lower == "year"
     or month_named(tokens, language) is not none
-    or read_ordinal(tokens, language) is not none
-    or (language == :estonian and read_year_words(tokens, language) is not none)
+    or is_number_word(first.lower, language)
   if not can_begin { return none }
   patterns = if language == :estonian { estonian_patterns } else { english_patterns }
   for pattern in patterns {

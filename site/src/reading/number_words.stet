@@ -269,6 +269,10 @@ fn read_up_to(
   }
 }
 
+pub fn is_number_word(word: Str, language: Language) -> Bool {
+  word_values(word, language) is not none or ordinal_values(word, language) is not none
+}
+
 fn ordinal_values(word: Str, language: Language) -> List<Int>? {
   cardinal = if language == :english { english_cardinal(word) } else { estonian_cardinal(word) }
   word_values(try cardinal, language)

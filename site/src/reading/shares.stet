@@ -41,6 +41,10 @@ pub fn read_share(tokens: [Token], language: Language) -> Reading? {
 
 // Reads "one half (1/2)" at this position.
 pub fn read_spelled_share(tokens: [Token], at: Size, language: Language) -> Reading? {
+  // Every word of a deed is tried at each key, and few of them lead up to a bracket.
+  end = try tokens[at..].first_where(token => token.kind != :word and token.text != "-")
+  if end.text != "(" { return none }
+
   words = try read_in_words(tokens[at..], language)
   figures = try read_bracket(tokens[at + words.size..], inside => read_in_figures(inside, language))
   if continues_a_number(tokens[..at], language) { return none }
