@@ -105,10 +105,13 @@ const scraps: List<Text> = [
   "03",
   "½",
   "LT12 1000 0111 0100",
+  "/", "1/2", "000", "third", "kolmandik", "a", "the", "year", "two thousand", "oh",
+  "kahe tuhandendal",
+  "esimesel", "aastal", "päeval", "JPY", "yen", "dollars", "osa",
 ]
 
 test "every digit that's typed is in exactly one mention" (picks: List<u8>, language: Language) {
-  text = picks.map(pick => scraps[pick % scraps.size]).join("")
+  text = picks.map(pick => scraps[pick % scraps.size]).join(each("", " "))
   mentions = mentions_in(text, language)
   for at, byte in text.bytes {
     covering = mentions.count(mention => mention.span.start <= at < mention.span.end)
