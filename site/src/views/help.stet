@@ -7,6 +7,8 @@ const examples: List<(Text, Text, Text)> = [
   ("In words", "200 (kakssada) eurot", "two hundred euros"),
   ("Periods", "kümne tööpäeva", "10 working days"),
   ("Dates", "3. aprillil 2027", "03/04/2027"),
+  ("Dates in words", "esimesel märtsil", "the first of March"),
+  ("Shares", "1/3 (üks kolmandik)", "one third (1/3)"),
   ("Times", "kell 14.30", "2:30 p.m."),
 ]
 
@@ -33,7 +35,7 @@ pub view Help(on.close) {
         " starts a new line within a clause."
       </p>
       <p>
-        "The wording isn't compared, and nor is the order of the figures in a clause, so the translation still needs reading. The deed never leaves this browser."
+        "The wording isn't compared, and nor is the order of the figures in a clause, unless a hyphen joins them, so the translation still needs reading. The deed never leaves this browser."
       </p>
       <button on.click={on.close()}>"Close"</button>
     </div>
