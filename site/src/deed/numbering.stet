@@ -75,7 +75,7 @@ spec fn undotted(text: [u8]) -> (Int?, Int?, Int?) {
   (parsed_int(heading), parsed_int(clause), parsed_int(subclause else "0".bytes))
 }
 
-fn dotted(number: Number) -> Text {
+pub fn dotted(number: Number) -> Text {
   claim undotted(result) == (some(number.0), some(number.1), some(number.2))
 
   match number {

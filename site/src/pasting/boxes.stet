@@ -1,0 +1,43 @@
+// Reads the text of one box as lines, and takes their clause numbers.
+import unicode
+import ../deed/ink { is_unseen }
+import ../deed/language { Language }
+import ../deed/numbering { Number }
+import ../reading/tokens { tokenize }
+import ./numbers { begins_with_date, number_of, opening_of }
+
+// The last number that was taken from the box, and how many lines have come since its own.
+pub type Place = (Number, Int)
+
+const before_all: Place = ((0, 0, 0), 0)
+
+// Why a line's number was kept as text.
+pub table Misfit | label: Str {
+  too_deep       | "too deep"
+  out_of_order   | "out of order"
+}
+
+// The first `number_size` bytes of `typed` are the number that was taken, if one was.
+pub data Line { typed: Text, number_size: Size = 0, place: Place, misfit: Misfit? = none }
+
+pub fn Line.passage(self) -> Str { @typed[@number_size..] }
+
+pub fn read_box(text: Str, language: Language) -> List<Line> {
+  var lines = List<Line>()
+  for raw in text.split('\n') {
+    typed = unicode.trim(raw)
+    if typed.chars.all(is_unseen) { continue }
+    lines.push(read_line(typed, language, lines.last()?.place else before_all))
+  }
+
+  lines
+}
+
+fn read_line(typed: Str, language: Language, last: Place) -> Line {
+  unnumbered = Line { typed, place: (last.0, last.1 + 1) }
+  opening = opening_of(typed) else return unnumbered
+  if begins_with_date(tokenize(typed), language) { return unnumbered }
+  number = number_of(opening.parts) else return Line { ..unnumbered, misfit: :too_deep }
+  if number <= last.0 { return Line { ..unnumbered, misfit: :out_of_order } }
+  Line { typed, number_size: opening.size, place: (number, 0) }
+}
