@@ -47,6 +47,11 @@
   background: color-mix(in srgb, var(--primary) 25%, transparent);
 }
 
+.paste-dialog {
+  width: min(60rem, 100vw - 1rem);
+  max-width: none;
+}
+
 tbody td {
   padding-block: 0.5rem;
   vertical-align: top;

@@ -9,6 +9,8 @@ import ./deed/references { anchors_of, label_from }
 import ./deed/sample { sample_deed }
 import ./layout/printing { sheets_of }
 import ./layout/rows { indent_for, set_row }
+import ./pasting/pairing { Paired }
+import ./pasting/placing { Destination, place_pairs }
 import ./unread
 
 // Keys that are typed in one field with no longer a pause than this are undone together.
@@ -165,4 +167,11 @@ pub fn remove_term(term: Term) { change(it => it.terms.retain(other => other != 
 pub fn replace_deed(next: Deed) {
   forget_last_edit()
   change(it => it = next)
+}
+
+// Returns the first pasted clause's id, or none if the clause that it was to follow has gone.
+pub fn paste(pairs: [Paired], destination: Destination) -> Int? {
+  forget_last_edit()
+  change(it => if place_pairs(it, pairs, destination) is some(next) { it = next })
+  @deed.clauses[try destination.start_in(@deed)].id
 }

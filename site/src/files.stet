@@ -22,13 +22,15 @@ pub fn blank_deed() -> Deed {
 pub action switch_to(next: Deed) {
   skip if running
 
-  is_safe = @on_file == draft.deed or draft.deed == sample_deed() or draft.deed == blank_deed()
-  if not is_safe and not await confirm_loss() { return }
+  if not await may_replace() { return }
   draft.replace_deed(next)
   if next.clauses.first() is some(first) { cursor.go_to_passage(first.id, :estonian) }
 }
 
-fn confirm_loss() -> Bool {
+// Asks her, if the open deed has work that isn't in a file.
+pub fn may_replace() -> Bool {
+  is_safe = @on_file == draft.deed or draft.deed == sample_deed() or draft.deed == blank_deed()
+  if is_safe { return true }
   await dialog.confirm(
     "Replace the deed that's open?",
     detail: "This browser keeps one deed at a time. To keep this one, cancel and save it to a file first.",

@@ -7,6 +7,7 @@ import ../deed/sample { sample_deed }
 import ../draft
 import ../files
 import ./help { Help }
+import ./paste_dialog { PasteDialog }
 
 action print_deed() {
   skip if running
@@ -58,6 +59,8 @@ pub view Toolbar() {
 }
 
 view FileControls() {
+  var is_pasting = false
+
   <uploads.FileButton
     id="deed-file"
     class="ghost wide-only"
@@ -73,8 +76,10 @@ view FileControls() {
   <Menu class="ghost" aria-label="Deed">
     view label() { "Deed" <Icon name={icons.chevron_down}/> }
     <MenuItem on.click={files.switch_to(files.blank_deed())}>"New deed"</MenuItem>
+    <MenuItem on.click={@is_pasting = true}>"Paste a deed…"</MenuItem>
     <MenuItem on.click={Window.click_match("#deed-file", 0)}>"Open a file…"</MenuItem>
     <MenuItem on.click={files.save_file()}>"Save to a file"</MenuItem>
     <MenuItem on.click={files.switch_to(sample_deed())}>"Show the sample"</MenuItem>
   </Menu>
+  if @is_pasting { <PasteDialog on.close={@is_pasting = false}/> }
 }

@@ -1,0 +1,128 @@
+// The form for pasting in a whole deed, which says what will come of it.
+import widgets/dialog
+import ../checking/explanations { first_words }
+import ../checking/review { Checked }
+import ../cursor
+import ../deed/language { Language, Pair }
+import ../draft
+import ../files
+import ../pasting/boxes { Line, read_box }
+import ../pasting/outlook { Outlook, Renumbering, outlook_of }
+import ../pasting/pairing { pair_up }
+import ../pasting/placing { Destination }
+
+// How much of a line is quoted.
+const quoted_words = 8
+
+pub view PasteDialog(on.close) {
+  var estonian = ""
+  var english = ""
+  var after_id: Int? = none
+
+  // Each box is read again only when its own text changes.
+  live estonian_lines = read_box(@estonian, :estonian)
+  live english_lines = read_box(@english, :english)
+  live lines = Pair { estonian: @estonian_lines, english: @english_lines }
+  live pairs = pair_up(@estonian_lines, @english_lines)
+  live destination: Destination = if @after_id is some(id) { :after(id) } else { :new_deed }
+  live outlook = outlook_of(draft.deed, @pairs, @destination)
+
+  fn accept() {
+    if @destination == :new_deed and not await files.may_replace() { return }
+    first_id = draft.paste(@pairs, @destination) else return
+    cursor.go_to_passage(first_id, :estonian)
+    await on.close()
+  }
+
+  <dialog.AlertDialog aria-label="Paste a deed" class="paste-dialog" on.close={on.close()}>
+    <form on.submit={await accept()}>
+      <h2>"Paste a deed"</h2>
+      <div class="boxes">
+        <PasteBox language={:estonian} text={edit @estonian}/>
+        <PasteBox language={:english} text={edit @english}/>
+      </div>
+      <label>
+        "Where it goes"
+        <select value={edit @after_id}>
+          <option value="">"A new deed"</option>
+          for checked in draft.checked key checked.clause.id {
+            <option value="{checked.clause.id}">{place_after(checked)}</option>
+          }
+        </select>
+      </label>
+      if @pairs.is_empty() {
+        <p class="muted hint">
+          "Paste each language into its box, with its clause numbers. Each line becomes a passage, and lines with the same number are paired."
+        </p>
+      } else if @outlook is some(outlook) {
+        <p role="status">"You'll get {@pairs.size.with_noun("pair", "pairs")}."</p>
+        <Findings outlook={outlook} lines={@lines}/>
+      } else {
+        <p class="alert danger" role="alert">
+          "The pair that this was to follow has been deleted. Choose another place."
+        </p>
+      }
+      <footer>
+        <button type="button" on.click={on.close()}>"Cancel"</button>
+        <button class="primary" disabled={@pairs.is_empty() or @outlook is none}>"Paste"</button>
+      </footer>
+    </form>
+  </dialog.AlertDialog>
+}
+
+fn place_after(checked: Checked) -> Text {
+  language: Language = if checked.clause.lacks(:estonian) { :english } else { :estonian }
+  "After {checked.name()}: {first_words(checked.clause.text.side(language), 4)}"
+}
+
+view PasteBox(language: Language, edit text: Text) {
+  <label>
+    {language.label}
+    <textarea lang={language.tag} spellcheck="false" value={edit @text}></textarea>
+  </label>
+}
+
+view Findings(outlook: Outlook, lines: Pair<List<Line>>) {
+  <div class="findings">
+    if not outlook.holes.is_empty() {
+      <Finding title="Holes">
+        for at, hole in outlook.holes key at {
+          <li>
+            "No {hole.language.label} for "
+            <q lang={hole.language.other().tag}>{first_words(hole.beside, quoted_words)}</q>
+          </li>
+        }
+      </Finding>
+    }
+    if Language.all.any(language => lines.side(language).any(line => line.misfit is not none)) {
+      <Finding title="Numbers kept as text">
+        for language in Language.all {
+          for at, line in lines.side(language) key at {
+            misfit = line.misfit else continue
+            <li>
+              <q lang={language.tag}>{first_words(line.typed, quoted_words)}</q>
+              " is {misfit.label} in the {language.label}"
+            </li>
+          }
+        }
+      </Finding>
+    }
+    <NewNumbers title="Pasted numbers that change" changes={outlook.renumbered}/>
+    <NewNumbers title="The open deed's numbers that change" changes={outlook.displaced}/>
+  </div>
+}
+
+view NewNumbers(title: Str, changes: [Renumbering]) {
+  if not changes.is_empty() {
+    <Finding title={title}>
+      for change in changes key change.from { <li>"{change.from} becomes {change.to}"</li> }
+    </Finding>
+  }
+}
+
+view Finding(title: Str, children: view()) {
+  <section aria-label={title}>
+    <h3>{title}</h3>
+    <ul>children()</ul>
+  </section>
+}

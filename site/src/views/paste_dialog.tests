@@ -1,0 +1,139 @@
+import test_tabs { BrowserTab, css, open_tab }
+import ../pasting/examples { furniture, half_translated, short_sale }
+import ./gestures { paste_over }
+
+with test_tabs
+
+fn fill_boxes(tab: BrowserTab, boxes: Pair<Text>) {
+  tab.click("Deed")
+  tab.click("Paste a deed…")
+  for language in Language.all { tab.paste(language.label, boxes.side(language)) }
+}
+
+fn listed(tab: BrowserTab, title: Str) -> List<Text> {
+  tab.texts(css("section[aria-label=\"{title}\"] li"))
+}
+
+// Each pair's number and text, as one column of the sheets has them.
+fn column(tab: BrowserTab, language: Language) -> List<Text> {
+  tab.texts(css(".column[lang={language.tag}]")).map(text => text.words().list().join(" "))
+}
+
+fn warnings(tab: BrowserTab) -> List<Text> { tab.texts(css(".warning-card header > *")) }
+
+const after_first_clause = "After Clause 1.1: Müüja müüb Ostjale korteriomandi…"
+
+test "a pasted deed is checked and saved like any other, and one Undo takes it back" {
+  set_time_limit(120s)
+  tab = open_tab("/")
+  sample = column(tab, :estonian)
+  fill_boxes(tab, short_sale)
+  expect tab.is_visible("You'll get 7 pairs.") and tab.count(css(".findings li")) == 0
+  tab.click("Paste")
+  expect tab.is_focused("Title in Estonian") and not tab.is_visible("Where it goes")
+  pasted = column(tab, :estonian)
+  expect pasted == [
+    "MÜÜGILEPING", "8. jaanuaril 2027 Tallinnas", "1. Ese", "1.1. Müüja müüb korteri.", "2. Hind",
+    "2.1. Hind on 185 000 eurot.", "2.1.1. Ettemaks on 18 500 eurot.",
+  ]
+  expect warnings(tab) == ["Clause 2.1.1", "The amounts differ"]
+  tab.click("Terms")
+  expect ["Müüja", "Ostja", "Korter", "Ostuhind"].all(term => tab.is_visible("Edit {term}"))
+  tab.click("Undo")
+  expect column(tab, :estonian) == sample and tab.is_disabled("Undo")
+  tab.click("Redo")
+  tab.reload()
+  expect column(tab, :estonian) == pasted
+}
+
+test "the holes are told of as she edits the boxes, and shift nothing" {
+  tab = open_tab("/")
+  fill_boxes(tab, Pair { ..half_translated, english: "" })
+  expect tab.is_visible("You'll get 4 pairs.") and listed(tab, "Holes").size == 4
+  tab.paste("English", half_translated.english)
+  expect listed(tab, "Holes") == ["No English for 1.2 Hind.", "No English for (a) ettemaks"]
+  tab.click("Paste")
+  expect column(tab, :estonian) == ["1.1. Ese.", "1.2. Hind.", "(a) ettemaks", "1.3. Valdus."]
+  expect column(tab, :english)
+    == ["1.1. Object.", "1.2. translation missing", "translation missing", "1.3. Possession."]
+}
+
+test "lines whose numbers were kept as text are pointed out" {
+  tab = open_tab("/")
+  kept = ["18 500 eurot", "2027. aasta maamaks", "1.1 Kordus", "1.1.1.1 Sügav"]
+  fill_boxes(tab, Pair { estonian: "1.1 Algus\n{kept.join("\n")}\n1.2 Lõpp", english: "" })
+  expect listed(tab, "Numbers kept as text")
+    == ["1.1 Kordus is out of order in the Estonian", "1.1.1.1 Sügav is too deep in the Estonian"]
+  tab.click("Paste")
+  expect column(tab, :estonian)[1..5].join("|") == kept.join("|")
+  expect tab.texts(css(".column[lang=et] .clause-number")) == ["1.1.", "1.2."]
+}
+
+test "clauses go into the open deed unasked, and its references follow their own clauses" {
+  tab = open_tab("/")
+  tab.type("Title in English", "SALE")
+  fill_boxes(tab, furniture)
+  tab.type("Where it goes", after_first_clause)
+  expect listed(tab, "Pasted numbers that change")
+    == ["7 becomes 2", "7.1 becomes 2.1", "7.2 becomes 2.2"]
+  expect listed(tab, "The open deed's numbers that change")[1] == "2.1 becomes 3.1"
+  tab.click("Paste")
+  expect tab.is_focused("Clause 2 in Estonian")
+  expect tab.value("Label of Clause 3.1") == "hind"
+  expect tab.texts(css("#pair-17 .clause-number")) == ["6.1.", "6.1."]
+  expect tab.texts(css("#pair-17 [data-topic=reference]")) == ["3.1", "3.1"]
+  expect tab.is_visible("4 warnings")
+  tab.click("Undo")
+  expect tab.count(css(".clause")) == 19 and tab.value("Title in English") == "SALE"
+}
+
+test "a new deed asks before it replaces unsaved work, and declining leaves the boxes filled" {
+  tab = open_tab("/")
+  tab.click("Delete Title")
+  fill_boxes(tab, half_translated)
+  tab.click("Paste")
+  tab.click(css("dialog.confirm button", text: "Cancel"))
+  expect Pair.of(language => tab.value(language.label)) == half_translated
+  expect tab.count(css(".clause")) == 18
+  tab.click("Paste")
+  tab.click("Replace it")
+  expect tab.count(css(".clause")) == 4 and not tab.is_visible("Put it back")
+  expect tab.is_focused("Clause 1.1 in Estonian")
+}
+
+test "two blank boxes can't be accepted, and cancelling changes nothing" {
+  tab = open_tab("/")
+  fill_boxes(tab, Pair { estonian: " \n\t", english: "\u{200b}" })
+  expect tab.is_disabled("Paste")
+  paste_over(tab, "English", short_sale.english)
+  expect tab.is_enabled("Paste")
+  if each(true, false) { tab.click("Cancel") } else { tab.press("escape") }
+  expect not tab.is_visible("Where it goes")
+  expect tab.count(css(".clause")) == 19 and tab.is_disabled("Undo")
+}
+
+test "the keys for Undo in a box leave the deed alone" {
+  tab = open_tab("/")
+  tab.click("Delete Title")
+  fill_boxes(tab, half_translated)
+  tab.press_in("English", "ctrl+z")
+  expect tab.count(css(".clause")) == 18
+}
+
+test "the chosen place follows its pair through another tab's edits, until that deletes it" {
+  set_time_limit(120s)
+  (tab, other) = (open_tab("/"), open_tab("/"))
+  fill_boxes(tab, half_translated)
+  tab.type("Where it goes", after_first_clause)
+  other.click("Delete Title")
+  if each(true, false) {
+    other.click("Delete Clause 1.1")
+    expect tab.is_disabled("Paste") and tab.is_visible(css("dialog .alert"))
+    tab.type("Where it goes", "After Clause 1: Müügi ese")
+  }
+
+  tab.click("Paste")
+  expect other.value("Clause 2 in Estonian") == "Ostuhind ja selle tasumine"
+  expect other.value("Clause 2.1 in Estonian").starts_with("Punktis @ese")
+  expect other.is_visible("Valdus.") and not other.is_visible("Title in Estonian")
+}
