@@ -1,0 +1,117 @@
+// Finds the clause numbers that a pasted passage cites.
+import ../deed/ink { is_unseen }
+import ../deed/language { Language }
+import ../deed/numbering { Number }
+import ../reading/dates { read_date }
+import ../reading/estonian { is_case_of }
+import ../reading/quantities { is_sum_or_rate, unit_of_figure }
+import ../reading/tokens { Span, Token, is_attached_at, tokenize, word_at }
+import ./numbers { number_of, parts_of }
+
+// `is_unspaced` is for one that runs on from its word, as in "p1.1".
+pub data Citation { span: Span, number: Number, is_unspaced: Bool = false }
+
+pub fn find_citations(text: Str, language: Language) -> List<Citation> {
+  // A word processor may put an invisible mark before a cross-reference.
+  tokens = tokenize(text).filter(it => it.kind != :symbol or not it.text.chars.all(is_unseen))
+  var citations = List<Citation>(), expected: Int? = none
+  for at, token in tokens {
+    rest = tokens[at..]
+    if lead_size(rest) is some(size) { expected = at + size }
+    if expected != at or token.kind != :figure or is_date_or_amount(rest, language) { continue }
+    if not runs_on(rest) {
+      citations.append(numbers_in(text, token.span, tokens[at - 1]))
+    }
+
+    expected = next_in_list(rest).map(size => at + size)
+  }
+
+  citations
+}
+
+// The size of the word that a citation follows, if the tokens begin with one.
+fn lead_size(tokens: [Token]) -> Size? {
+  match word_at(tokens, 0) {
+    "p" | "pp" if word_at(tokens, 1) == "." => 2
+    "p" if word_at(tokens, 1) == "-" and is_ending_of_p(word_at(tokens, 2)) => 3
+    "p" | "pp" | "clause" | "clauses" | "subclause" | "subclauses" | "section" | "sections" => 1
+    word => if is_form_of_punkt(word.trim_prefix("ala")) { 1 } else { none }
+  }
+}
+
+// A plural case is built on "punktide" or "punkte", and any form may add "gi" or "ki" for "too".
+fn is_form_of_punkt(word: Str) -> Bool {
+  form = word.strip_suffix("gi") else word.strip_suffix("ki") else word
+  form is "punkt" | "punktid" | "punktisid"
+    or ["punkti", "punktide", "punkte"].any(stem => is_case_of(form, stem))
+}
+
+// "p-d" is short for "punktid", and "p-s" for "punktis".
+fn is_ending_of_p(ending: Str) -> Bool {
+  is_form_of_punkt("punkti{ending}") or is_form_of_punkt("punkt{ending}")
+}
+
+fn is_date_or_amount(tokens: [Token], language: Language) -> Bool {
+  // A range such as "1.5–2.5%" has its unit at the far end.
+  is_range = is_dash(word_at(tokens, 1)) and is_attached_at(tokens, 1) and is_attached_at(tokens, 2)
+  read_date(tokens, language) is not none
+    or has_unit(tokens, language)
+    or (is_range and has_unit(tokens[2..], language))
+}
+
+// The currency of "punktis 3.1 EUR 500" belongs to the next figure.
+fn has_unit(tokens: [Token], language: Language) -> Bool {
+  unit = unit_of_figure(tokens, language) else return false
+  not unit.is_currency() or not tokens[0].text.has('.') or is_sum_or_rate(tokens, language)
+}
+
+// "1.1a" and "1.1¹" aren't clause 1.1.
+fn runs_on(tokens: [Token]) -> Bool {
+  is_attached_at(tokens, 1)
+    and tokens[0].span.end == tokens[1].span.start
+    and (tokens[1].kind != :symbol or tokens[1].text is "_" | "@")
+}
+
+// One figure can be a list, as "1.1,1.2" is. "2,500" isn't, so all of its parts have to be numbers.
+fn numbers_in(text: Str, figure: Span, before: Token) -> List<Citation> {
+  var citations = List<Citation>(), start = figure.start
+  for typed in figure.of(text).split(',') {
+    parts = parts_of(typed) else return []
+    if number_of(parts) is some(number) {
+      is_unspaced = before.kind == :word and before.span.end == start
+      citations.push(Citation {
+        span: Span { start, end: start + typed.size },
+        number,
+        is_unspaced,
+      })
+    }
+
+    start += typed.size + 1
+  }
+
+  citations
+}
+
+// How far on the next number of a list would be, if the list goes on after the first token.
+fn next_in_list(tokens: [Token]) -> Size? {
+  // This passes what trails a number, as in "1.1a", "1.1(a)" and "1.1.".
+  var at = if runs_on(tokens) { 2 } else { 1 }
+  while word_at(tokens, at) == "("
+      and is_attached_at(tokens, at)
+      and word_at(tokens, at + 2) == ")" {
+    at += 3
+  }
+
+  if word_at(tokens, at) == "." { at += 1 }
+  if not is_joiner(word_at(tokens, at)) { return none }
+
+  // Two can come together, as in ", and" or "ja/või".
+  while is_joiner(word_at(tokens, at)) or word_at(tokens, at) == "/" { at += 1 }
+  at
+}
+
+fn is_joiner(word: Str) -> Bool {
+  is_dash(word) or word is "," | "ja" | "ning" | "või" | "kuni" | "and" | "or" | "to"
+}
+
+fn is_dash(word: Str) -> Bool { word is "-" | "‒" | "–" | "—" | "−" }

@@ -1,0 +1,97 @@
+import unicode
+import ../deed/numbering { dotted }
+
+// Expects the citations to be just the numbers that are in square brackets.
+fn expect_cited(marked: Str, language: Language) {
+  text = marked.replace("[", "").replace("]", "")
+  var found = "", at = 0
+  for citation in find_citations(text, language) {
+    found.add("{text[at..citation.span.start]}[{dotted(citation.number)}]")
+    at = citation.span.end
+  }
+
+  expect "{found}{text[at..]}" == marked
+}
+
+test "a number is a citation after any form of the words, with or without capitals" {
+  estonian = "punkt punkti punktis punktist punktile punktiga punktini punktid punktide punktides punktidega punkte punktes punktisid punktiski punktigi"
+  others =
+    "p p. pp pp. p-d p-s p-des clause clauses subclause subclauses sub-clause section sections"
+  for word in "{estonian} ala{estonian.replace(" ", " ala")} {others}".words() {
+    for language in Language.all {
+      expect_cited("{word} [2], ({unicode.upper(word)}\u{a0}[2.10]) {word} [9.1.99].", language)
+    }
+  }
+}
+
+test "a number after any other word isn't" {
+  word = each("", "punktiir", "müügipunkt", "lõige", "§", "article", "subsection", "this clause,")
+  for language in Language.all { expect_cited("{word} 1.1 ja 1.2", language) }
+}
+
+test "so is each further number in its list" {
+  for joiner in [
+    ", ",
+    ",",
+    "-",
+    " – ",
+    "–",
+    "—",
+    "\u{2011}",
+    " ja ",
+    " ning ",
+    " või ",
+    " kuni ",
+    " and ",
+    " or ",
+    " TO ",
+    ", and ",
+    " ja/või ",
+    ". ja ",
+    ".-",
+    "(a)(ii) and ",
+  ] {
+    for language in Language.all {
+      expect_cited("p [1.1]{joiner}[2]{joiner}[3.1.2] 4.1 ja 4.2", language)
+    }
+  }
+
+  expect_cited("punkt [1.1]. 2.1 ja punkt [1.2] ja lisa 1.3; punkt [3]; 4", :estonian)
+}
+
+test "what isn't a clause's number is passed over, and its list goes on" {
+  other = each("1.1.1.1", "1.1a", "1.1¹", "1.1_", "101", "1.01", "0", "2,500", "1.1/2")
+  expect_cited("clauses {other} and [1.2]", :english)
+}
+
+test "a date or a figure with a unit is never a citation" {
+  for figure in [
+    "8. jaanuaril 2027",
+    "1. märtsiks",
+    "1.1.2027",
+    "30 päeva",
+    "5 (viis) tööpäeva",
+    "1,5%",
+    "2.5 ha",
+    "1.5 miljonit eurot",
+    "18 500 eurot",
+    "50 € 5 päeva jooksul",
+    "5–10 päeva",
+  ] {
+    expect_cited("punkt {figure}, punkt [1.1] ja {figure} ja 2", :estonian)
+  }
+
+  for figure in [
+    "1 March 2027", "8th of May", "1.1%", "2.5 per cent", "1.5 million euros", "10 working days",
+    "64.5 m²", "1.5-2.5%", "10-day",
+  ] {
+    expect_cited("clause {figure}, clause [1.1] to {figure} or 2", :english)
+  }
+}
+
+test "a citation can be followed by a sum, or touch its word" {
+  expect_cited("punktis [3.1] EUR 500, p [3.2] 500 eurot, p [3.3] – 5 eurot", :estonian)
+  expect_cited("p[1.1], p.[1.2] and clause \u{200e}[1.3]\u{200e} and [1.4]", :english)
+  expect find_citations("p1.1,1.2 p.1.3 p 1.4", :estonian).map(it => it.is_unspaced)
+    == [true, false, false, false]
+}
