@@ -1,5 +1,6 @@
 // Choosing a clause to cite, and a label to cite it by.
 import unicode
+import ../reading/tokens { is_label_char }
 import ./deed { Clause, Deed }
 import ./language { Language }
 import ./numbering { clause_numbers }
@@ -36,15 +37,21 @@ pub fn citable(deed: Deed, typed: Str, language: Language, from_id: Int) -> List
   found
 }
 
-// The clause's own label, or else a new one from its first word. A figure won't do, since "@2"
-// looks as if it cites clause 2.
+// The clause's own label, or else a new one.
 pub fn label_for(deed: Deed, clause: Clause) -> Text {
   if not clause.label.is_empty() { return clause.label }
-  words = unicode.words(clause.text.estonian).map(word => label_from(word))
+  new_label(clause.text.estonian, labels_in_use(deed))
+}
+
+// A label from a passage's first word. A figure won't do, since "@2" looks as if it cites clause 2.
+pub fn new_label(passage: Str, taken: Set<Text>) -> Text {
+  claim not taken.has(result)
+
+  words = unicode.words(passage).map(word => label_from(word))
   stem: Text =
     words.first_where(word => word.get(0) is some(byte) and not byte.is_digit()) else "punkt"
   var label = stem, count = 1
-  while is_taken(deed, label) {
+  while taken.has(label) {
     count += 1
     label = "{stem}{count}"
   }
@@ -53,11 +60,19 @@ pub fn label_for(deed: Deed, clause: Clause) -> Text {
 }
 
 // A broken reference counts too, or it would quietly come to mean another clause.
-fn is_taken(deed: Deed, label: Str) -> Bool {
-  deed.clauses.any(
-    clause => clause.label == label
-      or Language.all.any(
-        language => unicode.lower(clause.text.side(language)).contains("@{label}")
-      )
-  )
+pub fn labels_in_use(deed: Deed) -> Set<Text> {
+  var taken = Set.of(deed.clauses.map(clause => clause.label))
+  for clause in deed.clauses {
+    for language in Language.all { add_cited_labels(edit taken, clause.text.side(language)) }
+  }
+
+  taken
+}
+
+// Adds each name that follows an "@", and all that it begins with.
+pub fn add_cited_labels(edit taken: Set<Text>, text: Str) {
+  for rest in text.split('@').list()[1..] {
+    name = label_from(unicode.split_prefix_where(rest, is_label_char).0)
+    for count in 1..=name.char_count() { taken.add(name.first_chars(count)) }
+  }
 }

@@ -20,3 +20,9 @@ test "once every clause has been cited, a clause's number still offers that clau
     expect not deed.clauses.any(clause => clause.label == number.cut('.').0)
   }
 }
+
+test "a new label is never one that a broken reference has, however that was typed" {
+  typed = each("@jääk", "@JÄÄK", "@ja\u{308}a\u{308}k", "p@jääk.", "@jääki")
+  deed = deed_of([(:clause, "Jääk", "@muu {typed}")])
+  expect label_for(deed, deed.clauses[0]) == "jääk2"
+}
