@@ -4,6 +4,7 @@ import ../deed/ink { is_unseen }
 import ../deed/language { Language }
 import ../deed/numbering { Number }
 import ../reading/tokens { tokenize }
+import ./citations { Citation, find_citations }
 import ./numbers { begins_with_date, number_of, opening_of }
 
 // The last number that was taken from the box, and how many lines have come since its own.
@@ -18,7 +19,13 @@ pub table Misfit | label: Str {
 }
 
 // The first `number_size` bytes of `typed` are the number that was taken, if one was.
-pub data Line { typed: Text, number_size: Size = 0, place: Place, misfit: Misfit? = none }
+pub data Line {
+  typed: Text,
+  number_size: Size = 0,
+  place: Place,
+  misfit: Misfit? = none,
+  citations: List<Citation> = [],  // Their spans are in the passage.
+}
 
 pub fn Line.passage(self) -> Str { @typed[@number_size..] }
 
@@ -27,7 +34,8 @@ pub fn read_box(text: Str, language: Language) -> List<Line> {
   for raw in text.split('\n') {
     typed = unicode.trim(raw)
     if typed.chars.all(is_unseen) { continue }
-    lines.push(read_line(typed, language, lines.last()?.place else before_all))
+    line = read_line(typed, language, lines.last()?.place else before_all)
+    lines.push(Line { ..line, citations: find_citations(line.passage(), language) })
   }
 
   lines

@@ -9,7 +9,7 @@ import ../reading/tokens { Span, Token, is_attached_at, tokenize, word_at }
 import ./numbers { number_of, parts_of }
 
 // `is_unspaced` is for one that runs on from its word, as in "p1.1".
-pub data Citation { span: Span, number: Number, is_unspaced: Bool = false }
+pub data Citation { span: Span, number: Number, is_unspaced: Bool, is_ticked: Bool }
 
 pub fn find_citations(text: Str, language: Language) -> List<Citation> {
   // A word processor may put an invisible mark before a cross-reference.
@@ -78,11 +78,11 @@ fn numbers_in(text: Str, figure: Span, before: Token) -> List<Citation> {
   for typed in figure.of(text).split(',') {
     parts = parts_of(typed) else return []
     if number_of(parts) is some(number) {
-      is_unspaced = before.kind == :word and before.span.end == start
       citations.push(Citation {
         span: Span { start, end: start + typed.size },
         number,
-        is_unspaced,
+        is_unspaced: before.kind == :word and before.span.end == start,
+        is_ticked: parts.size > 1,  // A one-part number is often a statute's.
       })
     }
 

@@ -1,5 +1,9 @@
 // The boxes that several tests paste.
-import ../deed/language { Pair }
+import ../checking/marked { as_typed }
+import ../checking/review { review_deed }
+import ../deed/deed { Deed }
+import ../deed/language { Language, Pair }
+import ../deed/references { anchors_of }
 import ./boxes { read_box }
 import ./pairing { Paired, pair_up }
 
@@ -44,4 +48,11 @@ pub fn with_a_gap(estonian: Str, english: Str) -> Pair<Text> {
 pub const furniture: Pair<Text> = Pair {
   estonian: "7. Hind\n7.1 Hind sisaldab mööblit.\n7.2 Punkt 7.1 ei hõlma klaverit.",
   english: "7. Price\n7.1 The price includes the furniture.\n7.2 Clause 7.1 excludes the piano.",
+}
+
+// Each passage of one column, as it prints.
+pub fn printed(deed: Deed, language: Language) -> List<Text> {
+  anchors = anchors_of(deed)
+  review_deed(deed)
+    .map(checked => as_typed(checked, language).with_references_resolved(anchors).text)
 }

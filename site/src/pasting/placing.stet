@@ -1,6 +1,8 @@
 // Makes clauses of the pasted pairs, in a new deed or among those of the open one.
+import ../deed/citing { labels_in_use }
 import ../deed/deed { Deed, Kind }
 import ../deed/language { Pair }
+import ./linking { choose_labels, label_of, with_references }
 import ./pairing { Paired }
 
 pub type Destination = new_deed | after(id: Int)
@@ -13,14 +15,15 @@ pub fn Destination.start_in(self, open: Deed) -> Size? {
   }
 }
 
-// The deed with each pair in its place, and its citations as they were typed.
+// The deed with each pair in its place, and a reference for each ticked citation.
 pub fn place_pairs(open: Deed, pairs: [Paired], destination: Destination) -> Deed? {
   start = try destination.start_in(open)
   var deed = if destination == :new_deed { Deed() } else { open }
   deed.terms = open.terms
+  labels = choose_labels(pairs, labels_in_use(deed))
   for done, pair in pairs {
-    text = Pair.of(language => "{pair.passage(language)}")
-    deed.insert(start + done, kind_of(pair, start + done), text)
+    text = Pair.of(language => with_references(pair, language, labels))
+    deed.insert(start + done, kind_of(pair, start + done), text, label: label_of(pair, labels))
   }
 
   deed

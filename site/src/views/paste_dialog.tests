@@ -79,6 +79,8 @@ test "clauses go into the open deed unasked, and its references follow their own
   expect listed(tab, "The open deed's numbers that change")[1] == "2.1 becomes 3.1"
   tab.click("Paste")
   expect tab.is_focused("Clause 2 in Estonian")
+  expect column(tab, :estonian)[6] == "2.2. Punkt 2.1 ei hõlma klaverit."
+  expect column(tab, :english)[6] == "2.2. Clause 2.1 excludes the piano."
   expect tab.value("Label of Clause 3.1") == "hind"
   expect tab.texts(css("#pair-17 .clause-number")) == ["6.1.", "6.1."]
   expect tab.texts(css("#pair-17 [data-topic=reference]")) == ["3.1", "3.1"]
