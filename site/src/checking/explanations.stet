@@ -132,7 +132,7 @@ pub fn first_words(text: Str, count: Size) -> Text {
   if words.size <= count { text } else { "{words[..count].join(" ")}…" }
 }
 
-fn last_words(text: Str, count: Size) -> Text {
+pub fn last_words(text: Str, count: Size) -> Text {
   words = text.split(' ').list()
   if words.size <= count { text } else { "…{words[words.size - count..].join(" ")}" }
 }

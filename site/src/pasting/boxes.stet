@@ -21,6 +21,7 @@ pub table Misfit | label: Str {
 // The first `number_size` bytes of `typed` are the number that was taken, if one was.
 pub data Line {
   typed: Text,
+  start: Size = 0,  // This is where `typed` is in its box.
   number_size: Size = 0,
   place: Place,
   misfit: Misfit? = none,
@@ -30,12 +31,14 @@ pub data Line {
 pub fn Line.passage(self) -> Str { @typed[@number_size..] }
 
 pub fn read_box(text: Str, language: Language) -> List<Line> {
-  var lines = List<Line>()
+  var lines = List<Line>(), next = 0
   for raw in text.split('\n') {
     typed = unicode.trim(raw)
+    start = next + (raw.find_bytes(typed) else panic("trimming leaves a part of the line"))
+    next += raw.size + 1
     if typed.chars.all(is_unseen) { continue }
     line = read_line(typed, language, lines.last()?.place else before_all)
-    lines.push(Line { ..line, citations: find_citations(line.passage(), language) })
+    lines.push(Line { ..line, start, citations: find_citations(line.passage(), language) })
   }
 
   lines

@@ -34,6 +34,7 @@ ul {
   list-style: none;
 }
 
-q {
+q,
+.cited {
   font: 0.9375rem / 1.4 var(--font-deed);
 }

@@ -1,27 +1,29 @@
 // The form for pasting in a whole deed, which says what will come of it.
 import widgets/dialog
-import ../checking/explanations { first_words }
+import ../checking/explanations { first_words, last_words }
 import ../checking/review { Checked }
 import ../cursor
 import ../deed/language { Language, Pair }
 import ../draft
 import ../files
-import ../pasting/boxes { Line, read_box }
+import ../pasting/boxes { Line }
+import ../pasting/citations { Citation }
 import ../pasting/outlook { Outlook, Renumbering, outlook_of }
 import ../pasting/pairing { pair_up }
 import ../pasting/placing { Destination }
+import ../pasting/ticks { TextBox }
 
 // How much of a line is quoted.
 const quoted_words = 8
 
 pub view PasteDialog(on.close) {
-  var estonian = ""
-  var english = ""
+  var estonian = TextBox(:estonian)
+  var english = TextBox(:english)
   var after_id: Int? = none
 
-  // Each box is read again only when its own text changes.
-  live estonian_lines = read_box(@estonian, :estonian)
-  live english_lines = read_box(@english, :english)
+  // Each box is read again only when it changes.
+  live estonian_lines = @estonian.lines()
+  live english_lines = @english.lines()
   live lines = Pair { estonian: @estonian_lines, english: @english_lines }
   live pairs = pair_up(@estonian_lines, @english_lines)
   live destination: Destination = if @after_id is some(id) { :after(id) } else { :new_deed }
@@ -38,9 +40,14 @@ pub view PasteDialog(on.close) {
     <form on.submit={await accept()}>
       <h2>"Paste a deed"</h2>
       <div class="boxes">
-        <PasteBox language={:estonian} text={edit @estonian}/>
-        <PasteBox language={:english} text={edit @english}/>
+        <PasteBox box={edit @estonian} lines={@estonian_lines}/>
+        <PasteBox box={edit @english} lines={@english_lines}/>
       </div>
+      if has_citations(@estonian_lines) or has_citations(@english_lines) {
+        <p class="muted hint">
+          "A ticked citation becomes a reference to the pasted clause with that number. Untick any that means a statute or another contract."
+        </p>
+      }
       <label>
         "Where it goes"
         <select value={edit @after_id}>
@@ -70,16 +77,55 @@ pub view PasteDialog(on.close) {
   </dialog.AlertDialog>
 }
 
+fn has_citations(lines: [Line]) -> Bool { lines.any(line => not line.citations.is_empty()) }
+
 fn place_after(checked: Checked) -> Text {
   language: Language = if checked.clause.lacks(:estonian) { :english } else { :estonian }
   "After {checked.name()}: {first_words(checked.clause.text.side(language), 4)}"
 }
 
-view PasteBox(language: Language, edit text: Text) {
-  <label>
-    {language.label}
-    <textarea lang={language.tag} spellcheck="false" value={edit @text}></textarea>
-  </label>
+view PasteBox(edit box: TextBox, lines: [Line]) {
+  live language = @box.language
+
+  <div class="stack">
+    <label>
+      {@language.label}
+      <textarea
+        lang={@language.tag}
+        spellcheck="false"
+        value={@box.text}
+        on.input={@box.retype(value, event.selection?.1 else value.size)}
+      ></textarea>
+    </label>
+    if has_citations(lines) {
+      <Finding title="{@language.label} citations">
+        for at, line in lines key at {
+          for citation in line.citations key citation.span.start {
+            <CitationRow
+              line={line}
+              citation={citation}
+              language={@language}
+              on.toggle={@box.toggle(line, citation)}
+            />
+          }
+        }
+      </Finding>
+    }
+  </div>
+}
+
+view CitationRow(line: Line, citation: Citation, language: Language, on.toggle) {
+  <li>
+    (passage, span) = (line.passage(), citation.span)
+    <label>
+      <input type="checkbox" checked={citation.is_ticked} on.change={on.toggle()}/>
+      <span class="cited" lang={language.tag}>
+        {last_words(line.typed[..line.number_size + span.start], quoted_words)}
+        <strong>{span.of(passage)}</strong>
+        {first_words(passage[span.end..], quoted_words)}
+      </span>
+    </label>
+  </li>
 }
 
 view Findings(outlook: Outlook, lines: Pair<List<Line>>) {

@@ -1,5 +1,5 @@
 import test_tabs { BrowserTab, css, open_tab }
-import ../pasting/examples { furniture, half_translated, short_sale }
+import ../pasting/examples { furniture, half_translated, short_sale, with_a_gap }
 import ./gestures { paste_over }
 
 with test_tabs
@@ -138,4 +138,68 @@ test "the chosen place follows its pair through another tab's edits, until that 
   expect other.value("Clause 2 in Estonian") == "Ostuhind ja selle tasumine"
   expect other.value("Clause 2.1 in Estonian").starts_with("Punktis @ese")
   expect other.is_visible("Valdus.") and not other.is_visible("Title in Estonian")
+}
+
+// Each tick box, with the words around its citation.
+fn citations(tab: BrowserTab) -> List<Text> {
+  tab.texts(css(".cited")).map(words => "{if tab.is_checked(words) { "☑" } else { "☐" }} {words}")
+}
+
+test "ticked citations become references, which follow their clauses" {
+  tab = open_tab("/")
+  fill_boxes(tab, with_a_gap("Vaata punkte 1.1 ja 1.3.", "See clauses 1.1 and 1.3."))
+  expect listed(tab, "Pasted numbers that change") == ["1.3 becomes 1.2", "1.4 becomes 1.3"]
+  expect tab.texts(css("label:has(:checked) strong")) == ["1.1", "1.3", "1.1", "1.3"]
+  tab.click("Paste")
+  expect Language.all.map(language => column(tab, language)[2])
+    == ["1.3. Vaata punkte 1.1 ja 1.2.", "1.3. See clauses 1.1 and 1.2."]
+  expect tab.is_visible("No warnings")
+  tab.press_in("Move Clause 1.2", "space")
+  tab.press("up")
+  tab.press("space")
+  expect Language.all.map(language => column(tab, language)[2])
+    == ["1.3. Vaata punkte 1.2 ja 1.1.", "1.3. See clauses 1.2 and 1.1."]
+}
+
+test "an unticked citation stays as typed, though she goes on to edit its box" {
+  tab = open_tab("/")
+  passages: Pair<Text> = Pair {
+    estonian: "Kehtivad laenulepingu punkt 1.1 ja seaduse § 5 punkt 1. Intress on 1,1%.",
+    english: "Clause 1.1 of the loan agreement and § 5 clause 1 of the Act apply. The interest is 1.1%.",
+  }
+
+  fill_boxes(tab, Pair {
+    estonian: "1. Ese\n1.1 {passages.estonian}",
+    english: "1. Object\n1.1 {passages.english}",
+  })
+
+  listing = citations(tab)
+  expect listing == [
+    "☑ 1.1 Kehtivad laenulepingu punkt 1.1 ja seaduse § 5 punkt 1. Intress…",
+    "☐ …punkt 1.1 ja seaduse § 5 punkt 1. Intress on 1,1%.",
+    "☑ 1.1 Clause 1.1 of the loan agreement and § 5…",
+    "☐ …the loan agreement and § 5 clause 1 of the Act apply. The interest is…",
+  ]
+  for at in [0, 2] { tab.click(listing[at].cut(' ').1 else "") }
+  if each(false, true) {
+    tab.paste("Estonian", "\n1.2 Vaata punkti 1.1.")
+    tab.paste("English", "\n1.2 See clause 1.1.")
+    expect tab.count(css("input:checked")) == 2
+  }
+
+  tab.click("Paste")
+  expect Pair.of(language => tab.value("Clause 1.1 in {language.label}")) == passages
+  expect tab.count(css("#pair-2 [data-topic=reference]")) == 0 and tab.is_visible("No warnings")
+}
+
+test "a one-part citation can be ticked, and a broken one is warned of" {
+  tab = open_tab("/")
+  fill_boxes(tab, Pair { estonian: "7. Vt p 7 ja 7.2", english: "7. See clauses 7 and 7.2" })
+  for language in Language.all {
+    tab.click(css("[aria-label='{language.label} citations'] input:not(:checked)"))
+  }
+
+  tab.click("Paste")
+  expect column(tab, :english) == ["1. See clauses 1 and [?7_2]"]
+  expect warnings(tab) == ["Clause 1", "No clause is labelled @7_2"]
 }
