@@ -203,3 +203,39 @@ test "a one-part citation can be ticked, and a broken one is warned of" {
   expect column(tab, :english) == ["1. See clauses 1 and [?7_2]"]
   expect warnings(tab) == ["Clause 1", "No clause is labelled @7_2"]
 }
+
+// Thirty headings with nine clauses under each, as a word processor on Windows gives them.
+fn long_box(word: Str, left_out: Str = "") -> Text {
+  var text = ""
+  for heading in 1..=30 {
+    for clause in 0..=9 {
+      number = if clause == 0 { "{heading}." } else { "{heading}.{clause}" }
+      if number != left_out { text.add("{number} {word} {heading}/{clause}\r\n\r\n") }
+    }
+  }
+
+  text
+}
+
+test "three hundred pairs stay level past their one hole, or leave no trace if she cancels" {
+  set_time_limit(5m)
+  tab = open_tab("/")
+  sample = column(tab, :english)
+  fill_boxes(tab, Pair { estonian: long_box("Tekst"), english: long_box("Text", left_out: "15.5") })
+  expect tab.is_visible("You'll get 300 pairs.")
+  expect tab.texts(css(".findings li")) == ["No English for 15.5 Tekst 15/5"]
+  if each(true, false) {
+    tab.click("Cancel")
+    expect column(tab, :english) == sample and tab.is_disabled("Undo")
+    return
+  }
+
+  tab.click("Paste")
+  expect warnings(tab) == ["Clause 15.5", "The English is missing"]
+  tab.set_printing(true)
+  expect tab.count(css(".pair")) == 300
+  expect tab.texts(css("#pair-300 :is(.clause-number, .line)"))
+    == ["30.9.", "Tekst 30/9", "30.9.", "Text 30/9"]
+  lines = tab.bounding_boxes(css("#pair-300 .line"))
+  expect lines[0].y == lines[1].y
+}
