@@ -35,6 +35,10 @@ pub view Help(on.close) {
         " starts a new line within a clause."
       </p>
       <p>
+        <strong>"Paste a deed…"</strong>
+        " in the Deed menu takes a whole deed from a word processor, as a new deed or after any pair of this one. Each line becomes a passage. “1.” makes a heading, “1.1” a clause and “1.1.1” a subclause, and lines with the same number are paired. A citation such as “punktis 1.1” then follows its clause, so untick any that means a statute or another contract. One Undo takes it all back."
+      </p>
+      <p>
         "The wording isn't compared, and nor is the order of the figures in a clause, unless a hyphen joins them, so the translation still needs reading. The deed never leaves this browser."
       </p>
       <button on.click={on.close()}>"Close"</button>

@@ -1,4 +1,4 @@
-import test_tabs { open_tab }
+import test_tabs { css, open_tab }
 import ../checking/review { review_deed }
 import ../deed/drafts { deed_of }
 
@@ -14,6 +14,7 @@ test "the help opens and closes" with test_tabs {
   tab = open_tab("/")
   tab.click("Help")
   expect tab.is_visible("kell 14.30 = 2:30 p.m.")
+  expect tab.has_text(css("dialog"), "Paste a deed… in the Deed menu")
   tab.click("Close")
   expect not tab.is_visible("kell 14.30 = 2:30 p.m.")
 }

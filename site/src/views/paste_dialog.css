@@ -1,7 +1,7 @@
 .boxes,
 .findings {
   display: grid;
-  grid-template-columns: repeat(auto-fit, minmax(min(100%, 16rem), 1fr));
+  grid-template-columns: repeat(auto-fit, minmax(min(100%, 13rem), 1fr));
   gap: 1rem;
 }
 
@@ -32,6 +32,10 @@ ul {
   overflow-wrap: anywhere;
   font-size: 0.8125rem;
   list-style: none;
+}
+
+li + li {
+  margin-top: 0.25rem;
 }
 
 q,
