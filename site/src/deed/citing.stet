@@ -61,6 +61,8 @@ pub fn new_label(passage: Str, taken: Set<Text>) -> Text {
 
 // A broken reference counts too, or it would quietly come to mean another clause.
 pub fn labels_in_use(deed: Deed) -> Set<Text> {
+  claim every clause in deed.clauses { result.has(clause.label) }
+
   var taken = Set.of(deed.clauses.map(clause => clause.label))
   for clause in deed.clauses {
     for language in Language.all { add_cited_labels(edit taken, clause.text.side(language)) }
@@ -71,6 +73,8 @@ pub fn labels_in_use(deed: Deed) -> Set<Text> {
 
 // Adds each name that follows an "@", and all that it begins with.
 pub fn add_cited_labels(edit taken: Set<Text>, text: Str) {
+  claim every label in old taken { taken.has(label) }
+
   for rest in text.split('@').list()[1..] {
     name = label_from(unicode.split_prefix_where(rest, is_label_char).0)
     for count in 1..=name.char_count() { taken.add(name.first_chars(count)) }

@@ -30,13 +30,35 @@ pub data Line {
 
 pub fn Line.passage(self) -> Str { @typed[@number_size..] }
 
+pub spec fn go_up(places: [Place]) -> Bool {
+  every later, place in places {
+    every earlier in 0..later { places[earlier] < place }
+  }
+}
+
+spec fn kept_of(raw_lines: [Str]) -> [[u8]] {
+  raw_lines.filter(raw => not is_blank(unicode.trim(raw))).map(raw => unicode.trim(raw).bytes)
+}
+
+fn is_blank(typed: Str) -> Bool { typed.chars.all(is_unseen) }
+
 pub fn read_box(text: Str, language: Language) -> List<Line> {
+  // Each line that isn't blank is there once, and in order.
+  claim result.map(line => line.typed.bytes) == kept_of(text.split('\n').list())
+
+  // A line that has no number keeps all its text.
+  claim every line in result { line.place.1 == 0 or line.number_size == 0 }
+  claim go_up(result.map(line => line.place))
+
   var lines = List<Line>(), next = 0
-  for raw in text.split('\n') {
+  raw_lines = text.split('\n').list()
+  for done, raw in raw_lines {
+    invariant lines.map(line => line.typed.bytes) == kept_of(raw_lines[..done])
+
     typed = unicode.trim(raw)
     start = next + (raw.find_bytes(typed) else panic("trimming leaves a part of the line"))
     next += raw.size + 1
-    if typed.chars.all(is_unseen) { continue }
+    if is_blank(typed) { continue }
     line = read_line(typed, language, lines.last()?.place else before_all)
     lines.push(Line { ..line, start, citations: find_citations(line.passage(), language) })
   }

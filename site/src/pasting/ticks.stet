@@ -14,6 +14,9 @@ pub type TextBox {
 pub fn TextBox.new(language: Language) -> TextBox { TextBox { language } }
 
 pub fn TextBox.lines(self) -> List<Line> {
+  claim result.map(line => (line.typed, line.number_size, line.place))
+    == read_box(@text, @language).map(line => (line.typed, line.number_size, line.place))
+
   read_box(@text, @language).map(line => Line {
     ..line,
     citations: line.citations.map(citation => Citation {
