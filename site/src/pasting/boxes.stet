@@ -51,10 +51,7 @@ pub fn read_box(text: Str, language: Language) -> List<Line> {
   claim go_up(result.map(line => line.place))
 
   var lines = List<Line>(), next = 0
-  raw_lines = text.split('\n').list()
-  for done, raw in raw_lines {
-    invariant lines.map(line => line.typed.bytes) == kept_of(raw_lines[..done])
-
+  for raw in text.split('\n').list() {
     typed = unicode.trim(raw)
     start = next + (raw.find_bytes(typed) else panic("trimming leaves a part of the line"))
     next += raw.size + 1

@@ -20,8 +20,6 @@ pub fn choose_labels(pairs: [Paired], in_use: Set<Text>) -> Labels {
     invariant every label in in_use { taken.has(label) }
 
     for language in Language.all {
-      invariant every label in in_use { taken.has(label) }
-
       line = pair.lines.side(language) else continue
       add_cited_labels(edit taken, line.typed)
       for citation in line.citations {

@@ -35,7 +35,6 @@ pub fn pair_up(estonian: [Line], english: [Line]) -> List<Paired> {
 
   var pairs = List<Paired>(), left = 0, right = 0
   while earlier_of(estonian.get(left)?.place, english.get(right)?.place) is some(place) {
-    invariant if are_in_order { go_up(pairs.map(pair => pair.place)) }
     invariant every pair in pairs {
       if are_in_order {
         (left >= estonian.size or pair.place < estonian[left].place)
