@@ -1,4 +1,4 @@
-// Pastes drawn boxes into drawn deeds, and compares the sheets with a plain model of the rules.
+// Pastes drawn boxes into drawn deeds, and compares what prints with a plain model of the rules.
 import ../deed/deed { Deed, Kind }
 import ../deed/language { Language, Pair }
 import ../deed/numbering { clause_numbers }

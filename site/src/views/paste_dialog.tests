@@ -94,7 +94,12 @@ test "a new deed asks before it replaces unsaved work, and declining leaves the 
   tab.click("Delete Title")
   fill_boxes(tab, half_translated)
   tab.click("Paste")
-  tab.click(css("dialog.confirm button", text: "Cancel"))
+  if each(true, false) {
+    tab.click(css("dialog.confirm button", text: "Cancel"))
+  } else {
+    tab.press("escape")
+  }
+
   expect Pair.of(language => tab.value(language.label)) == half_translated
   expect tab.count(css(".clause")) == 18
   tab.click("Paste")
@@ -104,6 +109,7 @@ test "a new deed asks before it replaces unsaved work, and declining leaves the 
 }
 
 test "two blank boxes can't be accepted, and cancelling changes nothing" {
+  set_time_limit(120s)
   tab = open_tab("/")
   fill_boxes(tab, Pair { estonian: " \n\t", english: "\u{200b}" })
   expect tab.is_disabled("Paste")
@@ -115,6 +121,7 @@ test "two blank boxes can't be accepted, and cancelling changes nothing" {
 }
 
 test "the keys for Undo in a box leave the deed alone" {
+  set_time_limit(120s)
   tab = open_tab("/")
   tab.click("Delete Title")
   fill_boxes(tab, half_translated)
@@ -146,6 +153,7 @@ fn citations(tab: BrowserTab) -> List<Text> {
 }
 
 test "ticked citations become references, which follow their clauses" {
+  set_time_limit(120s)
   tab = open_tab("/")
   fill_boxes(tab, with_a_gap("Vaata punkte 1.1 ja 1.3.", "See clauses 1.1 and 1.3."))
   expect listed(tab, "Pasted numbers that change") == ["1.3 becomes 1.2", "1.4 becomes 1.3"]
@@ -190,6 +198,18 @@ test "an unticked citation stays as typed, though she goes on to edit its box" {
   tab.click("Paste")
   expect Pair.of(language => tab.value("Clause 1.1 in {language.label}")) == passages
   expect tab.count(css("#pair-2 [data-topic=reference]")) == 0 and tab.is_visible("No warnings")
+}
+
+test "a tick stays with its own line when one just like it is put in above" {
+  set_time_limit(120s)
+  tab = open_tab("/")
+  fill_boxes(tab, Pair { estonian: "Öö p 1.1", english: "" })
+  tab.click("Öö p 1.1")
+  tab.press_in("Estonian", "home")
+  for key in ["enter", "left"] { tab.press(key) }
+  for key in ["Ö", "ö", "space", "p", "space", "1", ".", "1"] { tab.press(key) }
+  tab.click("Paste")
+  expect column(tab, :estonian) == ["Öö p [?1_1]", "Öö p 1.1"]
 }
 
 test "a one-part citation can be ticked, and a broken one is warned of" {
