@@ -43,7 +43,7 @@ pub view PasteDialog(on.close) {
         <PasteBox box={edit @estonian} lines={@estonian_lines}/>
         <PasteBox box={edit @english} lines={@english_lines}/>
       </div>
-      if has_citations(@estonian_lines) or has_citations(@english_lines) {
+      if citation_count(@estonian_lines) + citation_count(@english_lines) > 0 {
         <p class="muted hint">
           "A ticked citation becomes a reference to the pasted clause with that number. Untick any that means a statute or another contract."
         </p>
@@ -77,7 +77,7 @@ pub view PasteDialog(on.close) {
   </dialog.AlertDialog>
 }
 
-fn has_citations(lines: [Line]) -> Bool { lines.any(line => not line.citations.is_empty()) }
+fn citation_count(lines: [Line]) -> Int { lines.sum(line => line.citations.size) }
 
 fn place_after(checked: Checked) -> Text {
   language: Language = if checked.clause.lacks(:estonian) { :english } else { :estonian }
@@ -97,8 +97,8 @@ view PasteBox(edit box: TextBox, lines: [Line]) {
         on.input={@box.retype(value, event.selection?.1 else value.size)}
       ></textarea>
     </label>
-    if has_citations(lines) {
-      <Finding title="{@language.label} citations">
+    if citation_count(lines) > 0 {
+      <Finding title="{@language.label} citations" count={citation_count(lines)}>
         for at, line in lines key at {
           for citation in line.citations key citation.span.start {
             <CitationRow
@@ -129,9 +129,12 @@ view CitationRow(line: Line, citation: Citation, language: Language, on.toggle) 
 }
 
 view Findings(outlook: Outlook, lines: Pair<List<Line>>) {
+  live misfits =
+    Language.all.sum(language => lines.side(language).count(line => line.misfit is not none))
+
   <div class="findings">
     if not outlook.holes.is_empty() {
-      <Finding title="Holes">
+      <Finding title="Holes" count={outlook.holes.size}>
         for at, hole in outlook.holes key at {
           <li>
             "No {hole.language.label} for "
@@ -140,8 +143,8 @@ view Findings(outlook: Outlook, lines: Pair<List<Line>>) {
         }
       </Finding>
     }
-    if Language.all.any(language => lines.side(language).any(line => line.misfit is not none)) {
-      <Finding title="Numbers kept as text">
+    if @misfits > 0 {
+      <Finding title="Numbers kept as text" count={@misfits}>
         for language in Language.all {
           for at, line in lines.side(language) key at {
             misfit = line.misfit else continue
@@ -160,15 +163,16 @@ view Findings(outlook: Outlook, lines: Pair<List<Line>>) {
 
 view NewNumbers(title: Str, changes: [Renumbering]) {
   if not changes.is_empty() {
-    <Finding title={title}>
+    <Finding title={title} count={changes.size}>
       for change in changes key change.from { <li>"{change.from} becomes {change.to}"</li> }
     </Finding>
   }
 }
 
-view Finding(title: Str, children: view()) {
+// A long list scrolls, so the count shows that there's more.
+view Finding(title: Str, count: Int, children: view()) {
   <section aria-label={title}>
-    <h3>{title}</h3>
+    <h3>"{title} ({count})"</h3>
     <ul>children()</ul>
   </section>
 }

@@ -64,6 +64,7 @@ test "lines whose numbers were kept as text are pointed out" {
   fill_boxes(tab, Pair { estonian: "1.1 Algus\n{kept.join("\n")}\n1.2 Lõpp", english: "" })
   expect listed(tab, "Numbers kept as text")
     == ["1.1 Kordus is out of order in the Estonian", "1.1.1.1 Sügav is too deep in the Estonian"]
+  expect tab.texts(css("dialog h3")) == ["Holes (6)", "Numbers kept as text (2)"]
   tab.click("Paste")
   expect column(tab, :estonian)[1..5].join("|") == kept.join("|")
   expect tab.texts(css(".column[lang=et] .clause-number")) == ["1.1.", "1.2."]
@@ -158,6 +159,8 @@ test "ticked citations become references, which follow their clauses" {
   fill_boxes(tab, with_a_gap("Vaata punkte 1.1 ja 1.3.", "See clauses 1.1 and 1.3."))
   expect listed(tab, "Pasted numbers that change") == ["1.3 becomes 1.2", "1.4 becomes 1.3"]
   expect tab.texts(css("label:has(:checked) strong")) == ["1.1", "1.3", "1.1", "1.3"]
+  expect tab.texts(css("dialog h3"))
+    == ["Estonian citations (2)", "English citations (2)", "Pasted numbers that change (2)"]
   tab.click("Paste")
   expect Language.all.map(language => column(tab, language)[2])
     == ["1.3. Vaata punkte 1.1 ja 1.2.", "1.3. See clauses 1.1 and 1.2."]
