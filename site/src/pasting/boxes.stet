@@ -1,6 +1,6 @@
 // Reads the text of one box as lines, and takes their clause numbers.
 import unicode
-import ../deed/ink { is_unseen }
+import ../deed/ink { ink, is_unseen }
 import ../deed/language { Language }
 import ../deed/numbering { Number }
 import ../reading/tokens { tokenize }
@@ -28,7 +28,11 @@ pub data Line {
   citations: List<Citation> = [],  // Their spans are in the passage.
 }
 
-pub fn Line.passage(self) -> Str { @typed[@number_size..] }
+pub fn Line.passage(self) -> Str {
+  claim @typed.bytes[..@number_size] + result.bytes == @typed.bytes
+
+  @typed[@number_size..]
+}
 
 pub spec fn go_up(places: [Place]) -> Bool {
   every later, place in places {
@@ -40,7 +44,16 @@ spec fn kept_of(raw_lines: [Str]) -> [[u8]] {
   raw_lines.filter(raw => not is_blank(unicode.trim(raw))).map(raw => unicode.trim(raw).bytes)
 }
 
-fn is_blank(typed: Str) -> Bool { typed.chars.all(is_unseen) }
+fn is_blank(typed: Str) -> Bool {
+  // A line is dropped just when it would print nothing.
+  claim result == ink(typed).is_empty()
+
+  for char in typed.chars {
+    if not is_unseen(char) { return false }
+  }
+
+  true
+}
 
 pub fn read_box(text: Str, language: Language) -> List<Line> {
   // Each line that isn't blank is there once, and in order.
