@@ -47,9 +47,27 @@
   background: color-mix(in srgb, var(--primary) 25%, transparent);
 }
 
-.paste-dialog {
+/* A dialog that can outgrow the window. It scrolls under its footer, which stays in view. */
+.long-dialog {
   width: min(60rem, 100vw - 1rem);
   max-width: none;
+  padding-bottom: 0;
+  scroll-padding-bottom: 4.5rem;
+}
+
+.long-dialog footer {
+  position: sticky;
+  bottom: 0;
+  z-index: 3;
+  align-items: center;
+  margin: 0;
+  padding-block: 0.75rem;
+  border-top: 1px solid var(--border);
+  background: var(--popover);
+}
+
+.long-dialog footer [role="status"] {
+  margin: 0 auto 0 0;
 }
 
 tbody td {

@@ -1,8 +1,14 @@
 // Steps that several page tests take.
-import test_tabs { BrowserTab }
+import test_tabs { BrowserTab, css }
 
 // Replaces a field's text at once. `type` presses every key, which is slow for a whole passage.
 pub fn paste_over(tab: BrowserTab, field: Str, text: Str) {
   tab.type(field, "")
   tab.paste(field, text)
+}
+
+// Whether all of something is inside the open dialog's box, and that's inside a window this high.
+pub fn is_in_view(tab: BrowserTab, target: Str, window_height: F64) -> Bool {
+  (box, frame) = (tab.bounding_box(target), tab.bounding_box(css("dialog")))
+  0.0 <= frame.y <= box.y and box.y + box.height <= frame.y + frame.height <= window_height
 }

@@ -42,3 +42,14 @@ q,
 .cited {
   font: 0.9375rem / 1.4 var(--font-deed);
 }
+
+/* In a low window, this leaves room for the findings, which she should see before she accepts. */
+@media (max-height: 760px) {
+  textarea {
+    height: 6rem;
+  }
+
+  ul {
+    max-height: 5.25rem;
+  }
+}

@@ -36,7 +36,7 @@ pub view PasteDialog(on.close) {
     await on.close()
   }
 
-  <dialog.AlertDialog aria-label="Paste a deed" class="paste-dialog" on.close={on.close()}>
+  <dialog.AlertDialog aria-label="Paste a deed" class="long-dialog" on.close={on.close()}>
     <form on.submit={await accept()}>
       <h2>"Paste a deed"</h2>
       <div class="boxes">
@@ -62,7 +62,6 @@ pub view PasteDialog(on.close) {
           "Paste each language into its box, with its clause numbers. Each line becomes a passage, and lines with the same number are paired."
         </p>
       } else if @outlook is some(outlook) {
-        <p role="status">"You'll get {@pairs.size.with_noun("pair", "pairs")}."</p>
         <Findings outlook={outlook} lines={@lines}/>
       } else {
         <p class="alert danger" role="alert">
@@ -70,6 +69,9 @@ pub view PasteDialog(on.close) {
         </p>
       }
       <footer>
+        if not @pairs.is_empty() and @outlook is not none {
+          <p role="status">"You'll get {@pairs.size.with_noun("pair", "pairs")}."</p>
+        }
         <button type="button" on.click={on.close()}>"Cancel"</button>
         <button class="primary" disabled={@pairs.is_empty() or @outlook is none}>"Paste"</button>
       </footer>

@@ -1,6 +1,6 @@
 import test_tabs { BrowserTab, css, open_tab }
 import ../pasting/examples { furniture, half_translated, short_sale, with_a_gap }
-import ./gestures { paste_over }
+import ./gestures { is_in_view, paste_over }
 
 with test_tabs
 
@@ -225,6 +225,23 @@ test "a one-part citation can be ticked, and a broken one is warned of" {
   tab.click("Paste")
   expect column(tab, :english) == ["1. See clauses 1 and [?7_2]"]
   expect warnings(tab) == ["Clause 1", "No clause is labelled @7_2"]
+}
+
+test "in a low window, the buttons and the count stay in view however much is listed" {
+  set_time_limit(120s)
+  tab = open_tab("/")
+  tab.resize(1280, 640)
+  lines = List.filled_by(12, at => "2.{2 * at + 1} Vt punkti 2.1").join("\n")
+  fill_boxes(tab, Pair { estonian: lines, english: "2.1 See clause 2.1" })
+  expect tab.texts(css("dialog h3")) == [
+    "Estonian citations (12)",
+    "English citations (1)",
+    "Holes (11)",
+    "Pasted numbers that change (12)",
+  ]
+  for target in ["Cancel", "Paste", css("dialog [role=status]"), css("[aria-label=Holes] h3")] {
+    expect is_in_view(tab, target, 640.0)
+  }
 }
 
 // Thirty headings with nine clauses under each, as a word processor on Windows gives them.
