@@ -11,6 +11,7 @@ import ./layout/printing { sheets_of }
 import ./layout/rows { indent_for, set_row }
 import ./pasting/pairing { Paired }
 import ./pasting/placing { Destination, place_pairs }
+import ./replacing/search { Match, with_replacements }
 import ./unread
 
 // Keys that are typed in one field with no longer a pause than this are undone together.
@@ -174,4 +175,9 @@ pub fn paste(pairs: [Paired], destination: Destination) -> Int? {
   forget_last_edit()
   change(it => if place_pairs(it, pairs, destination) is some(next) { it = next })
   @deed.clauses[try destination.start_in(@deed)].id
+}
+
+pub fn replace_matches(matches: [Match], replacement: Str) {
+  next = with_replacements(@deed, matches, replacement)
+  change(it => it = next)
 }

@@ -1,5 +1,14 @@
 // Steps that several page tests take.
-import test_tabs { BrowserTab, css }
+import json
+import test_tabs { BrowserTab, css, open_tab }
+import ../deed/deed { Deed }
+
+// Opens a tab that has this deed, and nothing to undo.
+pub fn open_with(deed: Deed) -> BrowserTab {
+  tab = open_tab("/")
+  tab.store(:unsent, "deed", json.encode(deed))
+  tab
+}
 
 // Replaces a field's text at once. `type` presses every key, which is slow for a whole passage.
 pub fn paste_over(tab: BrowserTab, field: Str, text: Str) {

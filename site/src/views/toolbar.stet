@@ -8,6 +8,7 @@ import ../draft
 import ../files
 import ./help { Help }
 import ./paste_dialog { PasteDialog }
+import ./replace_dialog { ReplaceDialog }
 
 action print_deed() {
   skip if running
@@ -60,6 +61,7 @@ pub view Toolbar() {
 
 view FileControls() {
   var is_pasting = false
+  var is_replacing = false
 
   <uploads.FileButton
     id="deed-file"
@@ -77,9 +79,11 @@ view FileControls() {
     view label() { "Deed" <Icon name={icons.chevron_down}/> }
     <MenuItem on.click={files.switch_to(files.blank_deed())}>"New deed"</MenuItem>
     <MenuItem on.click={@is_pasting = true}>"Paste a deed…"</MenuItem>
+    <MenuItem on.click={@is_replacing = true}>"Replace…"</MenuItem>
     <MenuItem on.click={Window.click_match("#deed-file", 0)}>"Open a file…"</MenuItem>
     <MenuItem on.click={files.save_file()}>"Save to a file"</MenuItem>
     <MenuItem on.click={files.switch_to(sample_deed())}>"Show the sample"</MenuItem>
   </Menu>
   if @is_pasting { <PasteDialog on.close={@is_pasting = false}/> }
+  if @is_replacing { <ReplaceDialog on.close={@is_replacing = false}/> }
 }

@@ -1,0 +1,128 @@
+import test_tabs { BrowserTab, css, open_tab }
+import ../deed/drafts { deed_of }
+import ../deed/language { Pair }
+import ./gestures { open_with }
+
+with test_tabs
+
+fn fill_in(tab: BrowserTab, find: Str, replacement: Str) {
+  tab.click("Deed")
+  tab.click("Replace…")
+  tab.type("Find", find)
+  tab.type("Replace with", replacement)
+}
+
+fn count(tab: BrowserTab) -> Text { tab.texts(css("dialog [role=status].count")).join("") }
+
+fn listed(tab: BrowserTab) -> List<Text> {
+  tab.texts(css(".matches td[data-label]")).chunks(3).map(cells => cells.join(" | "))
+}
+
+// All the words of one column of the sheets, wherever its lines and pages break.
+fn column(tab: BrowserTab, language: Language) -> Text {
+  tab.texts(css(".column[lang={language.tag}]")).join(" ").words().list().join(" ")
+}
+
+fn passages(tab: BrowserTab, clause: Str) -> List<Text> {
+  Language.all.map(language => tab.value("{clause} in {language.label}"))
+}
+
+fn warnings(tab: BrowserTab) -> List<Text> { tab.texts(css(".warning-card header > *")) }
+
+test "a name is listed and replaced in both columns, is saved, and one Undo brings it back" {
+  set_time_limit(120s)
+  tab = open_tab("/")
+  sample = Pair.of(language => column(tab, language))
+  fill_in(tab, "Mari Maasikas", "Kadri Tamm")
+  expect count(tab) == "4 matches" and tab.value("Search in") == ""
+  expect listed(tab) == [
+    "Unnumbered | Estonian | …jaanuaril 2027. Notariaalaktis osalejad on Mari Maasikas, isikukood 48003150000 (edaspidi Müüja), ja…",
+    "Unnumbered | English | …The parties to it are Mari Maasikas, personal identification code 48003150000 (the…",
+    "Signature | Estonian | Müüja Mari Maasikas",
+    "Signature | English | Mari Maasikas, Seller",
+  ]
+  tab.click("Replace all")
+  expect tab.is_visible("Replaced 4 matches.") and not tab.is_visible("Replace with")
+  after = Pair.of(language => column(tab, language))
+  expect after.estonian.ends_with(". Müüja Kadri Tamm Ostja Oliver Example")
+  expect after.english.ends_with(". Kadri Tamm, Seller Oliver Example, Buyer")
+  expect after == Pair.of(language => sample.side(language).replace("Mari Maasikas", "Kadri Tamm"))
+  expect tab.is_visible("4 warnings")
+  tab.click("Undo")
+  expect Pair.of(language => column(tab, language)) == sample and tab.is_disabled("Undo")
+  tab.click("Redo")
+  tab.reload()
+  expect Pair.of(language => column(tab, language)) == after
+}
+
+test "one language can be searched alone" {
+  set_time_limit(120s)
+  tab = open_tab("/")
+  estonian = column(tab, :estonian)
+  fill_in(tab, "Tallinn", "Tartu")
+  expect count(tab) == "4 matches" and listed(tab)[0].contains("Tallinna notar")
+  for language in Language.all {
+    tab.type("Search in", language.label)
+    expect count(tab) == "2 matches"
+    expect listed(tab).map(row => row.contains("| {language.label} |")) == [true, true]
+  }
+
+  tab.click("Replace all")
+  english = column(tab, :english)
+  expect english.contains("notary of Tartu") and english.contains("Kase 12-5, Tartu")
+  expect column(tab, :estonian) == estonian
+}
+
+test "the deed is checked again after each replacement" {
+  set_time_limit(120s)
+  tab = open_tab("/")
+  fill_in(tab, "15,800", "18,500")
+  expect count(tab) == "1 match" and listed(tab)[0].starts_with("Clause 2.1.1 | English |")
+  tab.click("Replace all")
+  expect tab.is_visible("Replaced 1 match.") and tab.is_visible("3 warnings")
+  before = warnings(tab)
+  fill_in(tab, "166 500", "160 000")
+  expect count(tab) == "1 match"
+  tab.click("Replace all")
+  expect tab.is_visible("4 warnings")
+  expect warnings(tab).join("|") == "Clause 2.1.2|The amounts differ|{before.join("|")}"
+}
+
+test "with no match nothing can be replaced, and cancelling changes nothing" {
+  set_time_limit(120s)
+  tab = open_tab("/")
+  sample = column(tab, :english)
+  fill_in(tab, "", "Tamm")
+  for find in ["maasikas", "Maasik.s", ""] {
+    tab.type("Find", find)
+    tab.press_in("Replace with", "enter")
+    expect count(tab) == "No matches" and listed(tab).is_empty() and tab.is_disabled("Replace all")
+  }
+
+  tab.type("Find", "Maasikas")
+  expect tab.is_enabled("Replace all")
+  if each(true, false) { tab.click("Cancel") } else { tab.press("escape") }
+  expect not tab.is_visible("Replace with")
+  expect column(tab, :english) == sample and tab.is_disabled("Undo")
+}
+
+test "a sum with a no-break space is found by an ordinary one" {
+  tab = open_with(deed_of([(:clause, "Hind on 185\u{a0}000 eurot.", "The price is EUR 185,000.")]))
+  fill_in(tab, "185 000", "190 000")
+  expect count(tab) == "1 match"
+  tab.click("Replace all")
+  expect passages(tab, "Clause 1.1") == ["Hind on 190 000 eurot.", "The price is EUR 185,000."]
+  expect warnings(tab) == ["Clause 1.1", "The amounts differ"]
+}
+
+test "Enter in Find goes on to Replace with, whose spaces are kept" {
+  tab = open_with(deed_of([(:clause, "a b", "a  b")]))
+  tab.click("Deed")
+  tab.click("Replace…")
+  expect tab.is_focused("Find")
+  tab.press("space")
+  tab.press(each("enter", "shift+enter"))
+  expect tab.is_focused("Replace with") and count(tab) == "3 matches"
+  for key in ["space", "x", "space", "enter"] { tab.press(key) }
+  expect passages(tab, "Clause 1.1") == ["a x b", "a x  x b"]
+}
