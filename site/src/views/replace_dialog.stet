@@ -22,7 +22,14 @@ pub view ReplaceDialog(on.close) {
 
   fn accept() {
     count = @matches.size
-    draft.replace_matches(@matches, @replacement)
+    if not draft.replace_matches(@matches, @replacement) {
+      toasts.show(
+        "Another tab has changed the deed, so nothing was replaced. Look at the list again.",
+        kind: :warning,
+      )
+      return
+    }
+
     toasts.show("Replaced {count.with_noun("match", "matches")}.", kind: :success)
     on.close()
   }

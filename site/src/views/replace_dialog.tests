@@ -1,3 +1,4 @@
+import json
 import test_tabs { BrowserTab, css, open_tab }
 import ../deed/drafts { deed_of }
 import ../deed/language { Pair }
@@ -125,4 +126,66 @@ test "Enter in Find goes on to Replace with, whose spaces are kept" {
   expect tab.is_focused("Replace with") and count(tab) == "3 matches"
   for key in ["space", "x", "space", "enter"] { tab.press(key) }
   expect passages(tab, "Clause 1.1") == ["a x b", "a x  x b"]
+}
+
+test "erasing a whole passage leaves a hole, and one Undo keeps the typing before it" {
+  tab = open_with(deed_of([(:clause, "Kavand", "Draft"), (:clause, "Valdus", "Possession")]))
+  tab.type("Clause 1.2 in English", "Possession!")
+  fill_in(tab, "Draft", "")
+  tab.click("Replace all")
+  expect column(tab, :english) == "1.1. translation missing 1.2. Possession!"
+  expect column(tab, :estonian) == "1.1. Kavand 1.2. Valdus"
+  expect warnings(tab) == ["Clause 1.1", "The English is missing"]
+  if each(true, false) { tab.click("Undo") } else { tab.press("ctrl+z") }
+  expect column(tab, :english) == "1.1. Draft 1.2. Possession!"
+}
+
+test "a replacement is a step of its own amid typing, even if it changes nothing" {
+  replacement = each("b", "a")
+  field = "Clause 1.1 in English"
+  tab = open_with(deed_of([(:clause, "a", "")]))
+  tab.paste(field, "a")
+  fill_in(tab, "a", replacement)
+  tab.click("Replace all")
+  tab.paste(field, "c")
+  for expected in [[replacement, replacement], ["a", "a"], ["a", ""]] {
+    tab.click("Undo")
+    expect passages(tab, "Clause 1.1").join("|") == expected.join("|")
+  }
+
+  expect tab.is_disabled("Undo")
+}
+
+test "the list follows another tab's edits, and one that it hadn't heard of is never replaced unseen" {
+  tab = open_with(deed_of([(:clause, "Mari", "Mari")]))
+  tab.type("Clause 1.1 in English", "Mari!")
+  fill_in(tab, "Mari", "Kadri")
+  edited = deed_of([(:clause, "Mari ja Mari", "Ms Mari")])
+  if each(true, false) {
+    other = open_tab("/")
+    for language in Language.all {
+      other.type("Clause 1.1 in {language.label}", edited.clauses[0].text.side(language))
+    }
+  } else {
+    tab.store(:unsent, "deed", json.encode(edited), is_heard: false)
+    expect count(tab) == "2 matches"
+    tab.click("Replace all")
+    expect tab.has_text(css(".toast"), "nothing was replaced")
+    tab.click(css(".toast button"))
+  }
+
+  expect count(tab) == "3 matches" and listed(tab)[2] == "Clause 1.1 | English | Ms Mari"
+  tab.click("Replace all")
+  expect passages(tab, "Clause 1.1") == ["Kadri ja Kadri", "Ms Kadri"]
+  tab.click("Undo")
+  expect passages(tab, "Clause 1.1") == ["Mari ja Mari", "Ms Mari"] and tab.is_disabled("Undo")
+}
+
+test "typing that a full browser couldn't save is still there after a replacement" {
+  tab = open_with(deed_of([(:clause, "Mari", "")]))
+  tab.set_storage_full(true)
+  tab.type("Clause 1.1 in English", "Ms Mari")
+  fill_in(tab, "Mari", "Kadri")
+  tab.press("enter")
+  expect passages(tab, "Clause 1.1") == ["Kadri", "Ms Kadri"]
 }
