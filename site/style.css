@@ -70,6 +70,11 @@
   margin: 0 auto 0 0;
 }
 
+/* In their usual corner, the toasts would cover those buttons. */
+.app:has(.long-dialog) .toasts {
+  --toasts-inset: 1rem 1rem auto auto;
+}
+
 tbody td {
   padding-block: 0.5rem;
   vertical-align: top;

@@ -1,8 +1,9 @@
 import json
 import test_tabs { BrowserTab, css, open_tab }
+import ../deed/deed { Kind }
 import ../deed/drafts { deed_of }
 import ../deed/language { Pair }
-import ./gestures { open_with }
+import ./gestures { is_in_view, open_with }
 
 with test_tabs
 
@@ -188,4 +189,36 @@ test "typing that a full browser couldn't save is still there after a replacemen
   fill_in(tab, "Mari", "Kadri")
   tab.press("enter")
   expect passages(tab, "Clause 1.1") == ["Kadri", "Ms Kadri"]
+}
+
+test "six hundred matches are listed and replaced, with the count and buttons in view" {
+  set_time_limit(5m)
+  clause: (Kind, Str, Str) = (:clause, "Mari Maasikas kinnitab.", "Mari Maasikas confirms.")
+  tab = open_with(deed_of(List.filled(300, clause)))
+  tab.resize(1280, 640)
+  fill_in(tab, "Maasikas", "Tamm")
+  expect count(tab) == "600 matches"
+  for target in ["Find", css("dialog .count"), "Cancel", "Replace all"] {
+    expect is_in_view(tab, target, 640.0)
+  }
+
+  expect listed(tab)[0] == "Clause 1.1 | Estonian | Mari Maasikas kinnitab."
+  tab.scroll_by(css(".matches"), 0.0, 100_000.0)
+  expect listed(tab).last() == "Clause 1.300 | English | Mari Maasikas confirms."
+  tab.click("Replace all")
+  expect tab.is_visible("Replaced 600 matches.")
+  after =
+    deed_of(List.filled(300, (clause.0, "Mari Tamm kinnitab."[..], "Mari Tamm confirms."[..])))
+  expect tab.stored(:unsent, "deed") == json.encode(after)
+  expect not tab.has_text(css("main"), "Maasikas") and tab.has_text(css("main"), "Tamm")
+}
+
+test "in a low window, the last replacement's toast doesn't cover either dialog's buttons" {
+  tab = open_with(deed_of([(:clause, "Mari", "Mari")]))
+  tab.resize(1280, 640)
+  fill_in(tab, "Mari", "Kadri")
+  tab.click("Replace all")
+  tab.click("Deed")
+  tab.click(each("Replace…", "Paste a deed…"))
+  expect not tab.bounding_box(css(".toast")).overlaps(tab.bounding_box(css("dialog footer")))
 }
