@@ -20,6 +20,13 @@ pub view ReplaceDialog(on.close) {
   live passages = searchable(draft.checked)
   live matches = find_matches(@passages, @find, @only)
 
+  // A new search starts at the top of its list.
+  task rewind {
+    restart on @find, @only
+
+    Window.scroll("matches", 0, 0)
+  }
+
   fn accept() {
     count = @matches.size
     if not draft.replace_matches(@matches, @replacement) {
@@ -61,8 +68,7 @@ pub view ReplaceDialog(on.close) {
       if @matches.is_empty() {
         <p class="empty matches">"Each match will be listed here as you type."</p>
       } else {
-        // A new search starts at the top of its list.
-        <MatchTable matches={@matches} key={(@find, @only)}/>
+        <MatchTable matches={@matches}/>
       }
       <footer>
         <p class="count" role="status">
@@ -93,7 +99,7 @@ view MatchTable(matches: [Match]) {
   ]
   live table = data_table.table(@rows, row => "{row.position}", @columns, is_paged: false)
 
-  <data_table.Table table={@table} label="Matches" class="matches">
+  <data_table.Table table={@table} label="Matches" id="matches" class="matches">
     view cell(row, field) {
       found = matches.get(row.position) else return
       checked = draft.checked_by_id.get(found.clause_id) else return

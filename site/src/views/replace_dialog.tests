@@ -205,6 +205,9 @@ test "six hundred matches are listed and replaced, with the count and buttons in
   expect listed(tab)[0] == "Clause 1.1 | Estonian | Mari Maasikas kinnitab."
   tab.scroll_by(css(".matches"), 0.0, 100_000.0)
   expect listed(tab).last() == "Clause 1.300 | English | Mari Maasikas confirms."
+  tab.press_in("Find", "backspace")
+  expect listed(tab)[0].starts_with("Clause 1.1 | Estonian")
+  tab.press("s")
   tab.click("Replace all")
   expect tab.is_visible("Replaced 600 matches.")
   after =
