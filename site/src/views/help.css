@@ -13,3 +13,7 @@ dd {
   margin: 0;
   font: 0.9375rem / 1.4 var(--font-deed);
 }
+
+h2 {
+  outline: none;
+}

@@ -15,7 +15,8 @@ const examples: List<(Text, Text, Text)> = [
 pub view Help(on.close) {
   <dialog.Dialog aria-label="How it works" on.close={on.close()}>
     <div class="stack">
-      <h2>"How it works"</h2>
+      // If Close had the focus, the help would open at its end in a low window.
+      <h2 tabindex="-1" autofocus>"How it works"</h2>
       <p>"Each clause is compared with its own translation. All of these agree:"</p>
       <dl>
         for (topic, estonian, english) in examples key topic {
@@ -37,6 +38,10 @@ pub view Help(on.close) {
       <p>
         <strong>"Paste a deed…"</strong>
         " in the Deed menu takes a whole deed from a word processor, as a new deed or after any pair of this one. Each line becomes a passage. “1.” makes a heading, “1.1” a clause and “1.1.1” a subclause, and lines with the same number are paired. A citation such as “punktis 1.1” then follows its clause, so untick any that means a statute or another contract. One Undo takes it all back."
+      </p>
+      <p>
+        <strong>"Replace…"</strong>
+        " in the Deed menu changes a name or an address throughout the deed, in one language or both. Capitals and accents have to match. A match may be part of a longer word, so read the list, and check the Estonian endings afterward. The declared terms and the references stay as they are. One Undo takes it all back."
       </p>
       <p>
         "The wording isn't compared, and nor is the order of the figures in a clause, unless a hyphen joins them, so the translation still needs reading. The deed never leaves this browser."

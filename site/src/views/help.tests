@@ -1,6 +1,7 @@
 import test_tabs { css, open_tab }
 import ../checking/review { review_deed }
 import ../deed/drafts { deed_of }
+import ./gestures { is_in_view }
 
 test "each example is read, and agrees" {
   for checked in review_deed(
@@ -15,6 +16,14 @@ test "the help opens and closes" with test_tabs {
   tab.click("Help")
   expect tab.is_visible("kell 14.30 = 2:30 p.m.")
   expect tab.has_text(css("dialog"), "Paste a deed… in the Deed menu")
+  expect tab.has_text(css("dialog"), "Replace… in the Deed menu")
   tab.click("Close")
   expect not tab.is_visible("kell 14.30 = 2:30 p.m.")
+}
+
+test "in a low window, the help opens at its top" with test_tabs {
+  tab = open_tab("/")
+  tab.resize(1280, 640)
+  tab.click("Help")
+  expect is_in_view(tab, css("dialog h2"), 640.0)
 }
