@@ -2,16 +2,20 @@
 import unicode
 import ../reading/figures { is_narrow_gap }
 import ../reading/mentions { Mention }
-import ../reading/tokens { Span }
+import ../reading/tokens { Span, are_in_order }
 
 // A character with its accents. Two letters match if they have the same `look`.
 pub data Letter { span: Span, look: Text, is_in_reference: Bool }
 
 // `mentions` are what was read in the text, which say where its references are.
 pub fn letters_of(text: Str, mentions: [Mention] = []) -> List<Letter> {
+  claim are_in_order(result.map(letter => letter.span), text.size)
+
   references = mentions.filter(it => it.meaning is :reference(_)).map(it => it.span)
   var letters = List<Letter>(), at = 0
   while text[at..].chars.next() is some(first) {
+    invariant at <= text.size and are_in_order(letters.map(letter => letter.span), at)
+
     start = at
     at += first.utf8_size()
     if unicode.is_default_ignorable(first) { continue }
