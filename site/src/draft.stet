@@ -177,16 +177,14 @@ pub fn paste(pairs: [Paired], destination: Destination) -> Int? {
   @deed.clauses[try destination.start_in(@deed)].id
 }
 
-// Returns false, and replaces nothing, if another tab has changed the deed without this one
-// hearing.
+// Returns false, and replaces nothing, if another tab turns out to have changed the deed.
 pub fn replace_matches(matches: [Match], replacement: Str) -> Bool {
   (searched, next) = (copy @deed, with_replacements(@deed, matches, replacement))
   @saved.read_again()
   if @deed != searched { return false }
   change(it => it = next)
 
-  // She's told that it was done even if it changed nothing, so Undo mustn't take back something
-  // else.
+  // It's a step even if it changed nothing, or her Undo would take back an earlier edit.
   if next == searched { @history.record(searched) }
   @last_typed = none
   true

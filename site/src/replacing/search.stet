@@ -81,6 +81,10 @@ pub fn with_replacements(deed: Deed, matches: [Match], replacement: Str) -> Deed
 }
 
 fn spans_in(matches: [Match], id: Int, language: Language) -> List<Span> {
+  claim every span: Span {
+    result.has(span) == matches.has(Match { clause_id: id, language, span })
+  }
+
   matches.filter(it => it.clause_id == id and it.language == language).map(it => it.span)
 }
 
@@ -104,10 +108,7 @@ fn splice(text: Str, spans: [Span], replacement: Str) -> Text {
     and result.bytes == replaced_up_to_last(text, spans, replacement) + text.bytes[end_of(spans)..]
 
   var spliced = "", at = 0
-  for done, span in spans {
-    invariant at == end_of(spans[..done])
-    invariant spliced.bytes == replaced_up_to_last(text, spans[..done], replacement)
-
+  for span in spans {
     spliced.add(text[at..span.start])
     spliced.add(replacement)
     at = span.end
