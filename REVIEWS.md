@@ -113,3 +113,111 @@ README.md gives the rest as limits, but each could put a wrong deed on paper.
 - These agree: a swapped price and deposit, `Kase 12a-5` | `Kase 5-12a`, `kolm võtit` | `two keys`,
   `miinus 500 eurot` | `EUR 500`, `500 eurot (kuusada)` | `EUR 500`, `märtsi lõpuks` |
   `by the end of April`, and `500 Briti naela` | `500 United States dollars`.
+
+## 8 January 2027, a second review, at 3cf0a0a
+
+I used the built page in Chromium with real keys, clicks and the clipboard, and looked where the first
+review didn't. The code hasn't changed since, so its nine bugs stand. Each pair has the Estonian first.
+
+These held up:
+
+- Dragging a clause up or down renumbers its references, and one Undo takes it back.
+- Declaring a term keeps a form that's still being typed. Editing a label, a dead key for `õ`, and
+  deleting every clause and reloading all work.
+- Going Back to the page shows another tab's edit, and Undo doesn't erase it.
+- A warning's link works at a phone's width. Printing gives the sheets in dark mode, and with a dialog,
+  a toast or the list of clauses open.
+- With a 360-row payment schedule in one clause, a key took about 0.6 s. Accepting 1,500 pasted pairs
+  took about 20 s. Nothing panicked, there or on about 200 more pairs.
+
+### Bugs, worst first
+
+1. **A full stop after a reference, and then Enter, makes it cite another clause.**
+   - Input: in the sample, add a clause after 5.1. Type `Vt punkti @4.1` and pick 4.1, which gives
+     `@müüja`. Type the full stop, and press Enter to go on to the translation.
+   - Right: it prints `Vt punkti 4.1.`, since that's the clause she picked.
+   - Seen: the full stop opens the list again, with just 3.2 in it, and Enter picks that. It prints
+     `Vt punkti 3.2`, with no full stop. Tab does the same, and so does a click in the middle of the
+     English field, which the list covers. If the English cites 4.1, she's told that the two differ.
+   - There's no warning if she types `Vt punkti @2.1.` | `See clause @2.1.` there, pressing Enter after
+     each until it moves on. Both columns then print 2.1.1.
+
+2. **A pasted list of citations stops at a bracket, so the rest come to mean other clauses.**
+   - Input: paste `1. Ese`, `1.1 Hind.`, `1.2 Valdus.` and `1.3 Vt punkte 1.1 (Hind) ja 1.2 (Valdus).`
+     The English is alike, and ends `See clauses 1.1 (Price) and 1.2 (Possession).` Then add a clause
+     before 1.1.
+   - Right: `1.2 (Price) and 1.3 (Possession)`. README.md says that each further number in a list is a
+     citation, and this isn't among those that it says can be missed.
+   - Seen: the dialog lists only 1.1. The sheet reads `See clauses 1.2 (Price) and 1.2 (Possession).`,
+     and the Estonian likewise, with no warning. `clauses 1.1; 1.3` loses its second citation too.
+
+3. **An ordinal in figures loses its unit, and isn't checked against its bracket.**
+   - Input: `Tasuda hiljemalt 10. tööpäeval.` | `Pay by the 10th calendar day.`, or
+     `Tasuda iga kuu 10. kuupäevaks.` | `Pay by the 10th (fifteenth) day of each month.`
+   - Right: a warning for each. README.md says that days aren't working days, and that a day has to
+     agree with its own bracket.
+   - Seen: no warning. Nor is there one for `iga kuu 10. (viieteistkümnendaks) kuupäevaks`.
+   - The sound pair `10. tööpäeval` | `the tenth working day` gets "The Estonian has an extra amount".
+
+4. **A figure is cut in two at the end of a line, if several figures stand in a row.**
+   - Input: paste `1.1 Osamaksed eurodes:⇥185 000⇥18 500⇥166 500⇥12 000⇥13 500⇥14 500`, where ⇥ is a
+     tab, as a row of a table gives. The English has the same sums with commas.
+   - Right: the line ends between two sums, since a sum that's cut can be misread.
+   - Seen: the lines end in `14 5` | `14,5`, and the next has `00` in each column, with no warning.
+     With plain spaces, `Boundary points: 6589123.45 542123.45 6589124.45 542124.45` is cut after
+     `542124.`
+
+5. **A number with a fraction sign is misread, and loses its "million" and its unit.**
+   - Input: `Hind on 1½ miljonit eurot.` | `The price is 1½ thousand dollars.`, or `1½ aastat` |
+     `1½ months`.
+   - Right: "The amounts differ", since amounts are compared by value, with their units.
+   - Seen: no warning. Each side is "Read as 11/2", and `1½` agrees with a typed `11/2`.
+   - The sound pair `Intress on 2½%.` | `Interest is 2.5%.` gets two warnings.
+
+6. **After Ctrl+Z, Enter can break a reference that she never touched.**
+   - Input: in the sample, type `Käesoleva ` at the start of the Estonian of 2.1. Press Ctrl+Z, and
+     then Enter.
+   - Right: the passage is as it was, and Enter goes on to the English.
+   - Seen: the Undo opens the list of clauses, though the caret isn't at an `@`. Enter turns `@ese`
+     into `@esee`, which prints as `[?esee]` and is warned of. After `Eelmises ` it's `@müügiese`.
+
+7. **Any one word in a bracket before "kuus" or "aastas" is taken for a misspelled number.**
+   - Input: `Tasu on 500 eurot (neto) kuus.` | `The fee is EUR 500 (net) per month.`, or
+     `5% (fikseeritud) aastas` | `5% (fixed) per year`.
+   - Right: no warning. Both pairs are sound, and README.md says that a bracket with only a misspelled
+     word isn't read.
+   - Seen: "The words don't spell a number". With Üür and Rent declared, `500 eurot (Üür) kuus` |
+     `EUR 500 (the Rent) per month` also gets "The English has an extra defined term".
+
+8. **Estonian numbers in the partitive are called misspelled, or aren't read.**
+   - Input: `Tähtaeg ei ületa 5 (viit) aastat.` | `The term does not exceed 5 (five) years.`
+   - Right: no warning, since `viit` is the form that "ei ületa" takes.
+   - Seen: "The words don't spell a number", as for `2 (kahte) kuud` and `10 (kümmet) protsenti`.
+     `viit aastat` | `five years` gets "The English has an extra amount".
+
+9. **Remove term does nothing if another tab has just changed that term.** This is rare.
+   - Input: open the sample in two tabs, and open the term Korter in one. In the other, accept the
+     form that the warning on 3.2 suggests. Press Remove term in the first.
+   - Right: the term goes, or she's told why it didn't.
+   - Seen: the dialog closes with no message, and the term stays. Save term there is refused with
+     "“Korteri” already belongs to the term “Korter”."
+
+### For the owner to decide
+
+README.md mentions none of these, and I tried each.
+
+- A time's half of the day is only read from a.m. and p.m. So `kell 8 õhtul` agrees with `8 a.m.`, and
+  differs from `8 p.m.` `kell 12.00` agrees with `12:00 midnight`.
+- Ordinals in words, Roman numerals and letters that stand apart aren't read. These agree:
+  `kümnendal tööpäeval` | `the twentieth working day`, `Esimese järjekoha hüpoteek` |
+  `A second ranking mortgage`, `lisa II` | `Annex III`, and `Kase 12 A` | `Kase 12 B`.
+- Square brackets hide a sum's words and its currency, so `185 000 [sada viiskümmend kaheksa tuhat] eurot`
+  agrees with `185,000 [one hundred and eighty-five thousand] dollars`.
+- A tab between two figures prints as one space. So `Osamakse 1⇥500 eurot` is checked as 1 and 500,
+  but prints as `Osamakse 1 500 eurot`, with no warning.
+- A pasted line keeps its number as text if an invisible mark (U+200E) comes before it. The next clause
+  then takes that number, so the sheet has two 1.1s. The dialog only says "1.2 becomes 1.1".
+- These sound pairs are warned of, and she can't dismiss a warning: `kell 9.00–17.00` | `9:00–17:00`,
+  `kell 10` | `10 o'clock`, `kolmekuuline` | `three-month`, `64,5 m²` | `64.5 sq. m`,
+  `185 000 eurot` | `Euro 185,000`, `500 eurot 2 maaklerile` | `EUR 500 to 2 brokers`, and
+  `500 eurot kuus aasta lõpuni`, which is read as having 6 years.
