@@ -1,4 +1,4 @@
-import test_tabs { css, open_tab }
+import test_tabs { BrowserTab, css, open_tab }
 
 with test_tabs
 
@@ -52,4 +52,55 @@ test "a number that's typed after @ never prints as another clause's" {
   tab.type("Title in English", "@2")
   tab.press("enter")
   expect tab.texts(css("#pair-1 [lang=en] .line")) == ["2"]
+}
+
+fn offered(tab: BrowserTab) -> List<Text> { tab.texts(css("[role=option] strong")) }
+
+// The clause that's added to the sample, as it prints in each column.
+fn added(tab: BrowserTab) -> List<Text> { tab.texts(css("#pair-20 .line")) }
+
+test "a full stop after a reference is punctuation, and Enter then moves on" {
+  tab = open_tab("/")
+  tab.click("Add after Clause 5.1")
+  tab.type("Clause 5.2 in Estonian", "Vt punkti @4.1")
+  tab.press("enter")
+  tab.press(".")
+  expect offered(tab) == []
+  tab.press("enter")
+  expect tab.is_focused("Clause 5.2 in English")
+  tab.type("Clause 5.2 in English", "See clause @4.1.")
+  tab.press("enter")
+  expect added(tab) == ["Vt punkti 4.1.", "See clause 4.1."] and tab.is_visible("4 warnings")
+}
+
+test "a number with a full stop offers that clause first, and picking it keeps the full stop" {
+  tab = open_tab("/")
+  tab.click("Add after Clause 5.1")
+  tab.type("Clause 5.2 in Estonian", "Vt punkti @2.1.")
+  expect offered(tab) == ["2.1", "2.1.1", "2.1.2"]
+  tab.press("enter")
+  expect tab.value("Clause 5.2 in Estonian") == "Vt punkti @hind."
+  expect added(tab)[0] == "Vt punkti 2.1."
+  tab.type("Clause 5.2 in Estonian", "Vt punkti @2.1.2")
+  tab.press("enter")
+  expect tab.value("Clause 5.2 in Estonian") == "Vt punkti @jääk"
+}
+
+test "Undo opens no list at a reference that it moves to where the caret was" {
+  tab = open_tab("/")
+  before = tab.value("Clause 2.1 in Estonian")
+  tab.press_in("Clause 2.1 in Estonian", "ctrl+home")
+  for key in "Nimetatud".chars { tab.press("{key}") }
+  for key in ["space", "ctrl+z"] { tab.press(key) }
+  expect offered(tab) == []
+  tab.press("enter")
+  expect tab.value("Clause 2.1 in Estonian") == before and tab.is_focused("Clause 2.1 in English")
+}
+
+test "a reference that's picked in front of a word doesn't run into it" {
+  tab = open_tab("/")
+  tab.click("Add after Clause 5.1")
+  tab.type("Clause 5.2 in Estonian", "järgi")
+  for key in ["home", "@", "2", ".", "1", "enter"] { tab.press(key) }
+  expect added(tab)[0] == "2.1 järgi"
 }
