@@ -26,3 +26,40 @@ test "a new label is never one that a broken reference has, however that was typ
   deed = deed_of([(:clause, "Jääk", "@muu {typed}")])
   expect label_for(deed, deed.clauses[0]) == "jääk2"
 }
+
+// Few enough that a label is often another clause's word or number.
+const labels: List<Text> = ["hind", "hind2", "müüja", "2", "1_1"]
+const marks: List<Text> = [".", ",", ";", ":", ")", ").", ".)", "...", "-", "“", "?"]
+
+// Every clause has every label and some numbers in its wording, with each mark after them.
+fn wordy_deed(outline: Outline) -> Deed {
+  wording =
+    (labels + ["1", "1.1", "2.1"]).flat_map(word => marks.map(mark => word + mark)).join(" ")
+  var deed = deed_of(outline.map(((kind, _)) => (kind, wording[..], "")))
+  for at, clause in copy deed.clauses {
+    label = labels.get(outline[at].1 % 8) else continue
+    if not deed.clauses.any(it => it.label == label) { deed.set_label(clause.id, label) }
+  }
+
+  deed
+}
+
+test "punctuation after a reference offers nothing that could take its place" (outline: Outline) {
+  deed = wordy_deed(outline)
+  for clause in deed.clauses.filter(it => not it.label.is_empty()) {
+    for mark in marks {
+      expect citable(deed, clause.label + mark, :estonian, 0) == []
+    }
+  }
+}
+
+test "a number with a full stop offers that clause, and then just those under it" (
+  outline: Outline,
+) {
+  deed = wordy_deed(outline)
+  numbers = clause_numbers(deed).filter_map(number => number)
+  for own in numbers.filter(number => not deed.clauses.any(clause => clause.label == number)) {
+    under = numbers.filter(number => number.starts_with("{own}."))
+    expect citable(deed, "{own}.", :estonian, 0).map(it => it.number) == [own] + under
+  }
+}

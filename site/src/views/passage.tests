@@ -1,4 +1,6 @@
-import test_tabs { BrowserTab, css, open_tab }
+import test_tabs { BrowserTab, css, open_tab, wait }
+import ../deed/drafts { deed_of }
+import ./gestures { open_with }
 
 with test_tabs
 
@@ -103,4 +105,40 @@ test "a reference that's picked in front of a word doesn't run into it" {
   tab.type("Clause 5.2 in Estonian", "järgi")
   for key in ["home", "@", "2", ".", "1", "enter"] { tab.press(key) }
   expect added(tab)[0] == "2.1 järgi"
+}
+
+// None of these is an edit of the reference.
+type Gesture = punctuate(u8) | type_in_front_and_undo(u8) | enter | tab_key
+type Gestures = List<Gesture> where it.size <= 4
+
+test "a picked reference keeps its clause, whatever she does around it" (
+  gestures: Gestures,
+  is_before_word: Bool,
+) {
+  set_time_limit(120s)
+  field = "Clause 1.3 in Estonian"
+  tab = open_with(deed_of([
+    (:clause, "Hind", "Price"),
+    (:clause, "Hinnang: hind. hind, hind; hind) hind.) hind).", "Estimate"),
+    (:clause, "", "See"),
+  ]))
+
+  tab.type(field, if is_before_word { "järgi" } else { "" })
+  for key in ["home", "@", "1", ".", "1", "enter"] { tab.press_in(field, key) }
+  for gesture in gestures {
+    match gesture {
+      :punctuate(pick) => tab.press_in(field, [".", ",", ";", ")"][pick % 4])
+      :type_in_front_and_undo(count) => {
+        wait(3s)
+        tab.press_in(field, "home")
+        for _ in 0..=count % 5 { tab.press("x") }
+        for key in ["ctrl+z", "enter"] { tab.press(key) }
+        tab.press_in(field, "end")
+      }
+      :enter => tab.press_in(field, "enter")
+      :tab_key => tab.press_in(field, "tab")
+    }
+  }
+
+  expect tab.texts(css("#pair-3 [lang=et] [data-topic=reference]")) == ["1.1"]
 }
