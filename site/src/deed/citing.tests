@@ -63,3 +63,14 @@ test "a number with a full stop offers that clause, and then just those under it
     expect citable(deed, "{own}.", :estonian, 0).map(it => it.number) == [own] + under
   }
 }
+
+test "picking from the middle of a label leaves none of it over" {
+  price = Citable { id: 1, number: "2.1", label: "hind", text: "" }
+  expect price.picked("hind", "hi", "nd järgi") == ("hind", " järgi")
+}
+
+test "a clause that's labelled with a figure doesn't hide the numbers that begin with it" {
+  var deed = deed_of([(:clause, "Hind", ""), (:clause, "Valdus", "")])
+  deed.set_label(deed.clauses[1].id, "1")
+  expect citable(deed, each("1.1", "1.1."), :estonian, 0).map(it => it.number) == ["1.1"]
+}

@@ -14,12 +14,22 @@ table prompt(language: Language) -> Str {
   :english  => "English translation"
 }
 
+// The field as a key left it.
+type Keyed { text: Text, caret: Size }
+
 pub view Passage(checked: Checked, language: Language, on.finish) {
   live id = checked.clause.id
   live text: Text = checked.clause.text.side(language)
   live pieces = as_typed(checked, language).all_pieces()
-  var caret: Size? = none
-  live citing = if @caret is some(at) { combobox.word_at(@text, at, "@") } else { none }
+
+  // Undo or another tab can change the text, and then her last key's caret is no place in it.
+  var last_key: Keyed? = none
+  live citing = if @last_key is some(keyed) and keyed.text == @text {
+    combobox.word_at(@text, keyed.caret, "@")
+  } else {
+    none
+  }
+
   live offered = if @citing is some(typed) {
     citable(draft.deed, typed.word, language, @id)
   } else {
@@ -32,10 +42,11 @@ pub view Passage(checked: Checked, language: Language, on.finish) {
     typed = copy (@citing else return)
     at = draft.deed.position(choice.id) else return
     label = label_for(draft.deed, draft.deed.clauses[at])
-    start = "{typed.before}@{label}"
-    draft.cite(choice.id, label, @id, language, "{start}{typed.after}")
+    (name, after) = choice.picked(label, typed.word, typed.after)
+    start = "{typed.before}@{name}"
+    draft.cite(choice.id, label, @id, language, "{start}{after}")
     Window.place_caret(cursor.field_id(@id, language), start)
-    @caret = none
+    @last_key = none
   }
 
   fn press(key: KeyEvent) {
@@ -64,10 +75,10 @@ pub view Passage(checked: Checked, language: Language, on.finish) {
         aria-activedescendant={@list.active_id}
         on.input={
           draft.type_text(@id, language, value)
-          @caret = event.selection?.1
+          @last_key = event.selection.map(selection => Keyed { text: value, caret: selection.1 })
           @list.start_over()
         }
-        on.blur={@caret = none}
+        on.blur={@last_key = none}
         on.keydown={press(event)}
       ></textarea>
       <combobox.Listbox list={@list} popup_class="citations" popup_label="Clauses to cite">

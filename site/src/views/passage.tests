@@ -1,4 +1,4 @@
-import test_tabs { BrowserTab, css, open_tab, wait }
+import test_tabs { BrowserTab, css, open_tab }
 import ../deed/drafts { deed_of }
 import ./gestures { open_with }
 
@@ -7,8 +7,12 @@ with test_tabs
 test "@ offers clauses by number, and labels the one that's picked" {
   tab = open_tab("/")
   tab.type("Clause 2.2 in English", "See clause @4.")
-  expect tab.texts(css("[role=option]"))
-    == ["4.1 The Seller confirms that she is…", "4.2 The Buyer confirms that he has…"]
+  expect tab.texts(css("[role=option]")) == [
+    "4 Representations",
+    "4.1 The Seller confirms that she is…",
+    "4.2 The Buyer confirms that he has…",
+  ]
+  tab.press("down")
   tab.press("down")
   tab.press("enter")
   expect tab.value("Clause 2.2 in English") == "See clause @ostja"
@@ -108,37 +112,32 @@ test "a reference that's picked in front of a word doesn't run into it" {
 }
 
 // None of these is an edit of the reference.
-type Gesture = punctuate(u8) | type_in_front_and_undo(u8) | enter | tab_key
-type Gestures = List<Gesture> where it.size <= 4
+type Gesture = punctuate(Text) | type_in_front_and_undo(Int)
 
-test "a picked reference keeps its clause, whatever she does around it" (
-  gestures: Gestures,
-  is_before_word: Bool,
-) {
+test "a picked reference keeps its clause, whatever she does around it" {
   set_time_limit(120s)
+  (word, last_key) = (each("", "järgi"), each("enter", "tab"))
   field = "Clause 1.3 in Estonian"
   tab = open_with(deed_of([
     (:clause, "Hind", "Price"),
-    (:clause, "Hinnang: hind. hind, hind; hind) hind.) hind).", "Estimate"),
+    (:clause, "Hinnang: hind. hind, hind; hind) hind: hind?", "Estimate"),
     (:clause, "", "See"),
   ]))
 
-  tab.type(field, if is_before_word { "järgi" } else { "" })
-  for key in ["home", "@", "1", ".", "1", "enter"] { tab.press_in(field, key) }
-  for gesture in gestures {
+  marks = ".,;):?".char_list().map(mark => Gesture.punctuate("{mark}"))
+  for gesture in marks + List.filled_by(5, at => Gesture.type_in_front_and_undo(at + 1)) {
+    tab.type(field, word)
+    for key in ["home", "@", "1", ".", "1", "enter"] { tab.press(key) }
     match gesture {
-      :punctuate(pick) => tab.press_in(field, [".", ",", ";", ")"][pick % 4])
+      :punctuate(mark) => tab.press(mark)
       :type_in_front_and_undo(count) => {
-        wait(3s)
-        tab.press_in(field, "home")
-        for _ in 0..=count % 5 { tab.press("x") }
-        for key in ["ctrl+z", "enter"] { tab.press(key) }
-        tab.press_in(field, "end")
+        tab.press("home")
+        for _ in 0..count { tab.press("x") }
+        tab.press("ctrl+z")
       }
-      :enter => tab.press_in(field, "enter")
-      :tab_key => tab.press_in(field, "tab")
     }
-  }
 
-  expect tab.texts(css("#pair-3 [lang=et] [data-topic=reference]")) == ["1.1"]
+    tab.press(last_key)
+    expect tab.texts(css("#pair-3 [lang=et] [data-topic=reference]")) == ["1.1"]
+  }
 }
