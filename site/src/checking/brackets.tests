@@ -1,5 +1,6 @@
 // A bracket that says its number again, with more in it than the number.
 import ../deed/language { Language, Pair }
+import ../reading/spelling { EnglishStyle, Groups, joined, spell_english, spell_estonian }
 import ./review { Checked }
 import ./verdicts { problems, reviewed, warned_words }
 
@@ -53,4 +54,130 @@ test "a remark's figures are compared with the translation" {
   )
   expect problems(checked) == [:disagreement(:amount)]
   expect warned_words(checked) == Pair { estonian: "35 000 eurot", english: "EUR 53,000" }
+}
+
+// Each has its translation, and some mention things of their own.
+const lead_ins: List<(Text, Text)> = [
+  ("", ""),
+  ("sõnadega ", "in words "),
+  ("sõnadega: ", "in words: "),
+  ("Sõnadega, ", "In words, "),
+  ("see on, kokku (neto): ", "that is, in all (net): "),
+  ("hind: sõnadega ", "price: in words "),
+  ("punkti 3.1 järgi: ", "under clause 3.1: "),
+]
+
+const remarks: List<(Text, Text)> = [
+  ("", ""),
+  (", neto", ", net"),
+  (", sh käibemaks", ", including VAT"),
+  (", kaks osamakset", ", two instalments"),
+  (", kakskümmend neli osamakset, võrdsed", ", twenty-four instalments, all equal"),
+  (", sh tuhat eurot", ", including a thousand euros"),
+  (", kümme protsenti sellest kohe", ", ten percent of it at once"),
+  (", sh 35 (kolmkümmend viis, neto) eurot", ", of which EUR 35 (thirty-five, net)"),
+  (", tasu: kolm eurot", ", fee: three euros"),
+  (", tähtaeg 1. märts 2027", ", due on 1 March 2027"),
+]
+
+data Extras { lead_in: u8, remark: u8, language: Language }
+
+fn Extras.pick(self, choices: [(Text, Text)], at: u8) -> Pair<Text> {
+  (estonian, english) = choices[at % choices.size]
+  Pair { estonian, english }
+}
+
+// One side is `form`, with a lead-in at its "<" and a remark at its ">". The other is `plain`, and
+// has their translations apart from it.
+fn Extras.checked(self, form: Str, plain: Str) -> Checked {
+  lead_in = @pick(lead_ins, if form.has('<') { @lead_in } else { 0 })
+  remark = @pick(remarks, @remark)
+  reviewed(Pair.of(side => if side == @language {
+    form.replace("<", lead_in.side(side)).replace(">", remark.side(side))
+  } else {
+    "{plain}; {lead_in.side(side)}x{remark.side(side)}"
+  }))
+}
+
+// Any warning is about the words, and is on their side alone.
+fn Extras.expect_checked(self, form: Str, plain: Str, is_right: Bool) {
+  checked = @checked(form, plain)
+  if is_right {
+    expect problems(checked) == []
+  } else {
+    expect problems(checked) is [:flaw(:words_differ(_))]
+    expect warned_words(checked).side(@language.other()) == ""
+  }
+}
+
+// F is the figure, and W its words.
+const sum_forms = Pair {
+  estonian: "F eurot (<W eurot>)|F (<W>) eurot|€F (<W>)|W eurot (F eurot>)|W eurot (F>)",
+  english: "EUR F (<W euros>)|F (<W>) euros|€F (<W euros only>)|EUR F (<W>)|W euros (EUR F>)",
+}
+
+test "a sum is warned of just when its words differ, whatever else its bracket has" (
+  numbers: (Groups, Groups),
+  style: EnglishStyle,
+  extras: Extras,
+) {
+  own = joined(numbers.0)
+  for said in [own, joined(numbers.1)] {
+    words = Pair {
+      estonian: spell_estonian(said, :nominative),
+      english: spell_english(said, style),
+    }
+
+    // Beside a sum, "kuus" alone is as likely to mean "per month".
+    if words.side(extras.language) == "kuus" { continue }
+    for form in sum_forms.side(extras.language).split('|') {
+      text = form.replace("F", "{own}").replace("W", words.side(extras.language))
+      extras.expect_checked(text, "{own} EUR", said == own)
+    }
+  }
+}
+
+// Each is a form, its plain translation, and then its right words and some wrong ones.
+const other_forms: List<(Language, Text, Text, Text, Text)> = [
+  (:estonian, "10 (<W>) tööpäeva", "10 working days", "kümme", "viisteist"),
+  (:english, "5% (<W per cent>)", "5%", "five", "six"),
+  (:english, "2 (<W>) million euros", "2 000 000 eurot", "two", "three"),
+  (:estonian, "5 (viis) eurot ja 50 (<W>) senti", "€5.50", "viiskümmend", "viisteist"),
+  (:english, "5 (<W>) euros and 50 (fifty) cents", "5,50 eurot", "five", "nine"),
+  (:estonian, "1/3 (<üks W>)", "1/3", "kolmandik", "neljandik"),
+  (:english, "1/3 share (<one W>)", "1/3", "third", "half"),
+  (:english, "one W (1/3>)", "1/3", "third", "half"),
+  (:estonian, "08.01.2027 (<W jaanuaril 2027>)", "08.01.2027", "kaheksandal", "üheksandal"),
+  (:english, "8 January 2027 (<the W of January, 2027>)", "08.01.2027", "eighth", "ninth"),
+  (:english, "the 8th (<W>) of January 2027", "08.01.2027", "eighth", "ninth"),
+  (:english, "8 January 2027 (<two thousand and W>)", "08.01.2027", "twenty-seven", "seven"),
+]
+
+test "so is a count, a share or a date" (extras: Extras) {
+  for (language, form, plain, right, wrong) in other_forms {
+    for words in [right, wrong] {
+      Extras { ..extras, language }.expect_checked(form.replace("W", words), plain, words == right)
+    }
+  }
+}
+
+type Thousands = Int where 1 <= it <= 999
+
+test "a slip in any word before the thousands is warned of, whatever else the bracket has" (
+  count: Thousands,
+  at: u8,
+  extras: Extras,
+) {
+  var words = if extras.language == :english {
+    spell_english(count, :bare).split(' ').map(word => "{word}")
+  } else {
+    spell_estonian(count, :nominative).split(' ').map(word => "{word}")
+  }
+
+  words[at % words.size].add("q")
+  words.push(if extras.language == :english { "thousand" } else { "tuhat" })
+  for form in sum_forms.side(extras.language).split('|').filter(form => form.has('<')) {
+    text = form.replace("F", "{count}000").replace("W", words.join(" "))
+    expect problems(extras.checked(text, "{count}000 EUR")) == [:flaw(:unreadable_words)]
+  }
 }
