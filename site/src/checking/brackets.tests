@@ -1,7 +1,8 @@
 // A bracket that says its number again, with more in it than the number.
+import ../deed/drafts { deed_of, term_of }
 import ../deed/language { Language, Pair }
 import ../reading/spelling { EnglishStyle, Groups, joined, spell_english, spell_estonian }
-import ./review { Checked }
+import ./review { Checked, review_deed }
 import ./verdicts { problems, reviewed, warned_words }
 
 fn pair(estonian: Str, english: Str) -> Checked { reviewed(Pair { estonian, english }) }
@@ -24,6 +25,7 @@ test "nor does a remark" {
 test "one unknown word before thousands or millions is a misspelling" {
   (estonian, english) = each(
     ("185 000 eurot (sadaviiskümendkaheksa tuhat)", "EUR 185,000"),
+    ("66 000 eurot (kuuskümend kuus tuhat)", "EUR 66,000"),
     ("2 000 000 dollarit (kask miljonit USA dollarit)", "USD 2,000,000"),
     ("40 000 eurot", "EUR 40,000 (in words: fourty thousand euros only, including VAT)"),
     ("2 000 000 JPY", "JPY 2,000,000 (tow million Japanese yen)"),
@@ -178,6 +180,43 @@ test "a slip in any word before the thousands is warned of, whatever else the br
   words.push(if extras.language == :english { "thousand" } else { "tuhat" })
   for form in sum_forms.side(extras.language).split('|').filter(form => form.has('<')) {
     text = form.replace("F", "{count}000").replace("W", words.join(" "))
-    expect problems(extras.checked(text, "{count}000 EUR")) == [:flaw(:unreadable_words)]
+    found = problems(extras.checked(text, "{count}000 EUR"))
+    if extras.pick(remarks, extras.remark).english == ", fee: three euros" {
+      // The slip is then part of a lead-in, and it's the three euros that don't match.
+      expect found is [:disagreement(:amount), :flaw(:words_differ(_))]
+    } else {
+      expect found == [:flaw(:unreadable_words)]
+    }
   }
+}
+
+test "a bracket with a comma or a colon that doesn't say its number again is left alone" {
+  (estonian, english) = each(
+    ("500 eurot (kuus, sh vesi)", "EUR 500 (per month, with water)"),
+    ("üür kuus (500 eurot, sh vesi)", "monthly rent (EUR 500, with water)"),
+    ("500 (neto, ilma maksuta) eurot", "500 (net, without tax) euros"),
+    ("500 eurot (märkus: neto) kuus", "EUR 500 (note: net) per month"),
+    ("sada eurot (käibemaks: 20 eurot)", "EUR 100, and EUR 20 of VAT"),
+    ("500 eurot (intress (määr: viis protsenti, aastas))", "EUR 500 at 5%"),
+    ("900 000 eurot (ligi miljon eurot)", "EUR 900,000 (nearly a million euros)"),
+    ("5000 eurot (millest tuhat eurot on tasutud)", "EUR 5000, less EUR 1000"),
+    ("08.01.2027 (hiljemalt: 09.01.2027)", "8 January 2027 (9 January 2027, at the latest)"),
+  )
+  expect problems(pair(estonian, english)) == []
+}
+
+test "more of a number after a comma is no remark" {
+  (estonian, english) = each(
+    ("1 000 000 eurot (üks miljon, kakssada tuhat)", "EUR 1,000,000"),
+    ("1 000 000 eurot", "EUR 1,000,000 (one million, two hundrd thousand euros)"),
+    ("100 eurot", "EUR 100 (one hundred euros, and fifty cents)"),
+  )
+  expect problems(pair(estonian, english)) == [:flaw(:unreadable_words)]
+}
+
+test "a term or a reference among the extra words is still found" {
+  var deed = deed_of([(:clause, "5 (@hind järgi: viis, mille tasub Ostja) eurot", "EUR 5")])
+  deed.terms = [term_of("Ostja", "Buyer")]
+  checked = review_deed(deed)[0]
+  expect warned_words(checked) == Pair { estonian: "@hind+Ostja", english: "" }
 }

@@ -1,12 +1,13 @@
 // Reads dates, and times of day.
 import time
 import ../deed/language { Language, Pair }
+import ./brackets { Bracket, is_in_words, read_bracket }
 import ./estonian { is_case_of, ordinal_agrees, regular_forms }
 import ./figures { is_digits }
 import ./meaning { Flaw, Reading, TypedDate }
 import ./number_words { is_number_word, read_ordinal, read_whole, read_year_words }
 import ./quantities { read_quantity, unit_of_figure }
-import ./tokens { Found, Token, is_figure_at, word_at }
+import ./tokens { Found, Span, Token, is_figure_at, word_at }
 
 // `others` has the Estonian nominative, the partitive and any short form.
 table Month | english: Str | genitive: Str | others: Str {
@@ -60,12 +61,12 @@ const english_patterns: List<Text> = shared_patterns + [
 ]
 
 // One statement of a date. `said` is what its words make it, if they don't match its figures.
-type Stated { date: TypedDate, said: TypedDate? = none }
+type Stated { date: TypedDate, said: TypedDate? = none, asides: List<Span> = [] }
 
 pub fn read_date(tokens: [Token], language: Language) -> Reading? {
   var found = try read_stated(tokens, language)
   rest = tokens[found.size..]
-  if read_bracket(rest, language, inside => read_stated(inside, language)) is some(second) {
+  if read_beside(rest, language, inside => read_stated(inside, language)) is some(second) {
     found = both_statements(tokens, found, second)
   }
 
@@ -77,7 +78,7 @@ pub fn read_date(tokens: [Token], language: Language) -> Reading? {
     none => if real is none { Flaw.impossible_date } else { none }
   }
 
-  Reading { meaning: :date(date), size: found.size, flaw }
+  Reading { meaning: :date(date), size: found.size, flaw, asides: found.value.asides }
 }
 
 fn read_stated(tokens: [Token], language: Language) -> Found<Stated>? {
@@ -86,18 +87,20 @@ fn read_stated(tokens: [Token], language: Language) -> Found<Stated>? {
 
 // The statement with fewer words is what's compared with the translation, and the other has to
 // agree with it. Either may leave out a day or a year that the other gives.
-fn both_statements(tokens: [Token], first: Found<Stated>, second: Found<Stated>) -> Found<Stated> {
+fn both_statements(
+  tokens: [Token],
+  take first: Found<Stated>,
+  second: Bracket<Stated>,
+) -> Found<Stated> {
   size = first.size + second.size
-  (figures, words) = if word_count(tokens[first.size..size]) < word_count(tokens[..first.size]) {
-    (second.value, first.value)
-  } else {
-    (first.value, second.value)
-  }
-
+  is_second_shorter = word_count(tokens[first.size..size]) < word_count(tokens[..first.size])
+  figures = if is_second_shorter { second.value } else { first.value }
+  words = if is_second_shorter { first.value } else { second.value }
   date = completed(figures.date, words.date)
   is_same = date == completed(words.date, figures.date)
   said = if is_same { figures.said else words.said } else { words.date }
-  Found { value: Stated { date, said }, size }
+  asides = first.value.asides + second.value.asides + second.asides()
+  Found { value: Stated { date, said, asides }, size }
 }
 
 fn word_count(tokens: [Token]) -> Int { tokens.count(token => token.kind == :word) }
@@ -106,20 +109,29 @@ fn completed(date: TypedDate, other: TypedDate) -> TypedDate {
   TypedDate { ..date, year: date.year else other.year, day: date.day else other.day }
 }
 
-// A bracket straight after a date or a part of one, if it holds only what `read` finds.
-fn read_bracket<T: Copy>(
+// The bracket that says a date again, or a part of one. With a remark, a date in figures is
+// likelier to be another date, as in "1 May (2 May, at the latest)".
+fn read_beside<T: Copy>(
   tokens: [Token],
   language: Language,
   read: fn([Token]) -> Found<T>?,
-) -> Found<T>? {
-  var at = tail_size(tokens, language)
-  if word_at(tokens, at) != "(" { return none }
-  at += 1
-  while word_at(tokens, at) is "on" | "the" | "this" { at += 1 }
-  inside = try read(tokens[at..])
-  at += inside.size
-  at += tail_size(tokens[at..], language)
-  if word_at(tokens, at) == ")" { Found { value: inside.value, size: at + 1 } } else { none }
+) -> Bracket<T>? {
+  open = tail_size(tokens, language)
+  bracket = try read_bracket(tokens[open..], language, inside => {
+    var at = 0
+    while word_at(inside, at) is "on" | "the" | "this" { at += 1 }
+    found = try read(inside[at..])
+    at += found.size
+    Found { ..found, size: at + tail_size(inside[at..], language) }
+  })
+
+  if bracket.remark is not none
+      and bracket.lead_in is none
+      and not is_in_words(tokens[open..], language) {
+    return none
+  }
+
+  Bracket { ..bracket, size: open + bracket.size }
 }
 
 // What grammar puts after a day or a year, as in "8th" or "2027. aastal".
@@ -165,7 +177,7 @@ fn read_by_patterns(tokens: [Token], language: Language) -> Found<Stated>? {
 
 fn read_pattern(tokens: [Token], pattern: Str, language: Language) -> Found<Stated>? {
   has_name = pattern.has('M') or pattern.has('G')
-  var date = TypedDate {}, said = TypedDate {}, at = 0, last = 0
+  var date = TypedDate {}, said = TypedDate {}, asides = List<Span>(), at = 0, last = 0
   for part in pattern.words() {
     word = word_at(tokens, at)
     var size = 1
@@ -175,10 +187,12 @@ fn read_pattern(tokens: [Token], pattern: Str, language: Language) -> Found<Stat
       "D" | "W" => {
         day = with_bracket(tokens[at..], try read_day(tokens[at..], language), language)
         (date.day, said.day, size) = (day.figure, day.words, day.size)
+        asides.extend(day.asides)
       }
       "Y" | "V" => {
         year = with_bracket(tokens[at..], try read_year(tokens[at..], language), language)
         (date.year, said.year, size) = (year.figure, year.words, year.size)
+        asides.extend(year.asides)
       }
       "N" => date.month = try number_within(word, 0, 39)
       "n" => date.month = try number_within(word, 1, 12)
@@ -201,17 +215,17 @@ fn read_pattern(tokens: [Token], pattern: Str, language: Language) -> Found<Stat
     and (unit.is_currency() or not pattern.ends_with("Y"))
   if is_counted and (has_name or pattern.ends_with("Y")) { return none }
   said.month = date.month
-  Found { value: Stated { date, said: if said == date { none } else { said } }, size: at }
+  Found { value: Stated { date, said: if said == date { none } else { said }, asides }, size: at }
 }
 
 // A day or a year. Unless it's written both ways, its two values are the same.
-type Part { figure: Int, words: Int, size: Size }
+type Part { figure: Int, words: Int, size: Size, asides: List<Span> = [] }
 
 // Takes in a bracket that says a part again, as in "8th (eighth)".
 fn with_bracket(tokens: [Token], first: Found<Int>, language: Language) -> Part {
   alone = Part { figure: first.value, words: first.value, size: first.size }
   is_figure = is_figure_at(tokens, 0)
-  second = read_bracket(tokens[first.size..], language, inside => if is_figure {
+  second = read_beside(tokens[first.size..], language, inside => if is_figure {
     read_ordinal(inside, language)
       else read_year_words(inside, language)
       else read_whole(inside, language)
@@ -227,7 +241,7 @@ fn with_bracket(tokens: [Token], first: Found<Int>, language: Language) -> Part 
     (second.value, first.value)
   }
 
-  Part { figure, words, size: first.size + second.size }
+  Part { figure, words, size: first.size + second.size, asides: second.asides() }
 }
 
 fn read_day(tokens: [Token], language: Language) -> Found<Int>? {

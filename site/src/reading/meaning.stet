@@ -1,6 +1,7 @@
 // What a stretch of a passage means. Meanings are the same in both languages, so `==` compares
 // them.
 import ./amount { Amount }
+import ./tokens { Span, Token }
 import ./units { Unit }
 
 pub data Quantity { amount: Amount, unit: Unit? = none, is_negative: Bool = false }
@@ -24,8 +25,14 @@ pub type Flaw =
   | impossible_date
   | missing_space  // A reference runs on from a word, so it prints as it's typed.
 
-// What a reader made of the first `size` of its tokens.
-pub data Reading { meaning: Meaning, size: Size, flaw: Flaw? = none } where size > 0
+// What a reader made of the first `size` of its tokens. It passed over the `asides` among them,
+// such as a remark in a sum's bracket, so those are still to be read.
+pub data Reading { meaning: Meaning, size: Size, flaw: Flaw? = none, asides: List<Span> = [] }
+  where size > 0
+
+pub fn Reading.has_aside(self, token: Token) -> Bool {
+  @asides.any(aside => aside.start <= token.span.start < aside.end)
+}
 
 pub fn Quantity.text(self) -> Text {
   sign = if @is_negative { "−" } else { "" }

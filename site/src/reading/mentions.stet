@@ -25,17 +25,22 @@ pub fn find_mentions(
   claim are_in_order(result.map(mention => mention.span), text.size)
 
   tokens = tokenize(text, labels)
-  var mentions = List<Mention>(), at = 0
+  var mentions = List<Mention>(), is_read = List.filled(tokens.size, false), at = 0
   while at < tokens.size {
     invariant are_in_order(
       mentions.map(mention => mention.span),
       tokens.get(at)?.span.start else text.size,
     )
 
-    if read_at(tokens, at, language, glossary) is some(reading) {
-      span = Span { start: tokens[at].span.start, end: tokens[at + reading.size - 1].span.end }
+    if not is_read[at] and read_at(tokens, at, language, glossary) is some(reading) {
+      size = underlined_size(reading, tokens, at, language, glossary)
+      for later in at + size..at + reading.size {
+        is_read[later] = not reading.has_aside(tokens[later])
+      }
+
+      span = Span { start: tokens[at].span.start, end: tokens[at + size - 1].span.end }
       mentions.push(Mention { span, meaning: reading.meaning, flaw: reading.flaw })
-      at += reading.size
+      at += size
     } else {
       at += 1
     }
@@ -44,6 +49,28 @@ pub fn find_mentions(
   share_units(edit mentions, text)
   find_joins(edit mentions, text)
   mentions
+}
+
+// Mentions can't overlap, so one stops short of the first aside that has a mention of its own.
+fn underlined_size(
+  reading: Reading,
+  tokens: [Token],
+  start: Size,
+  language: Language,
+  glossary: Glossary,
+) -> Size {
+  claim result > 0
+
+  var size = 1
+  for at in start + 1..start + reading.size {
+    if not reading.has_aside(tokens[at]) {
+      size = at - start + 1
+    } else if read_at(tokens, at, language, glossary) is not none {
+      break
+    }
+  }
+
+  size
 }
 
 // Gives both ends of a range its unit, which "100–200 eurot" and "EUR 100–200" put at opposite

@@ -107,7 +107,8 @@ const scraps: List<Text> = [
   "LT12 1000 0111 0100",
   "/", "1/2", "000", "third", "kolmandik", "a", "the", "year", "two thousand", "oh",
   "kahe tuhandendal",
-  "esimesel", "aastal", "päeval", "JPY", "yen", "dollars", "osa",
+  "esimesel", "aastal", "päeval", "JPY", "yen", "dollars", "osa", "sõnadega", "in words", "5 (",
+  "1/2 (",
 ]
 
 test "every digit that's typed is in exactly one mention" (picks: List<u8>, language: Language) {

@@ -1,6 +1,7 @@
 // Reads an amount with all that belongs to it, as in "EUR 1,500 (one thousand five hundred euros)".
 import ../deed/language { Language }
 import ./amount { Amount }
+import ./brackets { Bracket, bracket_size, count_number_words, is_filler, read_bracket }
 import ./estonian { is_case_of }
 import ./figures { read_figure }
 import ./meaning { Flaw, Quantity, Reading }
@@ -22,7 +23,8 @@ fn read_with_bracket(tokens: [Token], language: Language) -> Reading? {
   first = try read_stated(tokens, language)
   rest = tokens[first.size..]
   if read_bracketed(rest, language, first.quantity.unit) is some(second)
-      and second.is_spelled != first.is_spelled {
+      and second.value.is_spelled != first.is_spelled
+      and not is_per_month(first, second, tokens) {
     return both_statements(first, second, rest[second.size..], language)
   }
 
@@ -34,19 +36,34 @@ fn read_with_bracket(tokens: [Token], language: Language) -> Reading? {
     flaw: first.naming.flaw(),
   }
 
-  if misspelled_size(rest, language) is some(size) {
-    reading = both_statements(first, Stated { ..first, size }, rest[size..], language)
+  if read_misspelled(rest, first, language) is some(second) {
+    reading = both_statements(first, second, rest[second.size..], language)
     reading.flaw = :unreadable_words
   }
 
   reading
 }
 
+// The "kuus" of "üür kuus (500 eurot, sh vesi)" or "500 eurot (kuus, sh vesi)" isn't six.
+fn is_per_month(first: Stated, second: Bracket<Stated>, tokens: [Token]) -> Bool {
+  figures = if first.is_spelled { second.value } else { first }
+  words = if first.is_spelled { first } else { second.value }
+  second.remark is not none
+    and figures.quantity.unit is not none
+    and words.size == 1
+    and word_at(tokens, if first.is_spelled { 0 } else { first.size + 1 }) == "kuus"
+}
+
 // The figures are what's compared with the translation, and the words have to agree with them.
 // What follows the bracket belongs to both, as in "2 (two) million euros".
-fn both_statements(first: Stated, second: Stated, rest: [Token], language: Language) -> Reading {
-  figures = if first.is_spelled { second } else { first }
-  words = if first.is_spelled { first } else { second }
+fn both_statements(
+  first: Stated,
+  second: Bracket<Stated>,
+  rest: [Token],
+  language: Language,
+) -> Reading {
+  figures = if first.is_spelled { second.value } else { first }
+  words = if first.is_spelled { first } else { second.value }
   scale = read_scale(rest, language)
   var at = scale.size, after = Naming()
   if read_unit_after(rest[at..], language) is some(unit)
@@ -78,33 +95,57 @@ fn both_statements(first: Stated, second: Stated, rest: [Token], language: Langu
     } else {
       Flaw.words_differ(:quantity(said))
     },
+    asides: second.asides(),
   }
 }
 
-fn read_bracketed(tokens: [Token], language: Language, unit_before: Unit? = none) -> Stated? {
-  if word_at(tokens, 0) != "(" { return none }
-  inside = try read_stated(tokens[1..], language, unit_before)
-  close = inside.size + (if word_at(tokens, inside.size + 1) == "only" { 2 } else { 1 })
-  if word_at(tokens, close) != ")" { return none }
-  Stated { ..inside, size: close + 1 }
+fn read_bracketed(
+  tokens: [Token],
+  language: Language,
+  unit_before: Unit? = none,
+) -> Bracket<Stated>? {
+  read_bracket(tokens, language, inside => {
+    stated = try read_stated(inside, language, unit_before)
+    has_only = word_at(inside, stated.size) == "only"
+    Found { value: stated, size: if has_only { stated.size + 1 } else { stated.size } }
+  })
 }
 
-// The size of a bracket that's plainly meant to spell a number out, but doesn't.
-fn misspelled_size(tokens: [Token], language: Language) -> Size? {
-  if word_at(tokens, 0) != "(" or read_bracketed(tokens, language) is not none { return none }
-  close = try tokens.find_where(token => token.text == ")")
-  words = tokens[..close].filter(
-    token => token.kind != :symbol
-      and token.lower is not "and" | "ja"
-      and read_unit([token], language) is none
-  )
-  numbers = words.count(word => word_values(word.lower, language) is not none)
+// A bracket that's plainly meant to spell a number out, but doesn't. It's taken to say `first`.
+fn read_misspelled(tokens: [Token], first: Stated, language: Language) -> Bracket<Stated>? {
+  size = try bracket_size(tokens)
+  if read_bracketed(tokens, language) is not none { return none }
   is_before_unit =
-    read_unit(tokens[close + 1..], language) is not none and not is_figure_at(tokens, close + 2)
-  is_meant = (numbers >= 2 or is_before_unit)
-    and numbers >= words.size - 1
-    and words.all(word => word.kind == :word)
-  if is_meant { close + 1 } else { none }
+    read_unit(tokens[size..], language) is not none and not is_figure_at(tokens, size + 1)
+  read_bracket(tokens, language, words => {
+    // One odd word says little if the bracket has more, as that of "5 (net, at most) euros" does.
+    numbers = count_number_words(words, language)
+    is_meant = numbers is some(2..)
+      or (is_before_unit and numbers is not none and words.size == size - 2)
+      or (is_before_unit and numbers == 1 and first.quantity.unit is none)
+      or has_unknown_count(words, language, first.quantity.unit)
+    if is_meant { Found { value: first, size: words.size } } else { none }
+  })
+}
+
+// Whether the only word that's unknown comes before "thousand", as in "fourty thousand US dollars".
+fn has_unknown_count(words: [Token], language: Language, unit_before: Unit?) -> Bool {
+  at = known_size(words, language)
+  if word_at(words, at + 1) is not "tuhat" | "miljonit" | "thousand" | "million" { return false }
+  var end = at + 1 + known_size(words[at + 1..], language)
+  end += unit_before?.read_name(words[end..], language)?.size else 0
+  words[at].kind == :word and end + known_size(words[end..], language) == words.size
+}
+
+// How many of these tokens, from the first on, have a place among a sum's words.
+fn known_size(words: [Token], language: Language) -> Size {
+  var at = 0
+  while words.get(at) is some(word) {
+    is_known = word_values(word.lower, language) is not none or is_filler(word, language)
+    at += read_unit(words[at..], language)?.size else if is_known { 1 } else { break }
+  }
+
+  at
 }
 
 // In a bracket, `unit_before` is the unit of the statement before it, which may be named in full.
@@ -272,7 +313,7 @@ pub fn unit_of_figure(tokens: [Token], language: Language) -> Unit? {
     at += read_scale(tokens[at..], language).size
   }
 
-  if read_bracketed(tokens[at..], language) is some(words) and words.is_spelled {
+  if read_bracketed(tokens[at..], language) is some(words) and words.value.is_spelled {
     at += words.size
     at += read_scale(tokens[at..], language).size
   }
@@ -326,6 +367,7 @@ fn with_bracketed_cents(reading: Reading, rest: [Token], language: Language) -> 
     meaning: :quantity(try plus_cents(sum, cents)),
     size: reading.size + start + end.size,
     flaw: reading.flaw else end.flaw,
+    asides: reading.asides + end.asides,
   }
 }
 

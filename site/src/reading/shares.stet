@@ -2,12 +2,13 @@
 // Its words are only read beside its figures, since "one third" may be a party.
 import ../deed/language { Language }
 import ./amount { Amount, digits_in }
+import ./brackets { Bracket, read_bracket }
 import ./estonian { is_case_of }
 import ./figures { is_grouped, read_figure }
 import ./meaning { Flaw, Meaning, Reading }
 import ./number_words { read_denominator, read_ordinal, read_whole, word_values }
 import ./quantities { read_quantity }
-import ./tokens { Found, Token, is_figure_at, word_at }
+import ./tokens { Found, Span, Token, is_figure_at, word_at }
 
 type Share { numerator: Amount, denominator: Amount }
 
@@ -31,9 +32,9 @@ fn Said.share(self) -> Share {
 // Reads "1/2" or "1/2 (one half)".
 pub fn read_share(tokens: [Token], language: Language) -> Reading? {
   figures = try read_in_figures(tokens, language)
-  checked = read_bracket(tokens[figures.size..], inside => read_in_words(inside, language))
+  checked = read_beside(tokens[figures.size..], language, inside => read_in_words(inside, language))
   if checked is some(words) and said_beside(figures.value, words.value) is some(said) {
-    return both_statements(figures.value, said, figures.size + words.size)
+    return both_statements(figures.value, said, figures.size + words.size, words.asides())
   }
 
   Reading { meaning: figures.value.meaning(), size: figures.size }
@@ -46,13 +47,18 @@ pub fn read_spelled_share(tokens: [Token], at: Size, language: Language) -> Read
   if end.text != "(" { return none }
 
   words = try read_in_words(tokens[at..], language)
-  figures = try read_bracket(tokens[at + words.size..], inside => read_in_figures(inside, language))
+  figures = try read_beside(
+    tokens[at + words.size..],
+    language,
+    inside => read_in_figures(inside, language),
+  )
   if continues_a_number(tokens[..at], language) { return none }
   if words.size == 1 and has_another_sense(tokens, at, language) { return none }
   both_statements(
     figures.value,
     try said_beside(figures.value, words.value),
     words.size + figures.size,
+    figures.asides(),
   )
 }
 
@@ -65,9 +71,9 @@ pub fn is_denominator_at(tokens: [Token], at: Size, language: Language) -> Bool 
 }
 
 // The figures are what's compared with the translation, and the words have to agree with them.
-fn both_statements(figures: Share, said: Share, size: Size) -> Reading {
+fn both_statements(figures: Share, said: Share, size: Size, asides: List<Span>) -> Reading {
   flaw: Flaw? = if said == figures { none } else { Flaw.words_differ(said.meaning()) }
-  Reading { meaning: figures.meaning(), size, flaw }
+  Reading { meaning: figures.meaning(), size, flaw, asides }
 }
 
 // Words that could be a smaller or an improper share, as "twenty three hundredths" could, are
@@ -82,14 +88,19 @@ fn said_beside(figures: Share, readings: [Said]) -> Share? {
   if likeliest.denominator <= largest_denominator { likeliest.share() } else { none }
 }
 
-// A bracket that holds only what `read` finds. The share's noun may come before it, or in it.
-fn read_bracket<T: Copy>(tokens: [Token], read: fn([Token]) -> Found<T>?) -> Found<T>? {
+// The bracket that says a share again. The share's noun may come before it, or in it.
+fn read_beside<T: Copy>(
+  tokens: [Token],
+  language: Language,
+  read: fn([Token]) -> Found<T>?,
+) -> Bracket<T>? {
   open = noun_size(tokens)
-  if word_at(tokens, open) != "(" { return none }
-  inside = try read(tokens[open + 1..])
-  end = open + 1 + inside.size
-  close = end + noun_size(tokens[end..])
-  if word_at(tokens, close) == ")" { Found { value: inside.value, size: close + 1 } } else { none }
+  bracket = try read_bracket(tokens[open..], language, inside => {
+    found = try read(inside)
+    Found { ..found, size: found.size + noun_size(inside[found.size..]) }
+  })
+
+  Bracket { ..bracket, size: open + bracket.size }
 }
 
 // The "rd" of "1/3rd" goes with the noun. A word with a capital doesn't, since it may be a term.
