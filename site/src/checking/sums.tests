@@ -489,3 +489,22 @@ test "the next sum's currency, or that of a rate, isn't a second one" {
   )
   expect problems(filled_in(sentence, Pair.of(_ => "5"))) == []
 }
+
+test "a sum that ends in a dash keeps its words and its currency" {
+  ending = each(".-", ",-")
+  dash = Pair.of(_ => "{ending}")
+  contradicted =
+    filled_in(("185 000 eurot", "EUR 185,000_ (one hundred and fifty-eight thousand)"), dash)
+  expect problems(contradicted) is [:flaw(:words_differ(_))]
+  sound = filled_in(("185 000_ (sada kaheksakümmend viis tuhat) eurot", "EUR 185,000"), dash)
+  expect problems(sound) == []
+  both = filled_in(
+    (
+      "185 000_ (sada viiskümmend kaheksa tuhat) eurot",
+      "185,000_ (one hundred and eighty-five thousand) dollars",
+    ),
+    dash,
+  )
+  expect problems(both) is [:disagreement(:amount), :flaw(:words_differ(_))]
+  expect both.warnings[1].marked.english.is_empty()
+}
