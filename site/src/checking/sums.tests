@@ -1,5 +1,8 @@
 // Writes one sum into a clause and its translation, in any of the ways that each language accepts.
 import ../deed/language { Language, Pair }
+import ../reading/glossary { Glossary }
+import ../reading/meaning { Flaw, Meaning }
+import ../reading/mentions { find_mentions }
 import ../reading/spelling { EnglishStyle, Groups, joined, spell_english, spell_estonian }
 import ./review { Checked }
 import ./verdicts { both_read_as, filled_in, problems, warned_words }
@@ -507,4 +510,37 @@ test "a sum that ends in a dash keeps its words and its currency" {
   )
   expect problems(both) is [:disagreement(:amount), :flaw(:words_differ(_))]
   expect both.warnings[1].marked.english.is_empty()
+}
+
+// What a passage is read as, apart from where each mention stands.
+fn readings(text: Str, language: Language) -> List<(Meaning, Flaw?)> {
+  find_mentions(text, language, Glossary([], language)).map(it => (it.meaning, it.flaw))
+}
+
+// F is a figure and W some words, which may be wrong or misspelled. "_" is where a dash may be.
+const dashed_forms = Pair {
+  estonian: "F_ eurot|F_€|€F_|F_ (W) eurot|F_ eurot (W)|F €_ (W eurot)|F_(sõnadega: W, neto) eurot|W (F_) eurot|W eurot (€F_)|F (W)_ eurot|F_ kuni F_ eurot|F_ eurot ja 5 senti|F_ (W) tuhat eurot",
+  english: "F_ euros|EUR F_|EUR F_ (W)|F_ (W) dollars|$F_ CAD|F EUR_ (W euros)|€F_ (in words W, net)|W euros (EUR F_)|W (F_) euros|EUR F_–F_|€F_ and 5 cents|EUR F_ million",
+}
+
+test "a sum that ends in a dash is read just as it is without one" (
+  whole: Groups,
+  style: Style,
+  language: Language,
+  picks: (u8, u8),
+) {
+  ending = [".-", ",-", ".–", ",–"][picks.0 % 4]
+  sentence = sentences[picks.1 % sentences.size]
+  around = if language == :english { sentence.1 } else { sentence.0 }
+  for number in [joined(whole), 5, 2000] {
+    digits = figure(number * 100, language, style)
+    right = spelled(number, language, style)
+    for words in [right, spelled(number / 2, language, style), "{right}q"] {
+      for form in dashed_forms.side(language).split('|') {
+        sum = form.replace("F", digits).replace("W", words)
+        expect readings(around.replace("_", sum.replace("_", ending)), language)
+          == readings(around.replace("_", sum.replace("_", "")), language)
+      }
+    }
+  }
 }
