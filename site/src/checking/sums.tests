@@ -544,3 +544,7 @@ test "a sum that ends in a dash is read just as it is without one" (
     }
   }
 }
+
+test "the dot and the dash in a range of days end no sum" {
+  expect problems(filled_in(("10.–_. kuupäevani", "10th–_th day"), Pair.of(_ => "15"))) == []
+}

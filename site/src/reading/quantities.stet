@@ -115,8 +115,8 @@ fn read_bracketed(
 fn read_misspelled(tokens: [Token], first: Stated, language: Language) -> Bracket<Stated>? {
   size = try bracket_size(tokens)
   if read_bracketed(tokens, language) is not none { return none }
-  is_before_unit =
-    read_unit(tokens[size..], language) is not none and not is_figure_at(tokens, size + 1)
+  after = tokens[size + dash_size(tokens[size..])..]
+  is_before_unit = read_unit(after, language) is not none and not is_figure_at(after, 1)
   read_bracket(tokens, language, words => {
     // One odd word says little if the bracket has more, as that of "5 (net, at most) euros" does.
     numbers = count_number_words(words, language)
@@ -179,6 +179,7 @@ fn read_stated(tokens: [Token], language: Language, unit_before: Unit? = none) -
   }
 
   at += add_further_currencies(edit naming, tokens[at..], language)
+  if naming.is_money() { at += dash_size(tokens[at..]) }
   stated = Stated {
     quantity: Quantity { amount: number.value, unit: naming.unit, is_negative },
     naming,
@@ -248,13 +249,22 @@ fn read_further_currency(tokens: [Token], language: Language) -> Found<Unit>? {
 
 fn read_number(tokens: [Token], language: Language, is_money: Bool = false) -> Found<Amount>? {
   number = if is_figure_at(tokens, 0) {
-    Found { value: try read_figure(tokens[0].text, language), size: 1 }
+    Found { value: try read_figure(tokens[0].text, language), size: 1 + dash_size(tokens[1..]) }
   } else {
     try read_words(tokens, language)
   }
 
   scale = read_scale(tokens[number.size..], language, is_money: is_money)
   Found { value: number.value.shifted(scale.value), size: number.size + scale.size }
+}
+
+// The ".-" or ",-" that may end a sum. That of "10.-15. kuupäev" is in a range.
+fn dash_size(tokens: [Token]) -> Size {
+  is_dash = word_at(tokens, 0) is "." | ","
+    and word_at(tokens, 1) is "-" | "–"
+    and is_attached_at(tokens, 1)
+    and not (is_figure_at(tokens, 2) and is_attached_at(tokens, 2))
+  if is_dash { 2 } else { 0 }
 }
 
 const no_scale = Found { value: u8(0), size: 0 }
@@ -308,7 +318,7 @@ pub fn unit_of_figure(tokens: [Token], language: Language) -> Unit? {
   if not is_figure_at(tokens, 0) { return none }
 
   // Nobody counts thousands in four digits, so "2027 tuhat eurot" is a year and then a sum.
-  var at = 1
+  var at = 1 + dash_size(tokens[1..])
   if tokens[0].text.to_int() is not some(1000..=9999) {
     at += read_scale(tokens[at..], language).size
   }
@@ -334,11 +344,11 @@ fn read_unit_after(tokens: [Token], language: Language) -> Found<Unit>? {
     return none
   }
 
-  // These are the marks in "a 10-day term" and "500.- eurot".
-  marks = match (word_at(tokens, 0), word_at(tokens, 1)) {
-    ("-", _) if is_attached_at(tokens, 0) => 1
-    ("." | ",", "-" | "–") if is_attached_at(tokens, 1) => 2
-    else => 0
+  // These are the marks in "a 10-day term" and "500 (viissada).- eurot".
+  marks = if word_at(tokens, 0) == "-" and is_attached_at(tokens, 0) {
+    1
+  } else {
+    dash_size(tokens)
   }
 
   unit = try read_unit(tokens[marks..], language)
