@@ -45,6 +45,14 @@ pub fn with_a_gap(estonian: Str, english: Str) -> Pair<Text> {
   }
 }
 
+// These are the passages of 1.3.
+pub fn with_a_list(estonian: Str, english: Str) -> Pair<Text> {
+  Pair {
+    estonian: "1. Ese\n1.1 Hind.\n1.2 Valdus.\n1.3 {estonian}",
+    english: "1. Object\n1.1 Price.\n1.2 Possession.\n1.3 {english}",
+  }
+}
+
 pub const furniture: Pair<Text> = Pair {
   estonian: "7. Hind\n7.1 Hind sisaldab mööblit.\n7.2 Punkt 7.1 ei hõlma klaverit.",
   english: "7. Price\n7.1 The price includes the furniture.\n7.2 Clause 7.1 excludes the piano.",

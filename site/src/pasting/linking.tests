@@ -3,7 +3,7 @@ import ../checking/verdicts { problems, warned_words }
 import ../deed/deed { Deed }
 import ../deed/drafts { deed_of }
 import ../deed/language { Pair }
-import ./examples { pairs_of, printed, with_a_gap }
+import ./examples { pairs_of, printed, with_a_gap, with_a_list }
 import ./placing { Destination, place_pairs }
 
 // The boxes go at the end of `open`.
@@ -65,4 +65,19 @@ test "a second paste doesn't mend or share the first one's broken reference" {
   first = pasted(with_a_gap("p 1.2", "p 1.2"))
   second = pasted(Pair.of(_ => "1.2 a\n1.3 p 1.2 ja 1.1"), first)
   expect printed(second, :estonian)[2..] == ["p [?1_2]", "a", "p 1.4 ja [?1_1]"]
+}
+
+test "each citation in a list follows its clause" {
+  (typed, moved) = each(
+    ("See clauses 1.1; 1.2.", "See clauses 1.2; 1.3."),
+    ("See clauses 1.1 through 1.2.", "See clauses 1.2 through 1.3."),
+    ("See clauses 1.1 (version 1.2) and 1.2.", "See clauses 1.2 (version 1.2) and 1.3."),
+    (
+      "See clause 1.1 (Price); 1.2 million euros is due.",
+      "See clause 1.2 (Price); 1.2 million euros is due.",
+    ),
+  )
+  var deed = pasted(with_a_list("Vt.", typed))
+  deed.insert(1, :clause, Pair { estonian: "", english: "" })
+  expect last_pair(deed) == "Vt.|{moved}"
 }

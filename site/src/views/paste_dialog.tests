@@ -1,5 +1,5 @@
 import test_tabs { BrowserTab, css, open_tab }
-import ../pasting/examples { furniture, half_translated, short_sale, with_a_gap }
+import ../pasting/examples { furniture, half_translated, short_sale, with_a_gap, with_a_list }
 import ./gestures { is_in_view, paste_over }
 
 with test_tabs
@@ -278,4 +278,22 @@ test "three hundred pairs stay level past their one hole, or leave no trace if s
     == ["30.9.", "Tekst 30/9", "30.9.", "Text 30/9"]
   lines = tab.bounding_boxes(css("#pair-300 .line"))
   expect lines[0].y == lines[1].y
+}
+
+test "a list of citations goes on past the clauses' names" {
+  tab = open_tab("/")
+  fill_boxes(
+    tab,
+    with_a_list(
+      "Vt punkte 1.1 (Hind) ja 1.2 (Valdus).",
+      "See clauses 1.1 (Price) and 1.2 (Possession).",
+    ),
+  )
+
+  expect tab.texts(css(".cited strong")) == ["1.1", "1.2", "1.1", "1.2"]
+  expect tab.count(css("dialog input:checked")) == 4
+  tab.click("Paste")
+  tab.click("Add after Clause 1")
+  expect column(tab, :estonian)[4] == "1.4. Vt punkte 1.2 (Hind) ja 1.3 (Valdus)."
+  expect column(tab, :english)[4] == "1.4. See clauses 1.2 (Price) and 1.3 (Possession)."
 }
