@@ -95,3 +95,42 @@ test "a citation can be followed by a sum, or touch its word" {
   expect find_citations("p1.1,1.2 p.1.3 p 1.4", :estonian).map(it => it.is_unspaced)
     == [true, false, false, false]
 }
+
+// What may follow each number of a list. Only a number with a word of its own is cited in it.
+const brackets: List<Text> = [
+  "",
+  " (Price)",
+  "(Purchase Price)",
+  ". (Hind)",
+  "(a) (Price)",
+  " (Price (net), VAT; fees)",
+  " (version 1.2)",
+  " (1.2 and 1.3)",
+  " (see clause [4.1])",
+  " (punktid [4.1] (Ese) ja [4.2])",
+  " ()",
+]
+
+const joiners: List<Text> = [", ", "; ", ";", "; and ", " through ", " THROUGH ", " ja ", " – "]
+
+// None of these is more of the list.
+const endings: List<Text> = [
+  "", ".", "; 1.2 million euros", "; 1.1.2027", " (a) (b) and 9.9", " (Price. And 9.9", " (x) 9.9",
+  " (Price). To 9.9", ") and 9.9",
+]
+
+type Part = Int where 1 <= it <= 99
+data Item { number: (Part, Part), bracket: u8, joiner: u8 }
+
+test "every number of a list is cited, and none that only stands in it or after it" (
+  items: List<Item>,
+  ending: u8,
+) {
+  var marked = "See clauses "
+  for item in items {
+    marked.add("[{item.number.0}.{item.number.1}]{brackets[item.bracket % brackets.size]}")
+    marked.add(joiners[item.joiner % joiners.size])
+  }
+
+  expect_cited("{marked}[5.5]{endings[ending % endings.size]}", :english)
+}

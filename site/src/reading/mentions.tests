@@ -230,3 +230,19 @@ test "a list of typed numbers goes on as a pasted one does" {
   expect not agree("punktid 3.1 (Hind) ja 3.1", "clauses 3.1 (Price) and 3.10")
   expect agree("punktid 3.1 kuni 3.3", "clauses 3.1 through 3.3")
 }
+
+test "each typed number of a list is compared by its spelling, and no amount in or after it is" (
+  picks: List<(u8, u8)>,
+) {
+  var text = "clauses ", codes = List<Meaning>()
+  for at, (bracket, joiner) in picks {
+    number = "{at % 99}.10"
+    text.add(number + ["", " (Price)", "(a)", " (at 2.5 (net), or less)"][bracket % 4])
+    text.add([", ", "; ", " through ", "; and "][joiner % 4])
+    codes.push(:code(number))
+  }
+
+  text.add("9.9 (Area){each("; 64.5 m²", ", 2.5 years", " (net) and 2.5", " 2.5")}")
+  expect mentions_in(text, :english).map(it => it.meaning).filter(it => it is :code(_))
+    == codes + [:code("9.9")]
+}
