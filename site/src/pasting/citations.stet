@@ -2,6 +2,7 @@
 import ../deed/ink { is_unseen }
 import ../deed/language { Language }
 import ../deed/numbering { Number }
+import ../reading/brackets { bracket_size }
 import ../reading/dates { read_date }
 import ../reading/estonian { is_case_of }
 import ../reading/quantities { is_sum_or_rate, unit_of_figure }
@@ -14,16 +15,21 @@ pub data Citation { span: Span, number: Number, is_unspaced: Bool, is_ticked: Bo
 pub fn find_citations(text: Str, language: Language) -> List<Citation> {
   // A word processor may put an invisible mark before a cross-reference.
   tokens = tokenize(text).filter(it => it.kind != :symbol or not it.text.chars.all(is_unseen))
-  var citations = List<Citation>(), expected: Int? = none
+
+  // A bracket in one list may have a list of its own, so several numbers can be expected at once.
+  var citations = List<Citation>(), expected = Set<Int>()
   for at, token in tokens {
     rest = tokens[at..]
-    if lead_size(rest) is some(size) { expected = at + size }
-    if expected != at or token.kind != :figure or is_date_or_amount(rest, language) { continue }
+    if lead_size(rest) is some(size) { expected.add(at + size) }
+    if not expected.has(at) or token.kind != :figure or is_date_or_amount(rest, language) {
+      continue
+    }
+
     if not runs_on(rest) {
       citations.append(numbers_in(text, token.span, tokens[at - 1]))
     }
 
-    expected = next_in_list(rest).map(size => at + size)
+    if next_in_list(rest) is some(size) { expected.add(at + size) }
   }
 
   citations
@@ -103,6 +109,9 @@ fn next_in_list(tokens: [Token]) -> Size? {
   }
 
   if word_at(tokens, at) == "." { at += 1 }
+
+  // One bracket may name the clause, as in "1.1 (Price)".
+  at += bracket_size(tokens[at..]) else 0
   if not is_joiner(word_at(tokens, at)) { return none }
 
   // Two can come together, as in ", and" or "ja/või".
@@ -111,7 +120,8 @@ fn next_in_list(tokens: [Token]) -> Size? {
 }
 
 fn is_joiner(word: Str) -> Bool {
-  is_dash(word) or word is "," | "ja" | "ning" | "või" | "kuni" | "and" | "or" | "to"
+  is_dash(word)
+    or word is "," | ";" | "ja" | "ning" | "või" | "kuni" | "and" | "or" | "to" | "through"
 }
 
 fn is_dash(word: Str) -> Bool { word is "-" | "‒" | "–" | "—" | "−" }

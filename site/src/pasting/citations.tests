@@ -56,7 +56,7 @@ test "so is each further number in its list" {
     }
   }
 
-  expect_cited("punkt [1.1]. 2.1 ja punkt [1.2] ja lisa 1.3; punkt [3]; 4", :estonian)
+  expect_cited("punkt [1.1]. 2.1 ja punkt [1.2] ja lisa 1.3; punkt [3]; [4]", :estonian)
 }
 
 test "what isn't a clause's number is passed over, and its list goes on" {
@@ -97,7 +97,7 @@ test "a citation can be followed by a sum, or touch its word" {
 }
 
 // What may follow each number of a list. Only a number with a word of its own is cited in it.
-const brackets: List<Text> = [
+const trailers: List<Text> = [
   "",
   " (Price)",
   "(Purchase Price)",
@@ -120,7 +120,7 @@ const endings: List<Text> = [
 ]
 
 type Part = Int where 1 <= it <= 99
-data Item { number: (Part, Part), bracket: u8, joiner: u8 }
+data Item { number: (Part, Part), trailer: u8, joiner: u8 }
 
 test "every number of a list is cited, and none that only stands in it or after it" (
   items: List<Item>,
@@ -128,7 +128,7 @@ test "every number of a list is cited, and none that only stands in it or after 
 ) {
   var marked = "See clauses "
   for item in items {
-    marked.add("[{item.number.0}.{item.number.1}]{brackets[item.bracket % brackets.size]}")
+    marked.add("[{item.number.0}.{item.number.1}]{trailers[item.trailer % trailers.size]}")
     marked.add(joiners[item.joiner % joiners.size])
   }
 

@@ -21,9 +21,7 @@ fn is_ending(word: Str) -> Bool {
 // Whether the figure at this position is a clause's number, as both are in "punktid 3.1 ja 3.10".
 pub fn is_citation(tokens: [Token], at: Size) -> Bool {
   if not is_dotted(word_at(tokens, at)) { return false }
-  before = tokens[..at].find_last_where(
-    token => not is_dotted(token.text) and not is_list_word(token.lower)
-  ) else return false
+  before = last_before_list(tokens[..at]) else return false
 
   // A list begins with a number, so "this clause, 2.5 times" isn't one.
   if not is_dotted(tokens[before + 1].text) { return false }
@@ -36,6 +34,23 @@ pub fn is_citation(tokens: [Token], at: Size) -> Bool {
     or is_short_for_section(word)
     or word is "schedule" | "schedules"
     or ["lisa", "lisade", "jao"].any(genitive => is_case_of(word, genitive))
+}
+
+// The token before the list that these end with, in which each number may have one bracket.
+fn last_before_list(tokens: [Token]) -> Size? {
+  var depth = 0
+  for at, token in reverse tokens {
+    if token.text == ")" and (depth > 0 or is_list_word(word_at(tokens, at + 1))) {
+      depth += 1
+    } else if depth > 0 {
+      if token.text == "(" { depth -= 1 }
+      if depth == 0 and (at == 0 or not is_dotted(tokens[at - 1].text)) { return none }
+    } else if not is_dotted(token.text) and not is_list_word(token.lower) {
+      return at
+    }
+  }
+
+  none
 }
 
 const section_stems: List<Text> = [
@@ -51,5 +66,5 @@ fn is_dotted(text: Str) -> Bool {
 }
 
 fn is_list_word(word: Str) -> Bool {
-  word is "," | "-" | "–" | "ja" | "ning" | "või" | "kuni" | "and" | "or" | "to"
+  word is "," | ";" | "-" | "–" | "ja" | "ning" | "või" | "kuni" | "and" | "or" | "to" | "through"
 }

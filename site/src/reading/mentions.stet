@@ -142,8 +142,7 @@ fn read_at(tokens: [Token], at: Size, language: Language, glossary: Glossary) ->
 // Whether a figure is an amount, though it stands where a clause's number could.
 fn is_amount(tokens: [Token], word_before: Str, language: Language) -> Bool {
   is_sum_or_rate(tokens, language)
-    or (language == :english
-      and word_before == ","
+    or ((word_before == ";" or (language == :english and word_before == ","))
       and unit_of_figure(tokens, language) is not none)
 }
 
