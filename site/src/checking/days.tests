@@ -7,7 +7,7 @@ import ./verdicts { both_read_as, filled_in, problems, reviewed, warned_words }
 // Beside a month's name, only these are read as years.
 type Year = Int where 1800 <= it <= 2999
 type Month = Int where 1 <= it <= 12
-type DayOfMonth = Int where 1 <= it <= 31
+pub type DayOfMonth = Int where 1 <= it <= 31
 
 // It needn't be in the calendar.
 data Day { year: Year, month: Month, day: DayOfMonth }
@@ -70,7 +70,7 @@ const partitives = "jaanuari veebruari märtsi aprilli maid juunit juulit august
 const english_months =
   "January February March April May June July August September October November December"
 
-fn ordinal(day: Int) -> Text {
+pub fn ordinal(day: Int) -> Text {
   match day {
     1 | 21 | 31 => "{day}st"
     2 | 22 => "{day}nd"
@@ -80,13 +80,13 @@ fn ordinal(day: Int) -> Text {
 }
 
 // Each has the days from 1 to 20, and then the 30th.
-const english_days = "first second third fourth fifth sixth seventh eighth ninth tenth eleventh twelfth thirteenth fourteenth fifteenth sixteenth seventeenth eighteenth nineteenth twentieth thirtieth"
+pub const english_days = "first second third fourth fifth sixth seventh eighth ninth tenth eleventh twelfth thirteenth fourteenth fifteenth sixteenth seventeenth eighteenth nineteenth twentieth thirtieth"
 
-const nominative_days = "esimene teine kolmas neljas viies kuues seitsmes kaheksas üheksas kümnes üheteistkümnes kaheteistkümnes kolmeteistkümnes neljateistkümnes viieteistkümnes kuueteistkümnes seitsmeteistkümnes kaheksateistkümnes üheksateistkümnes kahekümnes kolmekümnes"
+pub const nominative_days = "esimene teine kolmas neljas viies kuues seitsmes kaheksas üheksas kümnes üheteistkümnes kaheteistkümnes kolmeteistkümnes neljateistkümnes viieteistkümnes kuueteistkümnes seitsmeteistkümnes kaheksateistkümnes üheksateistkümnes kahekümnes kolmekümnes"
 
-const genitive_days = "esimese teise kolmanda neljanda viienda kuuenda seitsmenda kaheksanda üheksanda kümnenda üheteistkümnenda kaheteistkümnenda kolmeteistkümnenda neljateistkümnenda viieteistkümnenda kuueteistkümnenda seitsmeteistkümnenda kaheksateistkümnenda üheksateistkümnenda kahekümnenda kolmekümnenda"
+pub const genitive_days = "esimese teise kolmanda neljanda viienda kuuenda seitsmenda kaheksanda üheksanda kümnenda üheteistkümnenda kaheteistkümnenda kolmeteistkümnenda neljateistkümnenda viieteistkümnenda kuueteistkümnenda seitsmeteistkümnenda kaheksateistkümnenda üheksateistkümnenda kahekümnenda kolmekümnenda"
 
-fn day_in_words(day: DayOfMonth, days: Str, twenty: Str, thirty: Str) -> Text {
+pub fn day_in_words(day: DayOfMonth, days: Str, twenty: Str, thirty: Str) -> Text {
   words = days.words().list()
   match day {
     1..=20 => words[day - 1]

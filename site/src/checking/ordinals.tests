@@ -1,6 +1,7 @@
 // Numbered days, such as the 10th working day.
 import ../deed/language { Language, Pair }
-import ./verdicts { problems, reviewed }
+import ./days { DayOfMonth, day_in_words, english_days, genitive_days, nominative_days, ordinal }
+import ./verdicts { filled_in, problems, reviewed, warned_words }
 import ./warnings { Problem }
 
 fn problems_in(estonian: Str, english: Str) -> List<Problem> {
@@ -35,4 +36,107 @@ test "sound ordinals get no warning" {
     ("3. korrusel", "on the 3rd floor"),
   )
   expect problems_in(estonian, english) == []
+}
+
+// The Estonian nouns are in the genitive.
+table Kind | estonian: Str                   | english: Str {
+  plain    | "päeva|kuupäeva|kalendripäeva|" | "day|calendar day|"
+  working  | "tööpäeva|Tööpäeva"             | "working day|business day|Business Day"
+  banking  | "pangapäeva"                    | "banking day"
+}
+
+// F is the figure, W the words and D the day's noun.
+const forms: List<Text> = [
+  "F D",
+  "W D",
+  "F (W) D",
+  "W (F) D",
+  "F D (W)",
+  "F D (W D)",
+  "W D (F)",
+  "F (in words: W, or so) D",
+]
+
+const sentences: List<(Text, Text)> = [
+  ("_", "_"),
+  ("Üür tasutakse iga kuu _.", "The rent is paid by the _ of each month."),
+  ("Ostja tasub _ 500 eurot.", "On the _, the buyer pays EUR 500."),
+  (
+    "Ostja tasub 500 eurot hiljemalt _ (edaspidi tähtaeg).",
+    "EUR 500 is due on the _ (the deadline).",
+  ),
+]
+
+data Style { form: u8, noun: u8, case: u8 }
+
+fn Style.form_for(self, kind: Kind) -> Text {
+  form = forms[@form % forms.size]
+
+  // The plain tenth is only read beside its figure.
+  if kind == :plain and not form.has('F') { forms[0] } else { form }
+}
+
+fn written(
+  number: DayOfMonth,
+  said: DayOfMonth,
+  kind: Kind,
+  language: Language,
+  style: Style,
+) -> Text {
+  nouns = (if language == :english { kind.english } else { kind.estonian }).split('|').list()
+  noun = nouns[style.noun % nouns.size]
+  ending = ["l", "ks", "st", ""][style.case % 4]
+  (figure, words, day): (Text, Text, Text) = match (language, ending) {
+    (:english, _) => (ordinal(number), day_in_words(said, english_days, "twenty-", "thirty "), noun)
+    (:estonian, "") => (
+      "{number}.",
+      day_in_words(said, nominative_days, "kahekümne ", "kolmekümne "),
+      noun.trim_suffix("a").lower_ascii(),
+    )
+    else => (
+      [".", "-nda{ending}", "nda{ending}"].map(mark => "{number}{mark}")[style.case / 4 % 3],
+      day_in_words(said, genitive_days, "kahekümne ", "kolmekümne ") + ending,
+      if noun.is_empty() { "" } else { noun + ending },
+    )
+  }
+
+  style.form_for(kind)
+    .replace("D", "<d>")
+    .replace("W", words)
+    .replace("F", figure)
+    .replace("<d>", day)
+}
+
+test "two numbered days agree just when their numbers and their kinds do" (
+  numbers: (DayOfMonth, DayOfMonth),
+  kind: Kind,
+  styles: Pair<Style>,
+  sentence: u8,
+) {
+  for number in [numbers.0, numbers.1] {
+    for other in Kind.all {
+      checked = filled_in(sentences[sentence % sentences.size], Pair {
+        estonian: written(numbers.0, numbers.0, kind, :estonian, styles.estonian),
+        english: written(number, number, other, :english, styles.english),
+      })
+
+      is_same = number == numbers.0 and other == kind
+      expect problems(checked) == if is_same { [] } else { [:disagreement(:amount)] }
+    }
+  }
+}
+
+test "an ordinal whose words say another is warned of on that side alone" (
+  number: DayOfMonth,
+  kind: Kind,
+  styles: Pair<Style>,
+  wrong: Language,
+  sentence: u8,
+) {
+  style = Style { ..styles.side(wrong), form: 2 + styles.side(wrong).form % 6 }
+  var phrases = Pair.of(language => written(number, number, kind, language, styles.side(language)))
+  phrases.side(wrong) = written(number, number % 31 + 1, kind, wrong, style)
+  checked = filled_in(sentences[sentence % sentences.size], phrases)
+  expect problems(checked) is [:flaw(:words_differ(_))]
+  expect warned_words(checked).side(wrong.other()) == ""
 }
