@@ -339,7 +339,7 @@ test "a month alone isn't read, though an ordinal beside it counts something els
   for (estonian, english) in [
     ("<genitive>s", "in <Month>"),
     ("<esimene> <genitive>s tehtav makse", "the <first> <Month> payment"),
-    ("<esimese>l <genitive> tööpäeval", "on the <first> working day of <Month>"),
+    ("<esimese>l <genitive> nädalal", "in the <first> week of <Month>"),
     ("<genitive>s <esimese>l päeval pärast teadet", "in <Month> the <first> instalment is due"),
     ("üks kolmandik <genitive> üürist", "one third, a fifth or one-tenth of <Month> rent"),
     ("üks viiendik <genitive> üürist", "a fifth of <Month>'s rent"),

@@ -11,6 +11,7 @@ import ./warnings { Warning, times_mentioned }
 pub fn describe(meaning: Meaning, terms: [Term], anchors: [Anchor]) -> Text {
   match meaning {
     :quantity(quantity) => quantity.text()
+    :numbered_day(number, kind) => "{kind.label.trim_suffix("s")} no. {number}"
     :date(date) => describe_date(date)
     :time(hour, minute) => "{hour}:{minute.zero_pad(2)}"
     :code(code) => code

@@ -1,7 +1,7 @@
 // Numbered days, such as the 10th working day.
 import ../deed/language { Language, Pair }
 import ./days { DayOfMonth, day_in_words, english_days, genitive_days, nominative_days, ordinal }
-import ./verdicts { filled_in, problems, reviewed, warned_words }
+import ./verdicts { both_read_as, filled_in, problems, reviewed, warned_words }
 import ./warnings { Problem }
 
 fn problems_in(estonian: Str, english: Str) -> List<Problem> {
@@ -139,4 +139,45 @@ test "an ordinal whose words say another is warned of on that side alone" (
   checked = filled_in(sentences[sentence % sentences.size], phrases)
   expect problems(checked) is [:flaw(:words_differ(_))]
   expect warned_words(checked).side(wrong.other()) == ""
+}
+
+test "a month beside a numbered working day makes no date of it" (day: DayOfMonth) {
+  estonian = each("märtsi _l tööpäeval", "_l märtsi tööpäeval", "_l märtsi kuu tööpäeval")
+  checked = filled_in((estonian, "on the _ working day of March"), Pair {
+    estonian: day_in_words(day, genitive_days, "kahekümne ", "kolmekümne "),
+    english: day_in_words(day, english_days, "twenty-", "thirty "),
+  })
+
+  expect problems(checked) == [] and both_read_as(checked, "working day no. {day}")
+  expect checked.mentions.estonian.size == 1
+}
+
+test "a bracket may contradict the day's kind, or leave out the ordinal's ending" {
+  (estonian, english) = each(
+    ("10. tööpäeval", "the 10th working day (tenth banking day)"),
+    ("10. tööpäeval (kümnendal kuupäeval)", "the 10th working day"),
+    ("10. tööpäeval", "the 10th (fifteen) working day"),
+    ("10. kuupäeval", "the fifteenth (10) day"),
+    ("1 000. päeval", "the 1,000th (two thousandth) day"),
+    ("2027. (kahe tuhande kahekümne kaheksandal) aastal", "in 2027"),
+  )
+  expect problems_in(estonian, english) is [:flaw(:words_differ(_))]
+}
+
+test "any other bracket hides neither the day's kind nor its own figures" {
+  expect problems_in("10. (või 12.) tööpäeval", "the 10th working day (or the 12th)") == []
+  expect problems_in("10. (kümnedal) tööpäeval", "the 10th day") == [:disagreement(:amount)]
+}
+
+test "other ordinals in words stay unread, and a count or a full stop makes no ordinal" {
+  (estonian, english) = each(
+    ("kümnendal päeval teine pool", "on the twentieth day the first party"),
+    ("jaanuari esimestel tööpäevadel", "on the first working days of January"),
+    ("viies tööpäevas", "in five working days"),
+    ("Vt lisa 3. Tööpäeval on büroo avatud.", "See Annex 3. On a working day the office is open."),
+    ("Kehtib aastani 2027. Tööpäevaks loetakse", "It lasts until 2027. Working day means"),
+    ("1. Tööpäev on päev", "1. Working day means a day"),
+    ("esimene makse (2)", "the first (2) payment"),
+  )
+  expect problems_in(estonian, english) == []
 }

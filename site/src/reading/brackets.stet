@@ -49,7 +49,7 @@ pub fn bracket_size(tokens: [Token]) -> Size? {
   none
 }
 
-fn span_of(tokens: [Token]) -> Span? {
+pub fn span_of(tokens: [Token]) -> Span? {
   Span { start: (try tokens.first()).span.start, end: (try tokens.last()).span.end }
 }
 

@@ -14,7 +14,7 @@ pub fn read_lettered(tokens: [Token]) -> Reading? {
 }
 
 // Whether this is what grammar adds to a figure, as in "10th", "10ndal" or "10ks".
-fn is_ending(word: Str) -> Bool {
+pub fn is_ending(word: Str) -> Bool {
   word is "st" | "nd" | "rd" | "th" or word.starts_with("nda") or case_endings.has(word)
 }
 
@@ -30,6 +30,10 @@ pub fn is_citation(tokens: [Token], at: Size) -> Bool {
     return before > 0 and is_short_for_section(tokens[before - 1].lower)
   }
 
+  is_section_word(word)
+}
+
+pub fn is_section_word(word: Str) -> Bool {
   section_stems.any(stem => word.starts_with(stem))
     or is_short_for_section(word)
     or word is "schedule" | "schedules"

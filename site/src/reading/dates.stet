@@ -7,7 +7,7 @@ import ./figures { is_digits }
 import ./meaning { Flaw, Reading, TypedDate }
 import ./number_words { is_number_word, read_ordinal, read_whole, read_year_words }
 import ./quantities { read_quantity, unit_of_figure }
-import ./tokens { Found, Span, Token, is_figure_at, word_at }
+import ./tokens { Found, Span, Token, has_capital_at, is_figure_at, word_at }
 
 // `others` has the Estonian nominative, the partitive and any short form.
 table Month | english: Str | genitive: Str | others: Str {
@@ -267,7 +267,7 @@ fn read_year(tokens: [Token], language: Language) -> Found<Int>? {
   if 1800 <= year.value <= 2999 and not is_sum { year } else { none }
 }
 
-fn is_day_noun(word: Str) -> Bool {
+pub fn is_day_noun(word: Str) -> Bool {
   noun = word.trim_prefix("kuu")
   noun == "päev" or is_case_of(noun, "päeva")
 }
@@ -321,7 +321,7 @@ fn month_names(language: Language) -> Map<Text, Month> {
 const months = Pair.of(month_names)
 
 // An English month needs its capital, or every "may" would be one.
-fn month_named(tokens: [Token], language: Language) -> Month? {
+pub fn month_named(tokens: [Token], language: Language) -> Month? {
   if language == :english and not has_capital_at(tokens, 0) { return none }
   if language == :estonian and is_person(tokens) { return none }
   months.side(language).get(word_at(tokens, 0))
@@ -332,10 +332,6 @@ fn is_person(tokens: [Token]) -> Bool {
   word_at(tokens, 0) is "jaan" | "mai" | "juuli" | "august"
     and has_capital_at(tokens, 0)
     and has_capital_at(tokens, if word_at(tokens, 1) == "-" { 2 } else { 1 })
-}
-
-fn has_capital_at(tokens: [Token], at: Size) -> Bool {
-  at < tokens.size and tokens[at].text != tokens[at].lower
 }
 
 // Reads "14:30", "2.30 p.m.", "at 14.30", "kell 14.30" and "kell 14".

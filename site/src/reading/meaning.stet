@@ -11,6 +11,7 @@ pub data TypedDate { year: Int? = none, month: Int = 0, day: Int? = none }
 
 pub type Meaning =
   | quantity(Quantity)
+  | numbered_day(number: Int, kind: Unit)  // The 10th working day isn't 10 working days.
   | date(TypedDate)
   | time(hour: Int, minute: Int)
   | code(Text)  // A number that names something, such as an account, and has no value.
@@ -53,7 +54,7 @@ pub table Topic | noun: Str      | is_counted: Bool {
 
 pub fn Meaning.topic(self) -> Topic {
   match self {
-    :quantity(_) => :amount
+    :quantity(_) | :numbered_day(_, _) => :amount
     :date(_) => :date
     :time(_, _) => :time
     :code(_) => :code

@@ -5,6 +5,7 @@ import ./codes { is_citation, read_lettered }
 import ./dates { read_date, read_time }
 import ./glossary { Glossary }
 import ./meaning { Flaw, Meaning, Quantity, Reading }
+import ./ordinals { read_numbered }
 import ./quantities { is_sum_or_rate, read_quantity, unit_of_figure }
 import ./shares { is_denominator_at, read_share, read_spelled_share }
 import ./tokens { Span, Token, are_in_order, tokenize }
@@ -119,10 +120,11 @@ fn read_at(tokens: [Token], at: Size, language: Language, glossary: Glossary) ->
   }
 
   if first.kind == :account { return Reading { meaning: :code(first.text), size: 1 } }
+  word_before = if at > 0 { tokens[at - 1].lower } else { "" }
   if first.kind != :figure {
     // A term such as "Five Year Term" may begin like a figure, so the longer reading wins.
     date = if is_denominator_at(tokens, at, language) { none } else { read_date(rest, language) }
-    figure = date else read_number(rest, language)
+    figure = date else read_numbered(rest, word_before, language) else read_number(rest, language)
     if glossary.read_term(rest) is some(term) and term.size >= (figure?.size else 0) { return term }
     return figure else read_spelled_share(tokens, at, language)
   }
@@ -131,10 +133,10 @@ fn read_at(tokens: [Token], at: Size, language: Language, glossary: Glossary) ->
 
   // No figure goes unchecked. One that can't be read any other way is compared as it's spelled.
   as_spelled = Reading { meaning: :code(first.text), size: 1 }
-  word_before = if at > 0 { tokens[at - 1].lower } else { "" }
   if is_citation(tokens, at) and not is_amount(rest, word_before, language) { return as_spelled }
   read_date(rest, language)
     else read_time(rest, word_before)
+    else read_numbered(rest, word_before, language)
     else read_number(rest, language)
     else as_spelled
 }

@@ -206,3 +206,7 @@ pub fn is_figure_at(tokens: [Token], at: Size) -> Bool {
 pub fn is_attached_at(tokens: [Token], at: Size) -> Bool {
   at < tokens.size and tokens[at].is_attached
 }
+
+pub fn has_capital_at(tokens: [Token], at: Size) -> Bool {
+  at < tokens.size and tokens[at].text != tokens[at].lower
+}
