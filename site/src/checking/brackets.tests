@@ -209,9 +209,15 @@ test "more of a number after a comma is no remark" {
   (estonian, english) = each(
     ("1 000 000 eurot (üks miljon, kakssada tuhat)", "EUR 1,000,000"),
     ("1 000 000 eurot", "EUR 1,000,000 (one million, two hundrd thousand euros)"),
-    ("100 eurot", "EUR 100 (one hundred euros, and fifty cents)"),
+    ("100 eurot", "EUR 100 (one hundred euros, and fifty whole cents)"),
   )
   expect problems(pair(estonian, english)) == [:flaw(:unreadable_words)]
+}
+
+test "cents after a comma are part of the sum" {
+  words = "(one hundred euros, {each("50", "fifty", "and fifty")} cents{each("", ", net")})"
+  expect problems(pair("100,50 eurot", "EUR 100.50 {words}")) == []
+  expect problems(pair("100 eurot", "EUR 100 {words}")) is [:flaw(:words_differ(_))]
 }
 
 test "a term or a reference among the extra words is still found" {

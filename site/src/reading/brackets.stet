@@ -88,7 +88,7 @@ fn size_before_remark(tokens: [Token], language: Language) -> Size {
 }
 
 // A comma begins a remark, unless more of a number follows it, however badly that's put. It does in
-// "one million, two hundrd thousand" and in "five euros, and ten cents".
+// "one million, two hundrd thousand" and in "viis miljonit, kakssada tuhat".
 fn is_remark(tokens: [Token], language: Language) -> Bool {
   if word_at(tokens, 0) != "," { return false }
   rest = tokens[if word_at(tokens, 1) is "and" | "ja" { 2 } else { 1 }..]

@@ -105,7 +105,13 @@ fn read_bracketed(
   unit_before: Unit? = none,
 ) -> Bracket<Stated>? {
   read_bracket(tokens, language, inside => {
-    stated = try read_stated(inside, language, unit_before)
+    var stated = try read_stated(inside, language, unit_before)
+
+    // The cents of "five euros, 50 cents" are no remark.
+    if word_at(inside, stated.size) == "," {
+      stated = with_cents(Stated { ..stated, size: stated.size + 1 }, inside[stated.size + 1..], language) else stated
+    }
+
     has_only = word_at(inside, stated.size) == "only"
     Found { value: stated, size: if has_only { stated.size + 1 } else { stated.size } }
   })
