@@ -105,13 +105,17 @@ fn read_bracketed(
   unit_before: Unit? = none,
 ) -> Bracket<Stated>? {
   read_bracket(tokens, language, inside => {
-    var stated = try read_stated(inside, language, unit_before)
+    whole = try read_stated(inside, language, unit_before)
 
     // The cents of "five euros, 50 cents" are no remark.
-    if word_at(inside, stated.size) == "," {
-      stated = with_cents(Stated { ..stated, size: stated.size + 1 }, inside[stated.size + 1..], language) else stated
+    with_comma = Stated { ..whole, size: whole.size + 1 }
+    cents = if word_at(inside, whole.size) == "," {
+      with_cents(with_comma, inside[with_comma.size..], language)
+    } else {
+      none
     }
 
+    stated = cents else whole
     has_only = word_at(inside, stated.size) == "only"
     Found { value: stated, size: if has_only { stated.size + 1 } else { stated.size } }
   })
