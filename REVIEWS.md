@@ -1,5 +1,7 @@
 # Reviews
 
+Bugs 1 and 2 of the first review have since been fixed, and so have 1, 2, 3 and 6 of the second.
+
 ## 8 January 2027, at a27c1da
 
 I built the page and used it in Chromium with real keys and clicks. Each pair below has the Estonian

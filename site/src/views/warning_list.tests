@@ -88,3 +88,12 @@ test "mending the four slips leaves no warnings" {
   )
   expect tab.is_visible("No warnings") and tab.count(css(".preview .warned")) == 0
 }
+
+test "a warning says how it read a numbered day, or a sum whose bracket has extra words" {
+  set_time_limit(120s)
+  tab = open_tab("/")
+  expect first_warning(tab, "10. tööpäeval", "on the 10th calendar day")
+    == "The amounts differ. Read as working day no. 10. Read as 10"
+  expect first_warning(tab, "500 eurot", "EUR 500.- (in words: fifty euros, net)")
+    == "The words don't match the figure. Read as 500 EUR, but spelled as 50 EUR"
+}
