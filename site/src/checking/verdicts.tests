@@ -1,7 +1,7 @@
 // What a test can ask about one clause and its translation.
 import ../deed/drafts { deed_of }
-import ../deed/language { Pair }
-import ./explanations { describe }
+import ../deed/language { Language, Pair }
+import ./explanations { describe, headline, readings }
 import ./marked { as_typed }
 import ./review { Checked, review_deed }
 import ./warnings { Problem }
@@ -38,4 +38,12 @@ pub fn both_read_as(checked: Checked, value: Str) -> Bool {
   [checked.mentions.estonian, checked.mentions.english].all(
     mentions => mentions.any(mention => describe(mention.meaning, [], []) == value)
   )
+}
+
+// Each warning as its card has it, in the form "headline: Estonian reading | English reading".
+pub fn explained(checked: Checked) -> List<Text> {
+  checked.warnings.map(warning => {
+    sides = Language.all.map(language => readings(checked, warning, language, [], []))
+    "{headline(checked, warning, [])}: {sides.join(" | ")}"
+  })
 }

@@ -92,6 +92,15 @@ test "a number with a full stop offers that clause first, and picking it keeps t
   expect tab.value("Clause 5.2 in Estonian") == "Vt punkti @jääk"
 }
 
+test "a heading that's picked by its number and a full stop is labelled from its first word" {
+  tab = open_tab("/")
+  tab.click("Add after Clause 5.1")
+  tab.type("Clause 5.2 in Estonian", "Vt @4.")
+  tab.press("enter")
+  expect tab.value("Clause 5.2 in Estonian") == "Vt @kinnitused."
+  expect tab.value("Label of Clause 4") == "kinnitused" and added(tab)[0] == "Vt 4."
+}
+
 test "Undo opens no list at a reference that it moves to where the caret was" {
   tab = open_tab("/")
   before = tab.value("Clause 2.1 in Estonian")

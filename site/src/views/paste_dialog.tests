@@ -297,3 +297,16 @@ test "a list of citations goes on past the clauses' names" {
   expect column(tab, :estonian)[4] == "1.4. Vt punkte 1.2 (Hind) ja 1.3 (Valdus)."
   expect column(tab, :english)[4] == "1.4. See clauses 1.2 (Price) and 1.3 (Possession)."
 }
+
+test "a pasted list goes on past an em dash, and a paragraph's number stays as typed" {
+  tab = open_tab("/")
+  fill_boxes(
+    tab,
+    with_a_gap("Vt p-d 1.1—1.3 ja lõiget 1.3.", "See clauses 1.1—1.3 and paragraph 1.3."),
+  )
+
+  expect tab.texts(css(".cited strong")) == ["1.1", "1.3", "1.1", "1.3"]
+  tab.click("Paste")
+  expect column(tab, :estonian).last() == "1.3. Vt p-d 1.1—1.2 ja lõiget 1.3."
+  expect column(tab, :english).last() == "1.3. See clauses 1.1—1.2 and paragraph 1.3."
+}
