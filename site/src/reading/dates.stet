@@ -7,6 +7,7 @@ import ./figures { is_digits }
 import ./meaning { Flaw, Reading, TypedDate }
 import ./number_words { is_number_word, read_ordinal, read_whole, read_year_words }
 import ./quantities { read_quantity, unit_of_figure }
+import ./said_twice { Twice }
 import ./tokens { Found, Span, Token, has_capital_at, is_figure_at, word_at }
 
 // `others` has the Estonian nominative, the partitive and any short form.
@@ -60,47 +61,52 @@ const english_patterns: List<Text> = shared_patterns + [
   "M the W !",
 ]
 
-// One statement of a date. `said` is what its words make it, if they don't match its figures.
-type Stated { date: TypedDate, said: TypedDate? = none, asides: List<Span> = [] }
+// One statement of a date. Its day or its year may be said twice, as in "8th (eighth) of May", and
+// otherwise its figures and its words are the same.
+type StatedDate { said: Twice<TypedDate>, asides: List<Span> = [] }
 
 pub fn read_date(tokens: [Token], language: Language) -> Reading? {
-  var found = try read_stated(tokens, language)
+  var found = try read_stated_date(tokens, language)
   rest = tokens[found.size..]
-  if read_beside(rest, language, inside => read_stated(inside, language)) is some(second) {
-    found = both_statements(tokens, found, second)
+  if read_date_bracket(rest, language, inside => read_stated_date(inside, language))
+      is some(second) {
+    found = date_said_twice(tokens, found, second)
   }
 
-  // 2000 was a leap year, so 29 February is allowed when no year is given.
-  date = found.value.date
+  StatedDate { said, asides } = found.value
+  reading = said.reading(found.size, asides, date => :date(date))
+  Reading { ..reading, flaw: reading.flaw else calendar_flaw(said.figures) }
+}
+
+// 2000 was a leap year, so 29 February is allowed when no year is given.
+fn calendar_flaw(date: TypedDate) -> Flaw? {
   real = time.Date.of(date.year else 2000, date.month, date.day else 1)
-  flaw: Flaw? = match found.value.said {
-    some(said) => Flaw.words_differ(:date(said))
-    none => if real is none { Flaw.impossible_date } else { none }
-  }
-
-  Reading { meaning: :date(date), size: found.size, flaw, asides: found.value.asides }
+  if real is none { Flaw.impossible_date } else { none }
 }
 
-fn read_stated(tokens: [Token], language: Language) -> Found<Stated>? {
-  read_in_figures(word_at(tokens, 0)) else read_by_patterns(tokens, language)
+fn read_stated_date(tokens: [Token], language: Language) -> Found<StatedDate>? {
+  read_date_figure(word_at(tokens, 0)) else read_by_patterns(tokens, language)
 }
 
-// The statement with fewer words is what's compared with the translation, and the other has to
-// agree with it. Either may leave out a day or a year that the other gives.
-fn both_statements(
+// Most dates mix figures with words, so the statement with fewer words counts as the figures.
+// Either may leave out a day or a year that the other gives.
+fn date_said_twice(
   tokens: [Token],
-  take first: Found<Stated>,
-  second: Bracket<Stated>,
-) -> Found<Stated> {
+  take first: Found<StatedDate>,
+  second: Bracket<StatedDate>,
+) -> Found<StatedDate> {
   size = first.size + second.size
-  is_second_shorter = word_count(tokens[first.size..size]) < word_count(tokens[..first.size])
-  figures = if is_second_shorter { second.value } else { first.value }
-  words = if is_second_shorter { first.value } else { second.value }
-  date = completed(figures.date, words.date)
-  is_same = date == completed(words.date, figures.date)
-  said = if is_same { figures.said else words.said } else { words.date }
+  is_first_wordier = word_count(tokens[..first.size]) > word_count(tokens[first.size..size])
+  Twice { figures: brief, words: wordy } =
+    Twice.of(first.value.said, second.value.said, is_first_wordier)
+  date = completed(brief.figures, wordy.figures)
+
+  // The two may contradict each other, or either may contradict itself.
+  contradiction =
+    [wordy.figures, brief.words, wordy.words].first_where(other => completed(other, date) != date)
+  said = Twice { figures: date, words: contradiction else date }
   asides = first.value.asides + second.value.asides + second.asides()
-  Found { value: Stated { date, said, asides }, size }
+  Found { value: StatedDate { said, asides }, size }
 }
 
 fn word_count(tokens: [Token]) -> Int { tokens.count(token => token.kind == :word) }
@@ -111,7 +117,7 @@ fn completed(date: TypedDate, other: TypedDate) -> TypedDate {
 
 // The bracket that says a date again, or a part of one. With a remark, a date in figures is
 // likelier to be another date, as in "1 May (2 May, at the latest)".
-fn read_beside<T: Copy>(
+fn read_date_bracket<T: Copy>(
   tokens: [Token],
   language: Language,
   read: fn([Token]) -> Found<T>?,
@@ -145,7 +151,7 @@ fn tail_size(tokens: [Token], language: Language) -> Size {
 }
 
 // Unless the year does, the day comes first in both languages, as it does in British English.
-fn read_in_figures(figure: Str) -> Found<Stated>? {
+fn read_date_figure(figure: Str) -> Found<StatedDate>? {
   mark: Ascii = if figure.has('/') { '/' } else { '.' }
   [first, month, last] = figure.split(mark).list() else return none
   (day, year) = if first.size == 4 { (last, first) } else { (first, last) }
@@ -157,10 +163,10 @@ fn read_in_figures(figure: Str) -> Found<Stated>? {
     return none
   }
 
-  Found { value: Stated { date }, size: 1 }
+  Found { value: StatedDate { said: Twice { figures: date, words: date } }, size: 1 }
 }
 
-fn read_by_patterns(tokens: [Token], language: Language) -> Found<Stated>? {
+fn read_by_patterns(tokens: [Token], language: Language) -> Found<StatedDate>? {
   first = try tokens.first()
   can_begin = first.kind == :figure
     or first.lower == "year"
@@ -175,9 +181,9 @@ fn read_by_patterns(tokens: [Token], language: Language) -> Found<Stated>? {
   none
 }
 
-fn read_pattern(tokens: [Token], pattern: Str, language: Language) -> Found<Stated>? {
+fn read_pattern(tokens: [Token], pattern: Str, language: Language) -> Found<StatedDate>? {
   has_name = pattern.has('M') or pattern.has('G')
-  var date = TypedDate {}, said = TypedDate {}, asides = List<Span>(), at = 0, last = 0
+  var figures = TypedDate {}, words = TypedDate {}, asides = List<Span>(), at = 0, last = 0
   for part in pattern.words() {
     word = word_at(tokens, at)
     var size = 1
@@ -186,18 +192,18 @@ fn read_pattern(tokens: [Token], pattern: Str, language: Language) -> Found<Stat
       "W" | "V" if is_figure_at(tokens, at) => return none
       "D" | "W" => {
         day = with_bracket(tokens[at..], try read_day(tokens[at..], language), language)
-        (date.day, said.day, size) = (day.figure, day.words, day.size)
+        (figures.day, words.day, size) = (day.said.figures, day.said.words, day.size)
         asides.extend(day.asides)
       }
       "Y" | "V" => {
         year = with_bracket(tokens[at..], try read_year(tokens[at..], language), language)
-        (date.year, said.year, size) = (year.figure, year.words, year.size)
+        (figures.year, words.year, size) = (year.said.figures, year.said.words, year.size)
         asides.extend(year.asides)
       }
-      "N" => date.month = try number_within(word, 0, 39)
-      "n" => date.month = try number_within(word, 1, 12)
+      "N" => figures.month = try number_within(word, 0, 39)
+      "n" => figures.month = try number_within(word, 1, 12)
       "G" if not word.ends_with("i") and not word.ends_with("kuu") => return none
-      "M" | "G" => date.month = Int(try month_named(tokens[at..], language)) + 1
+      "M" | "G" => figures.month = Int(try month_named(tokens[at..], language)) + 1
       "P" => if not is_day_noun(word) { return none }
       "!" => if counts_something_else(tokens, at, language) { return none } else { continue }
       else => if not part.trim_suffix("?").split('|').any(choice => choice == word) {
@@ -214,18 +220,18 @@ fn read_pattern(tokens: [Token], pattern: Str, language: Language) -> Found<Stat
   is_counted = unit_of_figure(tokens[last..], language) is some(unit)
     and (unit.is_currency() or not pattern.ends_with("Y"))
   if is_counted and (has_name or pattern.ends_with("Y")) { return none }
-  said.month = date.month
-  Found { value: Stated { date, said: if said == date { none } else { said }, asides }, size: at }
+  words.month = figures.month
+  Found { value: StatedDate { said: Twice { figures, words }, asides }, size: at }
 }
 
 // A day or a year. Unless it's written both ways, its two values are the same.
-type Part { figure: Int, words: Int, size: Size, asides: List<Span> = [] }
+type Part { said: Twice<Int>, size: Size, asides: List<Span> = [] }
 
 // Takes in a bracket that says a part again, as in "8th (eighth)".
 fn with_bracket(tokens: [Token], first: Found<Int>, language: Language) -> Part {
-  alone = Part { figure: first.value, words: first.value, size: first.size }
+  alone = Part { said: Twice { figures: first.value, words: first.value }, size: first.size }
   is_figure = is_figure_at(tokens, 0)
-  second = read_beside(tokens[first.size..], language, inside => if is_figure {
+  second = read_date_bracket(tokens[first.size..], language, inside => if is_figure {
     read_ordinal(inside, language)
       else read_year_words(inside, language)
       else read_whole(inside, language)
@@ -235,13 +241,8 @@ fn with_bracket(tokens: [Token], first: Found<Int>, language: Language) -> Part 
 
   // The bracket of "1 May 2027 (first)" isn't a year.
   if (first.value < 100) != (second.value < 100) { return alone }
-  (figure, words) = if is_figure {
-    (first.value, second.value)
-  } else {
-    (second.value, first.value)
-  }
-
-  Part { figure, words, size: first.size + second.size, asides: second.asides() }
+  said = Twice.of(first.value, second.value, not is_figure)
+  Part { said, size: first.size + second.size, asides: second.asides() }
 }
 
 fn read_day(tokens: [Token], language: Language) -> Found<Int>? {

@@ -124,7 +124,8 @@ fn read_at(tokens: [Token], at: Size, language: Language, glossary: Glossary) ->
   if first.kind != :figure {
     // A term such as "Five Year Term" may begin like a figure, so the longer reading wins.
     date = if is_denominator_at(tokens, at, language) { none } else { read_date(rest, language) }
-    figure = date else read_numbered(rest, word_before, language) else read_number(rest, language)
+    figure =
+      date else read_numbered(rest, word_before, language) else read_amount_or_code(rest, language)
     if glossary.read_term(rest) is some(term) and term.size >= (figure?.size else 0) { return term }
     return figure else read_spelled_share(tokens, at, language)
   }
@@ -137,7 +138,7 @@ fn read_at(tokens: [Token], at: Size, language: Language, glossary: Glossary) ->
   read_date(rest, language)
     else read_time(rest, word_before)
     else read_numbered(rest, word_before, language)
-    else read_number(rest, language)
+    else read_amount_or_code(rest, language)
     else as_spelled
 }
 
@@ -149,7 +150,7 @@ fn is_amount(tokens: [Token], word_before: Str, language: Language) -> Bool {
 }
 
 // "EUR500" is a sum, but "12a" is more than the 12 that it begins with.
-fn read_number(tokens: [Token], language: Language) -> Reading? {
+fn read_amount_or_code(tokens: [Token], language: Language) -> Reading? {
   quantity = read_quantity(tokens, language)
   if read_lettered(tokens) is some(code) and code.size > (quantity?.size else 0) { return code }
   quantity else read_share(tokens, language)

@@ -7,18 +7,19 @@ import ./codes { is_ending, is_section_word }
 import ./dates { is_day_noun, month_named }
 import ./estonian { is_case_of }
 import ./figures { read_figure }
-import ./meaning { Flaw, Meaning, Quantity, Reading }
+import ./meaning { Meaning, Quantity, Reading }
 import ./number_words { read_ordinal, read_whole, word_values }
+import ./said_twice { Twice }
 import ./tokens { Found, Token, has_capital_at, is_attached_at, is_figure_at, word_at }
 import ./units { Unit, read_unit }
 
 // One statement of an ordinal, with the kind of day that it names.
-type Stated { number: Int, day: Unit? }
+type Ordinal { number: Int, day: Unit? }
 
-fn Stated.counts_special_days(self) -> Bool { @day is some(:working_day | :banking_day) }
+fn Ordinal.counts_special_days(self) -> Bool { @day is some(:working_day | :banking_day) }
 
 // The 10th calendar day is the plain 10th, which is compared as the number 10.
-fn Stated.meaning(self) -> Meaning {
+fn Ordinal.meaning(self) -> Meaning {
   if @day is some(kind) and kind != :day { return :numbered_day(@number, kind) }
   :quantity(Quantity { amount: Amount(digits_in("{@number}"), []) })
 }
@@ -26,9 +27,9 @@ fn Stated.meaning(self) -> Meaning {
 pub fn read_numbered(tokens: [Token], word_before: Str, language: Language) -> Reading? {
   is_spelled = not is_figure_at(tokens, 0)
   first = try if is_spelled {
-    read_in_words(tokens, language)
+    read_ordinal_words(tokens, language)
   } else {
-    read_in_figures(tokens, language)
+    read_ordinal_figure(tokens, language)
   }
 
   if not is_spelled and ends_a_sentence(tokens, word_before, language) { return none }
@@ -36,8 +37,13 @@ pub fn read_numbered(tokens: [Token], word_before: Str, language: Language) -> R
   // The day may be named after the bracket, whatever that holds.
   rest = tokens[first.size..]
   bracket = rest[..(bracket_size(rest) else 0)]
-  after = if first.value.day is none { read_day(rest[bracket.size..], language) } else { none }
-  outside = Stated { ..first.value, day: first.value.day else after?.value }
+  after = if first.value.day is none {
+    read_kind_of_day(rest[bracket.size..], language)
+  } else {
+    none
+  }
+
+  outside = Ordinal { ..first.value, day: first.value.day else after?.value }
   size = first.size + bracket.size + (after?.size else 0)
   second = read_bracket(
     bracket,
@@ -52,30 +58,35 @@ pub fn read_numbered(tokens: [Token], word_before: Str, language: Language) -> R
     return Reading { meaning: outside.meaning(), size, asides: [try span_of(bracket)] }
   }
 
-  // The figures are what's compared with the translation, and the words have to agree with them.
-  own = Stated { ..outside, day: outside.day else second.value.day }.meaning()
-  again = Stated { ..second.value, day: second.value.day else outside.day }.meaning()
-  meaning = if is_spelled { again } else { own }
-  flaw: Flaw? = if own == again {
-    none
-  } else {
-    Flaw.words_differ(if is_spelled { own } else { again })
-  }
+  said = ordinal_said_twice(outside, second.value, is_spelled)
+  said.reading(size, second.asides(), ordinal => ordinal.meaning())
+}
 
-  Reading { meaning, size, flaw, asides: second.asides() }
+// Either statement may leave the kind of day to the other.
+fn ordinal_said_twice(first: Ordinal, second: Ordinal, is_first_in_words: Bool) -> Twice<Ordinal> {
+  Twice.of(
+    Ordinal { ..first, day: first.day else second.day },
+    Ordinal { ..second, day: second.day else first.day },
+    is_first_in_words,
+  )
 }
 
 // Reads the bracket's statement, which is in figures if the first is in words, and the other way
 // round. It needn't be marked as an ordinal, as those of "10th (ten)" and "tenth (10) day" aren't.
 fn read_again(
   tokens: [Token],
-  first: Stated,
+  first: Ordinal,
   is_spelled: Bool,
   language: Language,
-) -> Found<Stated>? {
+) -> Found<Ordinal>? {
   article = if word_at(tokens, 0) == "the" { 1 } else { 0 }
   rest = tokens[article..]
-  marked = if is_spelled { read_in_figures(rest, language) } else { read_in_words(rest, language) }
+  marked = if is_spelled {
+    read_ordinal_figure(rest, language)
+  } else {
+    read_ordinal_words(rest, language)
+  }
+
   if marked is some(found) { return Found { ..found, size: article + found.size } }
   bare = if is_spelled {
     Found { value: try figure_of(tokens, language), size: 1 }
@@ -85,7 +96,7 @@ fn read_again(
 
   // The bracket of "the first (2)" or "the first day (2027)" says something else.
   if is_spelled and (first.day is none or bare.value >= 1000) { return none }
-  Found { value: Stated { number: bare.value, day: none }, size: bare.size }
+  Found { value: Ordinal { number: bare.value, day: none }, size: bare.size }
 }
 
 fn figure_of(tokens: [Token], language: Language) -> Int? {
@@ -95,7 +106,7 @@ fn figure_of(tokens: [Token], language: Language) -> Int? {
 }
 
 // Reads "10th", "10.", "10ndal" or "10-ndal".
-fn read_in_figures(tokens: [Token], language: Language) -> Found<Stated>? {
+fn read_ordinal_figure(tokens: [Token], language: Language) -> Found<Ordinal>? {
   number = try figure_of(tokens, language)
   at = if word_at(tokens, 1) == "-" { 2 } else { 1 }
   mark = word_at(tokens, at)
@@ -104,7 +115,7 @@ fn read_in_figures(tokens: [Token], language: Language) -> Found<Stated>? {
   with_day(number, at + 1, tokens, language)
 }
 
-fn read_in_words(tokens: [Token], language: Language) -> Found<Stated>? {
+fn read_ordinal_words(tokens: [Token], language: Language) -> Found<Ordinal>? {
   ordinal = try read_ordinal(tokens, language)
   found = with_day(ordinal.value, ordinal.size, tokens, language)
 
@@ -116,13 +127,13 @@ fn read_in_words(tokens: [Token], language: Language) -> Found<Stated>? {
   if is_count { none } else { found }
 }
 
-fn with_day(number: Int, size: Size, tokens: [Token], language: Language) -> Found<Stated> {
-  day = read_day(tokens[size..], language)
-  Found { value: Stated { number, day: day?.value }, size: size + (day?.size else 0) }
+fn with_day(number: Int, size: Size, tokens: [Token], language: Language) -> Found<Ordinal> {
+  day = read_kind_of_day(tokens[size..], language)
+  Found { value: Ordinal { number, day: day?.value }, size: size + (day?.size else 0) }
 }
 
 // Estonian may put the month first, as in "esimesel märtsi tööpäeval".
-fn read_day(tokens: [Token], language: Language) -> Found<Unit>? {
+fn read_kind_of_day(tokens: [Token], language: Language) -> Found<Unit>? {
   var at = 0
   if language == :estonian {
     if month_named(tokens, language) is not none { at += 1 }

@@ -7,11 +7,12 @@ import ./figures { read_figure }
 import ./meaning { Flaw, Quantity, Reading }
 import ./naming { Naming }
 import ./number_words { read_words, word_values }
+import ./said_twice { Twice }
 import ./tokens { Found, Token, is_attached_at, is_figure_at, word_at }
 import ./units { Unit, read_sign, read_unit }
 
 // One statement of a quantity. A deed often makes two, in figures and then in words.
-type Stated { quantity: Quantity, naming: Naming, size: Size, is_spelled: Bool }
+type StatedQuantity { quantity: Quantity, naming: Naming, size: Size, is_spelled: Bool }
 
 pub fn read_quantity(tokens: [Token], language: Language) -> Reading? {
   reading = try read_with_bracket(tokens, language)
@@ -20,50 +21,42 @@ pub fn read_quantity(tokens: [Token], language: Language) -> Reading? {
 
 // One statement, and any bracket after it that makes another.
 fn read_with_bracket(tokens: [Token], language: Language) -> Reading? {
-  first = try read_stated(tokens, language)
+  first = try read_stated_quantity(tokens, language)
   rest = tokens[first.size..]
   if read_bracketed(rest, language, first.quantity.unit) is some(second)
       and second.value.is_spelled != first.is_spelled
       and not is_per_month(first, second, tokens) {
-    return both_statements(first, second, rest[second.size..], language)
+    return quantity_said_twice(first, second, rest[second.size..], language)
   }
 
   // Alone, a number word is too often something else, as in "no one" or "üks pooltest".
   if first.is_spelled and first.quantity.unit is none { return none }
-  var reading = Reading {
-    meaning: :quantity(first.quantity),
-    size: first.size,
-    flaw: first.naming.flaw(),
-  }
-
   if read_misspelled(rest, first, language) is some(second) {
-    reading = both_statements(first, second, rest[second.size..], language)
-    reading.flaw = :unreadable_words
+    reading = quantity_said_twice(first, second, rest[second.size..], language)
+    return Reading { ..reading, flaw: :unreadable_words }
   }
 
-  reading
+  Reading { meaning: :quantity(first.quantity), size: first.size, flaw: first.naming.flaw() }
 }
 
 // The "kuus" of "üür kuus (500 eurot, sh vesi)" or "500 eurot (kuus, sh vesi)" isn't six.
-fn is_per_month(first: Stated, second: Bracket<Stated>, tokens: [Token]) -> Bool {
-  figures = if first.is_spelled { second.value } else { first }
-  words = if first.is_spelled { first } else { second.value }
-  second.remark is not none
-    and figures.quantity.unit is not none
+fn is_per_month(first: StatedQuantity, second: Bracket<StatedQuantity>, tokens: [Token]) -> Bool {
+  if second.remark is none { return false }
+  Twice { figures, words } = Twice.of(first, second.value, first.is_spelled)
+  figures.quantity.unit is not none
     and words.size == 1
     and word_at(tokens, if first.is_spelled { 0 } else { first.size + 1 }) == "kuus"
 }
 
-// The figures are what's compared with the translation, and the words have to agree with them.
-// What follows the bracket belongs to both, as in "2 (two) million euros".
-fn both_statements(
-  first: Stated,
-  second: Bracket<Stated>,
+// What follows the bracket belongs to both statements, as in "2 (two) million euros". Either may
+// leave its unit to the other, and only the figures say whether there's a minus.
+fn quantity_said_twice(
+  first: StatedQuantity,
+  second: Bracket<StatedQuantity>,
   rest: [Token],
   language: Language,
 ) -> Reading {
-  figures = if first.is_spelled { second.value } else { first }
-  words = if first.is_spelled { first } else { second.value }
+  Twice { figures, words } = Twice.of(first, second.value, first.is_spelled)
   scale = read_scale(rest, language)
   var at = scale.size, after = Naming()
   if read_unit_after(rest[at..], language) is some(unit)
@@ -74,28 +67,28 @@ fn both_statements(
 
   var naming =
     copy ([figures.naming, after].first_where(it => it.unit is not none) else words.naming)
-  quantity = Quantity {
-    ..figures.quantity,
-    amount: figures.quantity.amount.shifted(scale.value),
-    unit: naming.unit,
-  }
-
-  said = Quantity {
-    ..quantity,
-    amount: words.quantity.amount.shifted(scale.value),
-    unit: words.naming.unit else after.unit else naming.unit,
+  is_negative = figures.quantity.is_negative
+  said = Twice {
+    figures: Quantity {
+      amount: figures.quantity.amount.shifted(scale.value),
+      unit: naming.unit,
+      is_negative,
+    },
+    words: Quantity {
+      amount: words.quantity.amount.shifted(scale.value),
+      unit: words.naming.unit else after.unit else naming.unit,
+      is_negative,
+    },
   }
 
   at += add_further_currencies(edit naming, rest[at..], language)
+  reading = said.reading(first.size + second.size + at, second.asides(), it => :quantity(it))
+
+  // A further currency may contradict the first, or say which dollar it is.
   Reading {
-    meaning: :quantity(Quantity { ..quantity, unit: naming.unit }),
-    size: first.size + second.size + at,
-    flaw: if said == quantity {
-      naming.flaw() else words.naming.flaw()
-    } else {
-      Flaw.words_differ(:quantity(said))
-    },
-    asides: second.asides(),
+    ..reading,
+    meaning: :quantity(Quantity { ..said.figures, unit: naming.unit }),
+    flaw: reading.flaw else naming.flaw() else words.naming.flaw(),
   }
 }
 
@@ -103,12 +96,12 @@ fn read_bracketed(
   tokens: [Token],
   language: Language,
   unit_before: Unit? = none,
-) -> Bracket<Stated>? {
+) -> Bracket<StatedQuantity>? {
   read_bracket(tokens, language, inside => {
-    whole = try read_stated(inside, language, unit_before)
+    whole = try read_stated_quantity(inside, language, unit_before)
 
     // The cents of "five euros, 50 cents" are no remark.
-    with_comma = Stated { ..whole, size: whole.size + 1 }
+    with_comma = StatedQuantity { ..whole, size: whole.size + 1 }
     cents = if word_at(inside, whole.size) == "," {
       with_cents(with_comma, inside[with_comma.size..], language)
     } else {
@@ -122,7 +115,11 @@ fn read_bracketed(
 }
 
 // A bracket that's plainly meant to spell a number out, but doesn't. It's taken to say `first`.
-fn read_misspelled(tokens: [Token], first: Stated, language: Language) -> Bracket<Stated>? {
+fn read_misspelled(
+  tokens: [Token],
+  first: StatedQuantity,
+  language: Language,
+) -> Bracket<StatedQuantity>? {
   size = try bracket_size(tokens)
   if read_bracketed(tokens, language) is not none { return none }
   after = tokens[size + dash_size(tokens[size..])..]
@@ -159,7 +156,11 @@ fn known_size(words: [Token], language: Language) -> Size {
 }
 
 // In a bracket, `unit_before` is the unit of the statement before it, which may be named in full.
-fn read_stated(tokens: [Token], language: Language, unit_before: Unit? = none) -> Stated? {
+fn read_stated_quantity(
+  tokens: [Token],
+  language: Language,
+  unit_before: Unit? = none,
+) -> StatedQuantity? {
   var at = minus_size(tokens), naming = Naming()
   var is_negative = at > 0
   if read_outer_currency(tokens[at..]) is some(currency) {
@@ -174,7 +175,7 @@ fn read_stated(tokens: [Token], language: Language, unit_before: Unit? = none) -
   }
 
   is_spelled = not is_figure_at(tokens, at)
-  number = try read_number(tokens[at..], language, is_money: naming.is_money())
+  number = try read_scaled_number(tokens[at..], language, is_money: naming.is_money())
   at += number.size
   named = if is_spelled and unit_before is some(own) {
     own.read_name(tokens[at..], language)
@@ -190,7 +191,7 @@ fn read_stated(tokens: [Token], language: Language, unit_before: Unit? = none) -
 
   at += add_further_currencies(edit naming, tokens[at..], language)
   if naming.is_money() { at += dash_size(tokens[at..]) }
-  stated = Stated {
+  stated = StatedQuantity {
     quantity: Quantity { amount: number.value, unit: naming.unit, is_negative },
     naming,
     size: at,
@@ -257,7 +258,11 @@ fn read_further_currency(tokens: [Token], language: Language) -> Found<Unit>? {
   if is_further { unit } else { none }
 }
 
-fn read_number(tokens: [Token], language: Language, is_money: Bool = false) -> Found<Amount>? {
+fn read_scaled_number(
+  tokens: [Token],
+  language: Language,
+  is_money: Bool = false,
+) -> Found<Amount>? {
   number = if is_figure_at(tokens, 0) {
     Found { value: try read_figure(tokens[0].text, language), size: 1 + dash_size(tokens[1..]) }
   } else {
@@ -366,11 +371,11 @@ fn read_unit_after(tokens: [Token], language: Language) -> Found<Unit>? {
 }
 
 // Adds the end of "five euros and fifty cents".
-fn with_cents(stated: Stated, rest: [Token], language: Language) -> Stated? {
+fn with_cents(stated: StatedQuantity, rest: [Token], language: Language) -> StatedQuantity? {
   start = try start_of_cents(stated.quantity, rest)
-  cents = try read_number(rest[start..], language)
+  cents = try read_scaled_number(rest[start..], language)
   unit = try read_unit(rest[start + cents.size..], language)
-  Stated {
+  StatedQuantity {
     ..stated,
     quantity: try plus_cents(stated.quantity, Quantity { amount: cents.value, unit: unit.value }),
     size: stated.size + start + cents.size + unit.size,

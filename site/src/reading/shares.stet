@@ -5,10 +5,11 @@ import ./amount { Amount, digits_in }
 import ./brackets { Bracket, read_bracket }
 import ./estonian { is_case_of }
 import ./figures { is_grouped, read_figure }
-import ./meaning { Flaw, Meaning, Reading }
+import ./meaning { Meaning, Reading }
 import ./number_words { read_denominator, read_ordinal, read_whole, word_values }
 import ./quantities { read_quantity }
-import ./tokens { Found, Span, Token, is_figure_at, word_at }
+import ./said_twice { Twice }
+import ./tokens { Found, Token, is_figure_at, word_at }
 
 type Share { numerator: Amount, denominator: Amount }
 
@@ -18,11 +19,11 @@ fn Share.meaning(self) -> Meaning {
 }
 
 // One way to read a share's words.
-type Said { numerator: Int, denominator: Int }
+type SpelledShare { numerator: Int, denominator: Int }
 
 const largest_denominator = 100
 
-fn Said.share(self) -> Share {
+fn SpelledShare.share(self) -> Share {
   Share {
     numerator: Amount(digits_in("{@numerator}"), []),
     denominator: Amount(digits_in("{@denominator}"), []),
@@ -31,10 +32,14 @@ fn Said.share(self) -> Share {
 
 // Reads "1/2" or "1/2 (one half)".
 pub fn read_share(tokens: [Token], language: Language) -> Reading? {
-  figures = try read_in_figures(tokens, language)
-  checked = read_beside(tokens[figures.size..], language, inside => read_in_words(inside, language))
-  if checked is some(words) and said_beside(figures.value, words.value) is some(said) {
-    return both_statements(figures.value, said, figures.size + words.size, words.asides())
+  figures = try read_share_figures(tokens, language)
+  checked = read_share_bracket(
+    tokens[figures.size..],
+    language,
+    inside => read_share_words(inside, language),
+  )
+  if checked is some(words) and share_said_twice(figures.value, words.value) is some(said) {
+    return said.reading(figures.size + words.size, words.asides(), share => share.meaning())
   }
 
   Reading { meaning: figures.value.meaning(), size: figures.size }
@@ -46,20 +51,16 @@ pub fn read_spelled_share(tokens: [Token], at: Size, language: Language) -> Read
   end = try tokens[at..].first_where(token => token.kind != :word and token.text != "-")
   if end.text != "(" { return none }
 
-  words = try read_in_words(tokens[at..], language)
-  figures = try read_beside(
+  words = try read_share_words(tokens[at..], language)
+  figures = try read_share_bracket(
     tokens[at + words.size..],
     language,
-    inside => read_in_figures(inside, language),
+    inside => read_share_figures(inside, language),
   )
   if continues_a_number(tokens[..at], language) { return none }
   if words.size == 1 and has_another_sense(tokens, at, language) { return none }
-  both_statements(
-    figures.value,
-    try said_beside(figures.value, words.value),
-    words.size + figures.size,
-    figures.asides(),
-  )
+  said = try share_said_twice(figures.value, words.value)
+  said.reading(words.size + figures.size, figures.asides(), share => share.meaning())
 }
 
 // The "third" of "one third of March rent" isn't a day.
@@ -70,26 +71,21 @@ pub fn is_denominator_at(tokens: [Token], at: Size, language: Language) -> Bool 
     and read_denominator(tokens[at..], language) is not none
 }
 
-// The figures are what's compared with the translation, and the words have to agree with them.
-fn both_statements(figures: Share, said: Share, size: Size, asides: List<Span>) -> Reading {
-  flaw: Flaw? = if said == figures { none } else { Flaw.words_differ(said.meaning()) }
-  Reading { meaning: figures.meaning(), size, flaw, asides }
-}
-
 // Words that could be a smaller or an improper share, as "twenty three hundredths" could, are
 // that one if the figures say so.
-fn said_beside(figures: Share, readings: [Said]) -> Share? {
+fn share_said_twice(figures: Share, readings: [SpelledShare]) -> Twice<Share>? {
   is_unusual = readings.any(
     said => said.share() == figures
       and not (said.numerator <= said.denominator <= largest_denominator)
   )
-  if is_unusual { return figures }
+  if is_unusual { return Twice { figures, words: figures } }
   likeliest = try readings.first()
-  if likeliest.denominator <= largest_denominator { likeliest.share() } else { none }
+  if likeliest.denominator > largest_denominator { return none }
+  Twice { figures, words: likeliest.share() }
 }
 
 // The bracket that says a share again. The share's noun may come before it, or in it.
-fn read_beside<T: Copy>(
+fn read_share_bracket<T: Copy>(
   tokens: [Token],
   language: Language,
   read: fn([Token]) -> Found<T>?,
@@ -117,9 +113,9 @@ fn is_part_of_noun(word: Str) -> Bool {
 }
 
 // Each way to part the words into a numerator and a denominator, with the likeliest first.
-fn read_in_words(tokens: [Token], language: Language) -> Found<List<Said>>? {
+fn read_share_words(tokens: [Token], language: Language) -> Found<List<SpelledShare>>? {
   if word_at(tokens, 0).starts_with("kolmveerand") {
-    return Found { value: [Said { numerator: 3, denominator: 4 }], size: 1 }
+    return Found { value: [SpelledShare { numerator: 3, denominator: 4 }], size: 1 }
   }
 
   if (try tokens.first()).kind != :word { return none }
@@ -130,13 +126,13 @@ fn read_in_words(tokens: [Token], language: Language) -> Found<List<Said>>? {
 
   // In English, "third" or "twenty-fifth" alone is an ordinal.
   if read_ordinal(words, language) is some(ordinal) and ordinal.value < 100 { return none }
-  var readings = List<(Said, Bool)>()
+  var readings = List<(SpelledShare, Bool)>()
   for at in reverse 0..words.size {
     denominator = read_denominator(words[at..], language) else continue
     is_at_hyphen = at > 0 and words[at - 1].text == "-"
     numerator =
       read_numerator(words[..if is_at_hyphen { at - 1 } else { at }], language) else continue
-    readings.push((Said { numerator, denominator: denominator.value }, is_at_hyphen))
+    readings.push((SpelledShare { numerator, denominator: denominator.value }, is_at_hyphen))
   }
 
   if readings.is_empty() { return none }
@@ -166,7 +162,7 @@ fn has_another_sense(tokens: [Token], at: Size, language: Language) -> Bool {
       or read_ordinal(tokens[at - 1..at], language) is not none)
 }
 
-fn read_in_figures(tokens: [Token], language: Language) -> Found<Share>? {
+fn read_share_figures(tokens: [Token], language: Language) -> Found<Share>? {
   if not is_figure_at(tokens, 0) { return none }
   [numerator, start] = tokens[0].text.split('/').list() else return none
   var denominator: Text = start, size = 1
@@ -176,15 +172,15 @@ fn read_in_figures(tokens: [Token], language: Language) -> Found<Share>? {
   }
 
   share = Share {
-    numerator: try read_number(numerator, language),
-    denominator: try read_number(denominator, language),
+    numerator: try read_share_number(numerator, language),
+    denominator: try read_share_number(denominator, language),
   }
 
   Found { value: share, size }
 }
 
 // A spare zero makes "05/2027" the number of a document.
-fn read_number(figure: Str, language: Language) -> Amount? {
+fn read_share_number(figure: Str, language: Language) -> Amount? {
   if figure.starts_with("0") and figure.get(1) is some('0'..='9') { return none }
   read_figure(figure, language)
 }
