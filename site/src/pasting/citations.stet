@@ -2,7 +2,8 @@
 import ../deed/ink { is_unseen }
 import ../deed/language { Language }
 import ../deed/numbering { Number }
-import ../reading/brackets { bracket_size }
+import ../reading/clause_lists { next_in_pasted_list, runs_on }
+import ../reading/dashes { is_any_dash }
 import ../reading/dates { read_date }
 import ../reading/estonian { is_case_of }
 import ../reading/quantities { is_sum_or_rate, unit_of_figure }
@@ -29,7 +30,7 @@ pub fn find_citations(text: Str, language: Language) -> List<Citation> {
       citations.append(numbers_in(text, token.span, tokens[at - 1]))
     }
 
-    if next_in_list(rest) is some(size) { expected.add(at + size) }
+    if next_in_pasted_list(rest) is some(size) { expected.add(at + size) }
   }
 
   citations
@@ -59,7 +60,8 @@ fn is_ending_of_p(ending: Str) -> Bool {
 
 fn is_date_or_amount(tokens: [Token], language: Language) -> Bool {
   // A range such as "1.5–2.5%" has its unit at the far end.
-  is_range = is_dash(word_at(tokens, 1)) and is_attached_at(tokens, 1) and is_attached_at(tokens, 2)
+  is_range =
+    is_any_dash(word_at(tokens, 1)) and is_attached_at(tokens, 1) and is_attached_at(tokens, 2)
   read_date(tokens, language) is not none
     or has_unit(tokens, language)
     or (is_range and has_unit(tokens[2..], language))
@@ -69,13 +71,6 @@ fn is_date_or_amount(tokens: [Token], language: Language) -> Bool {
 fn has_unit(tokens: [Token], language: Language) -> Bool {
   unit = unit_of_figure(tokens, language) else return false
   not unit.is_currency() or not tokens[0].text.has('.') or is_sum_or_rate(tokens, language)
-}
-
-// "1.1a" and "1.1¹" aren't clause 1.1.
-fn runs_on(tokens: [Token]) -> Bool {
-  is_attached_at(tokens, 1)
-    and tokens[0].span.end == tokens[1].span.start
-    and (tokens[1].kind != :symbol or tokens[1].text is "_" | "@")
 }
 
 // One figure can be a list, as "1.1,1.2" is. "2,500" isn't, so all of its parts have to be numbers.
@@ -97,31 +92,3 @@ fn numbers_in(text: Str, figure: Span, before: Token) -> List<Citation> {
 
   citations
 }
-
-// How far on the next number of a list would be, if the list goes on after the first token.
-fn next_in_list(tokens: [Token]) -> Size? {
-  // This passes what trails a number, as in "1.1a", "1.1(a)" and "1.1.".
-  var at = if runs_on(tokens) { 2 } else { 1 }
-  while word_at(tokens, at) == "("
-      and is_attached_at(tokens, at)
-      and word_at(tokens, at + 2) == ")" {
-    at += 3
-  }
-
-  if word_at(tokens, at) == "." { at += 1 }
-
-  // One bracket may name the clause, as in "1.1 (Price)".
-  at += bracket_size(tokens[at..]) else 0
-  if not is_joiner(word_at(tokens, at)) { return none }
-
-  // Two can come together, as in ", and" or "ja/või".
-  while is_joiner(word_at(tokens, at)) or word_at(tokens, at) == "/" { at += 1 }
-  at
-}
-
-fn is_joiner(word: Str) -> Bool {
-  is_dash(word)
-    or word is "," | ";" | "ja" | "ning" | "või" | "kuni" | "and" | "or" | "to" | "through"
-}
-
-fn is_dash(word: Str) -> Bool { word is "-" | "‒" | "–" | "—" | "−" }

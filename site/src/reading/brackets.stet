@@ -1,5 +1,6 @@
 // Reads a bracket that says a number again, as in "(in words: five euros, including VAT)".
 import ../deed/language { Language }
+import ./dashes { is_prose_dash }
 import ./number_words { is_number_word, word_values }
 import ./tokens { Found, Span, Token, word_at }
 import ./units { read_unit }
@@ -75,7 +76,8 @@ fn in_words_size(tokens: [Token]) -> Size? {
     else => return none
   }
 
-  if word_at(tokens, size) is "," | "-" | "–" | "—" { size + 1 } else { size }
+  mark = word_at(tokens, size)
+  if mark == "," or is_prose_dash(mark) { size + 1 } else { size }
 }
 
 fn size_before_remark(tokens: [Token], language: Language) -> Size {

@@ -1,6 +1,6 @@
 // Reads the numbers that name things. They're compared by their spelling, so 3.1 isn't 3.10.
+import ./clause_lists { is_dotted, last_before_typed_list }
 import ./estonian { case_endings, is_case_of }
-import ./figures { is_digits }
 import ./meaning { Reading }
 import ./tokens { Token, is_attached_at, is_figure_at, word_at }
 
@@ -21,7 +21,7 @@ pub fn is_ending(word: Str) -> Bool {
 // Whether the figure at this position is a clause's number, as both are in "punktid 3.1 ja 3.10".
 pub fn is_citation(tokens: [Token], at: Size) -> Bool {
   if not is_dotted(word_at(tokens, at)) { return false }
-  before = last_before_list(tokens[..at]) else return false
+  before = last_before_typed_list(tokens[..at]) else return false
 
   // A list begins with a number, so "this clause, 2.5 times" isn't one.
   if not is_dotted(tokens[before + 1].text) { return false }
@@ -40,23 +40,6 @@ pub fn is_section_word(word: Str) -> Bool {
     or ["lisa", "lisade", "jao"].any(genitive => is_case_of(word, genitive))
 }
 
-// The token before the list that these end with, in which each number may have one bracket.
-fn last_before_list(tokens: [Token]) -> Size? {
-  var depth = 0
-  for at, token in reverse tokens {
-    if token.text == ")" and (depth > 0 or is_list_word(word_at(tokens, at + 1))) {
-      depth += 1
-    } else if depth > 0 {
-      if token.text == "(" { depth -= 1 }
-      if depth == 0 and (at == 0 or not is_dotted(tokens[at - 1].text)) { return none }
-    } else if not is_dotted(token.text) and not is_list_word(token.lower) {
-      return at
-    }
-  }
-
-  none
-}
-
 const section_stems: List<Text> = [
   "punkt", "alapunkt", "artik", "lõige", "lõigu", "lõik", "jagu", "jaotis", "peatük", "paragrahv",
   "clause", "subclause", "section", "subsection", "paragraph", "subparagraph", "article", "chapter",
@@ -64,11 +47,3 @@ const section_stems: List<Text> = [
 ]
 
 fn is_short_for_section(word: Str) -> Bool { word is "p" | "cl" | "art" | "lg" }
-
-fn is_dotted(text: Str) -> Bool {
-  text.has('.') and text.split('.').all(part => part.size <= 2 and is_digits(part))
-}
-
-fn is_list_word(word: Str) -> Bool {
-  word is "," | ";" | "-" | "–" | "ja" | "ning" | "või" | "kuni" | "and" | "or" | "to" | "through"
-}

@@ -2,6 +2,7 @@
 import ../deed/language { Language }
 import ./amount { Amount }
 import ./codes { is_citation, read_lettered }
+import ./dashes { is_short_dash, is_typeset_hyphen }
 import ./dates { read_date, read_time }
 import ./glossary { Glossary }
 import ./meaning { Flaw, Meaning, Quantity, Reading }
@@ -80,11 +81,8 @@ fn share_units(edit mentions: List<Mention>, text: Str) {
   claim mentions.map(mention => mention.span) == (old mentions).map(mention => mention.span)
 
   for at in 1..mentions.size {
-    if text[mentions[at - 1].span.end..mentions[at].span.start] is not "-" | "–" | " kuni "
-        | " to " {
-      continue
-    }
-
+    between = text[mentions[at - 1].span.end..mentions[at].span.start]
+    if not is_short_dash(between) and between is not " kuni " | " to " { continue }
     (:quantity(low), :quantity(high)) =
       (mentions[at - 1].meaning, mentions[at].meaning) else continue
     mentions[at - 1].meaning = :quantity(Quantity { ..low, unit: low.unit else high.unit })
@@ -104,7 +102,8 @@ fn find_joins(edit mentions: List<Mention>, text: Str) {
 
 fn join_of(before: Mention, after: Mention, text: Str) -> Join? {
   (:quantity(left), :quantity(right)) = (before.meaning, after.meaning) else return none
-  is_joined = text[before.span.end..after.span.start] is "-" | "\u{2010}" | "\u{2011}" | "–"
+  between = text[before.span.end..after.span.start]
+  is_joined = (is_short_dash(between) or is_typeset_hyphen(between))
     and text[before.span.end - 1].is_digit()
     and text[after.span.start].is_digit()
     and left.amount.fraction.is_empty()

@@ -2,6 +2,7 @@
 import ../deed/language { Language }
 import ./amount { Amount }
 import ./brackets { Bracket, bracket_size, count_number_words, is_filler, read_bracket }
+import ./dashes { is_minus_dash, is_short_dash }
 import ./estonian { is_case_of }
 import ./figures { read_figure }
 import ./meaning { Flaw, Quantity, Reading }
@@ -203,7 +204,7 @@ fn read_stated_quantity(
 
 // A dash is a minus only if it touches the number and nothing before it, unlike the one in "10-12".
 fn minus_size(tokens: [Token]) -> Size {
-  is_minus = word_at(tokens, 0) is "-" | "−" | "–"
+  is_minus = is_minus_dash(word_at(tokens, 0))
     and not is_attached_at(tokens, 0)
     and is_attached_at(tokens, 1)
   if is_minus { 1 } else { 0 }
@@ -276,7 +277,7 @@ fn read_scaled_number(
 // The ".-" or ",-" that may end a sum. That of "10.-15. kuupäev" is in a range.
 fn dash_size(tokens: [Token]) -> Size {
   is_dash = word_at(tokens, 0) is "." | ","
-    and word_at(tokens, 1) is "-" | "–"
+    and is_short_dash(word_at(tokens, 1))
     and is_attached_at(tokens, 1)
     and not (is_figure_at(tokens, 2) and is_attached_at(tokens, 2))
   if is_dash { 2 } else { 0 }

@@ -1,6 +1,7 @@
 // Splits a passage into words, figures, accounts, references and symbols, for the readers.
 import unicode
 import ./accounts { account_size }
+import ./dashes { is_short_dash, is_typeset_hyphen }
 import ./figures { is_digits, is_grouped, is_narrow_gap }
 
 // A part of a passage, in bytes.
@@ -91,7 +92,7 @@ fn is_day_of_iso_date(text: Str, before: [Token]) -> Bool {
   [year, dash, month, last] = before[max(before.size - 4, 0)..] else return false
   year.text.size == 4
     and month.text.size == 2
-    and dash.text is "-" | "–"
+    and is_short_dash(dash.text)
     and last.text == dash.text
     and last.is_attached
     and is_digits(year.text)
@@ -182,7 +183,7 @@ fn plainly(typed: Str, kind: TokenKind) -> Text {
   if kind == :account { return unicode.words(typed).join("") }
   if kind == :figure and typed[0] is '.' | ',' { return "0{typed}" }
   if typed.bytes.all(byte => byte < 128) { return typed }
-  if typed is "\u{2010}" | "\u{2011}" { return "-" }
+  if is_typeset_hyphen(typed) { return "-" }
   if typed == "’" { return "'" }
   if kind != :figure { return unicode.nfc(typed.replace("{soft_hyphen}", "")) }
   if run_size(typed, is_fraction) > 0 { return unicode.nfkc(typed).replace("\u{2044}", "/") }

@@ -1,5 +1,6 @@
 // Reads a text as letters, so that what looks the same on paper is found however it was typed.
 import unicode
+import ../reading/dashes { is_typeset_hyphen }
 import ../reading/figures { is_narrow_gap }
 import ../reading/mentions { Mention }
 import ../reading/tokens { Span, are_in_order }
@@ -34,5 +35,5 @@ fn is_accent(char: Char) -> Bool { unicode.mark_category(char) is not none }
 fn look_of(typed: Str, first: Char) -> Text {
   if typed.size == 1 { return typed }
   if typed.size == first.utf8_size() and is_narrow_gap(first) { return " " }
-  if typed is "\u{2010}" | "\u{2011}" { "-" } else { unicode.nfc(typed) }
+  if is_typeset_hyphen(typed) { "-" } else { unicode.nfc(typed) }
 }
