@@ -2,15 +2,17 @@
 import ../deed/language { Language }
 import ./amount { Amount }
 import ./brackets { Bracket, bracket_size, count_number_words, is_filler, read_bracket }
-import ./dashes { is_minus_dash, is_short_dash }
-import ./estonian { is_case_of }
-import ./figures { read_figure }
-import ./meaning { Flaw, Quantity, Reading }
+import ./currencies {
+  add_further_currencies, read_currency_before, read_outer_currency, read_unit_after,
+}
+import ./marks { begins_with_hyphen, figure_end, final_dash_size, minus_size, unit_start }
+import ./meaning { Quantity, Reading }
 import ./naming { Naming }
-import ./number_words { read_words, word_values }
+import ./number_words { word_values }
 import ./said_twice { Twice }
-import ./tokens { Found, Token, is_attached_at, is_figure_at, word_at }
-import ./units { Unit, read_sign, read_unit }
+import ./scales { read_scale, read_scaled_number }
+import ./tokens { Found, Token, is_figure_at, word_at }
+import ./units { Unit, read_unit }
 
 // One statement of a quantity. A deed often makes two, in figures and then in words.
 type StatedQuantity { quantity: Quantity, naming: Naming, size: Size, is_spelled: Bool }
@@ -123,8 +125,7 @@ fn read_misspelled(
 ) -> Bracket<StatedQuantity>? {
   size = try bracket_size(tokens)
   if read_bracketed(tokens, language) is not none { return none }
-  after = tokens[size + dash_size(tokens[size..])..]
-  is_before_unit = read_unit(after, language) is not none and not is_figure_at(after, 1)
+  is_before_unit = is_unit_next(tokens[size..], language)
   read_bracket(tokens, language, words => {
     // One odd word says little if the bracket has more, as that of "5 (net, at most) euros" does.
     numbers = count_number_words(words, language)
@@ -134,6 +135,15 @@ fn read_misspelled(
       or has_unknown_count(words, language, first.quantity.unit)
     if is_meant { Found { value: first, size: words.size } } else { none }
   })
+}
+
+// Whether a unit follows a bracket. One after a hyphen doesn't count, and nor does one that has a
+// figure straight after it, which it may belong to.
+fn is_unit_next(tokens: [Token], language: Language) -> Bool {
+  start = unit_start(tokens)
+  not begins_with_hyphen(tokens)
+    and read_unit(tokens[start..], language) is not none
+    and not is_figure_at(tokens, start + 1)
 }
 
 // Whether the only word that's unknown comes before "thousand", as in "fourty thousand US dollars".
@@ -191,7 +201,7 @@ fn read_stated_quantity(
   }
 
   at += add_further_currencies(edit naming, tokens[at..], language)
-  if naming.is_money() { at += dash_size(tokens[at..]) }
+  if naming.is_money() { at += final_dash_size(tokens[at..]) }
   stated = StatedQuantity {
     quantity: Quantity { amount: number.value, unit: naming.unit, is_negative },
     naming,
@@ -202,139 +212,13 @@ fn read_stated_quantity(
   with_cents(stated, tokens[at..], language) else stated
 }
 
-// A dash is a minus only if it touches the number and nothing before it, unlike the one in "10-12".
-fn minus_size(tokens: [Token]) -> Size {
-  is_minus = is_minus_dash(word_at(tokens, 0))
-    and not is_attached_at(tokens, 0)
-    and is_attached_at(tokens, 1)
-  if is_minus { 1 } else { 0 }
-}
-
-fn read_currency_before(tokens: [Token]) -> Found<Unit>? {
-  if not is_figure_at(tokens, 1) and not is_figure_at(tokens, 2) { return none }
-  sign = try read_sign(tokens)
-  has_figure = is_figure_at(tokens, sign.size + minus_size(tokens[sign.size..]))
-
-  // The second figure of "500 EUR 10 days" has a unit of its own.
-  after = tokens[min(sign.size + 1, tokens.size)..]
-  is_taken = read_unit(after, :english) is some(own)
-    and not own.value.is_currency()
-    and zeros_of_letter(after) is none
-  if sign.value.is_currency() and has_figure and not is_taken { sign } else { none }
-}
-
-// The first of two currencies before a figure, as in "CAD $500".
-fn read_outer_currency(tokens: [Token]) -> Found<Unit>? {
-  if not is_figure_at(tokens, 2) and not is_figure_at(tokens, 3) { return none }
-  sign = try read_sign(tokens)
-  is_outer = sign.value.is_currency() and read_currency_before(tokens[sign.size..]) is not none
-  if is_outer { sign } else { none }
-}
-
-// Adds the currencies that follow a sum which has one already, and returns their size.
-fn add_further_currencies(edit naming: Naming, tokens: [Token], language: Language) -> Size {
-  var at = 0
-  while naming.is_money() and read_further_currency(tokens[at..], language) is some(currency) {
-    naming.add(currency.value, tokens[at..at + currency.size])
-    at += currency.size
-  }
-
-  at
-}
-
-// These follow the currency that a sum is measured against, as in "1,08 dollarit euro kohta".
-const rate_stems: List<Text> = ["kohta", "kurs", "ekvivalen", "equivalent"]
-
-fn read_further_currency(tokens: [Token], language: Language) -> Found<Unit>? {
-  if word_at(tokens, 0) == "(" {
-    inside = try read_unit(tokens[1..], language)
-    if not inside.value.is_currency() or word_at(tokens, inside.size + 1) != ")" { return none }
-    return Found { value: inside.value, size: inside.size + 2 }
-  }
-
-  unit = try read_unit_after(tokens, language)
-  is_further = unit.value.is_currency()
-    and read_currency_before(tokens[unit.size - 1..]) is none
-    and not rate_stems.any(stem => word_at(tokens, unit.size).starts_with(stem))
-  if is_further { unit } else { none }
-}
-
-fn read_scaled_number(
-  tokens: [Token],
-  language: Language,
-  is_money: Bool = false,
-) -> Found<Amount>? {
-  number = if is_figure_at(tokens, 0) {
-    Found { value: try read_figure(tokens[0].text, language), size: 1 + dash_size(tokens[1..]) }
-  } else {
-    try read_words(tokens, language)
-  }
-
-  scale = read_scale(tokens[number.size..], language, is_money: is_money)
-  Found { value: number.value.shifted(scale.value), size: number.size + scale.size }
-}
-
-// The ".-" or ",-" that may end a sum. That of "10.-15. kuupäev" is in a range.
-fn dash_size(tokens: [Token]) -> Size {
-  is_dash = word_at(tokens, 0) is "." | ","
-    and is_short_dash(word_at(tokens, 1))
-    and is_attached_at(tokens, 1)
-    and not (is_figure_at(tokens, 2) and is_attached_at(tokens, 2))
-  if is_dash { 2 } else { 0 }
-}
-
-const no_scale = Found { value: u8(0), size: 0 }
-
-// The zeros that a word such as "million" adds to the number before it.
-fn read_scale(tokens: [Token], language: Language, is_money: Bool = false) -> Found<u8> {
-  if zeros_of_letter(tokens) is some(zeros) and (is_money or is_currency(tokens[1..], language)) {
-    return Found { value: zeros, size: 1 }
-  }
-
-  // It takes the hyphen of "€2-million" along, and the full stop of "2 mln. eurot".
-  var size = if word_at(tokens, 0) == "-" and is_attached_at(tokens, 0) { 2 } else { 1 }
-  word = word_at(tokens, size - 1)
-  zeros = zeros_of(word) else return no_scale
-  if word is "tuh" | "milj" | "mln" | "mld" and word_at(tokens, size) == "." {
-    if word_at(tokens, size + 1) == "(" or is_currency(tokens[size + 1..], language) { size += 1 }
-  }
-
-  Found { value: zeros, size }
-}
-
-fn is_currency(tokens: [Token], language: Language) -> Bool {
-  read_unit_after(tokens, language) is some(unit) and unit.value.is_currency()
-}
-
-fn zeros_of(word: Str) -> u8? {
-  match word {
-    "tuhat" | "tuh" | "thousand" | "thousands" => 3
-    "miljon" | "miljonit" | "milj" | "mln" | "million" | "millions" | "mn" => 6
-    "miljard" | "miljardit" | "mld" | "billion" | "billions" | "bn" => 9
-    _ if is_case_of(word, "tuhande") => 3
-    _ if is_case_of(word, "miljoni") => 6
-    _ if is_case_of(word, "miljardi") => 9
-    else => none
-  }
-}
-
-// These only count for money. Even then, "5 m" is a length and "5m2" is an area.
-fn zeros_of_letter(tokens: [Token]) -> u8? {
-  if is_figure_at(tokens, 1) and is_attached_at(tokens, 1) { return none }
-  match word_at(tokens, 0) {
-    "k" => 3
-    "m" if tokens[0].is_attached or tokens[0].text == "M" => 6
-    else => none
-  }
-}
-
 // The unit of the figure that the tokens begin with. It may come some way after it, as it does in
 // "1.25 million euros" and "2000 (two thousand) euros".
 pub fn unit_of_figure(tokens: [Token], language: Language) -> Unit? {
   if not is_figure_at(tokens, 0) { return none }
 
   // Nobody counts thousands in four digits, so "2027 tuhat eurot" is a year and then a sum.
-  var at = 1 + dash_size(tokens[1..])
+  var at = figure_end(tokens)
   if tokens[0].text.to_int() is not some(1000..=9999) {
     at += read_scale(tokens[at..], language).size
   }
@@ -351,24 +235,6 @@ pub fn unit_of_figure(tokens: [Token], language: Language) -> Unit? {
 pub fn is_sum_or_rate(tokens: [Token], language: Language) -> Bool {
   unit = unit_of_figure(tokens, language) else return false
   (unit.is_currency() or unit == :percent) and read_currency_before(tokens[1..]) is none
-}
-
-fn read_unit_after(tokens: [Token], language: Language) -> Found<Unit>? {
-  // In "flat 5 EUR 900" the currency belongs to the next figure, but in "900 € 5 päeva" it doesn't.
-  if read_currency_before(tokens) is some(currency)
-      and (language == :english or is_attached_at(tokens, currency.size)) {
-    return none
-  }
-
-  // These are the marks in "a 10-day term" and "500 (viissada).- eurot".
-  marks = if word_at(tokens, 0) == "-" and is_attached_at(tokens, 0) {
-    1
-  } else {
-    dash_size(tokens)
-  }
-
-  unit = try read_unit(tokens[marks..], language)
-  Found { value: unit.value, size: marks + unit.size }
 }
 
 // Adds the end of "five euros and fifty cents".
