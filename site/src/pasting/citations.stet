@@ -70,7 +70,7 @@ fn is_date_or_amount(tokens: [Token], language: Language) -> Bool {
 // The currency of "punktis 3.1 EUR 500" belongs to the next figure.
 fn has_unit(tokens: [Token], language: Language) -> Bool {
   unit = unit_of_figure(tokens, language) else return false
-  not unit.is_currency() or not tokens[0].text.has('.') or is_sum_or_rate(tokens, language)
+  not unit.is_currency or not tokens[0].text.has('.') or is_sum_or_rate(tokens, language)
 }
 
 // One figure can be a list, as "1.1,1.2" is. "2,500" isn't, so all of its parts have to be numbers.

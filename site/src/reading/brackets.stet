@@ -98,7 +98,7 @@ fn is_remark(tokens: [Token], language: Language) -> Bool {
   words = rest[..(rest.find_where(token => token.text == ",") else rest.size)]
   last = words[words.size - 1..]
   ends_a_number = word_values(last[0].lower, language) is not none
-    or (read_unit(last, language)?.value is some(unit) and (unit.is_currency() or unit == :cent))
+    or (read_unit(last, language)?.value is some(unit) and (unit.is_currency or unit == :cent))
   not (ends_a_number and count_number_words(words, language) is some(1..))
 }
 

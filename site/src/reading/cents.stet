@@ -37,7 +37,7 @@ pub fn with_bracketed_cents(
 
 // Only a whole sum of money can have cents after it.
 fn start_of_cents(sum: Quantity, rest: [Token]) -> Size? {
-  if sum.amount.fraction.size > 0 or not (try sum.unit).is_currency() { return none }
+  if sum.amount.fraction.size > 0 or not (try sum.unit).is_currency { return none }
   if word_at(rest, 0) is "and" | "ja" { 1 } else { 0 }
 }
 

@@ -12,7 +12,7 @@ pub fn read_currency_before(tokens: [Token]) -> Found<Unit>? {
   sign = try read_sign(tokens)
   has_figure = is_figure_at(tokens, sign.size + minus_size(tokens[sign.size..]))
   is_taken = is_other_unit(tokens[min(sign.size + 1, tokens.size)..])
-  if sign.value.is_currency() and has_figure and not is_taken { sign } else { none }
+  if sign.value.is_currency and has_figure and not is_taken { sign } else { none }
 }
 
 // The 10 of "500 EUR 10 days" has a unit of its own, so it doesn't take the currency. Only English
@@ -20,7 +20,7 @@ pub fn read_currency_before(tokens: [Token]) -> Found<Unit>? {
 // knows the English names in either passage, with the signs that both share, such as "%".
 fn is_other_unit(tokens: [Token]) -> Bool {
   read_unit(tokens, :english) is some(unit)
-    and not unit.value.is_currency()
+    and not unit.value.is_currency
     and zeros_of_letter(tokens) is none
 }
 
@@ -38,14 +38,14 @@ pub fn read_unit_after(tokens: [Token], language: Language) -> Found<Unit>? {
 }
 
 pub fn begins_with_currency(tokens: [Token], language: Language) -> Bool {
-  read_unit_after(tokens, language) is some(unit) and unit.value.is_currency()
+  read_unit_after(tokens, language) is some(unit) and unit.value.is_currency
 }
 
 // The first of two currencies before a figure, as in "CAD $500".
 pub fn read_outer_currency(tokens: [Token]) -> Found<Unit>? {
   if not is_figure_at(tokens, 2) and not is_figure_at(tokens, 3) { return none }
   sign = try read_sign(tokens)
-  is_outer = sign.value.is_currency() and read_currency_before(tokens[sign.size..]) is not none
+  is_outer = sign.value.is_currency and read_currency_before(tokens[sign.size..]) is not none
   if is_outer { sign } else { none }
 }
 
@@ -66,12 +66,12 @@ const rate_stems: List<Text> = ["kohta", "kurs", "ekvivalen", "equivalent"]
 fn read_further_currency(tokens: [Token], language: Language) -> Found<Unit>? {
   if word_at(tokens, 0) == "(" {
     inside = try read_unit(tokens[1..], language)
-    if not inside.value.is_currency() or word_at(tokens, inside.size + 1) != ")" { return none }
+    if not inside.value.is_currency or word_at(tokens, inside.size + 1) != ")" { return none }
     return Found { value: inside.value, size: inside.size + 2 }
   }
 
   unit = try read_unit_after(tokens, language)
-  is_further = unit.value.is_currency()
+  is_further = unit.value.is_currency
     and read_currency_before(tokens[unit.size - 1..]) is none
     and not rate_stems.any(stem => word_at(tokens, unit.size).starts_with(stem))
   if is_further { unit } else { none }

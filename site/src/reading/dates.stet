@@ -218,7 +218,7 @@ fn read_pattern(tokens: [Token], pattern: Str, language: Language) -> Found<Stat
 
   // The last figure of "1. märtsiks 2000 eurot" isn't a year, nor that of "mai 10 päeva" a day.
   is_counted = unit_of_figure(tokens[last..], language) is some(unit)
-    and (unit.is_currency() or not pattern.ends_with("Y"))
+    and (unit.is_currency or not pattern.ends_with("Y"))
   if is_counted and (has_name or pattern.ends_with("Y")) { return none }
   words.month = figures.month
   Found { value: StatedDate { said: Twice { figures, words }, asides }, size: at }
@@ -264,7 +264,7 @@ fn read_year(tokens: [Token], language: Language) -> Found<Int>? {
   // The words of "1 March two thousand euros" are a sum.
   is_sum = read_quantity(tokens, language)?.meaning is some(:quantity(sum))
     and sum.unit is some(unit)
-    and unit.is_currency()
+    and unit.is_currency
   if 1800 <= year.value <= 2999 and not is_sum { year } else { none }
 }
 

@@ -38,7 +38,7 @@ pub fn Reading.has_aside(self, token: Token) -> Bool {
 pub fn Quantity.text(self) -> Text {
   sign = if @is_negative { "−" } else { "" }
   unit = @unit else return "{sign}{@amount.text()}"
-  number = @amount.text(least_decimals: if unit.is_currency() { 2 } else { 0 })
+  number = @amount.text(least_decimals: if unit.is_currency { 2 } else { 0 })
   "{sign}{number} {if number == "1" { unit.label.trim_suffix("s") } else { unit.label }}"
 }
 

@@ -13,7 +13,7 @@ pub type Naming {
 
 pub fn Naming.new() -> Naming { Naming {} }
 
-pub fn Naming.is_money(self) -> Bool { @unit is some(unit) and unit.is_currency() }
+pub fn Naming.is_money(self) -> Bool { @unit is some(unit) and unit.is_currency }
 
 pub fn Naming.flaw(self) -> Flaw? { Flaw.second_currency(try @second) }
 

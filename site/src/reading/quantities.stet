@@ -60,7 +60,7 @@ fn quantity_said_twice(
   scale = read_scale(rest, language)
   var at = scale.size, after = Naming()
   if read_unit_after(rest[at..], language) is some(unit)
-      and not (unit.value.is_currency() and figures.naming.is_money() and words.naming.is_money()) {
+      and not (unit.value.is_currency and figures.naming.is_money() and words.naming.is_money()) {
     after.add(unit.value, rest[at..at + unit.size])
     at += unit.size
   }
@@ -114,5 +114,5 @@ pub fn unit_of_figure(tokens: [Token], language: Language) -> Unit? {
 // Whether the first figure is plainly money or a percentage, which that of "3.1 EUR 500" isn't.
 pub fn is_sum_or_rate(tokens: [Token], language: Language) -> Bool {
   unit = unit_of_figure(tokens, language) else return false
-  (unit.is_currency() or unit == :percent) and read_currency_before(tokens[1..]) is none
+  (unit.is_currency or unit == :percent) and read_currency_before(tokens[1..]) is none
 }

@@ -5,48 +5,45 @@ import ./tokens { Found, Token, word_at }
 
 // Spellings are separated by "|". An Estonian word may also take any regular case ending. A sign
 // that's in capitals here has to be typed in them, since "try" and "rub" are words.
-pub table Unit       | label: Str     | signs: Str            | estonian: Str                            | english: Str {
-  euro               | "EUR"          | "€|eur"               | "euro|eurot|eurone|eurose"               | "euro|euros"
-  dollar             | "USD"          | "$|usd|us$|us $|usd$" | "dollar|dollari|dollarit|usa dollar|usa dollari|usa dollarit" | "dollar|dollars|us dollar|us dollars"
-  canadian_dollar    | "CAD"          | "cad|c$|ca$"          | "kanada dollar|kanada dollari|kanada dollarit" | "canadian dollar|canadian dollars"
-  australian_dollar  | "AUD"          | "aud|a$|au$"          | "austraalia dollar|austraalia dollari|austraalia dollarit" | "australian dollar|australian dollars"
-  pound              | "GBP"          | "£|gbp"               | "nael|naela|naelsterling|naelsterlingi|naelsterlingit" | "pound sterling|pounds sterling|pound|pounds"
-  swedish_krona      | "SEK"          | "sek"                 | "rootsi kroon|rootsi krooni"             | "swedish krona|swedish kronor"
-  norwegian_krone    | "NOK"          | "nok"                 | "norra kroon|norra krooni"               | "norwegian krone|norwegian kroner"
-  danish_krone       | "DKK"          | "dkk"                 | "taani kroon|taani krooni"               | "danish krone|danish kroner"
-  zloty              | "PLN"          | "pln"                 | "zlott|zloti|zlotti|poola zlott|poola zloti|poola zlotti" | "zloty|zlotys|polish zloty|polish zlotys"
-  swiss_franc        | "CHF"          | "chf"                 | "šveitsi frank|šveitsi frangi|šveitsi franki" | "swiss franc|swiss francs"
-  kroon              | "EEK"          | "EEK"                 | "eesti kroon|eesti krooni"               | "estonian kroon|estonian kroons"
-  dirham             | "AED"          | "AED"                 | ""                                       | ""
-  yuan               | "CNY"          | "CNY"                 | ""                                       | ""
-  czech_koruna       | "CZK"          | "CZK"                 | ""                                       | ""
-  hong_kong_dollar   | "HKD"          | "HKD"                 | ""                                       | ""
-  forint             | "HUF"          | "HUF"                 | ""                                       | ""
-  shekel             | "ILS"          | "ILS"                 | ""                                       | ""
-  rupee              | "INR"          | "INR"                 | ""                                       | ""
-  icelandic_krona    | "ISK"          | "ISK"                 | ""                                       | ""
-  yen                | "JPY"          | "JPY"                 | ""                                       | ""
-  new_zealand_dollar | "NZD"          | "NZD"                 | ""                                       | ""
-  rouble             | "RUB"          | "RUB"                 | ""                                       | ""
-  singapore_dollar   | "SGD"          | "SGD"                 | ""                                       | ""
-  lira               | "TRY"          | "TRY"                 | ""                                       | ""
-  hryvnia            | "UAH"          | "UAH"                 | ""                                       | ""
-  cent               | "cents"        | ""                    | "sent|sendi|senti|eurosent|eurosendi|eurosenti" | "cent|cents|euro cent|euro cents"
-  percent            | "%"            | "%"                   | "protsent|protsendi|protsenti"           | "percent|per cent"
-  square_metre       | "m²"           | "m²|m 2"              | "ruutmeeter|ruutmeetri|ruutmeetrit"      | "square metre|square metres|square meter|square meters|sq m|sqm"
-  hectare            | "ha"           | "ha"                  | "hektar|hektari|hektarit"                | "hectare|hectares"
-  metre              | "m"            | "m"                   | "meeter|meetri|meetrit"                  | "metre|metres|meter|meters"
-  kilometre          | "km"           | "km"                  | "kilomeeter|kilomeetri|kilomeetrit"      | "kilometre|kilometres|kilometer|kilometers"
-  day                | "days"         | ""                    | "päev|päeva|päevane|päevase|kalendripäev|kalendripäeva" | "day|days|calendar day|calendar days"
-  working_day        | "working days" | ""                    | "tööpäev|tööpäeva"                       | "working day|working days|business day|business days"
-  banking_day        | "banking days" | ""                    | "pangapäev|pangapäeva"                   | "banking day|banking days"
-  week               | "weeks"        | ""                    | "nädal|nädala|nädalat|nädalane|nädalase" | "week|weeks"
-  month              | "months"       | ""                    | "kuu|kuud|kuune|kuuse|kalendrikuu|kalendrikuud" | "month|months|calendar month|calendar months"
-  year               | "years"        | ""                    | "aasta|aastat|aastane|aastase"           | "year|years"
+pub table Unit       | label: Str     | is_currency: Bool | signs: Str            | estonian: Str                            | english: Str {
+  euro               | "EUR"          | true              | "€|eur"               | "euro|eurot|eurone|eurose"               | "euro|euros"
+  dollar             | "USD"          | true              | "$|usd|us$|us $|usd$" | "dollar|dollari|dollarit|usa dollar|usa dollari|usa dollarit" | "dollar|dollars|us dollar|us dollars"
+  canadian_dollar    | "CAD"          | true              | "cad|c$|ca$"          | "kanada dollar|kanada dollari|kanada dollarit" | "canadian dollar|canadian dollars"
+  australian_dollar  | "AUD"          | true              | "aud|a$|au$"          | "austraalia dollar|austraalia dollari|austraalia dollarit" | "australian dollar|australian dollars"
+  pound              | "GBP"          | true              | "£|gbp"               | "nael|naela|naelsterling|naelsterlingi|naelsterlingit" | "pound sterling|pounds sterling|pound|pounds"
+  swedish_krona      | "SEK"          | true              | "sek"                 | "rootsi kroon|rootsi krooni"             | "swedish krona|swedish kronor"
+  norwegian_krone    | "NOK"          | true              | "nok"                 | "norra kroon|norra krooni"               | "norwegian krone|norwegian kroner"
+  danish_krone       | "DKK"          | true              | "dkk"                 | "taani kroon|taani krooni"               | "danish krone|danish kroner"
+  zloty              | "PLN"          | true              | "pln"                 | "zlott|zloti|zlotti|poola zlott|poola zloti|poola zlotti" | "zloty|zlotys|polish zloty|polish zlotys"
+  swiss_franc        | "CHF"          | true              | "chf"                 | "šveitsi frank|šveitsi frangi|šveitsi franki" | "swiss franc|swiss francs"
+  kroon              | "EEK"          | true              | "EEK"                 | "eesti kroon|eesti krooni"               | "estonian kroon|estonian kroons"
+  dirham             | "AED"          | true              | "AED"                 | ""                                       | ""
+  yuan               | "CNY"          | true              | "CNY"                 | ""                                       | ""
+  czech_koruna       | "CZK"          | true              | "CZK"                 | ""                                       | ""
+  hong_kong_dollar   | "HKD"          | true              | "HKD"                 | ""                                       | ""
+  forint             | "HUF"          | true              | "HUF"                 | ""                                       | ""
+  shekel             | "ILS"          | true              | "ILS"                 | ""                                       | ""
+  rupee              | "INR"          | true              | "INR"                 | ""                                       | ""
+  icelandic_krona    | "ISK"          | true              | "ISK"                 | ""                                       | ""
+  yen                | "JPY"          | true              | "JPY"                 | ""                                       | ""
+  new_zealand_dollar | "NZD"          | true              | "NZD"                 | ""                                       | ""
+  rouble             | "RUB"          | true              | "RUB"                 | ""                                       | ""
+  singapore_dollar   | "SGD"          | true              | "SGD"                 | ""                                       | ""
+  lira               | "TRY"          | true              | "TRY"                 | ""                                       | ""
+  hryvnia            | "UAH"          | true              | "UAH"                 | ""                                       | ""
+  cent               | "cents"        | false             | ""                    | "sent|sendi|senti|eurosent|eurosendi|eurosenti" | "cent|cents|euro cent|euro cents"
+  percent            | "%"            | false             | "%"                   | "protsent|protsendi|protsenti"           | "percent|per cent"
+  square_metre       | "m²"           | false             | "m²|m 2"              | "ruutmeeter|ruutmeetri|ruutmeetrit"      | "square metre|square metres|square meter|square meters|sq m|sqm"
+  hectare            | "ha"           | false             | "ha"                  | "hektar|hektari|hektarit"                | "hectare|hectares"
+  metre              | "m"            | false             | "m"                   | "meeter|meetri|meetrit"                  | "metre|metres|meter|meters"
+  kilometre          | "km"           | false             | "km"                  | "kilomeeter|kilomeetri|kilomeetrit"      | "kilometre|kilometres|kilometer|kilometers"
+  day                | "days"         | false             | ""                    | "päev|päeva|päevane|päevase|kalendripäev|kalendripäeva" | "day|days|calendar day|calendar days"
+  working_day        | "working days" | false             | ""                    | "tööpäev|tööpäeva"                       | "working day|working days|business day|business days"
+  banking_day        | "banking days" | false             | ""                    | "pangapäev|pangapäeva"                   | "banking day|banking days"
+  week               | "weeks"        | false             | ""                    | "nädal|nädala|nädalat|nädalane|nädalase" | "week|weeks"
+  month              | "months"       | false             | ""                    | "kuu|kuud|kuune|kuuse|kalendrikuu|kalendrikuud" | "month|months|calendar month|calendar months"
+  year               | "years"        | false             | ""                    | "aasta|aastat|aastane|aastase"           | "year|years"
 }
-
-// Only a currency has a code for its label.
-pub fn Unit.is_currency(self) -> Bool { @label[0] is 'A'..='Z' }
 
 pub fn Unit.is_dollar(self) -> Bool {
   self is :dollar | :canadian_dollar | :australian_dollar
