@@ -1,30 +1,15 @@
-// Reads dates, and times of day.
+// Reads a date, in figures or in words or both.
 import time
-import ../deed/language { Language, Pair }
+import ../deed/language { Language }
 import ./brackets { Bracket, is_in_words, read_bracket }
-import ./estonian { is_case_of, ordinal_agrees, regular_forms }
-import ./figures { is_digits }
+import ./estonian { is_case_of, is_day_noun, ordinal_agrees }
+import ./figures { number_within }
 import ./meaning { Flaw, Reading, TypedDate }
+import ./months { Month, month_named }
 import ./number_words { is_number_word, read_ordinal, read_whole, read_year_words }
 import ./quantities { read_quantity, unit_of_figure }
 import ./said_twice { Twice }
 import ./tokens { Found, Span, Token, has_capital_at, is_figure_at, word_at }
-
-// `others` has the Estonian nominative, the partitive and any short form.
-table Month | english: Str | genitive: Str | others: Str {
-  january   | "January"    | "jaanuari"    | "jaanuar jaanuarit jaan"
-  february  | "February"   | "veebruari"   | "veebruar veebruarit veebr"
-  march     | "March"      | "märtsi"      | "märts"
-  april     | "April"      | "aprilli"     | "aprill apr"
-  may       | "May"        | "mai"         | "maid"
-  june      | "June"       | "juuni"       | "juunit"
-  july      | "July"       | "juuli"       | "juulit"
-  august    | "August"     | "augusti"     | "august augustit aug"
-  september | "September"  | "septembri"   | "september septembrit"
-  october   | "October"    | "oktoobri"    | "oktoober oktoobrit okt"
-  november  | "November"   | "novembri"    | "november novembrit nov"
-  december  | "December"   | "detsembri"   | "detsember detsembrit dets"
-}
 
 // D, M and Y are the day, the month's name and the year, and N is the month's number. "|" offers a
 // choice, and "?" marks what may be left out. The first pattern that fits is used. n has to be a
@@ -268,11 +253,6 @@ fn read_year(tokens: [Token], language: Language) -> Found<Int>? {
   if 1800 <= year.value <= 2999 and not is_sum { year } else { none }
 }
 
-pub fn is_day_noun(word: Str) -> Bool {
-  noun = word.trim_prefix("kuu")
-  noun == "päev" or is_case_of(noun, "päeva")
-}
-
 // These can follow a date, and can't be what an ordinal counts.
 const words_after_a_date: List<Text> = [
   "a", "and", "at", "by", "each", "every", "for", "from", "in", "is", "or", "shall", "the", "to",
@@ -295,72 +275,6 @@ fn counts_something_else(tokens: [Token], size: Size, language: Language) -> Boo
     and not has_capital_at(tokens, size - 1)
     and word_at(tokens, 1) != "the"
   next.kind == :word and not words_after_a_date.has(next.lower) and not is_yearly and not is_name
-}
-
-fn number_within(word: Str, least: Int, most: Int) -> Int? {
-  number = try word.to_int()
-  if least <= number <= most { number } else { none }
-}
-
-fn month_names(language: Language) -> Map<Text, Month> {
-  var names = Map<Text, Month>()
-  for month in Month.all {
-    if language == :estonian {
-      for form in regular_forms(month.genitive) { names[form] = month }
-      names["{month.genitive}kuu"] = month
-      for form in month.others.words() { names[form] = month }
-    } else {
-      names[month.name] = month
-      names[month.name[..3]] = month
-    }
-  }
-
-  names["sept"] = :september
-  names
-}
-
-const months = Pair.of(month_names)
-
-// An English month needs its capital, or every "may" would be one.
-pub fn month_named(tokens: [Token], language: Language) -> Month? {
-  if language == :english and not has_capital_at(tokens, 0) { return none }
-  if language == :estonian and is_person(tokens) { return none }
-  months.side(language).get(word_at(tokens, 0))
-}
-
-// "1. Jaan Tamm" and "2. Mai-Liis Kask" are parties.
-fn is_person(tokens: [Token]) -> Bool {
-  word_at(tokens, 0) is "jaan" | "mai" | "juuli" | "august"
-    and has_capital_at(tokens, 0)
-    and has_capital_at(tokens, if word_at(tokens, 1) == "-" { 2 } else { 1 })
-}
-
-// Reads "14:30", "2.30 p.m.", "at 14.30", "kell 14.30" and "kell 14".
-pub fn read_time(tokens: [Token], word_before: Str) -> Reading? {
-  figure = word_at(tokens, 0)
-  (hours, minutes) = figure.cut(if figure.has(':') { ':' } else { '.' })
-  if minutes is some(digits) and not (digits.size == 2 and is_digits(digits)) { return none }
-  hour = try number_within(hours, 0, 24)
-  minute = try number_within(minutes else "0", 0, 59)
-  if half_of_day(tokens[1..]) is some(half) and hour <= 12 {
-    return Reading { meaning: :time(hour % 12 + half.value, minute), size: half.size + 1 }
-  }
-
-  is_after_at =
-    word_before == "at" and minutes is not none and unit_of_figure(tokens, :english) is none
-  is_time = figure.has(':') or word_before is "kell" | "kella" or is_after_at
-  if is_time { Reading { meaning: :time(hour, minute), size: 1 } } else { none }
-}
-
-// The hours that "a.m." or "p.m." adds.
-fn half_of_day(tokens: [Token]) -> Found<Int>? {
-  match (word_at(tokens, 0), word_at(tokens, 1), word_at(tokens, 2)) {
-    ("am", _, _) => Found { value: 0, size: 1 }
-    ("pm", _, _) => Found { value: 12, size: 1 }
-    ("a", ".", "m") => Found { value: 0, size: 3 }
-    ("p", ".", "m") => Found { value: 12, size: 3 }
-    else => none
-  }
 }
 
 pub fn describe_date(date: TypedDate) -> Text {

@@ -50,11 +50,3 @@ test "a day that isn't in the calendar is flawed" {
   expect reads("29.02.2028", :estonian) == "29 February 2028"
   expect reads("03/25/2027", :english) == "3 of month 25, 2027?"
 }
-
-test "a time is read on either clock" {
-  expect read_time(tokenize("14.30"), "kell")?.meaning == some(:time(14, 30))
-  expect read_time(tokenize(each("2.30 p.m.", "2:30pm", "14:30")), "at")?.meaning
-    == some(:time(14, 30))
-  expect read_time(tokenize("12 a.m."), "at")?.meaning == some(:time(0, 0))
-  expect read_time(tokenize("14.30"), "of") is none
-}

@@ -10,6 +10,12 @@ pub fn is_case_of(word: Str, genitive: Str) -> Bool {
   word.strip_prefix(genitive) is some(ending) and (ending.is_empty() or case_endings.has(ending))
 }
 
+// Whether a word is a case of "päev" or "kuupäev".
+pub fn is_day_noun(word: Str) -> Bool {
+  noun = word.trim_prefix("kuu")
+  noun == "päev" or is_case_of(noun, "päeva")
+}
+
 // Whether an ordinal counts the month after it. That of "esimesel märtsi nädalal" counts weeks,
 // which shows since its case isn't the month's. Before the last four cases, an ordinal takes no
 // ending.

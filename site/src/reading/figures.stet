@@ -40,6 +40,11 @@ pub fn is_digits(text: Str) -> Bool {
   not text.is_empty() and text.bytes.all(byte => byte.is_digit())
 }
 
+pub fn number_within(word: Str, least: Int, most: Int) -> Int? {
+  number = try word.to_int()
+  if least <= number <= most { number } else { none }
+}
+
 // The spaces that may stand between groups of digits.
 pub fn is_narrow_gap(char: Char) -> Bool {
   char is ' ' | '\u{a0}' | '\u{2007}' | '\u{2009}' | '\u{202f}'

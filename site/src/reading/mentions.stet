@@ -3,12 +3,13 @@ import ../deed/language { Language }
 import ./amount { Amount }
 import ./codes { is_citation, read_lettered }
 import ./dashes { is_short_dash, is_typeset_hyphen }
-import ./dates { read_date, read_time }
+import ./dates { read_date }
 import ./glossary { Glossary }
 import ./meaning { Flaw, Meaning, Quantity, Reading }
 import ./ordinals { read_numbered }
 import ./quantities { is_sum_or_rate, read_quantity, unit_of_figure }
 import ./shares { is_denominator_at, read_share, read_spelled_share }
+import ./times { read_time }
 import ./tokens { Span, Token, are_in_order, tokenize }
 
 // Two whole numbers with a hyphen between them, as a house and a flat have in "Kase 12-5".

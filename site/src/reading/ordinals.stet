@@ -4,10 +4,10 @@ import ../deed/language { Language }
 import ./amount { Amount, digits_in }
 import ./brackets { bracket_size, read_bracket, span_of }
 import ./codes { is_ending, is_section_word }
-import ./dates { is_day_noun, month_named }
-import ./estonian { is_case_of }
+import ./estonian { is_case_of, is_day_noun }
 import ./figures { read_figure }
 import ./meaning { Meaning, Quantity, Reading }
+import ./months { month_named }
 import ./number_words { read_ordinal, read_whole, word_values }
 import ./said_twice { Twice }
 import ./tokens { Found, Token, has_capital_at, is_attached_at, is_figure_at, word_at }
