@@ -2,6 +2,8 @@
 import time
 import ../deed/language { Language }
 import ./brackets { Bracket, is_in_words, read_bracket }
+import ./dashes { is_short_dash }
+import ./date_patterns { Pattern, patterns }
 import ./estonian { is_case_of, is_day_noun, ordinal_agrees }
 import ./figures { number_within }
 import ./meaning { Flaw, Reading, TypedDate }
@@ -10,41 +12,6 @@ import ./number_words { is_number_word, read_ordinal, read_whole, read_year_word
 import ./quantities { read_quantity, unit_of_figure }
 import ./said_twice { Twice }
 import ./tokens { Found, Span, Token, has_capital_at, is_figure_at, word_at }
-
-// D, M and Y are the day, the month's name and the year, and N is the month's number. "|" offers a
-// choice, and "?" marks what may be left out. The first pattern that fits is used. n has to be a
-// real month, since a court case can have a number such as 2-21-2345. Beside a month's name, D and
-// Y may be in words, and W and V are a day and a year that have to be. G is a month in the
-// genitive, P is a case of "päev", and "!" checks that an ordinal isn't counting something else.
-const shared_patterns: List<Text> = ["Y -|– N -|– D", "D -|– n -|– Y", "D . n . Y", "D - M - Y"]
-
-const estonian_patterns: List<Text> = shared_patterns + [
-  "Y .? aasta|a .? D .? M",
-  "Y .? aasta|a .? G kuu? D .? P",
-  "V aastal ,? D .? M",
-  "D .? M .? aastal? Y",
-  "D .? M , V aastal",
-  "D .? G kuu? P aastal? Y",
-  "G kuu? D .? P aastal? Y",
-  "Y .? aasta|a .? M",
-  "M Y",
-  "W G kuu? P",
-  "G kuu? D .? P",
-  "D .? M !",
-]
-
-const english_patterns: List<Text> = shared_patterns + [
-  "D st|nd|rd|th? day? of? M .? ,|of|in? Y",
-  "D st|nd|rd|th? day? of? M ,? in|of the year Y",
-  "M .? the? D st|nd|rd|th? ,? Y",
-  "M .? the? D st|nd|rd|th? ,? in|of the year Y",
-  "year V ,? on the? D st|nd|rd|th? day? of? M",
-  "M of? Y",
-  "D st|nd|rd|th? day? of M",
-  "D st|nd|rd|th? day? M !",
-  "M D st|nd|rd|th? !",
-  "M the W !",
-]
 
 // One statement of a date. Its day or its year may be said twice, as in "8th (eighth) of May", and
 // otherwise its figures and its words are the same.
@@ -158,53 +125,56 @@ fn read_by_patterns(tokens: [Token], language: Language) -> Found<StatedDate>? {
     or month_named(tokens, language) is not none
     or is_number_word(first.lower, language)
   if not can_begin { return none }
-  patterns = if language == :estonian { estonian_patterns } else { english_patterns }
-  for pattern in patterns {
+  for pattern in patterns.side(language) {
     if read_pattern(tokens, pattern, language) is some(found) { return found }
   }
 
   none
 }
 
-fn read_pattern(tokens: [Token], pattern: Str, language: Language) -> Found<StatedDate>? {
-  has_name = pattern.has('M') or pattern.has('G')
+fn read_pattern(tokens: [Token], pattern: Pattern, language: Language) -> Found<StatedDate>? {
   var figures = TypedDate {}, words = TypedDate {}, asides = List<Span>(), at = 0, last = 0
-  for part in pattern.words() {
+  for step in pattern.steps {
     word = word_at(tokens, at)
     var size = 1
-    match part {
-      "D" | "Y" if not has_name and not is_figure_at(tokens, at) => return none
-      "W" | "V" if is_figure_at(tokens, at) => return none
-      "D" | "W" => {
+    match step {
+      :word(choices, is_optional) => if not choices.has(word) {
+        if is_optional { continue }
+        return none
+      }
+      :slot(:day | :year) if not pattern.names_month and not is_figure_at(tokens, at) => return none
+      :slot(:spelled_day | :spelled_year) if is_figure_at(tokens, at) => return none
+      :slot(:day | :spelled_day) => {
         day = with_bracket(tokens[at..], try read_day(tokens[at..], language), language)
         (figures.day, words.day, size) = (day.said.figures, day.said.words, day.size)
         asides.extend(day.asides)
       }
-      "Y" | "V" => {
+      :slot(:year | :spelled_year) => {
         year = with_bracket(tokens[at..], try read_year(tokens[at..], language), language)
         (figures.year, words.year, size) = (year.said.figures, year.said.words, year.size)
         asides.extend(year.asides)
       }
-      "N" => figures.month = try number_within(word, 0, 39)
-      "n" => figures.month = try number_within(word, 1, 12)
-      "G" if not word.ends_with("i") and not word.ends_with("kuu") => return none
-      "M" | "G" => figures.month = Int(try month_named(tokens[at..], language)) + 1
-      "P" => if not is_day_noun(word) { return none }
-      "!" => if counts_something_else(tokens, at, language) { return none } else { continue }
-      else => if not part.trim_suffix("?").split('|').any(choice => choice == word) {
-        if part.ends_with("?") { continue }
-        return none
+      :slot(:month_number) => figures.month = try number_within(word, 0, 39)
+      :slot(:real_month_number) => figures.month = try number_within(word, 1, 12)
+      :slot(:genitive_month) if not word.ends_with("i") and not word.ends_with("kuu") => return none
+      :slot(:month | :genitive_month) =>
+        figures.month = Int(try month_named(tokens[at..], language)) + 1
+      :slot(:day_noun) => if not is_day_noun(word) { return none }
+      :slot(:dash) => if not is_short_dash(word) { return none }
+      :slot(:counts_nothing_else) => {
+        if counts_something_else(tokens, at, language) { return none }
+        continue
       }
     }
 
-    if part != "P" { last = at }
+    if step is not :slot(:day_noun) { last = at }
     at += size
   }
 
   // The last figure of "1. märtsiks 2000 eurot" isn't a year, nor that of "mai 10 päeva" a day.
   is_counted = unit_of_figure(tokens[last..], language) is some(unit)
-    and (unit.is_currency or not pattern.ends_with("Y"))
-  if is_counted and (has_name or pattern.ends_with("Y")) { return none }
+    and (unit.is_currency or not pattern.ends_with_year)
+  if is_counted and (pattern.names_month or pattern.ends_with_year) { return none }
   words.month = figures.month
   Found { value: StatedDate { said: Twice { figures, words }, asides }, size: at }
 }
