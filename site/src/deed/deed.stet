@@ -1,6 +1,6 @@
 // A deed as it's typed and saved. Numbers, warnings and pages are all worked out from this.
 import json { Json }
-import ./ink { ink, is_unseen }
+import ./ink { ink, prints_nothing }
 import ./language { Language, Pair }
 
 // `level` is how many parts a clause's number has.
@@ -42,14 +42,7 @@ pub fn Clause.lacks(self, language: Language) -> Bool {
   // A passage is missing just when it would print nothing.
   claim result == ink(@text.side(language)).is_empty()
 
-  text = @text.side(language)
-  for char in text.chars {
-    invariant ink(_rest) == ink(text)
-
-    if not is_unseen(char) { return false }
-  }
-
-  true
+  prints_nothing(@text.side(language))
 }
 
 pub fn Deed.position(self, id: Int) -> Size? { @clauses.find_where(clause => clause.id == id) }

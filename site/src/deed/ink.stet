@@ -10,3 +10,13 @@ spec fn is_inked(code: Int) -> Bool {
 
 // Pasted text can bring a zero-width space or a byte order mark along.
 pub fn is_unseen(char: Char) -> Bool { char.is_space() or unicode.is_default_ignorable(char) }
+
+pub fn prints_nothing(text: Str) -> Bool {
+  claim result == ink(text).is_empty()
+
+  for char in text.chars {
+    if not is_unseen(char) { return false }
+  }
+
+  true
+}

@@ -1,6 +1,6 @@
 // Reads the text of one box as lines, and takes their clause numbers.
 import unicode
-import ../deed/ink { ink, is_unseen }
+import ../deed/ink { prints_nothing }
 import ../deed/language { Language }
 import ../deed/numbering { Number }
 import ../reading/tokens { tokenize }
@@ -41,18 +41,7 @@ pub spec fn go_up(places: [Place]) -> Bool {
 }
 
 spec fn kept_of(raw_lines: [Str]) -> [[u8]] {
-  raw_lines.filter(raw => not is_blank(unicode.trim(raw))).map(raw => unicode.trim(raw).bytes)
-}
-
-fn is_blank(typed: Str) -> Bool {
-  // A line is dropped just when it would print nothing.
-  claim result == ink(typed).is_empty()
-
-  for char in typed.chars {
-    if not is_unseen(char) { return false }
-  }
-
-  true
+  raw_lines.filter(raw => not prints_nothing(unicode.trim(raw))).map(raw => unicode.trim(raw).bytes)
 }
 
 pub fn read_box(text: Str, language: Language) -> List<Line> {
@@ -68,7 +57,7 @@ pub fn read_box(text: Str, language: Language) -> List<Line> {
     typed = unicode.trim(raw)
     start = next + (raw.find_bytes(typed) else panic("trimming leaves a part of the line"))
     next += raw.size + 1
-    if is_blank(typed) { continue }
+    if prints_nothing(typed) { continue }
     line = read_line(typed, language, lines.last()?.place else before_all)
     lines.push(Line { ..line, start, citations: find_citations(line.passage(), language) })
   }
