@@ -1,6 +1,7 @@
 // Finds the deed's defined terms in a passage, by the forms that were declared for them.
 import ../deed/deed { Term }
 import ../deed/language { Language }
+import ../deed/terms { spellings }
 import ./meaning { Reading }
 import ./tokens { Token, tokenize, word_at }
 
@@ -12,8 +13,7 @@ pub type Glossary { entries: Map<Text, List<Entry>> }
 pub fn Glossary.new(terms: [Term], language: Language) -> Glossary {
   var entries = Map<Text, List<Entry>>()
   for term, pair in terms {
-    wording = pair.side(language)
-    for form in wording.forms + [wording.name] {
+    for form in spellings(pair.side(language)) {
       words = tokenize(form)
       if not words.is_empty() {
         entries.get_or_insert(words[0].lower, []).push(Entry { term, words })
