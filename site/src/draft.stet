@@ -12,6 +12,7 @@ import ./layout/rows { indent_for, set_row }
 import ./pasting/pairing { Paired }
 import ./pasting/placing { Destination, place_pairs }
 import ./replacing/search { Match, with_replacements }
+import ./storage_keys { deed_key }
 import ./unread
 
 // Keys that are typed in one field with no longer a pause than this are undone together.
@@ -23,7 +24,9 @@ type Field = passage(id: Int, language: Language) | label(id: Int)
 type Typing { field: Field, at: Moment, has_added: Bool }
 
 // Once another tab has changed the deed, an undo here would erase its work.
-live saved = storage.slot("deed", sample_deed(), area: :unsent, on.outside_change: forget_history())
+live saved =
+  storage.slot(deed_key, sample_deed(), area: :unsent, on.outside_change: forget_history())
+
 var history = History<Deed>.new(max_steps: 200)
 var last_typed: Typing? = none
 

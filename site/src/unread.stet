@@ -3,25 +3,19 @@ import browser
 import json
 import storage
 import ./deed/deed { Deed }
-
-// The first is draft.stet's slot, which copies what it couldn't read to the second before it saves.
-const slot_key = "deed"
-const replaced_key = "deed.unread"
-
-// This has the text whose notice was closed last.
-const closed_key = "deed.closed"
+import ./storage_keys { closed_key, deed_key, replaced_key }
 
 // They're held here too, since storage may be full, and only keeps the last that was replaced.
 pub var texts = List<Text>()
 var closed = List<Text>()
 
-live other_tabs = storage.watch(slot_key, on.outside_change: look())
+live other_tabs = storage.watch(deed_key, on.outside_change: look())
 
 task look_on_opening { look() }
 
 fn look() {
   look_for_replaced()
-  text = Storage.get(:unsent, slot_key) else return
+  text = Storage.get(:unsent, deed_key) else return
   if json.try_decode<Deed>(text) is not none or @closed.has(text) { return }
 
   // Another deed is shown in its place, so she's told even if she closed that on an earlier visit.
