@@ -4,6 +4,8 @@ import ../deed/language { Language }
 import ../deed/references { Anchor, resolve }
 import ../reading/dates { describe_date }
 import ../reading/meaning { Meaning }
+import ../reading/tokens { Span }
+import ./quoting { Excerpt, first_words }
 import ./review { Checked }
 import ./warnings { Warning, times_mentioned }
 
@@ -106,8 +108,6 @@ fn tally(checked: Checked, language: Language, meaning: Meaning) -> Text {
   if 0 < there < here { " ({here} times here, {there} in {language.other().label})" } else { "" }
 }
 
-pub data Excerpt { before: Text, marked: Text, after: Text }
-
 const words_around = 3
 
 // The first thing that a warning underlines, among its neighbours, or else how the passage begins.
@@ -118,22 +118,8 @@ pub fn excerpt(checked: Checked, warning: Warning, language: Language) -> Excerp
     // Numbers that have changed places are marked two by two.
     (start, end) =
       (marked[0].span.start, marked[if warning.problem == :swapped { 1 } else { 0 }].span.end)
-    return Excerpt {
-      before: last_words(text[..start], words_around),
-      marked: text[start..end],
-      after: first_words(text[end..], words_around),
-    }
+    return Excerpt.around(text, Span { start, end }, words_around)
   }
 
   Excerpt { before: "", marked: "", after: first_words(text, 2 * words_around) }
-}
-
-pub fn first_words(text: Str, count: Size) -> Text {
-  words = text.split(' ').list()
-  if words.size <= count { text } else { "{words[..count].join(" ")}…" }
-}
-
-pub fn last_words(text: Str, count: Size) -> Text {
-  words = text.split(' ').list()
-  if words.size <= count { text } else { "…{words[words.size - count..].join(" ")}" }
 }

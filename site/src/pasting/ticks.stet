@@ -32,7 +32,7 @@ pub fn TextBox.toggle(edit self, line: Line, citation: Citation) {
 }
 
 fn span_in_box(line: Line, citation: Citation) -> Span {
-  shifted(citation.span, line.start + line.number_size)
+  citation.span.shifted(line.start + line.number_size)
 }
 
 // An edit replaces one stretch of the text, and only a citation in that stretch starts afresh.
@@ -47,10 +47,6 @@ pub fn TextBox.retype(edit self, text: Str, caret: Size) {
 
   before = @toggled.filter(span => span.end <= head)
   after = @toggled.filter(span => span.start >= @text.size - tail)
-  @toggled = before + after.map(span => shifted(span, growth))
+  @toggled = before + after.map(span => span.shifted(growth))
   @text = text
-}
-
-fn shifted(span: Span, by_bytes: Int) -> Span {
-  Span { start: span.start + by_bytes, end: span.end + by_bytes }
 }

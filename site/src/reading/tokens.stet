@@ -9,6 +9,10 @@ pub data Span { start: Size, end: Size }
 
 pub fn Span.of(self, text: Str) -> Str { text[@start..@end] }
 
+pub fn Span.shifted(self, by_bytes: Int) -> Span {
+  Span { start: @start + by_bytes, end: @end + by_bytes }
+}
+
 // Each span has something in it, and lies after those before it, within a text of this size.
 pub spec fn are_in_order(spans: [Span], size: Int) -> Bool {
   every later, span in spans {

@@ -1,6 +1,6 @@
 // The field for one language of one clause.
 import widgets/combobox
-import ../checking/explanations { first_words }
+import ../checking/quoting { first_words }
 import ../deed/citing { Citable, citable, label_for }
 import ../checking/marked { as_typed }
 import ../checking/review { Checked }

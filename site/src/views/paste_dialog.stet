@@ -1,6 +1,6 @@
 // The form for pasting in a whole deed, which says what will come of it.
 import widgets/dialog
-import ../checking/explanations { first_words, last_words }
+import ../checking/quoting { Excerpt, first_words }
 import ../checking/review { Checked }
 import ../cursor
 import ../deed/language { Language, Pair }
@@ -118,13 +118,13 @@ view PasteBox(edit box: TextBox, lines: [Line]) {
 
 view CitationRow(line: Line, citation: Citation, language: Language, on.toggle) {
   <li>
-    (passage, span) = (line.passage(), citation.span)
+    quoted = Excerpt.around(line.typed, citation.span.shifted(line.number_size), quoted_words)
     <label>
       <input type="checkbox" checked={citation.is_ticked} on.change={on.toggle()}/>
       <span class="cited" lang={language.tag}>
-        {last_words(line.typed[..line.number_size + span.start], quoted_words)}
-        <strong>{span.of(passage)}</strong>
-        {first_words(passage[span.end..], quoted_words)}
+        {quoted.before}
+        <strong>{quoted.marked}</strong>
+        {quoted.after}
       </span>
     </label>
   </li>

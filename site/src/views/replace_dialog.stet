@@ -3,7 +3,7 @@ import fields
 import extra/data_table
 import widgets/dialog
 import widgets/toasts
-import ../checking/explanations { first_words, last_words }
+import ../checking/quoting { Excerpt }
 import ../checking/review { Checked }
 import ../deed/language { Language }
 import ../draft
@@ -113,11 +113,11 @@ view MatchTable(matches: [Match]) {
 }
 
 view Quotation(checked: Checked, found: Match) {
-  (passage, span) = (checked.clause.text.side(found.language), found.span)
+  quoted = Excerpt.around(checked.clause.text.side(found.language), found.span, quoted_words)
 
   <span class="quotation" lang={found.language.tag}>
-    {last_words(passage[..span.start], quoted_words)}
-    <strong>{span.of(passage)}</strong>
-    {first_words(passage[span.end..], quoted_words)}
+    {quoted.before}
+    <strong>{quoted.marked}</strong>
+    {quoted.after}
   </span>
 }
