@@ -1,6 +1,6 @@
 import json
 import test_tabs { BrowserTab, css, open_tab }
-import ./deed/drafts { deed_of }
+import ./deed/builders { deed_of }
 
 with test_tabs
 

@@ -1,5 +1,5 @@
 // A bracket that says its number again, with more in it than the number.
-import ../deed/drafts { deed_of, term_of }
+import ../deed/builders { deed_of, term_of }
 import ../deed/language { Language, Pair }
 import ../reading/spelling { EnglishStyle, Groups, joined, spell_english, spell_estonian }
 import ./review { Checked, review_deed }

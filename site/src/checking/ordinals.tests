@@ -1,6 +1,6 @@
 // Numbered days, such as the 10th working day.
 import ../deed/language { Language, Pair }
-import ./days { DayOfMonth, day_in_words, english_days, genitive_days, nominative_days, ordinal }
+import ./dates { DayOfMonth, day_in_words, english_days, genitive_days, nominative_days, ordinal }
 import ./verdicts { both_read_as, filled_in, problems, reviewed, warned_words }
 import ./warnings { Problem }
 

@@ -1,6 +1,6 @@
 // Types an "@" and a name between all kinds of neighbours.
 import ../deed/deed { Kind }
-import ../deed/drafts { deed_of }
+import ../deed/builders { deed_of }
 import ../deed/language { Pair }
 import ../deed/references { anchors_of }
 import ./marked { as_typed }

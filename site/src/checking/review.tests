@@ -1,4 +1,4 @@
-import ../deed/drafts { deed_of, term_of }
+import ../deed/builders { deed_of, term_of }
 
 // What each warning underlines, as "Estonian / English".
 fn underlined(deed: Deed) -> List<Text> {

@@ -1,5 +1,5 @@
 // What a test can ask about one clause and its translation.
-import ../deed/drafts { deed_of }
+import ../deed/builders { deed_of }
 import ../deed/language { Language, Pair }
 import ./explanations { describe, headline, readings }
 import ./marked { as_typed }

@@ -1,5 +1,5 @@
 import ./deed { Kind }
-import ./drafts { deed_of }
+import ./builders { deed_of }
 
 const openings: List<Text> = [
   "1. osamakse", "2", "1.1 Hind", "(3) Ostja", "2027. aastal", "Hind", "",

@@ -1,4 +1,4 @@
-import ./drafts { deed_of }
+import ./builders { deed_of }
 
 fn numbered(kinds: [Kind]) -> Text {
   clause_numbers(deed_of(kinds.map(kind => (kind, "", ""))))

@@ -2,7 +2,7 @@
 import unicode
 import ../checking/review { review_deed }
 import ../deed/deed { Deed, Kind }
-import ../deed/drafts { deed_of }
+import ../deed/builders { deed_of }
 import ../deed/language { Pair }
 import ../deed/references { anchors_of }
 import ./rows { indent_for, set_row }

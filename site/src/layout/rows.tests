@@ -1,6 +1,6 @@
 import ../checking/review { review_deed }
 import ../deed/deed { Deed }
-import ../deed/drafts { deed_of }
+import ../deed/builders { deed_of }
 import ../deed/references { anchors_of }
 
 fn rows_of(deed: Deed) -> List<Row> {

@@ -1,7 +1,7 @@
 import ../checking/review { review_deed }
 import ../checking/verdicts { problems, warned_words }
 import ../deed/deed { Deed }
-import ../deed/drafts { deed_of }
+import ../deed/builders { deed_of }
 import ../deed/language { Pair }
 import ./examples { pairs_of, printed, with_a_gap, with_a_list }
 import ./placing { Destination, place_pairs }

@@ -1,4 +1,4 @@
-import ../deed/drafts { term_of }
+import ../deed/builders { term_of }
 import ../deed/terms { refusal_of }
 import ./meaning { Meaning }
 import ./mentions { find_mentions }

@@ -1,4 +1,4 @@
-import ../deed/drafts { term_of }
+import ../deed/builders { term_of }
 
 fn mentions_in(text: Str, language: Language) -> List<Mention> {
   terms = [

@@ -1,6 +1,6 @@
 import ../checking/review { review_deed }
 import ../deed/deed { Kind }
-import ../deed/drafts { deed_of, term_of }
+import ../deed/builders { deed_of, term_of }
 import ../deed/language { Pair }
 import ../deed/sample { sample_deed }
 

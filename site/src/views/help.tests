@@ -1,6 +1,6 @@
 import test_tabs { css, open_tab }
 import ../checking/review { review_deed }
-import ../deed/drafts { deed_of }
+import ../deed/builders { deed_of }
 import ./gestures { is_in_view }
 
 test "each example is read, and agrees" {

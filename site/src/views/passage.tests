@@ -1,5 +1,5 @@
 import test_tabs { BrowserTab, css, open_tab }
-import ../deed/drafts { deed_of }
+import ../deed/builders { deed_of }
 import ./gestures { open_with }
 
 with test_tabs

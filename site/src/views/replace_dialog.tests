@@ -1,7 +1,7 @@
 import json
 import test_tabs { BrowserTab, css, open_tab }
 import ../deed/deed { Kind }
-import ../deed/drafts { deed_of }
+import ../deed/builders { deed_of }
 import ../deed/language { Pair }
 import ./gestures { is_in_view, open_with }
 
