@@ -37,17 +37,16 @@ test "joined numbers are marked just when one side has them only the other way r
     }
   }
 
-  checked = reviewed(
-    Pair.of(
-      language => "Tallinn, "
-        + addresses
-          .map(address => {
-            (left, right) = address.order(language)
-            "Kase {left}{links.side(language)[address.link(language)]}{right}"
-          })
-          .join(", ")
-    )
+  passages = Pair.of(
+    language => "Tallinn, "
+      + addresses
+        .map(address => {
+          (left, right) = address.order(language)
+          "Kase {left}{links.side(language)[address.link(language)]}{right}"
+        })
+        .join(", ")
   )
+  checked = reviewed(passages.estonian, passages.english)
   expect problems(checked).size == if wrong.estonian.size == 0 { 0 } else { 1 }
   expect warned_words(checked) == Pair.of(
     language => joined.side(language)
@@ -64,15 +63,12 @@ test "any two whole numbers count, wherever they stand" (left: u32, right: u32) 
     ("_ eurot", "EUR _"),
     ("asi 99999999999-_", "case _-99999999999"),
   )
-  checked = reviewed(Pair {
-    estonian: estonian.replace("_", "{left}-{right}"),
-    english: english.replace("_", "{right}-{left}"),
-  })
-
+  checked =
+    reviewed(estonian.replace("_", "{left}-{right}"), english.replace("_", "{right}-{left}"))
   expect problems(checked).is_empty() == (left == right and not estonian.contains("99"))
 }
 
 test "order is otherwise not compared" {
   (estonian, english) = each(("1,5-2,5", "2.5-1.5"), ("5 ja 12", "12 and 5"), ("€5-€12", "€12-€5"))
-  expect problems(reviewed(Pair { estonian, english })) == []
+  expect problems(reviewed(estonian, english)) == []
 }

@@ -1,15 +1,13 @@
 // A bracket that says its number again, with more in it than the number.
-import ../deed/builders { deed_of, term_of }
+import ../deed/builders { term_of }
 import ../deed/language { Language, Pair }
 import ../reading/spelling { EnglishStyle, Groups, joined, spell_english, spell_estonian }
-import ./review { Checked, review_deed }
+import ./review { Checked }
 import ./verdicts { problems, reviewed, warned_words }
-
-fn pair(estonian: Str, english: Str) -> Checked { reviewed(Pair { estonian, english }) }
 
 test "a lead-in doesn't hide words that contradict their figure" {
   english = "EUR 185,000 (in words: one hundred and fifty-eight thousand)"
-  checked = pair("185 000 eurot", english)
+  checked = reviewed("185 000 eurot", english)
   expect problems(checked) is [:flaw(:words_differ(_))]
   expect warned_words(checked) == Pair<Text> { estonian: "", english }
 }
@@ -17,7 +15,7 @@ test "a lead-in doesn't hide words that contradict their figure" {
 test "nor does a remark" {
   estonian = "185 000 eurot (sada viiskümmend kaheksa tuhat eurot, sh käibemaks)"
   english = "EUR 185,000 (one hundred and fifty-eight thousand euros, including VAT)"
-  checked = pair(estonian, english)
+  checked = reviewed(estonian, english)
   expect problems(checked) is [:flaw(:words_differ(_))]
   expect warned_words(checked) == Pair<Text> { estonian, english }
 }
@@ -30,7 +28,7 @@ test "one unknown word before thousands or millions is a misspelling" {
     ("40 000 eurot", "EUR 40,000 (in words: fourty thousand euros only, including VAT)"),
     ("2 000 000 JPY", "JPY 2,000,000 (tow million Japanese yen)"),
   )
-  expect problems(pair(estonian, english)) == [:flaw(:unreadable_words)]
+  expect problems(reviewed(estonian, english)) == [:flaw(:unreadable_words)]
 }
 
 test "words that agree get no warning, and nor does a bracket that says something else" {
@@ -46,11 +44,11 @@ test "words that agree get no warning, and nor does a bracket that says somethin
       "EUR 185,000 (of which ten thousand euros is paid)",
     ),
   )
-  expect problems(pair(estonian, english)) == []
+  expect problems(reviewed(estonian, english)) == []
 }
 
 test "a remark's figures are compared with the translation" {
-  checked = pair(
+  checked = reviewed(
     "185 000 eurot (sada kaheksakümmend viis tuhat eurot, sh käibemaks 35 000 eurot)",
     "EUR 185,000 (one hundred and eighty-five thousand euros, including VAT of EUR 53,000)",
   )
@@ -94,11 +92,13 @@ fn Extras.pick(self, choices: [(Text, Text)], at: u8) -> Pair<Text> {
 fn Extras.checked(self, form: Str, plain: Str) -> Checked {
   lead_in = @pick(lead_ins, if form.has('<') { @lead_in } else { 0 })
   remark = @pick(remarks, @remark)
-  reviewed(Pair.of(side => if side == @language {
+  passages = Pair.of(side => if side == @language {
     form.replace("<", lead_in.side(side)).replace(">", remark.side(side))
   } else {
     "{plain}; {lead_in.side(side)}x{remark.side(side)}"
-  }))
+  })
+
+  reviewed(passages.estonian, passages.english)
 }
 
 // Any warning is about the words, and is on their side alone.
@@ -202,7 +202,7 @@ test "a bracket with a comma or a colon that doesn't say its number again is lef
     ("5000 eurot (millest tuhat eurot on tasutud)", "EUR 5000, less EUR 1000"),
     ("08.01.2027 (hiljemalt: 09.01.2027)", "8 January 2027 (9 January 2027, at the latest)"),
   )
-  expect problems(pair(estonian, english)) == []
+  expect problems(reviewed(estonian, english)) == []
 }
 
 test "more of a number after a comma is no remark" {
@@ -211,18 +211,17 @@ test "more of a number after a comma is no remark" {
     ("1 000 000 eurot", "EUR 1,000,000 (one million, two hundrd thousand euros)"),
     ("100 eurot", "EUR 100 (one hundred euros, and fifty whole cents)"),
   )
-  expect problems(pair(estonian, english)) == [:flaw(:unreadable_words)]
+  expect problems(reviewed(estonian, english)) == [:flaw(:unreadable_words)]
 }
 
 test "cents after a comma are part of the sum" {
   words = "(one hundred euros, {each("50", "fifty", "and fifty")} cents{each("", ", net")})"
-  expect problems(pair("100,50 eurot", "EUR 100.50 {words}")) == []
-  expect problems(pair("100 eurot", "EUR 100 {words}")) is [:flaw(:words_differ(_))]
+  expect problems(reviewed("100,50 eurot", "EUR 100.50 {words}")) == []
+  expect problems(reviewed("100 eurot", "EUR 100 {words}")) is [:flaw(:words_differ(_))]
 }
 
 test "a term or a reference among the extra words is still found" {
-  var deed = deed_of([(:clause, "5 (@hind järgi: viis, mille tasub Ostja) eurot", "EUR 5")])
-  deed.terms = [term_of("Ostja", "Buyer")]
-  checked = review_deed(deed)[0]
+  estonian = "5 (@hind järgi: viis, mille tasub Ostja) eurot"
+  checked = reviewed(estonian, "EUR 5", [term_of("Ostja", "Buyer")])
   expect warned_words(checked) == Pair { estonian: "@hind+Ostja", english: "" }
 }

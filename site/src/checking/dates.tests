@@ -430,5 +430,5 @@ test "a bracket may add what its date leaves out, and one that says more is read
     ("08.01.2027 (hiljemalt 09.01.2027)", "8 January 2027 (9 January 2027 at the latest)"),
     ("01.05.2027 (esimene)", "1 May 2027 (first)"),
   )
-  expect problems(reviewed(Pair { estonian, english })) == []
+  expect problems(reviewed(estonian, english)) == []
 }

@@ -1,9 +1,8 @@
 // What the warnings of a pair say, word for word.
-import ../deed/language { Pair }
 import ./verdicts { explained, reviewed }
 
 test "a scale after a bracket multiplies both the figure and its words" {
-  checked = reviewed(Pair { estonian: "2 (kaks) miljonit eurot", english: "EUR 2 (three) million" })
+  checked = reviewed("2 (kaks) miljonit eurot", "EUR 2 (three) million")
   expect explained(checked)
     == ["The words don't match the figure:  | Read as 2 000 000 EUR, but spelled as 3 000 000 EUR"]
 }
@@ -17,51 +16,47 @@ test "an ordinal's figure and its words are each told with their kind of day" {
     ),
     ("3. (kolmandal) korrusel", "on the 3rd (fourth) floor", "Read as 3, but spelled as 4"),
   )
-  expect explained(reviewed(Pair { estonian, english }))
-    == ["The words don't match the figure:  | {told}"]
+  expect explained(reviewed(estonian, english)) == ["The words don't match the figure:  | {told}"]
 }
 
 test "words that differ are told of in place of a second currency" {
-  expect explained(reviewed(Pair { estonian: "5 eurot (kuus eurot) USD", english: "EUR 5" }))
+  expect explained(reviewed("5 eurot (kuus eurot) USD", "EUR 5"))
     == ["The words don't match the figure: Read as 5 EUR, but spelled as 6 EUR | "]
 }
 
 test "words that differ are told of in place of a day that isn't in the calendar" {
   (estonian, english) = ("31.04.2027 (kolmekümnendal aprillil 2027)", "30 April 2027")
-  expect explained(reviewed(Pair { estonian, english })) == [
+  expect explained(reviewed(estonian, english)) == [
     "The dates differ: Read as 31 April 2027 | Read as 30 April 2027",
     "The words don't match the figure: Read as 31 April 2027, but spelled as 30 April 2027 | ",
   ]
 }
 
 test "a typed list of clause numbers goes on past an en dash, but not past an em dash" {
-  expect explained(reviewed(Pair { estonian: "punktid 3.1–3.2", english: "clauses 3.1–3.20" }))
+  expect explained(reviewed("punktid 3.1–3.2", "clauses 3.1–3.20"))
     == ["The numbers differ: Read as 3.2 | Read as 3.20"]
-  expect explained(reviewed(Pair { estonian: "punktid 3.1—3.2", english: "clauses 3.1—3.20" }))
-    == []
+  expect explained(reviewed("punktid 3.1—3.2", "clauses 3.1—3.20")) == []
 }
 
 test "only a currency is shown with two decimals" {
   (estonian, english) = ("1,5 ha ja 2,5 EUR ja 3,5 JPY", "1.6 ha and 2.6 EUR and 3.6 JPY")
-  expect explained(reviewed(Pair { estonian, english })) == [
+  expect explained(reviewed(estonian, english)) == [
     "The amounts differ: Read as 1.5 ha; 2.50 EUR; 3.50 JPY | Read as 1.6 ha; 2.60 EUR; 3.60 JPY",
   ]
 }
 
 test "anything before a colon is a lead-in to words, but not to figures" {
   (estonian, english) = ("185 000 eurot (ettemaks: kümme tuhat eurot)", "EUR 185,000")
-  expect explained(reviewed(Pair { estonian, english }))
+  expect explained(reviewed(estonian, english))
     == ["The words don't match the figure: Read as 185 000 EUR, but spelled as 10 000 EUR | "]
-  expect explained(reviewed(Pair {
-    estonian: "185 000 eurot (ettemaks: 10 000 eurot)",
-    english: "EUR 185,000 (deposit: EUR 10,000)",
-  })) == []
+  expect explained(
+    reviewed("185 000 eurot (ettemaks: 10 000 eurot)", "EUR 185,000 (deposit: EUR 10,000)")
+  ) == []
 }
 
 test "other words between an ordinal and its day hide the day's kind" {
   english = "on the third working day after that"
-  expect explained(reviewed(Pair { estonian: "kolmandal sellele järgneval tööpäeval", english }))
+  expect explained(reviewed("kolmandal sellele järgneval tööpäeval", english))
     == ["The English has an extra amount:  | Read as working day no. 3"]
-  expect explained(reviewed(Pair { estonian: "sellele järgneval kolmandal tööpäeval", english }))
-    == []
+  expect explained(reviewed("sellele järgneval kolmandal tööpäeval", english)) == []
 }

@@ -2,11 +2,6 @@
 import ../deed/language { Language, Pair }
 import ./dates { DayOfMonth, day_in_words, english_days, genitive_days, nominative_days, ordinal }
 import ./verdicts { both_read_as, filled_in, problems, reviewed, warned_words }
-import ./warnings { Problem }
-
-fn problems_in(estonian: Str, english: Str) -> List<Problem> {
-  problems(reviewed(Pair { estonian, english }))
-}
 
 test "a numbered day differs from one of another kind, or with another number" {
   (estonian, english) = each(
@@ -15,7 +10,7 @@ test "a numbered day differs from one of another kind, or with another number" {
     ("kümnendal tööpäeval", "on the twentieth working day"),
     ("10. tööpäeval", "within 10 working days"),
   )
-  expect problems_in(estonian, english) == [:disagreement(:amount)]
+  expect problems(reviewed(estonian, english)) == [:disagreement(:amount)]
 }
 
 test "an ordinal has to agree with its bracket" {
@@ -23,7 +18,7 @@ test "an ordinal has to agree with its bracket" {
     ("iga kuu 10. kuupäevaks", "by the 10th (fifteenth) day of each month"),
     ("iga kuu 10. (viieteistkümnendaks) kuupäevaks", "by the 10th day of each month"),
   )
-  expect problems_in(estonian, english) is [:flaw(:words_differ(_))]
+  expect problems(reviewed(estonian, english)) is [:flaw(:words_differ(_))]
 }
 
 test "sound ordinals get no warning" {
@@ -35,7 +30,7 @@ test "sound ordinals get no warning" {
     ("2027. aastal", "in 2027"),
     ("3. korrusel", "on the 3rd floor"),
   )
-  expect problems_in(estonian, english) == []
+  expect problems(reviewed(estonian, english)) == []
 }
 
 // The Estonian nouns are in the genitive.
@@ -161,12 +156,12 @@ test "a bracket may contradict the day's kind, or leave out the ordinal's ending
     ("1 000. päeval", "the 1,000th (two thousandth) day"),
     ("2027. (kahe tuhande kahekümne kaheksandal) aastal", "in 2027"),
   )
-  expect problems_in(estonian, english) is [:flaw(:words_differ(_))]
+  expect problems(reviewed(estonian, english)) is [:flaw(:words_differ(_))]
 }
 
 test "any other bracket hides neither the day's kind nor its own figures" {
-  expect problems_in("10. (või 12.) tööpäeval", "the 10th working day (or the 12th)") == []
-  expect problems_in("10. (kümnedal) tööpäeval", "the 10th day") == [:disagreement(:amount)]
+  expect problems(reviewed("10. (või 12.) tööpäeval", "the 10th working day (or the 12th)")) == []
+  expect problems(reviewed("10. (kümnedal) tööpäeval", "the 10th day")) == [:disagreement(:amount)]
 }
 
 test "other ordinals in words stay unread, and a count or a full stop makes no ordinal" {
@@ -179,5 +174,5 @@ test "other ordinals in words stay unread, and a count or a full stop makes no o
     ("1. Tööpäev on päev", "1. Working day means a day"),
     ("esimene makse (2)", "the first (2) payment"),
   )
-  expect problems_in(estonian, english) == []
+  expect problems(reviewed(estonian, english)) == []
 }

@@ -53,10 +53,11 @@ test "a figure after a share stays with its own unit" (
   (estonian, english) =
     each(("_ eurost", "EUR _"), ("_€", "_ euros"), ("_,50 eurost", "€_.50"), ("_ m²", "_ m²"))
   number = joined(count)
-  expect problems(reviewed(Pair {
-    estonian: "{share.0}/{share.1} {estonian.replace("_", grouped(number, :estonian, pick))}",
-    english: "{share.0}/{share.1} of {english.replace("_", grouped(number, :english, pick))}",
-  })) == []
+  checked = reviewed(
+    "{share.0}/{share.1} {estonian.replace("_", grouped(number, :estonian, pick))}",
+    "{share.0}/{share.1} of {english.replace("_", grouped(number, :english, pick))}",
+  )
+  expect problems(checked) == []
 }
 
 test "a figure after a share stays with its own words, and an area may be a share's number" {
@@ -65,12 +66,12 @@ test "a figure after a share stays with its own words, and an area may be a shar
     ("1/2 500 (viiesaja) aktsiast", "1/2 of 500 shares"),
     ("64,5/1 234,50", "64.50/1,234.5"),
   )
-  expect problems(reviewed(Pair { estonian, english })) == []
+  expect problems(reviewed(estonian, english)) == []
 }
 
 test "a document's number is still compared by its spelling" {
   (estonian, english) = each(("007/2027", "7/2027"), ("1/03", "1/3"), ("1/2/3", "1/2/03"))
-  expect problems(reviewed(Pair { estonian, english })) == [:disagreement(:code)]
+  expect problems(reviewed(estonian, english)) == [:disagreement(:code)]
 }
 
 fn english_denominator(number: Int) -> Text {
@@ -157,5 +158,5 @@ test "other shares in words, and words that only look like one, stay unread" {
     ("2/3 (teine)", "2/3 (third)"),
     ("2 1/3 (kaks ja pool)", "2, two and a half (1/3)"),
   )
-  expect problems(reviewed(Pair { estonian, english })) == []
+  expect problems(reviewed(estonian, english)) == []
 }

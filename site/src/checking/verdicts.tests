@@ -1,25 +1,37 @@
 // What a test can ask about one clause and its translation.
 import ../deed/builders { deed_of }
+import ../deed/deed { Term }
 import ../deed/language { Language, Pair }
 import ./explanations { describe, headline, readings }
 import ./marked { as_typed }
 import ./review { Checked, review_deed }
 import ./warnings { Problem }
 
-pub fn reviewed(passages: Pair<Text>) -> Checked {
-  review_deed(deed_of([(:clause, passages.estonian, passages.english)]))[0]
+pub fn reviewed(estonian: Str, english: Str, terms: [Term] = []) -> Checked {
+  var deed = deed_of([(:clause, estonian, english)])
+  deed.terms = terms
+  review_deed(deed)[0]
 }
 
 // Puts each language's phrase in place of the "_" in its sentence.
 pub fn filled_in(sentences: (Text, Text), phrases: Pair<Text>) -> Checked {
-  reviewed(Pair {
-    estonian: sentences.0.replace("_", phrases.estonian),
-    english: sentences.1.replace("_", phrases.english),
-  })
+  reviewed(sentences.0.replace("_", phrases.estonian), sentences.1.replace("_", phrases.english))
 }
 
 pub fn problems(checked: Checked) -> List<Problem> {
   checked.warnings.map(warning => warning.problem)
+}
+
+// What each warning underlines, as "Estonian / English".
+pub fn underlined(checked: Checked) -> List<Text> {
+  checked.warnings.map(warning => {
+    sides = Pair.of(
+      language => warning.marked.side(language)
+        .map(mention => mention.span.of(checked.clause.text.side(language)))
+        .join("+")
+    )
+    "{sides.estonian} / {sides.english}"
+  })
 }
 
 // The words that are drawn with a warning's underline, with "+" between the stretches.
