@@ -1,6 +1,6 @@
 // Writes the same numbers into a clause and its translation, two by two, and in either order.
 import ../deed/language { Language, Pair }
-import ./verdicts { problems, reviewed, warned_words }
+import ./verdicts { problems, reviewed, underlined, warned_words }
 
 // So few that two addresses often have the same ones.
 const numbers = [1, 5, 12]
@@ -71,4 +71,10 @@ test "any two whole numbers count, wherever they stand" (left: u32, right: u32) 
 test "order is otherwise not compared" {
   (estonian, english) = each(("1,5-2,5", "2.5-1.5"), ("5 ja 12", "12 and 5"), ("€5-€12", "€12-€5"))
   expect problems(reviewed(estonian, english)) == []
+}
+
+test "a house and a flat that have changed places are warned of" {
+  expect underlined(reviewed("Kase 12-5", "Kase 5-12")) == ["12+5 / 5+12"]
+  expect underlined(reviewed("Kase 12-5", "Kase 12-5")) == []
+  expect underlined(reviewed("10-15 päeva", "10 to 15 days")) == []
 }

@@ -2,7 +2,7 @@
 import ../deed/language { Language, Pair }
 import ../reading/spelling { spell_english, spell_estonian }
 import ./review { Checked }
-import ./verdicts { both_read_as, filled_in, problems, reviewed, warned_words }
+import ./verdicts { both_read_as, filled_in, problems, reviewed, underlined, warned_words }
 
 // Beside a month's name, only these are read as years.
 type Year = Int where 1800 <= it <= 2999
@@ -431,4 +431,58 @@ test "a bracket may add what its date leaves out, and one that says more is read
     ("01.05.2027 (esimene)", "1 May 2027 (first)"),
   )
   expect problems(reviewed(estonian, english)) == []
+}
+
+test "a date with hyphens or spaces doesn't agree with its day and month swapped" {
+  expect underlined(reviewed("01-03-2027", "03-01-2027")) == ["01-03-2027 / 03-01-2027"]
+  expect underlined(reviewed("01. 03. 2027", "03. 01. 2027")) == ["01. 03. 2027 / 03. 01. 2027"]
+}
+
+test "a day in words is part of its date" {
+  expect underlined(reviewed("kaheksandal jaanuaril 2027", "the ninth of January 2027"))
+    == ["kaheksandal jaanuaril 2027 / ninth of January 2027"]
+}
+
+test "a date that's all in words is compared" {
+  estonian = "kaheksandal jaanuaril kahe tuhande kahekümne seitsmendal aastal"
+  expect underlined(reviewed(estonian, "on the ninth of January two thousand and twenty-seven"))
+    == ["{estonian.trim_suffix(" aastal")} / ninth of January two thousand and twenty-seven"]
+  expect underlined(reviewed(estonian, "on 8 January 2027")) == []
+  expect underlined(reviewed("esimesel märtsil", "on the second of April"))
+    == ["esimesel märtsil / second of April"]
+  expect underlined(reviewed("esimesel märtsil", "on 1 March")) == []
+}
+
+test "a year in words is compared when it comes first, or after a comma" {
+  expect underlined(
+    reviewed(
+      "kahe tuhande kahekümne seitsmendal aastal kaheksandal jaanuaril",
+      "in the year two thousand and twenty-eight, on the eighth day of January",
+    )
+  ) != []
+  expect underlined(
+    reviewed(
+      "kaheksandal jaanuaril, kahe tuhande kahekümne seitsmendal aastal",
+      "on the eighth of January in two thousand and twenty-eight",
+    )
+  ) != []
+}
+
+test "a date and its bracket count as one" {
+  estonian = each(
+    "kahe tuhande kahekümne seitsmenda aasta jaanuarikuu kaheksandal päeval (08.01.2027)",
+    "8. jaanuaril 2027 (08.01.2027)",
+  )
+  expect underlined(reviewed(estonian, "on 8 January 2027")) == []
+}
+
+test "a date that contradicts its bracket is warned of, though both sides do" {
+  (estonian, english) =
+    ("üheksandal jaanuaril 2027 (08.01.2027)", "ninth of January 2027 (08.01.2027)")
+  expect underlined(reviewed(estonian, "on the {english}")) == ["{estonian} / {english}"]
+}
+
+test "a share of a month's rent isn't a date, and a name doesn't hide one" {
+  expect underlined(reviewed("üks kolmandik märtsi üürist", "one third of March rent")) == []
+  expect underlined(reviewed("esimesel märtsil tasub Oliver", "on March first Oliver pays")) == []
 }

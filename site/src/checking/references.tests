@@ -1,11 +1,11 @@
-// Types an "@" and a name between all kinds of neighbours.
+// When a reference is warned of, and what tells one from an email address.
 import ../deed/deed { Kind }
 import ../deed/builders { deed_of }
 import ../deed/language { Pair }
 import ../deed/references { anchors_of }
 import ./marked { as_typed }
 import ./review { review_deed }
-import ./verdicts { problems, warned_words }
+import ./verdicts { problems, underlined, warned_words }
 
 test "an @ after a letter is warned of just when a label follows it, and no address does" {
   (start, is_letter) = each(("punktis", true), ("Töö", true), ("o\u{303}", true), ("5", false))
@@ -48,4 +48,15 @@ test "a space that's missing on one side is one warning, on that side" {
   checked = review_deed(deed)[0]
   expect problems(checked).size == 1
   expect warned_words(checked) == Pair { estonian: "@hind", english: "" }
+}
+
+test "a reference needs exactly one numbered clause with its label" {
+  var deed = deed_of([(:clause, "@Hind", "@hind"), (:clause, "a", "a"), (:clause, "b", "b")])
+  expect review_deed(deed).flat_map(underlined) == ["@Hind / @hind"]
+  deed.set_label(2, "hind")
+  expect review_deed(deed).flat_map(underlined) == []
+  deed.set_label(3, "hind")
+  expect review_deed(deed).flat_map(underlined) == ["@Hind / @hind"]
+  deed.set_kind(2, :unnumbered)
+  expect review_deed(deed).flat_map(underlined) == []
 }

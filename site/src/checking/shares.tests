@@ -2,7 +2,7 @@
 // accepts.
 import ../deed/language { Language, Pair }
 import ../reading/spelling { Case, Groups, joined, spell_english, spell_estonian }
-import ./verdicts { both_read_as, filled_in, problems, reviewed, warned_words }
+import ./verdicts { both_read_as, filled_in, problems, reviewed, underlined, warned_words }
 
 const sentences: List<(Text, Text)> = [
   ("_", "_"),
@@ -159,4 +159,19 @@ test "other shares in words, and words that only look like one, stay unread" {
     ("2 1/3 (kaks ja pool)", "2, two and a half (1/3)"),
   )
   expect problems(reviewed(estonian, english)) == []
+}
+
+test "a share is compared by its two numbers, whatever their separators" {
+  estonian = "645/12 345 mõttelist osa"
+  expect underlined(reviewed(estonian, each("a 645/12,345 share", "a 645/12345 share"))) == []
+  expect underlined(reviewed(estonian, "a 645/12,354 share")) == ["645/12 345 / 645/12,354"]
+  expect underlined(reviewed("1/2 185 000 eurost", "1/2 of EUR 185,000")) == []
+  expect underlined(reviewed("1/2", "2/4")) == ["1/2 / 2/4"]
+}
+
+test "a share in words has to match its figures" {
+  expect underlined(reviewed("1/2 (üks kolmandik) mõttelist osa", "a 1/2 (one half) legal share"))
+    == ["1/2 (üks kolmandik) / "]
+  expect underlined(reviewed("kaks kolmandikku (2/3)", "2/3 (two thirds)")) == []
+  expect underlined(reviewed("kolmas isik", "one third party")) == []
 }

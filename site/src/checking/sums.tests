@@ -5,7 +5,7 @@ import ../reading/meaning { Flaw, Meaning }
 import ../reading/mentions { find_mentions }
 import ../reading/spelling { EnglishStyle, Groups, joined, spell_english, spell_estonian }
 import ./review { Checked }
-import ./verdicts { both_read_as, filled_in, problems, warned_words }
+import ./verdicts { both_read_as, filled_in, problems, reviewed, underlined, warned_words }
 
 table Currency | code: Str | sign: Str | estonian: Str    | english: Str {
   euro         | "EUR"     | "€"       | "eurot"          | "euros"
@@ -547,4 +547,28 @@ test "a sum that ends in a dash is read just as it is without one" (
 
 test "the dot and the dash in a range of days end no sum" {
   expect problems(filled_in(("10.–_. kuupäevani", "10th–_th day"), Pair.of(_ => "15"))) == []
+}
+
+test "a unit isn't taken for one that its name or its sign has in it" {
+  expect underlined(reviewed("50 eurot", "50 euro cents")) == ["50 eurot / 50 euro cents"]
+  english = each("C$500", "$500 CAD")
+  expect underlined(reviewed("500 USD", english)) == ["500 USD / {english}"]
+  expect underlined(reviewed("500 USD", "HK$500")) == ["500 USD / ", " / HK$500"]
+}
+
+test "a sum in yen, yuan, kroons or roubles has its currency" {
+  expect underlined(reviewed("500 JPY", "CNY 500")) == ["500 JPY / CNY 500"]
+  expect underlined(reviewed("500 JPY", "JPY 500")) == []
+  expect underlined(reviewed("500 000 Eesti krooni", "EEK 500,000")) == []
+  expect underlined(reviewed("500 000 Eesti krooni", "RUB 500,000"))
+    == ["500 000 Eesti krooni / RUB 500,000"]
+}
+
+test "a sum that's given two currencies is warned of" {
+  expect underlined(reviewed("500 eurot", "€500 dollars")) == [" / €500 dollars"]
+}
+
+test "a minus or a decimal point counts after a quotation mark" {
+  expect underlined(reviewed("„-500 eurot“", "“500 euros”")) == ["-500 eurot / 500 euros"]
+  expect underlined(reviewed("[5%]", "[.5%]")) == ["5% / .5%"]
 }
