@@ -1,13 +1,14 @@
 // Writes one date into a clause and its translation, in any of the ways that each language accepts.
 import ../deed/language { Language, Pair }
-import ../reading/spelling { spell_english, spell_estonian }
+import ../reading/spelling {
+  DayOfMonth, english_day, english_day_figure, estonian_ordinal, spell_english, spell_estonian,
+}
 import ./review { Checked }
 import ./verdicts { both_read_as, filled_in, problems, reviewed, underlined, warned_words }
 
 // Beside a month's name, only these are read as years.
 type Year = Int where 1800 <= it <= 2999
 type Month = Int where 1 <= it <= 12
-pub type DayOfMonth = Int where 1 <= it <= 31
 
 // It needn't be in the calendar.
 data Day { year: Year, month: Month, day: DayOfMonth }
@@ -70,44 +71,6 @@ const partitives = "jaanuari veebruari märtsi aprilli maid juunit juulit august
 const english_months =
   "January February March April May June July August September October November December"
 
-pub fn ordinal(day: Int) -> Text {
-  match day {
-    1 | 21 | 31 => "{day}st"
-    2 | 22 => "{day}nd"
-    3 | 23 => "{day}rd"
-    else => "{day}th"
-  }
-}
-
-// Each has the days from 1 to 20, and then the 30th.
-pub const english_days = "first second third fourth fifth sixth seventh eighth ninth tenth eleventh twelfth thirteenth fourteenth fifteenth sixteenth seventeenth eighteenth nineteenth twentieth thirtieth"
-
-pub const nominative_days = "esimene teine kolmas neljas viies kuues seitsmes kaheksas üheksas kümnes üheteistkümnes kaheteistkümnes kolmeteistkümnes neljateistkümnes viieteistkümnes kuueteistkümnes seitsmeteistkümnes kaheksateistkümnes üheksateistkümnes kahekümnes kolmekümnes"
-
-pub const genitive_days = "esimese teise kolmanda neljanda viienda kuuenda seitsmenda kaheksanda üheksanda kümnenda üheteistkümnenda kaheteistkümnenda kolmeteistkümnenda neljateistkümnenda viieteistkümnenda kuueteistkümnenda seitsmeteistkümnenda kaheksateistkümnenda üheksateistkümnenda kahekümnenda kolmekümnenda"
-
-pub fn day_in_words(day: DayOfMonth, days: Str, twenty: Str, thirty: Str) -> Text {
-  words = days.words().list()
-  match day {
-    1..=20 => words[day - 1]
-    21..=29 => "{twenty}{words[day - 21]}"
-    30 => words[20]
-    else => "{thirty}{words[0]}"
-  }
-}
-
-// In the genitive, as in "kahe tuhande kahekümne seitsmenda".
-fn estonian_ordinal(year: Year) -> Text {
-  (rest, last) = if year % 100 < 20 {
-    (year - year % 100, year % 100)
-  } else {
-    (year - year % 10, year % 10)
-  }
-
-  start = spell_estonian(rest, :genitive)
-  if last == 0 { "{start}nda" } else { "{start} {genitive_days.words().list()[last - 1]}" }
-}
-
 // As it's spoken, as in "nineteen seventy-eight".
 fn in_pairs(year: Year) -> Text {
   (century, rest) = (spell_english(year / 100, :british), spell_english(year % 100, :british))
@@ -123,19 +86,19 @@ fn written(date: Day, form: Str) -> Text {
   (year, month, day) = (date.year, date.month, date.day)
   english = english_months.words().list()[month - 1]
   form
-    .replace("<first>", day_in_words(day, english_days, "twenty-", "thirty "))
-    .replace("<esimene>", day_in_words(day, nominative_days, "kahekümne ", "kolmekümne "))
-    .replace("<esimese>", day_in_words(day, genitive_days, "kahekümne ", "kolmekümne "))
+    .replace("<first>", english_day(day))
+    .replace("<esimene>", estonian_ordinal(day, :nominative))
+    .replace("<esimese>", estonian_ordinal(day, :genitive))
     .replace("<two thousand>", spell_english(year, :british))
     .replace("<twenty hundred>", in_pairs(year))
     .replace("<kaks tuhat>", spell_estonian(year, :nominative))
-    .replace("<kahe tuhandenda>", estonian_ordinal(year))
+    .replace("<kahe tuhandenda>", estonian_ordinal(year, :genitive))
     .replace("<y>", "{year}")
     .replace("<m>", "{month}")
     .replace("<mm>", month.zero_pad(2))
     .replace("<d>", "{day}")
     .replace("<dd>", day.zero_pad(2))
-    .replace("<dth>", ordinal(day))
+    .replace("<dth>", english_day_figure(day))
     .replace("<Month>", english)
     .replace("<Mon>", english[..3])
     .replace("<nominative>", nominatives.words().list()[month - 1])
@@ -235,9 +198,9 @@ test "a date whose day is in words agrees with that date in figures" (
 ) {
   for day in 1..=drawn.month_length() {
     date = Day { ..drawn, day }
-    english = day_in_words(day, english_days, "twenty-", "thirty ")
-    nominative = day_in_words(day, nominative_days, "kahekümne ", "kolmekümne ")
-    genitive = day_in_words(day, genitive_days, "kahekümne ", "kolmekümne ")
+    english = english_day(day)
+    nominative = estonian_ordinal(day, :nominative)
+    genitive = estonian_ordinal(day, :genitive)
     for (language, form) in [
       (Language.english, "the {english} day of <Month> <y>"),
       (Language.english, "<Month> the {english}, <y>"),

@@ -1,6 +1,6 @@
-// Numbered days, such as the 10th working day.
+// Ordinals outside dates and shares, such as "the 10th working day" and "the 3rd (third) floor".
 import ../deed/language { Language, Pair }
-import ./dates { DayOfMonth, day_in_words, english_days, genitive_days, nominative_days, ordinal }
+import ../reading/spelling { DayOfMonth, english_day, english_day_figure, estonian_ordinal }
 import ./verdicts { both_read_as, filled_in, problems, reviewed, warned_words }
 
 test "a numbered day differs from one of another kind, or with another number" {
@@ -82,15 +82,12 @@ fn written(
   noun = nouns[style.noun % nouns.size]
   ending = ["l", "ks", "st", ""][style.case % 4]
   (figure, words, day): (Text, Text, Text) = match (language, ending) {
-    (:english, _) => (ordinal(number), day_in_words(said, english_days, "twenty-", "thirty "), noun)
-    (:estonian, "") => (
-      "{number}.",
-      day_in_words(said, nominative_days, "kahekümne ", "kolmekümne "),
-      noun.trim_suffix("a").lower_ascii(),
-    )
+    (:english, _) => (english_day_figure(number), english_day(said), noun)
+    (:estonian, "") =>
+      ("{number}.", estonian_ordinal(said, :nominative), noun.trim_suffix("a").lower_ascii())
     else => (
       [".", "-nda{ending}", "nda{ending}"].map(mark => "{number}{mark}")[style.case / 4 % 3],
-      day_in_words(said, genitive_days, "kahekümne ", "kolmekümne ") + ending,
+      estonian_ordinal(said, :genitive) + ending,
       if noun.is_empty() { "" } else { noun + ending },
     )
   }
@@ -139,8 +136,8 @@ test "an ordinal whose words say another is warned of on that side alone" (
 test "a month beside a numbered working day makes no date of it" (day: DayOfMonth) {
   estonian = each("märtsi _l tööpäeval", "_l märtsi tööpäeval", "_l märtsi kuu tööpäeval")
   checked = filled_in((estonian, "on the _ working day of March"), Pair {
-    estonian: day_in_words(day, genitive_days, "kahekümne ", "kolmekümne "),
-    english: day_in_words(day, english_days, "twenty-", "thirty "),
+    estonian: estonian_ordinal(day, :genitive),
+    english: english_day(day),
   })
 
   expect problems(checked) == [] and both_read_as(checked, "working day no. {day}")

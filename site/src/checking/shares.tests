@@ -1,7 +1,7 @@
 // Writes one share into a clause and its translation, in any of the ways that each language
 // accepts.
 import ../deed/language { Language, Pair }
-import ../reading/spelling { Case, Groups, joined, spell_english, spell_estonian }
+import ../reading/spelling { Case, Groups, english_ordinal, joined, spell_english, spell_estonian }
 import ./verdicts { both_read_as, filled_in, problems, reviewed, underlined, warned_words }
 
 const sentences: List<(Text, Text)> = [
@@ -74,22 +74,9 @@ test "a document's number is still compared by its spelling" {
   expect problems(reviewed(estonian, english)) == [:disagreement(:code)]
 }
 
-fn english_denominator(number: Int) -> Text {
-  if number == 2 { return "half" }
-  word = spell_english(number, :british)
-  for (cardinal, ordinal) in [
-    ("one", "first"), ("two", "second"), ("three", "third"), ("five", "fifth"), ("eight", "eighth"),
-    ("nine", "ninth"), ("twelve", "twelfth"), ("y", "ieth"),
-  ] {
-    if word.strip_suffix(cardinal) is some(start) { return "{start}{ordinal}" }
-  }
-
-  "{word.replace("one hundred", "hundred")}th"
-}
-
 fn in_words(numerator: Int, denominator: Int, language: Language, case: Case) -> Text {
   if language == :english {
-    part = english_denominator(denominator)
+    part: Text = if denominator == 2 { "half" } else { english_ordinal(denominator) }
     plural = if numerator == 1 { part } else { "{part}s".replace("halfs", "halves") }
     return "{spell_english(numerator, :british)} {plural}"
   }

@@ -69,3 +69,44 @@ pub fn spell_estonian(number: Spellable, case: Case) -> Text {
 fn so_many(count: Spellable, noun: Str, case: Case) -> Text {
   "{spell_estonian(count, case)} {noun}{if count == 1 { case.single } else { case.counted }}"
 }
+
+// A share's denominator goes up to 100, and no other English ordinal is spelled.
+pub type Place = Int where 1 <= it <= 100
+
+pub type DayOfMonth = Int where 1 <= it <= 31
+
+pub fn english_ordinal(place: Place) -> Text {
+  small = "first second third fourth fifth sixth seventh eighth ninth tenth eleventh twelfth thirteenth fourteenth fifteenth sixteenth seventeenth eighteenth nineteenth"
+  if place < 20 { return nth_word(small, place - 1) }
+  tens = "twentieth thirtieth fortieth fiftieth sixtieth seventieth eightieth ninetieth hundredth"
+  if place % 10 == 0 { return nth_word(tens, place / 10 - 2) }
+  "{spell_english(place - place % 10, :british)}-{nth_word(small, place % 10 - 1)}"
+}
+
+// The 31st goes without its hyphen, so that both spellings are tried.
+pub fn english_day(day: DayOfMonth) -> Text {
+  if day == 31 { "thirty first" } else { english_ordinal(day) }
+}
+
+pub fn english_day_figure(day: DayOfMonth) -> Text {
+  match day {
+    1 | 21 | 31 => "{day}st"
+    2 | 22 => "{day}nd"
+    3 | 23 => "{day}rd"
+    else => "{day}th"
+  }
+}
+
+table small_ordinals(case: Case) -> Str {
+  :nominative => "esimene teine kolmas neljas viies kuues seitsmes kaheksas üheksas kümnes üheteistkümnes kaheteistkümnes kolmeteistkümnes neljateistkümnes viieteistkümnes kuueteistkümnes seitsmeteistkümnes kaheksateistkümnes üheksateistkümnes"
+  :genitive   => "esimese teise kolmanda neljanda viienda kuuenda seitsmenda kaheksanda üheksanda kümnenda üheteistkümnenda kaheteistkümnenda kolmeteistkümnenda neljateistkümnenda viieteistkümnenda kuueteistkümnenda seitsmeteistkümnenda kaheksateistkümnenda üheksateistkümnenda"
+}
+
+// Only the last word is an ordinal, as in "kahe tuhande kahekümne seitsmes".
+pub fn estonian_ordinal(number: Spellable, case: Case) -> Text {
+  if number < 20 { return nth_word(small_ordinals(case), number - 1) }
+  last = if number % 100 < 20 { number % 100 } else { number % 10 }
+  start = spell_estonian(number - last, :genitive)
+  if last > 0 { return "{start} {estonian_ordinal(last, case)}" }
+  if case == :nominative { "{start}s" } else { "{start}nda" }
+}
