@@ -1,26 +1,14 @@
-import json
 import test_tabs { BrowserTab, css, open_tab }
 import ./deed/builders { deed_of }
+import ./views/gestures { open_with }
 
 with test_tabs
-
-// Opens a deed that has a clause for each text.
-fn open_deed(texts: [Str]) -> BrowserTab {
-  tab = open_tab("/")
-  file = json.encode(deed_of(texts.map(text => (:clause, text, text))))
-  tab.add_file("deed.json", "application/json", file.bytes)
-  tab.type(css("input[type=file]"), "deed.json")
-
-  // This forgets the step that opened it.
-  tab.reload()
-  tab
-}
 
 type Stroke = add | erase | replace
 
 test "whatever is typed and then erased, however quickly, Undo can reach" {
   set_time_limit(120s)
-  tab = open_deed([""])
+  tab = open_with(deed_of([(:clause, "", "")]))
   field = "Clause 1.1 in English"
   tab.type(field, "a")
   var typed: List<Text> = ["a"]
@@ -46,7 +34,7 @@ test "whatever is typed and then erased, however quickly, Undo can reach" {
 type Interruption = nothing | typing | adding | undoing | undoing_and_typing | another_deed
 
 test "whatever happens after a deletion, Put it back is gone or puts the clause in its own place" {
-  tab = open_deed(["a", "b", "c", "d"])
+  tab = open_with(deed_of(["a", "b", "c", "d"].map(text => (:clause, text, text))))
   tab.click("Delete Clause 1.3")
   interruption = Interruption.all[each(0..Interruption.all.size)]
   match interruption {
@@ -84,7 +72,7 @@ test "however a stored deed comes to be replaced unread, it's offered until she 
   set_time_limit(120s)
   text = " \{\"clauses\":[\{\"id\":1,\"kind\":\"lisa\"}],\r\n\"müük\n"
   arrival = Arrival.all[each(0..Arrival.all.size)]
-  tab = open_deed(["a"])
+  tab = open_with(deed_of([(:clause, "a", "a")]))
   tab.type("Clause 1.1 in English", "b")
   tab.store(:unsent, "deed", text, is_heard: arrival == :from_another_tab)
   if arrival == :before_opening { tab.reload() }
@@ -113,7 +101,7 @@ test "however a stored deed comes to be replaced unread, it's offered until she 
 
 test "a notice that's closed only comes back while the sample stands in for her deed" {
   set_time_limit(120s)
-  tab = open_deed(["a"])
+  tab = open_with(deed_of([(:clause, "a", "a")]))
   tab.store(:unsent, "deed", "[")
   tab.click("Close the notice")
   tab.reload()
@@ -133,7 +121,7 @@ test "a notice that's closed only comes back while the sample stands in for her 
 
 test "each text that can't be read has its own notice, even when the browser is full" {
   set_time_limit(120s)
-  tab = open_deed(["a"])
+  tab = open_with(deed_of([(:clause, "a", "a")]))
   tab.store(:unsent, "deed", "[1")
   tab.type("Clause 1.1 in English", "c")
   tab.store(:unsent, "deed", "[2")

@@ -15,7 +15,7 @@ test "a new deed is ready to type, and has no terms or figures" {
   expect tab.is_visible(css(".empty"))
 }
 
-test "a deed that's saved to a file opens again as it was" {
+test "a deed that's saved to a file opens again as it was, and outlasts a reload" {
   tab = open_tab("/")
   tab.type("Title in Estonian", "Kase 12 müük")
   before = tab.texts(css(".pair"))
@@ -27,6 +27,8 @@ test "a deed that's saved to a file opens again as it was" {
   tab.add_file("saved.json", "application/json", saved.body)
   tab.type(css("input[type=file]"), "saved.json")
   expect tab.texts(css(".pair")) == before and tab.is_visible("5 warnings")
+  tab.reload()
+  expect tab.texts(css(".pair")) == before
 }
 
 test "work that isn't in a file is only replaced after a question, and Undo brings it back" {

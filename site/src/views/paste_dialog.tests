@@ -1,6 +1,6 @@
 import test_tabs { BrowserTab, css, open_tab }
 import ../pasting/examples { furniture, half_translated, short_sale, with_a_gap, with_a_list }
-import ./gestures { is_in_view, paste_over }
+import ./gestures { column, is_in_view, paste_over, warnings }
 
 with test_tabs
 
@@ -13,13 +13,6 @@ fn fill_boxes(tab: BrowserTab, boxes: Pair<Text>) {
 fn listed(tab: BrowserTab, title: Str) -> List<Text> {
   tab.texts(css("section[aria-label=\"{title}\"] li"))
 }
-
-// Each pair's number and text, as one column of the sheets has them.
-fn column(tab: BrowserTab, language: Language) -> List<Text> {
-  tab.texts(css(".column[lang={language.tag}]")).map(text => text.words().list().join(" "))
-}
-
-fn warnings(tab: BrowserTab) -> List<Text> { tab.texts(css(".warning-card header > *")) }
 
 const after_first_clause = "After Clause 1.1: Müüja müüb Ostjale korteriomandi…"
 

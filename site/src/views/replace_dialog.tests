@@ -3,7 +3,7 @@ import test_tabs { BrowserTab, css, open_tab }
 import ../deed/deed { Kind }
 import ../deed/builders { deed_of }
 import ../deed/language { Pair }
-import ./gestures { is_in_view, open_with }
+import ./gestures { column, is_in_view, open_with, warnings }
 
 with test_tabs
 
@@ -20,21 +20,17 @@ fn listed(tab: BrowserTab) -> List<Text> {
   tab.texts(css(".matches td[data-label]")).chunks(3).map(cells => cells.join(" | "))
 }
 
-// All the words of one column of the sheets, wherever its lines and pages break.
-fn column(tab: BrowserTab, language: Language) -> Text {
-  tab.texts(css(".column[lang={language.tag}]")).join(" ").words().list().join(" ")
-}
+// A replacement may move a page break, so this runs a whole column together.
+fn wording(tab: BrowserTab, language: Language) -> Text { column(tab, language).join(" ") }
 
 fn passages(tab: BrowserTab, clause: Str) -> List<Text> {
   Language.all.map(language => tab.value("{clause} in {language.label}"))
 }
 
-fn warnings(tab: BrowserTab) -> List<Text> { tab.texts(css(".warning-card header > *")) }
-
 test "a name is listed and replaced in both columns, is saved, and one Undo brings it back" {
   set_time_limit(120s)
   tab = open_tab("/")
-  sample = Pair.of(language => column(tab, language))
+  sample = Pair.of(language => wording(tab, language))
   fill_in(tab, "Mari Maasikas", "Kadri Tamm")
   expect count(tab) == "4 matches" and tab.value("Search in") == ""
   expect listed(tab) == [
@@ -45,22 +41,22 @@ test "a name is listed and replaced in both columns, is saved, and one Undo brin
   ]
   tab.click("Replace all")
   expect tab.is_visible("Replaced 4 matches.") and not tab.is_visible("Replace with")
-  after = Pair.of(language => column(tab, language))
+  after = Pair.of(language => wording(tab, language))
   expect after.estonian.ends_with(". Müüja Kadri Tamm Ostja Oliver Example")
   expect after.english.ends_with(". Kadri Tamm, Seller Oliver Example, Buyer")
   expect after == Pair.of(language => sample.side(language).replace("Mari Maasikas", "Kadri Tamm"))
   expect tab.is_visible("4 warnings")
   tab.click("Undo")
-  expect Pair.of(language => column(tab, language)) == sample and tab.is_disabled("Undo")
+  expect Pair.of(language => wording(tab, language)) == sample and tab.is_disabled("Undo")
   tab.click("Redo")
   tab.reload()
-  expect Pair.of(language => column(tab, language)) == after
+  expect Pair.of(language => wording(tab, language)) == after
 }
 
 test "one language can be searched alone" {
   set_time_limit(120s)
   tab = open_tab("/")
-  estonian = column(tab, :estonian)
+  estonian = wording(tab, :estonian)
   fill_in(tab, "Tallinn", "Tartu")
   expect count(tab) == "4 matches" and listed(tab)[0].contains("Tallinna notar")
   for language in Language.all {
@@ -70,9 +66,9 @@ test "one language can be searched alone" {
   }
 
   tab.click("Replace all")
-  english = column(tab, :english)
+  english = wording(tab, :english)
   expect english.contains("notary of Tartu") and english.contains("Kase 12-5, Tartu")
-  expect column(tab, :estonian) == estonian
+  expect wording(tab, :estonian) == estonian
 }
 
 test "the deed is checked again after each replacement" {
@@ -93,7 +89,7 @@ test "the deed is checked again after each replacement" {
 test "with no match nothing can be replaced, and cancelling changes nothing" {
   set_time_limit(120s)
   tab = open_tab("/")
-  sample = column(tab, :english)
+  sample = wording(tab, :english)
   fill_in(tab, "", "Tamm")
   for find in ["maasikas", "Maasik.s", ""] {
     tab.type("Find", find)
@@ -105,7 +101,7 @@ test "with no match nothing can be replaced, and cancelling changes nothing" {
   expect tab.is_enabled("Replace all")
   if each(true, false) { tab.click("Cancel") } else { tab.press("escape") }
   expect not tab.is_visible("Replace with")
-  expect column(tab, :english) == sample and tab.is_disabled("Undo")
+  expect wording(tab, :english) == sample and tab.is_disabled("Undo")
 }
 
 test "a sum with a no-break space is found by an ordinary one" {
@@ -134,11 +130,11 @@ test "erasing a whole passage leaves a hole, and one Undo keeps the typing befor
   tab.type("Clause 1.2 in English", "Possession!")
   fill_in(tab, "Draft", "")
   tab.click("Replace all")
-  expect column(tab, :english) == "1.1. translation missing 1.2. Possession!"
-  expect column(tab, :estonian) == "1.1. Kavand 1.2. Valdus"
+  expect wording(tab, :english) == "1.1. translation missing 1.2. Possession!"
+  expect wording(tab, :estonian) == "1.1. Kavand 1.2. Valdus"
   expect warnings(tab) == ["Clause 1.1", "The English is missing"]
   if each(true, false) { tab.click("Undo") } else { tab.press("ctrl+z") }
-  expect column(tab, :english) == "1.1. Draft 1.2. Possession!"
+  expect wording(tab, :english) == "1.1. Draft 1.2. Possession!"
 }
 
 test "a replacement is a step of its own amid typing, even if it changes nothing" {
