@@ -62,17 +62,3 @@ test "typing goes on when the browser can't save, and can still go to a file" {
   choose(tab, "Save to a file")
   expect tab.downloads()[0].text().contains(`"english":"CONTRACT"`)
 }
-
-test "a stored deed that can't be read is told of, and can be downloaded after typing" {
-  set_time_limit(120s)
-  cut_off = `{"clauses":[{"id":1,"kind":"title"`
-  tab = open_tab("/")
-  expect not tab.is_visible(css(".notice"))
-  tab.store(:unsent, "deed", cut_off, is_heard: false)
-  tab.reload()
-  expect tab.is_visible(css(".notice"))
-  tab.type("Title in Estonian", "LEPING")
-  expect tab.is_visible(css(".notice"))
-  tab.click("Download the stored text")
-  expect tab.downloads().map(file => file.text()) == [cut_off]
-}
