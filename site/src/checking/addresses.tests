@@ -56,7 +56,7 @@ test "joined numbers are marked just when one side has them only the other way r
   )
 }
 
-test "any two whole numbers count, wherever they stand" (left: u32, right: u32) {
+test "any two joined whole numbers keep their order, wherever they stand" (left: u32, right: u32) {
   (estonian, english) = each(
     ("Kase _, Tallinn", "(_ Kase Street)"),
     ("_ päeva", "_ days"),
@@ -68,7 +68,7 @@ test "any two whole numbers count, wherever they stand" (left: u32, right: u32) 
   expect problems(checked).is_empty() == (left == right and not estonian.contains("99"))
 }
 
-test "order is otherwise not compared" {
+test "order isn't compared unless a hyphen joins two whole numbers" {
   (estonian, english) = each(("1,5-2,5", "2.5-1.5"), ("5 ja 12", "12 and 5"), ("€5-€12", "€12-€5"))
   expect problems(reviewed(estonian, english)) == []
 }

@@ -12,7 +12,7 @@ test "a lead-in doesn't hide words that contradict their figure" {
   expect warned_words(checked) == Pair<Text> { estonian: "", english }
 }
 
-test "nor does a remark" {
+test "a remark doesn't hide words that contradict their figure" {
   estonian = "185 000 eurot (sada viiskümmend kaheksa tuhat eurot, sh käibemaks)"
   english = "EUR 185,000 (one hundred and fifty-eight thousand euros, including VAT)"
   checked = reviewed(estonian, english)
@@ -155,7 +155,9 @@ const other_forms: List<(Language, Text, Text, Text, Text)> = [
   (:english, "8 January 2027 (<two thousand and W>)", "08.01.2027", "twenty-seven", "seven"),
 ]
 
-test "so is a count, a share or a date" (extras: Extras) {
+test "a count, a share or a date is warned of just when its words differ, whatever else its bracket has" (
+  extras: Extras,
+) {
   for (language, form, plain, right, wrong) in other_forms {
     for words in [right, wrong] {
       Extras { ..extras, language }.expect_checked(form.replace("W", words), plain, words == right)

@@ -156,12 +156,12 @@ test "a bracket may contradict the day's kind, or leave out the ordinal's ending
   expect problems(reviewed(estonian, english)) is [:flaw(:words_differ(_))]
 }
 
-test "any other bracket hides neither the day's kind nor its own figures" {
+test "a bracket that doesn't say the ordinal again hides neither the day's kind nor its own figures" {
   expect problems(reviewed("10. (või 12.) tööpäeval", "the 10th working day (or the 12th)")) == []
   expect problems(reviewed("10. (kümnedal) tööpäeval", "the 10th day")) == [:disagreement(:amount)]
 }
 
-test "other ordinals in words stay unread, and a count or a full stop makes no ordinal" {
+test "a plain ordinal in words isn't read alone, and a count or a full stop makes no ordinal" {
   (estonian, english) = each(
     ("kümnendal päeval teine pool", "on the twentieth day the first party"),
     ("jaanuari esimestel tööpäevadel", "on the first working days of January"),

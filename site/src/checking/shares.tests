@@ -69,7 +69,7 @@ test "a figure after a share stays with its own words, and an area may be a shar
   expect problems(reviewed(estonian, english)) == []
 }
 
-test "a document's number is still compared by its spelling" {
+test "a number with a spare zero or two slashes is no share, and is compared by its spelling" {
   (estonian, english) = each(("007/2027", "7/2027"), ("1/03", "1/3"), ("1/2/3", "1/2/03"))
   expect problems(reviewed(estonian, english)) == [:disagreement(:code)]
 }
@@ -114,7 +114,7 @@ test "every share up to hundredths is warned of just when its words say another"
   }
 }
 
-test "a share's other names are checked too, and so is one with its noun" {
+test "a share is checked against names such as a half or a quarter, and past its noun" {
   (estonian, english, own) = each(
     ("_ (pool)", "_ (half)", "1/2"),
     ("poole (_)", "one-half (_)", "1/2"),
@@ -133,7 +133,7 @@ test "a share's other names are checked too, and so is one with its noun" {
     == [:flaw(:words_differ(:code(own)))]
 }
 
-test "other shares in words, and words that only look like one, stay unread" {
+test "a share in words isn't read alone or past hundredths, nor are words that only look like one" {
   (estonian, english) = each(
     ("üks kolmandik", "one half"),
     ("1/125 (üks saja kahekümne viiendik)", "1/125 (one hundred and twenty-fifth)"),

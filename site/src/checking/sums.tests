@@ -374,11 +374,12 @@ test "every spelling of a unit agrees with that unit's, and with no other's" (
   }
 }
 
-const older_codes = "AUD CAD CHF DKK EUR GBP NOK PLN SEK USD"
+// The first are read however they're typed, and the second only in capitals.
+const any_case_codes = "AUD CAD CHF DKK EUR GBP NOK PLN SEK USD"
 const capital_codes = "AED CNY CZK EEK HKD HUF ILS INR ISK JPY NZD RUB SGD TRY UAH"
 
 test "each currency's code agrees with itself, and with no other" {
-  codes = "{older_codes} {capital_codes}".words().list()
+  codes = "{any_case_codes} {capital_codes}".words().list()
   for own in codes {
     for other in codes {
       for (estonian, english) in [("_ {own}", "{other} _"), ("{own}_", "_ {other}")] {

@@ -18,7 +18,7 @@ test "a number of one to three parts leaves the text" {
     == ["1|a", "1.1|b", "1.2|c", "1.2.1|d", "2|e", "2.9|f", "2.10|g", "99.99.99|5 h"]
 }
 
-test "anything else at the start of a line stays, and isn't pointed out" {
+test "what isn't a clause's number stays at the start of its line, and isn't pointed out" {
   line = each(
     "1 a",
     "1.a",

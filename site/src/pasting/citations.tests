@@ -13,7 +13,7 @@ fn expect_cited(marked: Str, language: Language) {
   expect "{found}{text[at..]}" == marked
 }
 
-test "a number is a citation after any form of the words, with or without capitals" {
+test "a number is a citation after any form of punkt, p, clause or section, with or without capitals" {
   estonian = "punkt punkti punktis punktist punktile punktiga punktini punktid punktide punktides punktidega punkte punktes punktisid punktiski punktigi"
   others =
     "p p. pp pp. p-d p-s p-des clause clauses subclause subclauses sub-clause section sections"
@@ -24,12 +24,12 @@ test "a number is a citation after any form of the words, with or without capita
   }
 }
 
-test "a number after any other word isn't" {
+test "a number is no citation after a word such as lõige or article" {
   word = each("", "punktiir", "müügipunkt", "lõige", "§", "article", "subsection", "this clause,")
   for language in Language.all { expect_cited("{word} 1.1 ja 1.2", language) }
 }
 
-test "so is each further number in its list" {
+test "each further number in a citation's list is a citation" {
   for joiner in [
     ", ",
     ",",

@@ -22,7 +22,7 @@ test "gaps close, and only the numbers that change are told of" {
   expect listed(outlook.renumbered) == "1.3>1.2 1.4>1.3" and outlook.displaced == []
 }
 
-test "the open deed's numbers are told of too" {
+test "the open deed's numbers that change are told of" {
   outlook = told(furniture, :after(4))
   expect listed(outlook.renumbered) == "7>2 7.1>2.1 7.2>2.2"
   expect listed(outlook.displaced)

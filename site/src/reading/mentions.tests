@@ -226,7 +226,7 @@ test "every fraction that's one character is compared" {
   }
 }
 
-test "a list of typed numbers goes on as a pasted one does" {
+test "a list of typed numbers goes on past a bracket or a word for a range" {
   expect not agree("punktid 3.1 (Hind) ja 3.1", "clauses 3.1 (Price) and 3.10")
   expect agree("punktid 3.1 kuni 3.3", "clauses 3.1 through 3.3")
 }

@@ -41,7 +41,7 @@ test "words beside a figure have to say the same" {
   expect reads("180 (one hundred and eigthy) euros", :english) == "180 EUR misspelled"
 }
 
-test "any other bracket is left to be read by itself" {
+test "a bracket that doesn't say its figure again is left to be read by itself" {
   expect reads("10% (EUR 500)", :english) == "10 %| (EUR 500)"
   expect reads("2 (one indoor, one outdoor)", :english) == "2| (one indoor, one outdoor)"
 }
@@ -56,7 +56,7 @@ test "a minus counts, and a number word alone doesn't" {
   expect reads("one of them", :english) == "unread"
 }
 
-test "a minus counts in Estonian too" {
+test "a minus counts in Estonian" {
   expect reads(each("-5 eurot", "–5 €", "EUR −5"), :estonian) == "−5 EUR"
 }
 

@@ -57,7 +57,8 @@ fn typed(drawn: [u8]) -> Text { drawn.map(it => pieces[it % pieces.size].0).join
 
 fn looks(drawn: [u8]) -> Text { drawn.map(it => pieces[it % pieces.size].1).join("") }
 
-// The ticket's rule, by std's own split. It gives the new passage and what was taken out.
+// Matches go from left to right and don't overlap, just as std's split finds them. This gives the
+// new passage and what was taken out.
 fn model(passage: [u8], find: [u8], replacement: Str) -> (Text, List<Text>) {
   var kept = List<Text>(), taken = List<Text>(), at = 0
   plain = looks(passage)
