@@ -123,7 +123,6 @@ pub fn Marked.pieces(self, part: Span) -> List<Piece> {
     invariant part.start <= at <= part.end and text_of(pieces) == @text.bytes[part.start..at]
 
     // The marks are in order, so an earlier one never takes any of a later one's text.
-    invariant marks_of(pieces) == @marks[..done].filter(it => overlap(it.span, part))
     invariant at == part.start or every later in @marks[done..] { at <= later.span.start }
 
     (start, end) = (max(mark.span.start, at), min(mark.span.end, part.end))

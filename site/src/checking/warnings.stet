@@ -159,10 +159,8 @@ fn faults(mentions: Mentions, anchors: [Anchor]) -> List<Warning> {
       underlines_faults_in(warnings, side, mentions.side(side), anchors)
     }
 
-    for at, mention in mentions.side(language) {
+    for mention in mentions.side(language) {
       invariant underlines_only_faults(warnings, mentions, anchors)
-
-      invariant underlines_faults_in(warnings, language, mentions.side(language)[..at], anchors)
 
       problem = fault_in(mention, anchors) else continue
       if not warnings.any(warning => warning.problem == problem) {

@@ -80,16 +80,10 @@ fn set_passage(checked: Checked, language: Language, anchors: [Anchor], width: I
   kind = checked.clause.kind
   weight: Weight = if kind is :title | :heading { :bold } else { :regular }
   var lines: List<Line> = if kind == :signature { [:blank, :signing_rule] } else { [] }
-  spec room = lines.size
   spans = printed_lines(shown.text, width, weight)
   for at, span in spans {
     invariant lines.flat_map(ink_on)
       == spans[..at].flat_map(it => ink(shown.text.bytes[it.start..it.end]))
-    invariant lines.size == room + at
-      and every line in lines[..room] { line is :blank | :signing_rule }
-    invariant every done in 0..at {
-      lines[room + done] is :text(pieces) and shown.is_cut_into(pieces, spans[done])
-    }
 
     lines.push(:text(shown.pieces(span)))
   }

@@ -17,8 +17,6 @@ pub fn choose_labels(pairs: [Paired], in_use: Set<Text>) -> Labels {
 
   var taken = copy in_use, cited = Set<Number>()
   for pair in pairs {
-    invariant every label in in_use { taken.has(label) }
-
     for language in Language.all {
       line = pair.lines.side(language) else continue
       add_cited_labels(edit taken, line.typed)

@@ -54,7 +54,6 @@ pub fn place_pairs(open: Deed, pairs: [Paired], destination: Destination) -> Dee
   deed.terms = open.terms
   labels = choose_labels(pairs, labels_in_use(deed))
   for done, pair in pairs {
-    invariant deed.clauses.size == kept.size + done
     invariant every at in 0..done { is_made_of(deed.clauses[start + at], pairs[at], labels) }
 
     text = Pair.of(language => with_references(pair, language, labels))

@@ -43,8 +43,6 @@ pub fn tokenize(text: Str, labels: [Text] = []) -> List<Token> {
 
   var tokens = List<Token>(), at = 0
   while text[at..].chars.next() is some(first) {
-    invariant at <= text.size and are_in_order(tokens.map(token => token.span), at)
-
     if first.is_space() {
       at += first.utf8_size()
       continue
