@@ -1,4 +1,4 @@
-// Reads a text as letters, so that what looks the same on paper is found however it was typed.
+// Reads a text as letters, so that a word is found however its accents and hyphens were typed.
 import unicode
 import ../reading/dashes { is_typeset_hyphen }
 import ../reading/figures { is_narrow_gap }
