@@ -3,17 +3,17 @@ import ../deed/language { Pair }
 
 // What a name in angle brackets stands for in a pattern.
 pub type Slot =
-  | day                  // Beside a month's name, this may be in words.
-  | year                 // So may this.
-  | spelled_day          // This has to be in words.
-  | spelled_year         // So has this.
+  | day                  // A day, which may be in words beside a month's name.
+  | year                 // A year, which may be in words beside a month's name.
+  | spelled_day          // A day that has to be in words.
+  | spelled_year         // A year that has to be in words.
   | month                // A month's name, in any form.
   | genitive_month       // An Estonian month's name, in the genitive.
-  | month_number         // This may be over 12, so that the slip is warned of.
-  | real_month_number    // This may not, since a court case can have a number such as 2-21-2345.
+  | month_number         // A month's number, which may be over 12 so that the slip is warned of.
+  | real_month_number    // One from 1 to 12, since a court case can be numbered 2-21-2345.
   | day_noun             // A case of "päev" or "kuupäev".
   | dash                 // A hyphen or an en dash.
-  | counts_nothing_else  // This reads no word. It checks that an ordinal counts the month's days.
+  | counts_nothing_else  // No word, but a check that an ordinal counts the month's days.
 
 // Any other word stands for itself. "|" offers a choice, and "?" marks what may be left out.
 const in_both: List<Text> = [
